@@ -1,0 +1,14 @@
+# Notes
+
+## Open questions about the spec
+- **Which side of an adjustment is its own date on?** We take the date as the first one in the new terms. So an item or a target with that date already reflects the adjustment.
+- **Do adjustments with one date happen together?** We take them one after another, as they're listed. So swapping two keys takes a spare key.
+- **Can a merge be reversed?** We say never, even for the key that survives it, since nothing says how much of a later item belongs to each of the merged keys.
+- **What does a rename onto a key that's in use mean?** We take it as a merge if earlier adjustments show that the key is in use. Items aren't used as evidence, so that no item's result depends on the others.
+
+## Rules that must always hold
+1. My item receives exactly the adjustments to its key between its date and the target, in order and once each.
+2. My item follows its key through renames and merges, and never ends up under a key that means something else.
+3. An item that's already in the target's terms comes back unchanged.
+4. My item is never carried backward through an adjustment that can't be reversed.
+5. No item is lost or repeated: each is either restated, or listed with the adjustment that stopped it.
