@@ -1,0 +1,32 @@
+// The adjustments that an item received, as positions in the caller's list.
+//
+// Trails share their tails. If each item had a list of its own, a million items that cross ten
+// thousand adjustments would need billions of entries.
+pub type Trail { head: Frozen<Link>? = none }
+
+type Link { adjustment: Size, rest: Trail }
+
+pub fn Trail.empty() -> Trail { Trail {} }
+
+// Returns the trail that starts with this adjustment and then follows self.
+pub fn Trail.preceded_by(self, adjustment: Size) -> Trail {
+  Trail { head: Frozen.of(Link { adjustment, rest: self }) }
+}
+
+pub fn Trail.is_empty(self) -> Bool { @head is none }
+
+// Returns the positions in the order that the item received them.
+pub fn Trail.list(self) -> List<Size> {
+  var positions = List<Size>(), rest = self
+  while rest.head is some(link) {
+    positions.push(link.adjustment)
+    rest = link.rest
+  }
+
+  positions
+}
+
+// The built-in comparison would recurse once for each link, and a long trail would fill the stack.
+Trail is Equal {
+  fn equals(self, other: Self) -> Bool { @list() == other.list() }
+}
