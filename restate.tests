@@ -1,0 +1,98 @@
+// A value here is a text, and a change is a letter that's added to it, so a result spells out what
+// was applied. A change is undone by its capital, and "!" can't be undone.
+type Note = Item<Text, Int, Text>
+type Edit = Adjustment<Text, Int, Text>
+
+fn item(key: Str, date: Int) -> Note { Item { key, date, value: ">" } }
+fn change(key: Str, date: Int, letter: Str) -> Edit { Adjustment { key, date, change: letter } }
+
+fn undo(letter: Text) -> Text? {
+  if letter == "!" { none } else { letter.upper_ascii() }
+}
+
+fn spell(target: Int, items: [Note], edits: [Edit]) -> Restatement<Text, Text> {
+  as_of(
+    target,
+    items,
+    edits,
+    (first, second) => first + second,
+    (value, added) => value + added,
+    undo,
+  )
+}
+
+// Describes what becomes of one item.
+fn fate(target: Int, note: Note, edits: [Edit]) -> Text {
+  answer = spell(target, [note], edits)
+  match (answer.restated, answer.stranded) {
+    ([done], []) => "{done.key} {done.value} {done.adjustments.list()}"
+    ([], [stuck]) => "{stuck.reason.name} at {stuck.adjustment}"
+    else => panic("one item should have one outcome")
+  }
+}
+
+expect spell(0, [], []) == Restatement { restated: [], stranded: [] }
+expect fate(9, item("A", 1), []) == "A > []"
+
+test "an item receives its own key's adjustments, oldest first" {
+  edits = [change("A", 5, "c"), change("B", 4, "x"), change("A", 2, "a"), change("A", 3, "b")]
+  expect fate(9, item("A", 1), edits) == "A >abc [2, 3, 0]"
+  expect fate(4, item("A", 2), edits) == "A >b [3]"
+}
+
+test "going backward, they're undone newest first" {
+  edits = [change("A", 5, "c"), change("A", 2, "a"), change("A", 3, "b")]
+  expect fate(1, item("A", 9), edits) == "A >CBA [0, 2, 1]"
+}
+
+test "an adjustment's date is the first in the new terms" {
+  edits = [change("A", 5, "a")]
+  expect fate(5, item("A", 4), edits) == "A >a [0]"
+  expect fate(4, item("A", 5), edits) == "A >A [0]"
+  expect fate(each(5, 6), item("A", each(5, 6)), edits) == "A > []"
+  expect fate(each(3, 4), item("A", each(3, 4)), edits) == "A > []"
+}
+
+test "adjustments with one date happen as they're listed" {
+  edits = [change("A", 5, "b"), change("A", 5, "a"), change("A", 5, "a")]
+  expect fate(5, item("A", 4), edits) == "A >baa [0, 1, 2]"
+  expect fate(4, item("A", 5), edits) == "A >AAB [2, 1, 0]"
+}
+
+test "dates can be as far apart as their type allows" {
+  (first, last) = (Int.min_value(), Int.max_value())
+  edits = [change("A", last, "z"), change("A", first, "a")]
+  expect fate(last, item("A", first), edits) == "A >z [0]"
+  expect fate(first, item("A", last), edits) == "A >Z [0]"
+}
+
+test "an item going backward stops at the first change that can't be reversed" {
+  edits = [change("A", 2, "!"), change("A", 4, "!"), change("A", 6, "a")]
+  expect fate(1, item("A", 9), edits) == "irreversible at 1"
+  expect fate(4, item("A", 9), edits) == "A >A [2]"
+  expect fate(9, item("A", 1), edits) == "A >!!a [0, 1, 2]"
+}
+
+test "without a reverse function, no change is reversed" {
+  items = [item("A", 9), item("B", 9)]
+  answer = as_of(1, items, [change("A", 5, "a")], (a, b) => a + b, (a, b) => a + b)
+  expect answer.stranded == [Stranded { item: 0, adjustment: 0, reason: :irreversible }]
+  expect answer.restated.map(done => done.item) == [1]
+}
+
+test "items on both sides of the target keep their order" {
+  edits = [change("A", 2, "a"), change("A", 6, "b"), change("A", 8, "!")]
+  answer = spell(4, [9, 7, 1, 8, 4, 1].map(date => item("A", date)), edits)
+  expect answer.restated.map(done => "{done.item}{done.value}") == ["1>B", "2>a", "4>", "5>a"]
+  expect answer.stranded.map(stuck => stuck.item) == [0, 3]
+}
+
+data Overflow {}
+
+fn times(a: Int, b: Int) -> Int { a.checked_mul(b) else fail Overflow {} }
+
+test "a failure of compose or apply is passed on" {
+  edits = [2, 3].map(date => Adjustment { key: 0, date, change: some(1 << 40) })
+  expect as_of(9, [Item { key: 0, date: 1, value: 0 }], edits, times, times) fails Overflow {}
+  expect as_of(9, [Item { key: 0, date: 2, value: 1 << 40 }], edits, times, times) fails Overflow {}
+}

@@ -1,0 +1,71 @@
+// Sweeps outward from the target, and keeps for each key the route from there to the target.
+import ./steps { Reason, Step }
+import ./trail { Trail }
+
+// Where an item sets out: under this key, with this many steps between it and the target.
+pub data Start<K> { key: K, distance: Size }
+
+// How an item reaches the target. The change is all of the trail's in one, if it has any.
+pub data Arrival<K, C> { key: K, change: C? = none, trail: Trail = Trail.empty() }
+
+pub data Obstacle { adjustment: Size, reason: Reason }
+
+// An arrival is shared by all the items that make it, since a combined change may be large.
+pub type Route<K: Owned, C: Owned> = open(Frozen<Arrival<K, C>>) | blocked(Obstacle)
+
+// Returns each start's route. The steps begin with the nearest to the target.
+pub fn routes<K: Key + Copy + Owned, D, C: Copy + Owned, E>(
+  starts: [Start<K>],
+  outward: [Step<K, D, C>],
+  compose: fn(C, C) -> C fails E,
+) -> List<Route<K, C>> fails E {
+  var by_key = Map<K, Route<K, C>>()
+  var found: List<Route<K, C>?> = List.filled(starts.size, none)
+  for distance, group in by_distance(starts, outward.size) {
+    for at in group { found[at] = route_of(by_key, starts[at].key) }
+
+    if outward.get(distance) is some(step) {
+      by_key[step.from] = extended(route_of(by_key, step.from), step, compose)
+    }
+  }
+
+  found.map(route => route else panic("every start is in a group"))
+}
+
+// Returns the positions of the starts at each distance, from 0 to the farthest.
+fn by_distance<K>(starts: [Start<K>], farthest: Size) -> List<List<Size>> {
+  var groups = List.filled(farthest + 1, List<Size>())
+  for at, start in starts { groups[start.distance].push(at) }
+  groups
+}
+
+// A key that no step has touched reaches the target as it is.
+fn route_of<K: Key + Copy + Owned, C: Copy + Owned>(
+  by_key: Map<K, Route<K, C>>,
+  key: K,
+) -> Route<K, C> {
+  by_key.get(key) else :open(Frozen.of(Arrival { key }))
+}
+
+// Returns the route that takes this step and then follows `onward`.
+fn extended<K: Copy + Owned, D, C: Copy + Owned, E>(
+  onward: Route<K, C>,
+  step: Step<K, D, C>,
+  compose: fn(C, C) -> C fails E,
+) -> Route<K, C> fails E {
+  if step.refusal is some(reason) {
+    return :blocked(Obstacle { adjustment: step.adjustment, reason })
+  }
+
+  :open(arrival) = onward else return onward
+  change = match (step.change, arrival.change) {
+    (some(first), some(second)) => some(compose(first, second))
+    (only, none) | (none, only) => only
+  }
+
+  :open(Frozen.of(Arrival {
+    key: arrival.key,
+    change,
+    trail: arrival.trail.preceded_by(step.adjustment),
+  }))
+}
