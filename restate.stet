@@ -10,6 +10,8 @@ import ./steps { Step }
 import ./sweep { Start }
 import ./trail
 
+pub type Move<K> = history.Move<K>
+
 pub type Adjustment<K, D, C> = history.Adjustment<K, D, C>
 pub type Reason = steps.Reason
 pub type Trail = trail.Trail
@@ -43,9 +45,10 @@ pub fn as_of<K: Key + Copy + Owned, D: Ordered + Key + Copy, V: Copy + Owned, C:
   apply: fn(V, C) -> V fails E,
   reverse: fn(C) -> C? = no_reverse,
 ) -> Restatement<K, V> fails E {
-  order = history.order(adjustments)
-  past = steps.forward(adjustments, order, target)
-  future = steps.backward(adjustments, order, target, reverse)
+  order = history.oldest_first(adjustments)
+  is_merge = history.merges(adjustments, order)
+  past = steps.forward(adjustments, order, is_merge, target)
+  future = steps.backward(adjustments, order, is_merge, target, reverse)
   from_past = sweep.routes(starts(items, past, target), past, compose)
   from_future = sweep.routes(starts(items, future, target), future, compose)
 

@@ -5,6 +5,8 @@ type Edit = Adjustment<Text, Int, Text>
 
 fn item(key: Str, date: Int) -> Note { Item { key, date, value: ">" } }
 fn change(key: Str, date: Int, letter: Str) -> Edit { Adjustment { key, date, change: letter } }
+fn rename(key: Str, date: Int, to: Str) -> Edit { Adjustment { key, date, move: :renamed_to(to) } }
+fn merge(key: Str, date: Int, to: Str) -> Edit { Adjustment { key, date, move: :merged_into(to) } }
 
 fn undo(letter: Text) -> Text? {
   if letter == "!" { none } else { letter.upper_ascii() }
@@ -85,6 +87,65 @@ test "items on both sides of the target keep their order" {
   answer = spell(4, [9, 7, 1, 8, 4, 1].map(date => item("A", date)), edits)
   expect answer.restated.map(done => "{done.item}{done.value}") == ["1>B", "2>a", "4>", "5>a"]
   expect answer.stranded.map(stuck => stuck.item) == [0, 3]
+}
+
+test "an item follows its key through renames, both ways" {
+  edits = [change("A", 2, "a"), rename("A", 3, "B"), change("B", 4, "b"), rename("B", 5, "C")]
+  expect fate(9, item("A", 1), edits) == "C >ab [0, 1, 2, 3]"
+  expect fate(1, item("C", 9), edits) == "A >BA [3, 2, 1, 0]"
+}
+
+test "a rename that changes no value needs no reverse function" {
+  answer = as_of(1, [item("B", 9)], [rename("A", 5, "B")], (a, b) => a + b, (a, b) => a + b)
+  expect answer.restated.map(done => done.key) == ["A"]
+}
+
+test "merged keys keep their own pasts and share a future" {
+  edits = [
+    change("A", 2, "a"),
+    change("B", 2, "b"),
+    Edit { ..merge("A", 4, "B"), change: "m" },
+    change("B", 6, "c"),
+  ]
+  expect fate(9, item("A", 1), edits) == "B >amc [0, 2, 3]"
+  expect fate(9, item("B", 1), edits) == "B >bc [1, 3]"
+  expect fate(4, item("B", 9), edits) == "B >C [3]"
+  expect fate(3, item("B", 9), edits) == "merged at 2"
+  expect fate(3, item("A", 9), edits) == "key_reused at 2"
+}
+
+test "a rename onto a key that's in use is a merge" {
+  edits = [rename("B", 5, "C"), rename("A", 3, "C")]
+  expect fate(9, item("A", 1), edits) == "C > [1]"
+  expect fate(9, item("B", 1), edits) == "C > [0]"
+  expect fate(1, item("C", 9), edits) == "merged at 0"
+  expect fate(1, item("C", 4), edits) == "A > [1]"
+}
+
+test "a key that was given up can be used again" {
+  edits = [change("A", 2, "a"), rename("A", 3, "B"), rename("C", 4, "A"), change("A", 5, "c")]
+  expect fate(9, item("A", 1), edits) == "B >a [0, 1]"
+  expect fate(9, item("C", 1), edits) == "A >c [2, 3]"
+  expect fate(1, item("A", 9), edits) == "C >C [3, 2]"
+}
+
+test "an item isn't carried to a date when its key meant something else" {
+  edits = [rename("A", 5, "B")]
+  expect fate(1, item("A", 9), edits) == "key_reused at 0"
+  expect fate(9, item("B", 1), edits) == "key_reused at 0"
+}
+
+test "two keys are swapped through a spare one" {
+  edits = [rename("A", 5, "spare"), rename("B", 5, "A"), rename("spare", 5, "B")]
+  expect fate(5, item("A", 4), edits) == "B > [0, 2]"
+  expect fate(5, item("B", 4), edits) == "A > [1]"
+  expect fate(4, item("B", 5), edits) == "A > [2, 0]"
+}
+
+test "a move to the same key is no move" {
+  edits = [change("A", 2, "a"), each(rename("A", 5, "A"), merge("A", 5, "A"))]
+  expect fate(9, item("A", 1), edits) == "A >a [0, 1]"
+  expect fate(1, item("A", 9), edits) == "A >A [1, 0]"
 }
 
 data Overflow {}

@@ -4,7 +4,9 @@ import ./history { Adjustment }
 
 // Why an item can't be carried across an adjustment.
 pub table Reason | description: Str {
-  irreversible   | "its change can't be reversed"
+  irreversible   | "the change can't be reversed"
+  merged         | "a merge can't be taken apart"
+  key_reused     | "the key means something else on the other side"
 }
 
 // An adjustment, as it's met by an item on its way to the target.
@@ -12,40 +14,71 @@ pub data Step<K, D, C> {
   adjustment: Size,
   date: D,
   from: K,
+  to: K,
   change: C?,
   // Why an item whose key is `from` can't take this step.
-  refusal: Reason? = none,
+  refusal: Reason?,
+  // Whether the step takes `to` over, which strands any other item that has that key.
+  takes_over: Bool,
 }
 
 // Returns the steps that carry items forward, starting with the nearest to the target.
 pub fn forward<K: Key + Copy, D: Ordered + Copy, C: Copy>(
   adjustments: [Adjustment<K, D, C>],
   order: [Size],
+  is_merge: [Bool],
   target: D,
 ) -> List<Step<K, D, C>> {
-  order.filter(at => adjustments[at].date <= target).reversed().map(at => {
-    adjustment = adjustments[at]
-    Step { adjustment: at, date: adjustment.date, from: adjustment.key, change: adjustment.change }
-  })
+  order
+    .filter(at => adjustments[at].date <= target)
+    .reversed()
+    .map(at => doing(at, adjustments[at], is_merge[at]))
 }
 
 // Returns the steps that carry items backward, starting with the nearest to the target.
 pub fn backward<K: Key + Copy, D: Ordered + Copy, C: Copy + Owned>(
   adjustments: [Adjustment<K, D, C>],
   order: [Size],
+  is_merge: [Bool],
   target: D,
-  invert: fn(C) -> C?,
+  reverse: fn(C) -> C?,
 ) -> List<Step<K, D, C>> {
-  order.filter(at => adjustments[at].date > target).map(at => {
-    adjustment = adjustments[at]
-    inverse = if adjustment.change is some(change) { invert(change) } else { none }
-    is_irreversible = adjustment.change is not none and inverse is none
-    Step {
-      adjustment: at,
-      date: adjustment.date,
-      from: adjustment.key,
-      change: inverse,
-      refusal: if is_irreversible { :irreversible } else { none },
-    }
-  })
+  order
+    .filter(at => adjustments[at].date > target)
+    .map(at => undoing(at, adjustments[at], is_merge[at], reverse))
+}
+
+fn doing<K: Copy, D: Copy, C: Copy>(
+  at: Size,
+  adjustment: Adjustment<K, D, C>,
+  is_merge: Bool,
+) -> Step<K, D, C> {
+  Step {
+    adjustment: at,
+    date: adjustment.date,
+    from: adjustment.key,
+    to: adjustment.new_key(),
+    change: adjustment.change,
+    refusal: none,
+    takes_over: not is_merge,
+  }
+}
+
+fn undoing<K: Copy, D: Copy, C: Copy + Owned>(
+  at: Size,
+  adjustment: Adjustment<K, D, C>,
+  is_merge: Bool,
+  reverse: fn(C) -> C?,
+) -> Step<K, D, C> {
+  inverse = if adjustment.change is some(change) { reverse(change) } else { none }
+  is_irreversible = adjustment.change is not none and inverse is none
+  Step {
+    adjustment: at,
+    date: adjustment.date,
+    from: adjustment.new_key(),
+    to: adjustment.key,
+    change: inverse,
+    refusal: if is_merge { :merged } else if is_irreversible { :irreversible } else { none },
+    takes_over: true,
+  }
 }

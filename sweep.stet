@@ -25,7 +25,10 @@ pub fn routes<K: Key + Copy + Owned, D, C: Copy + Owned, E>(
     for at in group { found[at] = route_of(by_key, starts[at].key) }
 
     if outward.get(distance) is some(step) {
-      by_key[step.from] = extended(route_of(by_key, step.from), step, compose)
+      by_key[step.from] = extended(route_of(by_key, step.to), step, compose)
+      if step.takes_over and step.to != step.from {
+        by_key[step.to] = :blocked(Obstacle { adjustment: step.adjustment, reason: :key_reused })
+      }
     }
   }
 
