@@ -157,3 +157,35 @@ test "a failure of compose or apply is passed on" {
   expect as_of(9, [Item { key: 0, date: 1, value: 0 }], edits, times, times) fails Overflow {}
   expect as_of(9, [Item { key: 0, date: 2, value: 1 << 40 }], edits, times, times) fails Overflow {}
 }
+
+test "changes that no item receives aren't composed" {
+  edits = [2, 3].map(date => Adjustment { key: 0, date, change: some(1 << 40) })
+  items = [Item { key: 1, date: 1, value: 7 }, Item { key: 0, date: 2, value: 1 }]
+  expect as_of(9, items, edits, times, times).restated.map(done => done.value) == [7, 1 << 40]
+}
+
+test "nor are those that only a stranded item would have received" {
+  edits = [change("A", 2, "a"), change("A", 3, "b"), each(change("A", 4, "!"), rename("A", 4, "B"))]
+  answer = as_of(1, [item("A", 9)], edits, (_, _) => fail Overflow {}, (a, b) => a + b, undo)
+  expect answer.stranded.size == 1
+}
+
+test "each change is composed once at most, and each item is changed once at most" {
+  edits = List.filled_by(50, date => change("A", date + 1, "a"))
+  items = List.filled_by(510, at => item("A", at % 51))
+  var composed = 0, applied = 0
+  _ = as_of(
+    50,
+    items,
+    edits,
+    (first, _) => {
+      composed += 1
+      first
+    },
+    (value, _) => {
+      applied += 1
+      value
+    },
+  )
+  expect composed == 49 and applied == 500
+}

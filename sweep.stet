@@ -19,16 +19,20 @@ pub fn routes<K: Key + Copy + Owned, D, C: Copy + Owned, E>(
   outward: [Step<K, D, C>],
   compose: fn(C, C) -> C fails E,
 ) -> List<Route<K, C>> fails E {
+  groups = by_distance(starts, outward.size)
+  is_needed = needed_steps(starts, groups, outward)
   var by_key = Map<K, Route<K, C>>()
   var found: List<Route<K, C>?> = List.filled(starts.size, none)
-  for distance, group in by_distance(starts, outward.size) {
+  for distance, group in groups {
     for at in group { found[at] = route_of(by_key, starts[at].key) }
 
-    if outward.get(distance) is some(step) {
+    step = outward.get(distance) else continue
+    if is_needed[distance] {
       by_key[step.from] = extended(route_of(by_key, step.to), step, compose)
-      if step.takes_over and step.to != step.from {
-        by_key[step.to] = :blocked(Obstacle { adjustment: step.adjustment, reason: :key_reused })
-      }
+    }
+
+    if step.takes_over and step.to != step.from {
+      by_key[step.to] = :blocked(Obstacle { adjustment: step.adjustment, reason: :key_reused })
     }
   }
 
@@ -40,6 +44,25 @@ fn by_distance<K>(starts: [Start<K>], farthest: Size) -> List<List<Size>> {
   var groups = List.filled(farthest + 1, List<Size>())
   for at, start in starts { groups[start.distance].push(at) }
   groups
+}
+
+// Returns whether some item comes to each step. The sweep skips the others, so that changes which
+// no item receives can't make `compose` fail or overflow.
+fn needed_steps<K: Key + Copy, D, C>(
+  starts: [Start<K>],
+  groups: [List<Size>],
+  outward: [Step<K, D, C>],
+) -> List<Bool> {
+  var is_needed = List.filled(outward.size, false), held = Set<K>()
+  for distance, step in reverse outward {
+    for at in groups[distance + 1] { held.add(starts[at].key) }
+
+    is_needed[distance] = held.swap_remove(step.from)
+    if step.takes_over { held.swap_remove(step.to) }
+    if is_needed[distance] and step.refusal is none { held.add(step.to) }
+  }
+
+  is_needed
 }
 
 // A key that no step has touched reaches the target as it is.
