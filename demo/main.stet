@@ -1,0 +1,67 @@
+// A shop compares its past prices, although its packs have been resized and renumbered.
+import restate { Adjustment, Item }
+import time { Date }
+
+type Price = Decimal(2)
+
+// A fraction keeps a combined change exact, so that a price is rounded only once.
+data Factor { times: Int, over: Int }
+
+fn compose(first: Factor, second: Factor) -> Factor {
+  Factor { times: first.times * second.times, over: first.over * second.over }
+}
+
+fn apply(price: Price, factor: Factor) -> Price {
+  cents = price.units.mul_div(factor.times, factor.over, :half_even)
+  Price.units(cents else panic("the shop's prices and factors are small"))
+}
+
+fn invert(factor: Factor) -> Factor? { Factor { times: factor.over, over: factor.times } }
+
+fn new_year(year: time.Year) -> Date { Date { year, month: 1, day: 1 } }
+
+const prices: List<Item<Text, Date, Price>> = [
+  Item { key: "tea", date: new_year(2020), value: 2.00 },
+  Item { key: "tea", date: new_year(2022), value: 1.80 },
+  Item { key: "T-100", date: new_year(2025), value: 3.90 },
+  Item { key: "small oats", date: new_year(2021), value: 0.70 },
+  Item { key: "oats", date: new_year(2025), value: 1.60 },
+]
+
+const adjustments: List<Adjustment<Text, Date, Factor>> = [
+  // A box of tea goes from 100 bags to 80, gets a number, and then grows to 160 bags.
+  Adjustment { key: "tea", date: new_year(2021), change: Factor { times: 80, over: 100 } },
+  Adjustment { key: "tea", date: new_year(2023), move: :renamed_to("T-100") },
+  Adjustment { key: "T-100", date: new_year(2024), change: Factor { times: 160, over: 80 } },
+  // The small bag of oats is folded into the line that's twice its size.
+  Adjustment {
+    key: "small oats",
+    date: new_year(2024),
+    change: Factor { times: 2, over: 1 },
+    move: :merged_into("oats"),
+  },
+]
+
+fn describe(price: Item<Text, Date, Price>) -> Text {
+  "{price.key} at {price.value} in {price.date.year}"
+}
+
+fn report(target: Date) {
+  answer = restate.as_of(target, prices, adjustments, compose, apply, reverse: invert)
+  Console.print("In the terms of {target}:")
+  for done in answer.restated {
+    Console.print(
+      "  {describe(prices[done.item])} is {done.key} at {done.value}, by {done.adjustments.list()}"
+    )
+  }
+
+  for stuck in answer.stranded {
+    date = adjustments[stuck.adjustment].date
+    Console.print("  {describe(prices[stuck.item])} stops at {date}: {stuck.reason.description}")
+  }
+}
+
+fn main() {
+  report(new_year(2026))
+  report(new_year(2020))
+}
