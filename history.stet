@@ -22,28 +22,90 @@ pub fn Adjustment.new_key<K: Copy, D, C>(self) -> K {
   }
 }
 
-// Returns the adjustments' positions, oldest first. Those with one date stay as they were listed.
+// Whether one adjustment happens before another. Those with one date happen as they're listed.
+pub spec fn precedes<K, D: Ordered, C>(
+  adjustments: [Adjustment<K, D, C>],
+  first: Int,
+  second: Int,
+) -> Bool {
+  0 <= first < adjustments.size
+    and 0 <= second < adjustments.size
+    and (adjustments[first].date < adjustments[second].date
+      or (adjustments[first].date == adjustments[second].date and first < second))
+}
+
+pub spec fn is_oldest_first<K, D: Ordered, C>(
+  adjustments: [Adjustment<K, D, C>],
+  order: [Size],
+) -> Bool {
+  (every at in order { at < adjustments.size })
+    and (every at in 0..adjustments.size { order.has(at) })
+    and every j in 0..order.size {
+      every i in 0..j { precedes(adjustments, order[i], order[j]) }
+    }
+}
+
+// Returns the adjustments' positions, oldest first.
 pub fn oldest_first<K, D: Ordered + Copy, C>(adjustments: [Adjustment<K, D, C>]) -> List<Size> {
+  claim is_oldest_first(adjustments, result)
+
   var positions = List.filled_by(adjustments.size, at => Size(at))
   positions.sort_by(at => adjustments[at].date)
   positions
 }
 
-// Returns whether each adjustment joins its key to another. A rename counts if earlier adjustments
-// left its new key in use, since following that back would credit the whole to one of its parts.
-pub fn merges<K: Key + Copy, D, C>(
+// Whether the last of these adjustments that names a key leaves something under it.
+pub spec fn is_in_use<K: Key + Copy, D, C>(
+  adjustments: [Adjustment<K, D, C>],
+  earlier: [Size],
+  key: K,
+) -> Bool {
+  at = earlier.last() else return false
+  latest = adjustments.get(at) else return false
+  key == latest.new_key()
+    or (key != latest.key and is_in_use(adjustments, earlier[..earlier.size - 1], key))
+}
+
+// Whether an adjustment joins its key to another. A rename counts if earlier adjustments left its
+// new key in use, since following that back would credit the whole to one of its parts.
+pub spec fn joins<K: Key + Copy, D, C>(
+  adjustments: [Adjustment<K, D, C>],
+  earlier: [Size],
+  adjustment: Adjustment<K, D, C>,
+) -> Bool {
+  match adjustment.move {
+    :stays => false
+    :renamed_to(key) => key != adjustment.key and is_in_use(adjustments, earlier, key)
+    :merged_into(key) => key != adjustment.key
+  }
+}
+
+// Returns whether each adjustment is a merge.
+pub fn merges<K: Key + Copy, D: Ordered, C>(
   adjustments: [Adjustment<K, D, C>],
   order: [Size],
 ) -> List<Bool> {
+  proved require is_oldest_first(adjustments, order)
+  claim result.size == adjustments.size
+  claim every n, at in order {
+    result[at] == joins(adjustments, order[..n], adjustments[at])
+  }
+
   var is_merge = List.filled(adjustments.size, false), in_use = Set<K>()
-  for at in order {
-    adjustment = adjustments[at]
-    new_key = adjustment.new_key()
-    if new_key != adjustment.key {
-      is_merge[at] = adjustment.move is :merged_into(_) or in_use.has(new_key)
-      in_use.swap_remove(adjustment.key)
+  for done, at in order {
+    invariant every key: K {
+      in_use.has(key) == is_in_use(adjustments, order[..done], key)
     }
 
+    invariant every n in 0..done {
+      is_merge[order[n]] == joins(adjustments, order[..n], adjustments[order[n]])
+    }
+
+    adjustment = adjustments[at]
+    new_key = adjustment.new_key()
+    is_move = new_key != adjustment.key
+    is_merge[at] = is_move and (adjustment.move is :merged_into(_) or in_use.has(new_key))
+    if is_move { in_use.swap_remove(adjustment.key) }
     in_use.add(new_key)
   }
 

@@ -1,6 +1,6 @@
 // Turns the adjustments on each side of the target into steps toward it. After that, the past and
 // the future are treated alike.
-import ./history { Adjustment }
+import ./history { Adjustment, is_oldest_first, precedes }
 
 // Why an item can't be carried across an adjustment.
 pub table Reason | description: Str {
@@ -29,6 +29,26 @@ pub fn forward<K: Key + Copy, D: Ordered + Copy, C: Copy>(
   is_merge: [Bool],
   target: D,
 ) -> List<Step<K, D, C>> {
+  proved require is_oldest_first(adjustments, order), is_merge.size == adjustments.size
+  claim every step in result {
+    at = step.adjustment
+    at < adjustments.size
+      and adjustments[at].date <= target
+      and identical(step, doing(at, adjustments[at], is_merge[at]))
+  }
+
+  claim every at, adjustment in adjustments {
+    if adjustment.date <= target {
+      any step in result { step.adjustment == at }
+    }
+  }
+
+  claim every j in 0..result.size {
+    every i in 0..j {
+      precedes(adjustments, result[j].adjustment, result[i].adjustment)
+    }
+  }
+
   order
     .filter(at => adjustments[at].date <= target)
     .reversed()
@@ -43,6 +63,26 @@ pub fn backward<K: Key + Copy, D: Ordered + Copy, C: Copy + Owned>(
   target: D,
   reverse: fn(C) -> C?,
 ) -> List<Step<K, D, C>> {
+  proved require is_oldest_first(adjustments, order), is_merge.size == adjustments.size
+  claim every step in result {
+    at = step.adjustment
+    at < adjustments.size
+      and adjustments[at].date > target
+      and identical(step, undoing(at, adjustments[at], is_merge[at], reverse))
+  }
+
+  claim every at, adjustment in adjustments {
+    if adjustment.date > target {
+      any step in result { step.adjustment == at }
+    }
+  }
+
+  claim every j in 0..result.size {
+    every i in 0..j {
+      precedes(adjustments, result[i].adjustment, result[j].adjustment)
+    }
+  }
+
   order
     .filter(at => adjustments[at].date > target)
     .map(at => undoing(at, adjustments[at], is_merge[at], reverse))

@@ -6,19 +6,34 @@ pub type Trail { head: Frozen<Link>? = none }
 
 type Link { adjustment: Size, rest: Trail }
 
+pub spec fn Trail.positions(self) -> [Size] {
+  link = @head else return []
+  [link.adjustment] + link.rest.positions()
+}
+
 pub fn Trail.empty() -> Trail { Trail {} }
 
 // Returns the trail that starts with this adjustment and then follows self.
 pub fn Trail.preceded_by(self, adjustment: Size) -> Trail {
+  claim result.positions() == [adjustment] + @positions()
+
   Trail { head: Frozen.of(Link { adjustment, rest: self }) }
 }
 
-pub fn Trail.is_empty(self) -> Bool { @head is none }
+pub fn Trail.is_empty(self) -> Bool {
+  claim result == @positions().is_empty()
+
+  @head is none
+}
 
 // Returns the positions in the order that the item received them.
 pub fn Trail.list(self) -> List<Size> {
+  claim result == @positions()
+
   var positions = List<Size>(), rest = self
   while rest.head is some(link) {
+    invariant positions + rest.positions() == @positions()
+
     positions.push(link.adjustment)
     rest = link.rest
   }
