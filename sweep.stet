@@ -1,4 +1,7 @@
 // Sweeps outward from the target, and keeps for each key the route from there to the target.
+part proofs/sweep
+
+import ./journey { combined, fate }
 import ./steps { Reason, Step }
 import ./trail { Trail }
 
@@ -13,18 +16,67 @@ pub data Obstacle { adjustment: Size, reason: Reason }
 // An arrival is shared by all the items that make it, since a combined change may be large.
 pub type Route<K: Owned, C: Owned> = open(Frozen<Arrival<K, C>>) | blocked(Obstacle)
 
+// Whether this is the route of an item that has this key, and these steps between it and the
+// target.
+pub spec fn Route.is_right<K: Key + Copy + Owned, C: Copy + Owned, D: Copy>(
+  self,
+  outward: [Step<K, D, C>],
+  key: K,
+  compose: fn(C, C) -> C,
+) -> Bool {
+  match fate(outward, key) {
+    :arrives(last_key, taken) => self is :open(arrival)
+      and arrival.key == last_key
+      and arrival.trail.positions() == taken.map(step => step.adjustment)
+      and identical(arrival.change, combined(taken, compose))
+    :stops(step, reason) => self is :blocked(obstacle)
+      and obstacle.adjustment == step.adjustment
+      and obstacle.reason == reason
+  }
+}
+
 // Returns each start's route. The steps begin with the nearest to the target.
-pub fn routes<K: Key + Copy + Owned, D, C: Copy + Owned, E>(
+pub fn routes<K: Key + Copy + Owned, D: Copy, C: Copy + Owned, E>(
   starts: [Start<K>],
   outward: [Step<K, D, C>],
   compose: fn(C, C) -> C fails E,
 ) -> List<Route<K, C>> fails E {
+  proved require every start in starts { start.distance <= outward.size }
+  claim if succeeds { result.size == starts.size }
+  claim if succeeds {
+    every at, start in starts {
+      result[at].is_right(outward[..start.distance], start.key, compose)
+    }
+  }
+
   groups = by_distance(starts, outward.size)
   is_needed = needed_steps(starts, groups, outward)
   var by_key = Map<K, Route<K, C>>()
   var found: List<Route<K, C>?> = List.filled(starts.size, none)
   for distance, group in groups {
-    for at in group { found[at] = route_of(by_key, starts[at].key) }
+    invariant found.size == starts.size
+    invariant every key: K {
+      if distance <= outward.size and is_held(starts, outward, distance, key) {
+        route_of(by_key, key).is_right(outward[..distance], key, compose)
+      }
+    }
+
+    invariant every at, start in starts {
+      if found[at] is some(route) {
+        route.is_right(outward[..start.distance], start.key, compose)
+      }
+    }
+
+    for at in group {
+      invariant found.size == starts.size
+      invariant every n, start in starts {
+        if found[n] is some(route) {
+          route.is_right(outward[..start.distance], start.key, compose)
+        }
+      }
+
+      found[at] = route_of(by_key, starts[at].key)
+    }
 
     step = outward.get(distance) else continue
     if is_needed[distance] {
@@ -41,6 +93,9 @@ pub fn routes<K: Key + Copy + Owned, D, C: Copy + Owned, E>(
 
 // Returns the positions of the starts at each distance, from 0 to the farthest.
 fn by_distance<K>(starts: [Start<K>], farthest: Size) -> List<List<Size>> {
+  proved require every start in starts { start.distance <= farthest }
+  claim result.size == farthest + 1 and are_grouped(starts, result)
+
   var groups = List.filled(farthest + 1, List<Size>())
   for at, start in starts { groups[start.distance].push(at) }
   groups
@@ -53,9 +108,31 @@ fn needed_steps<K: Key + Copy, D, C>(
   groups: [List<Size>],
   outward: [Step<K, D, C>],
 ) -> List<Bool> {
+  proved require groups.size == outward.size + 1, are_grouped(starts, groups)
+  claim result.size == outward.size
+  claim every n, step in outward { result[n] == is_held(starts, outward, n + 1, step.from) }
+
   var is_needed = List.filled(outward.size, false), held = Set<K>()
   for distance, step in reverse outward {
-    for at in groups[distance + 1] { held.add(starts[at].key) }
+    invariant every key: K {
+      held.has(key) == is_carried_in(starts, outward, distance, key)
+    }
+
+    invariant every n in distance..outward.size {
+      is_needed[n] == is_held(starts, outward, n + 1, outward[n].from)
+    }
+
+    group = groups[distance + 1]
+    spec carried_in = held
+    for done, at in group {
+      invariant every key: K {
+        held.has(key) == (carried_in.has(key) or any n in 0..done { starts[group[n]].key == key })
+      }
+
+      held.add(starts[at].key)
+    }
+
+    prove every key: K { held.has(key) == is_held(starts, outward, distance + 1, key) }
 
     is_needed[distance] = held.swap_remove(step.from)
     if step.takes_over { held.swap_remove(step.to) }

@@ -1,0 +1,38 @@
+// Defines the right answer for one item, by walking it to the target a step at a time. Only claims
+// use this, and it shares no logic with the sweep.
+import ./steps { Reason, Step }
+
+// An item arrives under a key, having taken some steps, or else it stops at a step.
+pub spec type Fate<K, D, C> = arrives(K, List<Step<K, D, C>>) | stops(Step<K, D, C>, Reason)
+
+// The fate of an item that has this key, and meets these steps from the last to the first.
+pub spec fn fate<K: Key + Copy, D: Copy, C: Copy>(
+  outward: [Step<K, D, C>],
+  key: K,
+) -> Fate<K, D, C> {
+  step = outward.last() else return :arrives(key, [])
+  nearer = outward[..outward.size - 1]
+  if key != step.from {
+    return if key == step.to and step.takes_over {
+      :stops(step, :key_reused)
+    } else {
+      fate(nearer, key)
+    }
+  }
+
+  if step.refusal is some(reason) { return :stops(step, reason) }
+  match fate(nearer, step.to) {
+    :arrives(last_key, taken) => :arrives(last_key, [step] + taken)
+    :stops(later, reason) => :stops(later, reason)
+  }
+}
+
+// The changes of these steps composed in order, or none if they have no changes.
+pub spec fn combined<K, D, C: Copy + Owned>(taken: [Step<K, D, C>], compose: fn(C, C) -> C) -> C? {
+  step = try taken.first()
+  rest = combined(taken[1..], compose)
+  first = step.change else return rest
+  second = rest else return first
+  if compose(first, second) returns both { return both }
+  none  // A caller's `compose` may panic, but then there's no result to make a claim about.
+}

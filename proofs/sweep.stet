@@ -1,0 +1,40 @@
+// The terms that the sweep's helpers and invariants are described in.
+part of sweep
+
+spec fn are_grouped<K>(starts: [Start<K>], groups: [List<Size>]) -> Bool {
+  (every at, start in starts {
+    start.distance < groups.size and groups[start.distance].has(at)
+  })
+    and every distance, group in groups {
+      every at in group { at < starts.size and starts[at].distance == distance }
+    }
+}
+
+// Whether some item has this key at this distance from the target.
+spec fn is_held<K: Key, D, C>(
+  starts: [Start<K>],
+  outward: [Step<K, D, C>],
+  distance: Int,
+  key: K,
+) -> Bool {
+  decreases (max(outward.size - distance, 0), 1)
+
+  (any start in starts { start.distance == distance and start.key == key })
+    or is_carried_in(starts, outward, distance, key)
+}
+
+// The same, for just the items that set out from farther away.
+spec fn is_carried_in<K: Key, D, C>(
+  starts: [Start<K>],
+  outward: [Step<K, D, C>],
+  distance: Int,
+  key: K,
+) -> Bool {
+  decreases (max(outward.size - distance, 0), 0)
+
+  step = outward.get(distance) else return false
+  takes_step =
+    key == step.to and step.refusal is none and is_held(starts, outward, distance + 1, step.from)
+  is_untouched = key != step.from and not (key == step.to and step.takes_over)
+  takes_step or (is_untouched and is_held(starts, outward, distance + 1, key))
+}
