@@ -1,9 +1,23 @@
 // Defines the right answer for one item, by walking it to the target a step at a time. Only claims
 // use this, and it shares no logic with the sweep.
-import ./steps { Reason, Step }
+import ./steps { Reason, Sides, Step }
 
 // An item arrives under a key, having taken some steps, or else it stops at a step.
 pub spec type Fate<K, D, C> = arrives(K, List<Step<K, D, C>>) | stops(Step<K, D, C>, Reason)
+
+// Whether an adjustment's date falls between an item's and the target, on either side.
+pub spec fn is_between<D: Ordered>(date: D, start: D, target: D) -> Bool {
+  (date <= start) != (date <= target)
+}
+
+// The steps that an item with this date meets, starting with the nearest to the target.
+pub spec fn way<K: Copy, D: Ordered + Copy, C: Copy>(
+  sides: Sides<K, D, C>,
+  start: D,
+  target: D,
+) -> [Step<K, D, C>] {
+  (sides.past + sides.future).filter(step => is_between(step.date, start, target))
+}
 
 // The fate of an item that has this key, and meets these steps from the last to the first.
 pub spec fn fate<K: Key + Copy, D: Copy, C: Copy>(

@@ -5,9 +5,12 @@
 
 pub module
 
+part proofs/restate
+
 import ./history
-import ./steps { Step }
-import ./sweep { Start }
+import ./journey { combined, is_between, way }
+import ./steps { Sides, Step }
+import ./sweep { Obstacle, Start }
 import ./trail
 
 pub type Move<K> = history.Move<K>
@@ -45,44 +48,128 @@ pub fn as_of<K: Key + Copy + Owned, D: Ordered + Key + Copy, V: Copy + Owned, C:
   apply: fn(V, C) -> V fails E,
   reverse: fn(C) -> C? = no_reverse,
 ) -> Restatement<K, V> fails E {
-  order = history.oldest_first(adjustments)
-  is_merge = history.merges(adjustments, order)
-  past = steps.forward(adjustments, order, is_merge, target)
-  future = steps.backward(adjustments, order, is_merge, target, reverse)
-  from_past = sweep.routes(starts(items, past, target), past, compose)
-  from_future = sweep.routes(starts(items, future, target), future, compose)
+  spec all_steps = steps.around(target, adjustments, reverse)
 
-  var restated = List<Restated<K, V>>(), stranded = List<Stranded>()
-  for at, item in items {
-    match if item.date <= target { from_past[at] } else { from_future[at] } {
-      :open(arrival) => {
-        value = if arrival.change is some(change) { apply(item.value, change) } else { item.value }
-        restated.push(Restated { item: at, key: arrival.key, value, adjustments: arrival.trail })
-      }
-      :blocked(obstacle) => stranded.push(Stranded {
-        item: at,
-        adjustment: obstacle.adjustment,
-        reason: obstacle.reason,
-      })
+  // Each item ends up as it would by walking to the target, one adjustment at a time.
+  claim if succeeds {
+    every done in result.restated { done.is_right(target, items, all_steps) }
+  }
+
+  claim if succeeds {
+    every stuck in result.stranded { stuck.is_right(target, items, all_steps) }
+  }
+
+  // Its value gets the changes on that walk, composed in order.
+  claim if succeeds {
+    every done in result.restated {
+      done.has_right_value(target, items, all_steps, compose, apply)
     }
   }
 
-  Restatement { restated, stranded }
+  // No item is lost or repeated.
+  claim if succeeds {
+    every at in 0..items.size { result.times_listed(at) == 1 }
+  }
+
+  sides = steps.around(target, adjustments, reverse)
+  from_past = sweep.routes(items.map(item => item.start(sides.past, target)), sides.past, compose)
+  from_future =
+    sweep.routes(items.map(item => item.start(sides.future, target)), sides.future, compose)
+
+  var answer = Restatement<K, V> { restated: [], stranded: [] }
+  for at, item in items {
+    invariant every done in answer.restated { done.is_right(target, items, sides) }
+    invariant every done in answer.restated {
+      done.has_right_value(target, items, sides, compose, apply)
+    }
+
+    invariant every stuck in answer.stranded { stuck.is_right(target, items, sides) }
+    invariant every n in 0..items.size {
+      answer.times_listed(n) == if n < at { 1 } else { 0 }
+    }
+
+    route = if item.date <= target { from_past[at] } else { from_future[at] }
+    proof way_is_on_one_side(sides, item.date, target)
+    prove route.is_right(way(sides, item.date, target), item.key)
+    prove route.is_composed(way(sides, item.date, target), item.key, compose)
+    match route {
+      :open(arrival) => {
+        value = if arrival.change is some(change) { apply(item.value, change) } else { item.value }
+        answer.restated.push(Restated {
+          item: at,
+          key: arrival.key,
+          value,
+          adjustments: arrival.trail,
+        })
+      }
+      :blocked(Obstacle { adjustment, reason }) =>
+        answer.stranded.push(Stranded { item: at, adjustment, reason })
+    }
+  }
+
+  answer
 }
 
 // The default for `reverse`.
 pub fn no_reverse<C>(_change: C) -> C? { none }
 
-// Places each item among one side's steps. An item on the other side has none of them to take.
-fn starts<K: Copy, D: Ordered, V, C>(
-  items: [Item<K, D, V>],
+// Places an item among one side's steps. An item on the other side has none of them to take.
+fn Item.start<K: Copy, D: Ordered + Copy, V, C: Copy>(
+  self,
   outward: [Step<K, D, C>],
   target: D,
-) -> List<Start<K>> {
-  items.map(item => Start {
-    key: item.key,
-    distance: outward.partition_point(
-      step => item.date < step.date <= target or target < step.date <= item.date
-    ),
-  })
+) -> Start<K> {
+  proved require leads_away(outward, target)
+  claim identical(result.key, @key) and result.distance <= outward.size
+  claim identical(
+    outward[..result.distance],
+    outward.filter(step => is_between(step.date, @date, target)),
+  )
+
+  distance =
+    outward.partition_point(step => @date < step.date <= target or target < step.date <= @date)
+  Start { key: @key, distance }
+}
+
+// The claims of `as_of` are written in these terms.
+
+spec fn Restated.is_right<K: Key + Copy, V, D: Ordered + Copy, C: Copy>(
+  self,
+  target: D,
+  items: [Item<K, D, V>],
+  sides: Sides<K, D, C>,
+) -> Bool {
+  item = items.get(@item) else return false
+  :arrives(key, taken) = journey.fate(way(sides, item.date, target), item.key) else return false
+  @key == key and @adjustments.positions() == taken.map(step => step.adjustment)
+}
+
+spec fn Restated.has_right_value<K: Key + Copy, V: Copy + Owned, D: Ordered + Copy, C: Copy + Owned>(
+  self,
+  target: D,
+  items: [Item<K, D, V>],
+  sides: Sides<K, D, C>,
+  compose: fn(C, C) -> C,
+  apply: fn(V, C) -> V,
+) -> Bool {
+  item = items.get(@item) else return false
+  :arrives(_, taken) = journey.fate(way(sides, item.date, target), item.key) else return false
+  change = combined(taken, compose) else return identical(@value, item.value)
+  if apply(item.value, change) returns value { return identical(@value, value) }
+  false
+}
+
+spec fn Stranded.is_right<K: Key + Copy, D: Ordered + Copy, V, C: Copy>(
+  self,
+  target: D,
+  items: [Item<K, D, V>],
+  sides: Sides<K, D, C>,
+) -> Bool {
+  item = items.get(@item) else return false
+  :stops(step, reason) = journey.fate(way(sides, item.date, target), item.key) else return false
+  @adjustment == step.adjustment and @reason == reason
+}
+
+spec fn Restatement.times_listed(self, item: Int) -> Int {
+  @restated.count(done => done.item == item) + @stranded.count(stuck => stuck.item == item)
 }

@@ -22,8 +22,24 @@ pub data Step<K, D, C> {
   takes_over: Bool,
 }
 
+// The steps on each side of a target, starting with the nearest to it.
+pub data Sides<K, D, C> { past: List<Step<K, D, C>>, future: List<Step<K, D, C>> }
+
+pub fn around<K: Key + Copy, D: Ordered + Copy, C: Copy + Owned>(
+  target: D,
+  adjustments: [Adjustment<K, D, C>],
+  reverse: fn(C) -> C?,
+) -> Sides<K, D, C> {
+  order = history.oldest_first(adjustments)
+  is_merge = history.merges(adjustments, order)
+  Sides {
+    past: forward(adjustments, order, is_merge, target),
+    future: backward(adjustments, order, is_merge, target, reverse),
+  }
+}
+
 // Returns the steps that carry items forward, starting with the nearest to the target.
-pub fn forward<K: Key + Copy, D: Ordered + Copy, C: Copy>(
+fn forward<K: Key + Copy, D: Ordered + Copy, C: Copy>(
   adjustments: [Adjustment<K, D, C>],
   order: [Size],
   is_merge: [Bool],
@@ -56,7 +72,7 @@ pub fn forward<K: Key + Copy, D: Ordered + Copy, C: Copy>(
 }
 
 // Returns the steps that carry items backward, starting with the nearest to the target.
-pub fn backward<K: Key + Copy, D: Ordered + Copy, C: Copy + Owned>(
+fn backward<K: Key + Copy, D: Ordered + Copy, C: Copy + Owned>(
   adjustments: [Adjustment<K, D, C>],
   order: [Size],
   is_merge: [Bool],

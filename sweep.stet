@@ -22,17 +22,27 @@ pub spec fn Route.is_right<K: Key + Copy + Owned, C: Copy + Owned, D: Copy>(
   self,
   outward: [Step<K, D, C>],
   key: K,
-  compose: fn(C, C) -> C,
 ) -> Bool {
   match fate(outward, key) {
     :arrives(last_key, taken) => self is :open(arrival)
       and arrival.key == last_key
       and arrival.trail.positions() == taken.map(step => step.adjustment)
-      and identical(arrival.change, combined(taken, compose))
     :stops(step, reason) => self is :blocked(obstacle)
       and obstacle.adjustment == step.adjustment
       and obstacle.reason == reason
   }
+}
+
+// Whether it has that item's combined change. This is kept apart from `is_right`, since a claim
+// that names `compose` says nothing when that can fail.
+pub spec fn Route.is_composed<K: Key + Copy + Owned, C: Copy + Owned, D: Copy>(
+  self,
+  outward: [Step<K, D, C>],
+  key: K,
+  compose: fn(C, C) -> C,
+) -> Bool {
+  :open(arrival) = self else return true
+  fate(outward, key) is :arrives(_, taken) and identical(arrival.change, combined(taken, compose))
 }
 
 // Returns each start's route. The steps begin with the nearest to the target.
@@ -44,8 +54,12 @@ pub fn routes<K: Key + Copy + Owned, D: Copy, C: Copy + Owned, E>(
   proved require every start in starts { start.distance <= outward.size }
   claim if succeeds { result.size == starts.size }
   claim if succeeds {
+    every at, start in starts { result[at].is_right(outward[..start.distance], start.key) }
+  }
+
+  claim if succeeds {
     every at, start in starts {
-      result[at].is_right(outward[..start.distance], start.key, compose)
+      result[at].is_composed(outward[..start.distance], start.key, compose)
     }
   }
 
@@ -55,25 +69,15 @@ pub fn routes<K: Key + Copy + Owned, D: Copy, C: Copy + Owned, E>(
   var found: List<Route<K, C>?> = List.filled(starts.size, none)
   for distance, group in groups {
     invariant found.size == starts.size
-    invariant every key: K {
-      if distance <= outward.size and is_held(starts, outward, distance, key) {
-        route_of(by_key, key).is_right(outward[..distance], key, compose)
-      }
-    }
-
-    invariant every at, start in starts {
-      if found[at] is some(route) {
-        route.is_right(outward[..start.distance], start.key, compose)
-      }
-    }
+    invariant held_keys_are_right(by_key, starts, outward, distance)
+    invariant held_keys_are_composed(by_key, starts, outward, distance, compose)
+    invariant found_are_right(found, starts, outward)
+    invariant found_are_composed(found, starts, outward, compose)
 
     for at in group {
       invariant found.size == starts.size
-      invariant every n, start in starts {
-        if found[n] is some(route) {
-          route.is_right(outward[..start.distance], start.key, compose)
-        }
-      }
+      invariant found_are_right(found, starts, outward)
+      invariant found_are_composed(found, starts, outward, compose)
 
       found[at] = route_of(by_key, starts[at].key)
     }

@@ -38,3 +38,55 @@ spec fn is_carried_in<K: Key, D, C>(
   is_untouched = key != step.from and not (key == step.to and step.takes_over)
   takes_step or (is_untouched and is_held(starts, outward, distance + 1, key))
 }
+
+spec fn held_keys_are_right<K: Key + Copy + Owned, D: Copy, C: Copy + Owned>(
+  by_key: Map<K, Route<K, C>>,
+  starts: [Start<K>],
+  outward: [Step<K, D, C>],
+  distance: Int,
+) -> Bool {
+  every key: K {
+    if 0 <= distance <= outward.size and is_held(starts, outward, distance, key) {
+      route_of(by_key, key).is_right(outward[..distance], key)
+    }
+  }
+}
+
+spec fn found_are_right<K: Key + Copy + Owned, D: Copy, C: Copy + Owned>(
+  found: [Route<K, C>?],
+  starts: [Start<K>],
+  outward: [Step<K, D, C>],
+) -> Bool {
+  every at, start in starts {
+    if at < found.size and found[at] is some(route) and start.distance <= outward.size {
+      route.is_right(outward[..start.distance], start.key)
+    }
+  }
+}
+
+spec fn held_keys_are_composed<K: Key + Copy + Owned, D: Copy, C: Copy + Owned>(
+  by_key: Map<K, Route<K, C>>,
+  starts: [Start<K>],
+  outward: [Step<K, D, C>],
+  distance: Int,
+  compose: fn(C, C) -> C,
+) -> Bool {
+  every key: K {
+    if 0 <= distance <= outward.size and is_held(starts, outward, distance, key) {
+      route_of(by_key, key).is_composed(outward[..distance], key, compose)
+    }
+  }
+}
+
+spec fn found_are_composed<K: Key + Copy + Owned, D: Copy, C: Copy + Owned>(
+  found: [Route<K, C>?],
+  starts: [Start<K>],
+  outward: [Step<K, D, C>],
+  compose: fn(C, C) -> C,
+) -> Bool {
+  every at, start in starts {
+    if at < found.size and found[at] is some(route) and start.distance <= outward.size {
+      route.is_composed(outward[..start.distance], start.key, compose)
+    }
+  }
+}
