@@ -22,6 +22,14 @@ pub fn Adjustment.new_key<K: Copy, D, C>(self) -> K {
   }
 }
 
+// Whether it has no change that's beyond reversing, and isn't declared as a merge.
+pub spec fn Adjustment.can_be_undone<K: Key, D, C: Owned>(self, reverse: fn(C) -> C?) -> Bool {
+  if @move is :merged_into(key) and key != @key { return false }
+  change = @change else return true
+  if reverse(change) returns some(_) { return true }
+  false
+}
+
 // Whether one adjustment happens before another. Those with one date happen as they're listed.
 pub spec fn precedes<K, D: Ordered, C>(
   adjustments: [Adjustment<K, D, C>],

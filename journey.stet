@@ -24,6 +24,12 @@ pub spec fn fate<K: Key + Copy, D: Copy, C: Copy>(
   outward: [Step<K, D, C>],
   key: K,
 ) -> Fate<K, D, C> {
+  claim if result is :arrives(_, taken) {
+    every step in taken {
+      step.refusal is none and any met in outward { identical(met, step) }
+    }
+  }
+
   step = outward.last() else return :arrives(key, [])
   nearer = outward[..outward.size - 1]
   if key != step.from {

@@ -5,9 +5,9 @@
 
 pub module
 
-part proofs/restate
+part rules, proofs/restate
 
-import ./history
+import ./history { precedes }
 import ./journey { combined, is_between, way }
 import ./steps { Sides, Step }
 import ./sweep { Obstacle, Start }
@@ -66,6 +66,42 @@ pub fn as_of<K: Key + Copy + Owned, D: Ordered + Key + Copy, V: Copy + Owned, C:
     }
   }
 
+  // An item receives only adjustments between its date and the target, in order and once each.
+  claim if succeeds {
+    every done in result.restated {
+      is_in_order_between(done.adjustments.positions(), adjustments, items[done.item].date, target)
+    }
+  }
+
+  // An item that's already in the target's terms isn't stranded or changed.
+  claim if succeeds {
+    every stuck in result.stranded { not items[stuck.item].is_current(target, adjustments) }
+  }
+
+  claim if succeeds {
+    every done in result.restated {
+      item = items[done.item]
+      if item.is_current(target, adjustments) {
+        done.key == item.key and done.adjustments.positions().is_empty()
+      }
+    }
+  }
+
+  claim if succeeds {
+    every done in result.restated {
+      if done.adjustments.positions().is_empty() { identical(done.value, items[done.item].value) }
+    }
+  }
+
+  // No item is carried backward through an adjustment that can't be reversed.
+  claim if succeeds {
+    every done in result.restated {
+      if target < items[done.item].date {
+        every at in done.adjustments.positions() { adjustments[at].can_be_undone(reverse) }
+      }
+    }
+  }
+
   // No item is lost or repeated.
   claim if succeeds {
     every at in 0..items.size { result.times_listed(at) == 1 }
@@ -81,6 +117,10 @@ pub fn as_of<K: Key + Copy + Owned, D: Ordered + Key + Copy, V: Copy + Owned, C:
     invariant every done in answer.restated { done.is_right(target, items, sides) }
     invariant every done in answer.restated {
       done.has_right_value(target, items, sides, compose, apply)
+    }
+
+    invariant every done in answer.restated {
+      if done.adjustments.positions().is_empty() { identical(done.value, items[done.item].value) }
     }
 
     invariant every stuck in answer.stranded { stuck.is_right(target, items, sides) }
@@ -107,6 +147,26 @@ pub fn as_of<K: Key + Copy + Owned, D: Ordered + Key + Copy, V: Copy + Owned, C:
     }
   }
 
+  prove every done in answer.restated {
+    is_in_order_between(done.adjustments.positions(), adjustments, items[done.item].date, target)
+  } by {
+    walk_is_in_order(sides, adjustments, items[done.item], target)
+  }
+
+  prove every item in items {
+    if item.is_current(target, adjustments) { stays(way(sides, item.date, target), item.key) }
+  } by {
+    current_item_stays(sides, adjustments, item, target)
+  }
+
+  prove every done in answer.restated {
+    if target < items[done.item].date {
+      every at in done.adjustments.positions() { adjustments[at].can_be_undone(reverse) }
+    }
+  } by {
+    walk_back_is_allowed(sides, adjustments, items[done.item], target)
+  }
+
   answer
 }
 
@@ -129,47 +189,4 @@ fn Item.start<K: Copy, D: Ordered + Copy, V, C: Copy>(
   distance =
     outward.partition_point(step => @date < step.date <= target or target < step.date <= @date)
   Start { key: @key, distance }
-}
-
-// The claims of `as_of` are written in these terms.
-
-spec fn Restated.is_right<K: Key + Copy, V, D: Ordered + Copy, C: Copy>(
-  self,
-  target: D,
-  items: [Item<K, D, V>],
-  sides: Sides<K, D, C>,
-) -> Bool {
-  item = items.get(@item) else return false
-  :arrives(key, taken) = journey.fate(way(sides, item.date, target), item.key) else return false
-  @key == key and @adjustments.positions() == taken.map(step => step.adjustment)
-}
-
-spec fn Restated.has_right_value<K: Key + Copy, V: Copy + Owned, D: Ordered + Copy, C: Copy + Owned>(
-  self,
-  target: D,
-  items: [Item<K, D, V>],
-  sides: Sides<K, D, C>,
-  compose: fn(C, C) -> C,
-  apply: fn(V, C) -> V,
-) -> Bool {
-  item = items.get(@item) else return false
-  :arrives(_, taken) = journey.fate(way(sides, item.date, target), item.key) else return false
-  change = combined(taken, compose) else return identical(@value, item.value)
-  if apply(item.value, change) returns value { return identical(@value, value) }
-  false
-}
-
-spec fn Stranded.is_right<K: Key + Copy, D: Ordered + Copy, V, C: Copy>(
-  self,
-  target: D,
-  items: [Item<K, D, V>],
-  sides: Sides<K, D, C>,
-) -> Bool {
-  item = items.get(@item) else return false
-  :stops(step, reason) = journey.fate(way(sides, item.date, target), item.key) else return false
-  @adjustment == step.adjustment and @reason == reason
-}
-
-spec fn Restatement.times_listed(self, item: Int) -> Int {
-  @restated.count(done => done.item == item) + @stranded.count(stuck => stuck.item == item)
 }

@@ -25,11 +25,61 @@ pub data Step<K, D, C> {
 // The steps on each side of a target, starting with the nearest to it.
 pub data Sides<K, D, C> { past: List<Step<K, D, C>>, future: List<Step<K, D, C>> }
 
+// Whether each side has a step for each of its adjustments and no others, in order.
+pub spec fn Sides.are_for<K: Key + Copy, D: Ordered, C>(
+  self,
+  target: D,
+  adjustments: [Adjustment<K, D, C>],
+) -> Bool {
+  (every step in @past { step.date <= target and step.does(adjustments) })
+    and (every step in @future { step.date > target and step.undoes(adjustments) })
+    and (every at in 0..adjustments.size {
+      @past.any(step => step.adjustment == at) or @future.any(step => step.adjustment == at)
+    })
+    and (every j in 0..@past.size {
+      every i in 0..j {
+        precedes(adjustments, @past[j].adjustment, @past[i].adjustment)
+      }
+    })
+    and every j in 0..@future.size {
+      every i in 0..j {
+        precedes(adjustments, @future[i].adjustment, @future[j].adjustment)
+      }
+    }
+}
+
+spec fn Step.does<K: Key + Copy, D: Ordered, C>(self, adjustments: [Adjustment<K, D, C>]) -> Bool {
+  source = adjustments.get(@adjustment) else return false
+  @date == source.date
+    and @from == source.key
+    and @to == source.new_key()
+    and identical(@change, source.change)
+    and @refusal is none
+}
+
+spec fn Step.undoes<K: Key + Copy, D: Ordered, C>(
+  self,
+  adjustments: [Adjustment<K, D, C>],
+) -> Bool {
+  source = adjustments.get(@adjustment) else return false
+  @date == source.date and @from == source.new_key() and @to == source.key
+}
+
 pub fn around<K: Key + Copy, D: Ordered + Copy, C: Copy + Owned>(
   target: D,
   adjustments: [Adjustment<K, D, C>],
   reverse: fn(C) -> C?,
 ) -> Sides<K, D, C> {
+  claim result.are_for(target, adjustments)
+  claim every step in result.future {
+    if step.refusal is none { adjustments[step.adjustment].can_be_undone(reverse) }
+  }
+
+  claim every step in result.future {
+    change = adjustments[step.adjustment].change
+    identical(step.change, if change is some(done) { reverse(done) } else { none })
+  }
+
   order = history.oldest_first(adjustments)
   is_merge = history.merges(adjustments, order)
   Sides {

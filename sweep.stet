@@ -27,6 +27,7 @@ pub spec fn Route.is_right<K: Key + Copy + Owned, C: Copy + Owned, D: Copy>(
     :arrives(last_key, taken) => self is :open(arrival)
       and arrival.key == last_key
       and arrival.trail.positions() == taken.map(step => step.adjustment)
+      and (arrival.change is none or not taken.is_empty())
     :stops(step, reason) => self is :blocked(obstacle)
       and obstacle.adjustment == step.adjustment
       and obstacle.reason == reason
