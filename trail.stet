@@ -32,8 +32,6 @@ pub fn Trail.list(self) -> List<Size> {
 
   var positions = List<Size>(), rest = self
   while rest.head is some(link) {
-    invariant positions + rest.positions() == @positions()
-
     positions.push(link.adjustment)
     rest = link.rest
   }

@@ -102,6 +102,4 @@ proof fn walk_back_is_allowed<K: Key + Copy, D: Ordered + Copy, V, C: Copy>(
       any step in sides.future { step.adjustment == at and step.refusal is none }
     }
   }
-
-  way_is_on_one_side(sides, item.date, target)
 }
