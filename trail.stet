@@ -43,3 +43,7 @@ pub fn Trail.list(self) -> List<Size> {
 Trail is Equal {
   fn equals(self, other: Self) -> Bool { @list() == other.list() }
 }
+
+Trail is Shown {
+  fn text(self) -> Text { "{@list()}" }
+}

@@ -20,3 +20,5 @@ test "a very long trail can be compared and dropped" {
   positions = List.filled_by(300_000, at => Size(at))
   expect trail_of(positions) == trail_of(positions)
 }
+
+expect "{trail_of([3, 1])}" == "[3, 1]"

@@ -51,7 +51,7 @@ fn report(target: Date) {
   Console.print("In the terms of {target}:")
   for done in answer.restated {
     Console.print(
-      "  {describe(prices[done.item])} is {done.key} at {done.value}, by {done.adjustments.list()}"
+      "  {describe(prices[done.item])} is {done.key} at {done.value}, by {done.adjustments}"
     )
   }
 
