@@ -93,10 +93,11 @@ pub fn merges<K: Key + Copy, D: Ordered, C>(
   adjustments: [Adjustment<K, D, C>],
   order: [Size],
 ) -> List<Bool> {
-  proved require is_oldest_first(adjustments, order)
   claim result.size == adjustments.size
-  claim every n, at in order {
-    result[at] == joins(adjustments, order[..n], adjustments[at])
+  claim if is_oldest_first(adjustments, order) {
+    every n, at in order {
+      result[at] == joins(adjustments, order[..n], adjustments[at])
+    }
   }
 
   var is_merge = List.filled(adjustments.size, false), in_use = Set<K>()
@@ -105,8 +106,10 @@ pub fn merges<K: Key + Copy, D: Ordered, C>(
       in_use.has(key) == is_in_use(adjustments, order[..done], key)
     }
 
-    invariant every n in 0..done {
-      is_merge[order[n]] == joins(adjustments, order[..n], adjustments[order[n]])
+    invariant if is_oldest_first(adjustments, order) {
+      every n in 0..done {
+        is_merge[order[n]] == joins(adjustments, order[..n], adjustments[order[n]])
+      }
     }
 
     adjustment = adjustments[at]

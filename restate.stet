@@ -13,9 +13,8 @@ import ./steps { Sides, Step }
 import ./sweep { Obstacle, Start }
 import ./trail
 
-pub type Move<K> = history.Move<K>
-
 pub type Adjustment<K, D, C> = history.Adjustment<K, D, C>
+pub type Move<K> = history.Move<K>
 pub type Reason = steps.Reason
 pub type Trail = trail.Trail
 
@@ -33,7 +32,8 @@ pub data Restatement<K, V> { restated: List<Restated<K, V>>, stranded: List<Stra
 
 // Restates the items in the terms of the target date. Neither list has to be sorted.
 //
-// - `compose(first, second)` returns one change that does what the two do in that order.
+// - `compose(first, second)` returns one change that does what the two do in that order. It has to
+//   be associative.
 // - `apply(value, change)` returns the changed value.
 // - `reverse(change)` returns the change that undoes it, or none if there isn't one. If it's left
 //   out, no change can be reversed.
@@ -179,12 +179,13 @@ fn Item.start<K: Copy, D: Ordered + Copy, V, C: Copy>(
   outward: [Step<K, D, C>],
   target: D,
 ) -> Start<K> {
-  proved require leads_away(outward, target)
   claim identical(result.key, @key) and result.distance <= outward.size
-  claim identical(
-    outward[..result.distance],
-    outward.filter(step => is_between(step.date, @date, target)),
-  )
+  claim if leads_away(outward, target) {
+    identical(
+      outward[..result.distance],
+      outward.filter(step => is_between(step.date, @date, target)),
+    )
+  }
 
   distance =
     outward.partition_point(step => @date < step.date <= target or target < step.date <= @date)

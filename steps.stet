@@ -65,6 +65,7 @@ spec fn Step.undoes<K: Key + Copy, D: Ordered, C>(
   @date == source.date and @from == source.new_key() and @to == source.key
 }
 
+// Returns the steps on both sides of the target.
 pub fn around<K: Key + Copy, D: Ordered + Copy, C: Copy + Owned>(
   target: D,
   adjustments: [Adjustment<K, D, C>],
@@ -95,23 +96,30 @@ fn forward<K: Key + Copy, D: Ordered + Copy, C: Copy>(
   is_merge: [Bool],
   target: D,
 ) -> List<Step<K, D, C>> {
-  proved require is_oldest_first(adjustments, order), is_merge.size == adjustments.size
-  claim every step in result {
-    at = step.adjustment
-    at < adjustments.size
-      and adjustments[at].date <= target
-      and identical(step, doing(at, adjustments[at], is_merge[at]))
-  }
+  spec lists_agree = is_oldest_first(adjustments, order) and is_merge.size == adjustments.size
 
-  claim every at, adjustment in adjustments {
-    if adjustment.date <= target {
-      any step in result { step.adjustment == at }
+  claim if lists_agree {
+    every step in result {
+      at = step.adjustment
+      at < adjustments.size
+        and adjustments[at].date <= target
+        and identical(step, doing(at, adjustments[at], is_merge[at]))
     }
   }
 
-  claim every j in 0..result.size {
-    every i in 0..j {
-      precedes(adjustments, result[j].adjustment, result[i].adjustment)
+  claim if lists_agree {
+    every at, adjustment in adjustments {
+      if adjustment.date <= target {
+        any step in result { step.adjustment == at }
+      }
+    }
+  }
+
+  claim if lists_agree {
+    every j in 0..result.size {
+      every i in 0..j {
+        precedes(adjustments, result[j].adjustment, result[i].adjustment)
+      }
     }
   }
 
@@ -129,23 +137,30 @@ fn backward<K: Key + Copy, D: Ordered + Copy, C: Copy + Owned>(
   target: D,
   reverse: fn(C) -> C?,
 ) -> List<Step<K, D, C>> {
-  proved require is_oldest_first(adjustments, order), is_merge.size == adjustments.size
-  claim every step in result {
-    at = step.adjustment
-    at < adjustments.size
-      and adjustments[at].date > target
-      and identical(step, undoing(at, adjustments[at], is_merge[at], reverse))
-  }
+  spec lists_agree = is_oldest_first(adjustments, order) and is_merge.size == adjustments.size
 
-  claim every at, adjustment in adjustments {
-    if adjustment.date > target {
-      any step in result { step.adjustment == at }
+  claim if lists_agree {
+    every step in result {
+      at = step.adjustment
+      at < adjustments.size
+        and adjustments[at].date > target
+        and identical(step, undoing(at, adjustments[at], is_merge[at], reverse))
     }
   }
 
-  claim every j in 0..result.size {
-    every i in 0..j {
-      precedes(adjustments, result[i].adjustment, result[j].adjustment)
+  claim if lists_agree {
+    every at, adjustment in adjustments {
+      if adjustment.date > target {
+        any step in result { step.adjustment == at }
+      }
+    }
+  }
+
+  claim if lists_agree {
+    every j in 0..result.size {
+      every i in 0..j {
+        precedes(adjustments, result[i].adjustment, result[j].adjustment)
+      }
     }
   }
 

@@ -52,7 +52,7 @@ pub fn routes<K: Key + Copy + Owned, D: Copy, C: Copy + Owned, E>(
   outward: [Step<K, D, C>],
   compose: fn(C, C) -> C fails E,
 ) -> List<Route<K, C>> fails E {
-  proved require every start in starts { start.distance <= outward.size }
+  require every start in starts { start.distance <= outward.size }
   claim if succeeds { result.size == starts.size }
   claim if succeeds {
     every at, start in starts { result[at].is_right(outward[..start.distance], start.key) }
@@ -98,7 +98,7 @@ pub fn routes<K: Key + Copy + Owned, D: Copy, C: Copy + Owned, E>(
 
 // Returns the positions of the starts at each distance, from 0 to the farthest.
 fn by_distance<K>(starts: [Start<K>], farthest: Size) -> List<List<Size>> {
-  proved require every start in starts { start.distance <= farthest }
+  require every start in starts { start.distance <= farthest }
   claim result.size == farthest + 1 and are_grouped(starts, result)
 
   var groups = List.filled(farthest + 1, List<Size>())
@@ -113,31 +113,42 @@ fn needed_steps<K: Key + Copy, D, C>(
   groups: [List<Size>],
   outward: [Step<K, D, C>],
 ) -> List<Bool> {
-  proved require groups.size == outward.size + 1, are_grouped(starts, groups)
+  spec lists_agree = groups.size == outward.size + 1 and are_grouped(starts, groups)
+
   claim result.size == outward.size
-  claim every n, step in outward { result[n] == is_held(starts, outward, n + 1, step.from) }
+  claim if lists_agree {
+    every n, step in outward { result[n] == is_held(starts, outward, n + 1, step.from) }
+  }
 
   var is_needed = List.filled(outward.size, false), held = Set<K>()
   for distance, step in reverse outward {
-    invariant every key: K {
-      held.has(key) == is_carried_in(starts, outward, distance, key)
+    invariant if lists_agree {
+      every key: K {
+        held.has(key) == is_carried_in(starts, outward, distance, key)
+      }
     }
 
-    invariant every n in distance..outward.size {
-      is_needed[n] == is_held(starts, outward, n + 1, outward[n].from)
+    invariant if lists_agree {
+      every n in distance..outward.size {
+        is_needed[n] == is_held(starts, outward, n + 1, outward[n].from)
+      }
     }
 
     group = groups[distance + 1]
     spec carried_in = held
     for done, at in group {
-      invariant every key: K {
-        held.has(key) == (carried_in.has(key) or any n in 0..done { starts[group[n]].key == key })
+      invariant if lists_agree {
+        every key: K {
+          held.has(key) == (carried_in.has(key) or any n in 0..done { starts[group[n]].key == key })
+        }
       }
 
       held.add(starts[at].key)
     }
 
-    prove every key: K { held.has(key) == is_held(starts, outward, distance + 1, key) }
+    prove if lists_agree {
+      every key: K { held.has(key) == is_held(starts, outward, distance + 1, key) }
+    }
 
     is_needed[distance] = held.swap_remove(step.from)
     if step.takes_over { held.swap_remove(step.to) }
