@@ -11,10 +11,10 @@ pub spec fn Trail.positions(self) -> [Size] {
   [link.adjustment] + link.rest.positions()
 }
 
-pub fn Trail.empty() -> Trail { Trail {} }
+internal fn Trail.empty() -> Trail { Trail {} }
 
 // Returns the trail that starts with this adjustment and then follows self.
-pub fn Trail.preceded_by(self, adjustment: Size) -> Trail {
+internal fn Trail.preceded_by(self, adjustment: Size) -> Trail {
   claim result.positions() == [adjustment] + @positions()
 
   Trail { head: Frozen.of(Link { adjustment, rest: self }) }
