@@ -12,3 +12,8 @@
 3. An item that's already in the target's terms comes back unchanged.
 4. My item is never carried backward through an adjustment that can't be reversed.
 5. No item is lost or repeated: each is either restated, or listed with the adjustment that stopped it.
+
+## Other rules
+- A rename or a merge of a key to itself is no move at all.
+- A merge whose change also has no reverse strands an item as `:merged`.
+- `reverse` can't fail, and is asked about every change after the target, whether or not an item needs it.
