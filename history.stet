@@ -55,10 +55,14 @@ pub spec fn is_oldest_first<K, D: Ordered, C>(
 
 // Returns the adjustments' positions, oldest first.
 pub fn oldest_first<K, D: Ordered + Copy, C>(adjustments: [Adjustment<K, D, C>]) -> List<Size> {
+  claim every at in result { at < adjustments.size }
   claim is_oldest_first(adjustments, result)
 
   var positions = List.filled_by(adjustments.size, at => Size(at))
   positions.sort_by(at => adjustments[at].date)
+
+  // This is proved too, but only a test lets `steps.around` rely on it for any caller's `reverse`.
+  if not positions.all(at => at < adjustments.size) { never }
   positions
 }
 
@@ -93,6 +97,7 @@ pub fn merges<K: Key + Copy, D: Ordered, C>(
   adjustments: [Adjustment<K, D, C>],
   order: [Size],
 ) -> List<Bool> {
+  require every at in order { at < adjustments.size }
   claim result.size == adjustments.size
   claim if is_oldest_first(adjustments, order) {
     every n, at in order {

@@ -5,6 +5,9 @@
 
 pub module
 
+// So that a program with this line can call the package. It doesn't cover a caller's functions.
+must not panic
+
 part rules, proofs/restate
 
 import ./history { precedes }

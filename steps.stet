@@ -96,9 +96,11 @@ fn forward<K: Key + Copy, D: Ordered + Copy, C: Copy>(
   is_merge: [Bool],
   target: D,
 ) -> List<Step<K, D, C>> {
-  spec lists_agree = is_oldest_first(adjustments, order) and is_merge.size == adjustments.size
+  require is_merge.size == adjustments.size, every at in order { at < adjustments.size }
 
-  claim if lists_agree {
+  spec is_sorted = is_oldest_first(adjustments, order)
+
+  claim if is_sorted {
     every step in result {
       at = step.adjustment
       at < adjustments.size
@@ -107,7 +109,7 @@ fn forward<K: Key + Copy, D: Ordered + Copy, C: Copy>(
     }
   }
 
-  claim if lists_agree {
+  claim if is_sorted {
     every at, adjustment in adjustments {
       if adjustment.date <= target {
         any step in result { step.adjustment == at }
@@ -115,7 +117,7 @@ fn forward<K: Key + Copy, D: Ordered + Copy, C: Copy>(
     }
   }
 
-  claim if lists_agree {
+  claim if is_sorted {
     every j in 0..result.size {
       every i in 0..j {
         precedes(adjustments, result[j].adjustment, result[i].adjustment)
@@ -137,9 +139,11 @@ fn backward<K: Key + Copy, D: Ordered + Copy, C: Copy + Owned>(
   target: D,
   reverse: fn(C) -> C?,
 ) -> List<Step<K, D, C>> {
-  spec lists_agree = is_oldest_first(adjustments, order) and is_merge.size == adjustments.size
+  require is_merge.size == adjustments.size, every at in order { at < adjustments.size }
 
-  claim if lists_agree {
+  spec is_sorted = is_oldest_first(adjustments, order)
+
+  claim if is_sorted {
     every step in result {
       at = step.adjustment
       at < adjustments.size
@@ -148,7 +152,7 @@ fn backward<K: Key + Copy, D: Ordered + Copy, C: Copy + Owned>(
     }
   }
 
-  claim if lists_agree {
+  claim if is_sorted {
     every at, adjustment in adjustments {
       if adjustment.date > target {
         any step in result { step.adjustment == at }
@@ -156,7 +160,7 @@ fn backward<K: Key + Copy, D: Ordered + Copy, C: Copy + Owned>(
     }
   }
 
-  claim if lists_agree {
+  claim if is_sorted {
     every j in 0..result.size {
       every i in 0..j {
         precedes(adjustments, result[i].adjustment, result[j].adjustment)

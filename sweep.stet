@@ -67,22 +67,27 @@ pub fn routes<K: Key + Copy + Owned, D: Copy, C: Copy + Owned, E>(
   groups = by_distance(starts, outward.size)
   is_needed = needed_steps(starts, groups, outward)
   var by_key = Map<K, Route<K, C>>()
+
+  // A start's entry stays none if no step on its way touches its key.
   var found: List<Route<K, C>?> = List.filled(starts.size, none)
   for distance, group in groups {
     invariant found.size == starts.size
     invariant held_keys_are_right(by_key, starts, outward, distance)
     invariant held_keys_are_composed(by_key, starts, outward, distance, compose)
-    invariant found_are_right(found, starts, outward)
-    invariant found_are_composed(found, starts, outward, compose)
+    invariant found_are_right(found, starts, outward, distance)
+    invariant found_are_composed(found, starts, outward, distance, compose)
 
-    for at in group {
+    for done, at in group {
       invariant found.size == starts.size
-      invariant found_are_right(found, starts, outward)
-      invariant found_are_composed(found, starts, outward, compose)
+      invariant found_are_right(found, starts, outward, distance)
+      invariant found_are_composed(found, starts, outward, distance, compose)
+      invariant every n in 0..done { identical(found[group[n]], by_key.get(starts[group[n]].key)) }
 
-      found[at] = route_of(by_key, starts[at].key)
+      found[at] = by_key.get(starts[at].key)
     }
 
+    prove found_are_right(found, starts, outward, distance + 1)
+    prove found_are_composed(found, starts, outward, distance + 1, compose)
     step = outward.get(distance) else continue
     if is_needed[distance] {
       by_key[step.from] = extended(route_of(by_key, step.to), step, compose)
@@ -93,16 +98,24 @@ pub fn routes<K: Key + Copy + Owned, D: Copy, C: Copy + Owned, E>(
     }
   }
 
-  found.map(route => route else panic("every start is in a group"))
+  List.filled_by(starts.size, at => found[at] else untouched(starts[at].key))
 }
 
 // Returns the positions of the starts at each distance, from 0 to the farthest.
 fn by_distance<K>(starts: [Start<K>], farthest: Size) -> List<List<Size>> {
   require every start in starts { start.distance <= farthest }
-  claim result.size == farthest + 1 and are_grouped(starts, result)
+  claim result.size == farthest + 1
+  claim every group in result {
+    every at in group { at < starts.size }
+  }
+
+  claim are_grouped(starts, result)
 
   var groups = List.filled(farthest + 1, List<Size>())
   for at, start in starts { groups[start.distance].push(at) }
+
+  // This is proved too, but only a test lets `routes` rely on it for any caller's `compose`.
+  if not groups.all(group => group.all(at => at < starts.size)) { never }
   groups
 }
 
@@ -113,7 +126,12 @@ fn needed_steps<K: Key + Copy, D, C>(
   groups: [List<Size>],
   outward: [Step<K, D, C>],
 ) -> List<Bool> {
-  spec lists_agree = groups.size == outward.size + 1 and are_grouped(starts, groups)
+  require groups.size == outward.size + 1
+  require every group in groups {
+    every at in group { at < starts.size }
+  }
+
+  spec lists_agree = are_grouped(starts, groups)
 
   claim result.size == outward.size
   claim if lists_agree {
@@ -158,13 +176,15 @@ fn needed_steps<K: Key + Copy, D, C>(
   is_needed
 }
 
-// A key that no step has touched reaches the target as it is.
 fn route_of<K: Key + Copy + Owned, C: Copy + Owned>(
   by_key: Map<K, Route<K, C>>,
   key: K,
 ) -> Route<K, C> {
-  by_key.get(key) else :open(Frozen.of(Arrival { key }))
+  by_key.get(key) else untouched(key)
 }
+
+// A key that no step has touched reaches the target as it is.
+fn untouched<K: Copy + Owned, C: Owned>(key: K) -> Route<K, C> { :open(Frozen.of(Arrival { key })) }
 
 // Returns the route that takes this step and then follows `onward`.
 fn extended<K: Copy + Owned, D, C: Copy + Owned, E>(

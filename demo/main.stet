@@ -7,13 +7,17 @@ type Price = Decimal(2)
 // A fraction keeps a combined change exact, so that a price is rounded only once.
 data Factor { times: Int, over: Int }
 
+data TooLarge {}
+
 fn compose(first: Factor, second: Factor) -> Factor {
-  Factor { times: first.times * second.times, over: first.over * second.over }
+  Factor {
+    times: first.times.checked_mul(second.times) else fail TooLarge {},
+    over: first.over.checked_mul(second.over) else fail TooLarge {},
+  }
 }
 
 fn apply(price: Price, factor: Factor) -> Price {
-  cents = price.units.mul_div(factor.times, factor.over, :half_even)
-  Price.units(cents else panic("the shop's prices and factors are small"))
+  Price.units(price.units.mul_div(factor.times, factor.over, :half_even) else fail TooLarge {})
 }
 
 fn invert(factor: Factor) -> Factor? { Factor { times: factor.over, over: factor.times } }

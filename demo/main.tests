@@ -2,7 +2,7 @@ import system { FakeLog, FakeStdout }
 
 test "the shop's prices are restated both ways" {
   var stdout = FakeStdout.new()
-  with Console = edit stdout, Log = FakeLog.new() { main() }
+  with Console = edit stdout, Log = FakeLog.new() { expect main() == 0 }
   expect stdout.out.utf8_lossy() == """
     In the terms of 2026-01-01:
       tea at 2.00 in 2020 is T-100 at 3.20, by [0, 1, 2]

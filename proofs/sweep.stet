@@ -56,10 +56,11 @@ spec fn found_are_right<K: Key + Copy + Owned, D: Copy, C: Copy + Owned>(
   found: [Route<K, C>?],
   starts: [Start<K>],
   outward: [Step<K, D, C>],
+  distance: Int,
 ) -> Bool {
   every at, start in starts {
-    if at < found.size and found[at] is some(route) and start.distance <= outward.size {
-      route.is_right(outward[..start.distance], start.key)
+    if at < found.size and start.distance < distance and start.distance <= outward.size {
+      (found[at] else untouched<K, C>(start.key)).is_right(outward[..start.distance], start.key)
     }
   }
 }
@@ -82,11 +83,16 @@ spec fn found_are_composed<K: Key + Copy + Owned, D: Copy, C: Copy + Owned>(
   found: [Route<K, C>?],
   starts: [Start<K>],
   outward: [Step<K, D, C>],
+  distance: Int,
   compose: fn(C, C) -> C,
 ) -> Bool {
   every at, start in starts {
-    if at < found.size and found[at] is some(route) and start.distance <= outward.size {
-      route.is_composed(outward[..start.distance], start.key, compose)
+    if at < found.size and start.distance < distance and start.distance <= outward.size {
+      (found[at] else untouched<K, C>(start.key)).is_composed(
+        outward[..start.distance],
+        start.key,
+        compose,
+      )
     }
   }
 }

@@ -10,6 +10,10 @@ const many_keys = 100_000
 type Reading = Item<Int, Int, Int>
 type Shift = Adjustment<Int, Int, Int>
 
+data Overflow {}
+
+fn add(a: Int, b: Int) -> Int { a.checked_add(b) else fail Overflow {} }
+
 // There's one shift for each date, and each adds 1.
 fn check(
   title: Str,
@@ -25,7 +29,7 @@ fn check(
   rng.shuffle(edit shifts)
 
   began = Clock.monotonic()
-  answer = restate.as_of(target, items, shifts, (a, b) => a + b, (a, b) => a + b, shift => -shift)
+  answer = restate.as_of(target, items, shifts, add, add, shift => shift.checked_mul(-1))
   Console.print("{title}: {(Clock.monotonic() - began).ms()} ms")
   if answer.restated.map(done => done.value) != items.map(expected) { panic("a value is wrong") }
 }
