@@ -47,12 +47,18 @@ pub spec fn fate<K: Key + Copy, D: Copy, C: Copy>(
   }
 }
 
-// The changes of these steps composed in order, or none if they have no changes.
-pub spec fn combined<K, D, C: Copy + Owned>(taken: [Step<K, D, C>], compose: fn(C, C) -> C) -> C? {
-  step = try taken.first()
+// What some changes come to. There's `no_answer` if `compose` fails, panics or doesn't end.
+pub spec type Combined<C> = no_change | change(C) | no_answer
+
+// The changes of these steps composed in order.
+pub spec fn combined<K, D, C: Copy + Owned, E>(
+  taken: [Step<K, D, C>],
+  compose: fn(C, C) -> C fails E,
+) -> Combined<C> {
+  step = taken.first() else return :no_change
   rest = combined(taken[1..], compose)
   first = step.change else return rest
-  second = rest else return first
-  if compose(first, second) returns both { return both }
-  none  // A caller's `compose` may panic, but then there's no result to make a claim about.
+  if rest is :no_change { return :change(first) }
+  if rest is :change(second) and compose(first, second) returns both { return :change(both) }
+  :no_answer
 }

@@ -12,18 +12,22 @@ spec fn Restated.is_right<K: Key + Copy, V, D: Ordered + Copy, C: Copy>(
   @key == key and @adjustments.positions() == taken.map(step => step.adjustment)
 }
 
-spec fn Restated.has_right_value<K: Key + Copy, V: Copy + Owned, D: Ordered + Copy, C: Copy + Owned>(
+spec fn Restated.has_right_value<K: Key + Copy, V: Copy + Owned, D: Ordered + Copy, C: Copy + Owned, E>(
   self,
   target: D,
   items: [Item<K, D, V>],
   sides: Sides<K, D, C>,
-  compose: fn(C, C) -> C,
-  apply: fn(V, C) -> V,
+  compose: fn(C, C) -> C fails E,
+  apply: fn(V, C) -> V fails E,
 ) -> Bool {
   item = items.get(@item) else return false
   :arrives(_, taken) = journey.fate(way(sides, item.date, target), item.key) else return false
-  change = combined(taken, compose) else return identical(@value, item.value)
-  if apply(item.value, change) returns value { return identical(@value, value) }
+  total = combined(taken, compose)
+  if total is :no_change { return identical(@value, item.value) }
+  if total is :change(change) and apply(item.value, change) returns value {
+    return identical(@value, value)
+  }
+
   false
 }
 

@@ -35,15 +35,20 @@ pub spec fn Route.is_right<K: Key + Copy + Owned, C: Copy + Owned, D: Copy>(
 }
 
 // Whether it has that item's combined change. This is kept apart from `is_right`, since a claim
-// that names `compose` says nothing when that can fail.
-pub spec fn Route.is_composed<K: Key + Copy + Owned, C: Copy + Owned, D: Copy>(
+// that names `compose` says nothing when that has side effects.
+pub spec fn Route.is_composed<K: Key + Copy + Owned, C: Copy + Owned, D: Copy, E>(
   self,
   outward: [Step<K, D, C>],
   key: K,
-  compose: fn(C, C) -> C,
+  compose: fn(C, C) -> C fails E,
 ) -> Bool {
   :open(arrival) = self else return true
-  fate(outward, key) is :arrives(_, taken) and identical(arrival.change, combined(taken, compose))
+  :arrives(_, taken) = fate(outward, key) else return false
+  match combined(taken, compose) {
+    :no_change => arrival.change is none
+    :change(change) => identical(arrival.change, some(change))
+    :no_answer => false
+  }
 }
 
 // Returns each start's route. The steps begin with the nearest to the target.

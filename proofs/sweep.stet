@@ -65,12 +65,12 @@ spec fn found_are_right<K: Key + Copy + Owned, D: Copy, C: Copy + Owned>(
   }
 }
 
-spec fn held_keys_are_composed<K: Key + Copy + Owned, D: Copy, C: Copy + Owned>(
+spec fn held_keys_are_composed<K: Key + Copy + Owned, D: Copy, C: Copy + Owned, E>(
   by_key: Map<K, Route<K, C>>,
   starts: [Start<K>],
   outward: [Step<K, D, C>],
   distance: Int,
-  compose: fn(C, C) -> C,
+  compose: fn(C, C) -> C fails E,
 ) -> Bool {
   every key: K {
     if 0 <= distance <= outward.size and is_held(starts, outward, distance, key) {
@@ -79,12 +79,12 @@ spec fn held_keys_are_composed<K: Key + Copy + Owned, D: Copy, C: Copy + Owned>(
   }
 }
 
-spec fn found_are_composed<K: Key + Copy + Owned, D: Copy, C: Copy + Owned>(
+spec fn found_are_composed<K: Key + Copy + Owned, D: Copy, C: Copy + Owned, E>(
   found: [Route<K, C>?],
   starts: [Start<K>],
   outward: [Step<K, D, C>],
   distance: Int,
-  compose: fn(C, C) -> C,
+  compose: fn(C, C) -> C fails E,
 ) -> Bool {
   every at, start in starts {
     if at < found.size and start.distance < distance and start.distance <= outward.size {
