@@ -14,8 +14,18 @@ pub data Adjustment<K, D, C> {
 // followed backward. A merge is into a key that stands for other things too, so it can't.
 pub type Move<K> = stays | renamed_to(K) | merged_into(K)
 
+// The key that a move names, or else the adjustment's own. Claims use this and never `new_key`, so
+// that one slip can't change both them and the code.
+pub spec fn Adjustment.key_after<K: Copy, D, C>(self) -> K {
+  if @move is :renamed_to(name) { return name }
+  if @move is :merged_into(survivor) { return survivor }
+  @key
+}
+
 // Returns the key that's used from the adjustment's date on.
 pub fn Adjustment.new_key<K: Copy, D, C>(self) -> K {
+  claim identical(result, @key_after())
+
   match @move {
     :stays => @key
     :renamed_to(key) | :merged_into(key) => key
@@ -74,7 +84,7 @@ pub spec fn is_in_use<K: Key + Copy, D, C>(
 ) -> Bool {
   at = earlier.last() else return false
   latest = adjustments.get(at) else return false
-  key == latest.new_key()
+  key == latest.key_after()
     or (key != latest.key and is_in_use(adjustments, earlier[..earlier.size - 1], key))
 }
 

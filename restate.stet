@@ -174,7 +174,11 @@ pub fn as_of<K: Key + Copy + Owned, D: Ordered + Key + Copy, V: Copy + Owned, C:
 }
 
 // The default for `reverse`.
-pub fn no_reverse<C>(_change: C) -> C? { none }
+pub fn no_reverse<C>(_change: C) -> C? {
+  claim result is none
+
+  none
+}
 
 // Places an item among one side's steps. An item on the other side has none of them to take.
 fn Item.start<K: Copy, D: Ordered + Copy, V, C: Copy>(

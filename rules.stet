@@ -87,7 +87,7 @@ spec fn Item.is_current<K: Key + Copy, D: Ordered, V, C>(
 ) -> Bool {
   every adjustment in adjustments {
     if is_between(adjustment.date, @date, target) {
-      adjustment.key != @key and adjustment.new_key() != @key
+      adjustment.key != @key and adjustment.key_after() != @key
     }
   }
 }

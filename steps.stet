@@ -52,7 +52,7 @@ spec fn Step.does<K: Key + Copy, D: Ordered, C>(self, adjustments: [Adjustment<K
   source = adjustments.get(@adjustment) else return false
   @date == source.date
     and @from == source.key
-    and @to == source.new_key()
+    and @to == source.key_after()
     and identical(@change, source.change)
     and @refusal is none
 }
@@ -62,7 +62,7 @@ spec fn Step.undoes<K: Key + Copy, D: Ordered, C>(
   adjustments: [Adjustment<K, D, C>],
 ) -> Bool {
   source = adjustments.get(@adjustment) else return false
-  @date == source.date and @from == source.new_key() and @to == source.key
+  @date == source.date and @from == source.key_after() and @to == source.key
 }
 
 // Returns the steps on both sides of the target.
