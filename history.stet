@@ -1,4 +1,5 @@
 // The caller's adjustments, and the order that they happened in.
+part proofs/history
 
 // Something that happened to a key.
 pub data Adjustment<K, D, C> {
@@ -76,28 +77,33 @@ pub fn oldest_first<K, D: Ordered + Copy, C>(adjustments: [Adjustment<K, D, C>])
   positions
 }
 
-// Whether the last of these adjustments that names a key leaves something under it.
-pub spec fn is_in_use<K: Key + Copy, D, C>(
+// Whether an adjustment before this one left something under a key, and none has moved it since.
+pub spec fn is_in_use<K: Key + Copy, D: Ordered, C>(
   adjustments: [Adjustment<K, D, C>],
-  earlier: [Size],
+  at: Int,
   key: K,
 ) -> Bool {
-  at = earlier.last() else return false
-  latest = adjustments.get(at) else return false
-  key == latest.key_after()
-    or (key != latest.key and is_in_use(adjustments, earlier[..earlier.size - 1], key))
+  any used, adjustment in adjustments {
+    adjustment.key_after() == key
+      and precedes(adjustments, used, at)
+      and every since, later in adjustments {
+        if precedes(adjustments, used, since) and precedes(adjustments, since, at) {
+          later.key != key or later.key_after() == key
+        }
+      }
+  }
 }
 
 // Whether an adjustment joins its key to another. A rename counts if earlier adjustments left its
 // new key in use, since following that back would credit the whole to one of its parts.
-pub spec fn joins<K: Key + Copy, D, C>(
+pub spec fn joins<K: Key + Copy, D: Ordered, C>(
   adjustments: [Adjustment<K, D, C>],
-  earlier: [Size],
-  adjustment: Adjustment<K, D, C>,
+  at: Int,
 ) -> Bool {
+  adjustment = adjustments.get(at) else return false
   match adjustment.move {
     :stays => false
-    :renamed_to(key) => key != adjustment.key and is_in_use(adjustments, earlier, key)
+    :renamed_to(key) => key != adjustment.key and is_in_use(adjustments, at, key)
     :merged_into(key) => key != adjustment.key
   }
 }
@@ -110,25 +116,22 @@ pub fn merges<K: Key + Copy, D: Ordered, C>(
   require every at in order { at < adjustments.size }
   claim result.size == adjustments.size
   claim if is_oldest_first(adjustments, order) {
-    every n, at in order {
-      result[at] == joins(adjustments, order[..n], adjustments[at])
-    }
+    every at in 0..adjustments.size { result[at] == joins(adjustments, at) }
   }
 
   var is_merge = List.filled(adjustments.size, false), in_use = Set<K>()
   for done, at in order {
     invariant every key: K {
-      in_use.has(key) == is_in_use(adjustments, order[..done], key)
+      in_use.has(key) == is_left_in_use(adjustments, order[..done], key)
     }
 
     invariant if is_oldest_first(adjustments, order) {
-      every n in 0..done {
-        is_merge[order[n]] == joins(adjustments, order[..n], adjustments[order[n]])
-      }
+      every n in 0..done { is_merge[order[n]] == joins(adjustments, order[n]) }
     }
 
     adjustment = adjustments[at]
     new_key = adjustment.new_key()
+    proof if is_oldest_first(adjustments, order) { uses_agree(adjustments, order, done, new_key) }
     is_move = new_key != adjustment.key
     is_merge[at] = is_move and (adjustment.move is :merged_into(_) or in_use.has(new_key))
     if is_move { in_use.swap_remove(adjustment.key) }

@@ -1,6 +1,6 @@
 // Turns the adjustments on each side of the target into steps toward it. After that, the past and
 // the future are treated alike.
-import ./history { Adjustment, is_oldest_first, precedes }
+import ./history { Adjustment, is_oldest_first, joins, precedes }
 
 // Why an item can't be carried across an adjustment.
 pub table Reason | description: Str {
@@ -55,6 +55,7 @@ spec fn Step.does<K: Key + Copy, D: Ordered, C>(self, adjustments: [Adjustment<K
     and @to == source.key_after()
     and identical(@change, source.change)
     and @refusal is none
+    and @takes_over == not joins(adjustments, @adjustment)
 }
 
 spec fn Step.undoes<K: Key + Copy, D: Ordered, C>(
@@ -62,7 +63,7 @@ spec fn Step.undoes<K: Key + Copy, D: Ordered, C>(
   adjustments: [Adjustment<K, D, C>],
 ) -> Bool {
   source = adjustments.get(@adjustment) else return false
-  @date == source.date and @from == source.key_after() and @to == source.key
+  @date == source.date and @from == source.key_after() and @to == source.key and @takes_over
 }
 
 // Returns the steps on both sides of the target.
@@ -74,6 +75,18 @@ pub fn around<K: Key + Copy, D: Ordered + Copy, C: Copy + Owned>(
   claim result.are_for(target, adjustments)
   claim every step in result.future {
     if step.refusal is none { adjustments[step.adjustment].can_be_undone(reverse) }
+  }
+
+  claim every step in result.future {
+    adjustment = adjustments[step.adjustment]
+    step.refusal
+      == if joins(adjustments, step.adjustment) {
+        some(Reason.merged)
+      } else if adjustment.change is not none and step.change is none {
+        some(Reason.irreversible)
+      } else {
+        none
+      }
   }
 
   claim every step in result.future {
