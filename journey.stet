@@ -1,64 +1,152 @@
-// Defines the right answer for one item, by walking it to the target a step at a time. Only claims
-// use this, and it shares no logic with the sweep.
-import ./steps { Reason, Sides, Step }
+// Defines the right answer for one item, by walking it across the caller's adjustments one at a
+// time. Only claims use this, and it calls none of the code that they judge.
+import ./history { Adjustment, joins, precedes }
+import ./steps { Reason }
 
-// An item arrives under a key, having taken some steps, or else it stops at a step.
-pub spec type Fate<K, D, C> = arrives(K, List<Step<K, D, C>>) | stops(Step<K, D, C>, Reason)
+// An item arrives under a key, having received some adjustments and their changes, or else it stops
+// at an adjustment.
+pub spec type Fate<K, C> = arrives(K, List<Int>, List<C>) | stops(Int, Reason)
+
+// What one adjustment does to an item that comes to it.
+pub spec type Effect<K, C> = nothing | carries(K, C?) | bars(Reason)
+
+// The fate of an item that has this key and date.
+pub spec fn fate<K: Key + Copy, D: Ordered + Copy, C: Copy + Owned>(
+  adjustments: [Adjustment<K, D, C>],
+  key: K,
+  start: D,
+  target: D,
+  reverse: fn(C) -> C?,
+) -> Fate<K, C> {
+  walk(adjustments, way(adjustments, start, target), start <= target, key, reverse)
+}
 
 // Whether an adjustment's date falls between an item's and the target, on either side.
 pub spec fn is_between<D: Ordered>(date: D, start: D, target: D) -> Bool {
   (date <= start) != (date <= target)
 }
 
-// The steps that an item with this date meets, starting with the nearest to the target.
-pub spec fn way<K: Copy, D: Ordered + Copy, C: Copy>(
-  sides: Sides<K, D, C>,
+pub spec fn is_met_first<K, D: Ordered, C>(
+  adjustments: [Adjustment<K, D, C>],
+  is_forward: Bool,
+  first: Int,
+  second: Int,
+) -> Bool {
+  if is_forward {
+    precedes(adjustments, first, second)
+  } else {
+    precedes(adjustments, second, first)
+  }
+}
+
+pub spec fn is_in_order<K, D: Ordered, C>(
+  adjustments: [Adjustment<K, D, C>],
+  is_forward: Bool,
+  positions: [Int],
+) -> Bool {
+  every j in 0..positions.size {
+    every i in 0..j {
+      is_met_first(adjustments, is_forward, positions[i], positions[j])
+    }
+  }
+}
+
+// The positions of the adjustments that an item with this date meets, in the order that it does.
+pub spec fn way<K, D: Ordered + Copy, C>(
+  adjustments: [Adjustment<K, D, C>],
   start: D,
   target: D,
-) -> [Step<K, D, C>] {
-  (sides.past + sides.future).filter(step => is_between(step.date, start, target))
+) -> [Int] {
+  claim every at in result {
+    0 <= at < adjustments.size and is_between(adjustments[at].date, start, target)
+  }
+
+  claim every at, adjustment in adjustments {
+    if is_between(adjustment.date, start, target) { result.has(at) }
+  }
+
+  claim is_in_order(adjustments, start <= target, result)
+
+  between =
+    range_list(0, adjustments.size).filter(at => is_between(adjustments[at].date, start, target))
+  in_order(adjustments, start <= target, between)
 }
 
-// The fate of an item that has this key, and meets these steps from the last to the first.
-pub spec fn fate<K: Key + Copy, D: Copy, C: Copy>(
-  outward: [Step<K, D, C>],
+spec fn in_order<K, D: Ordered, C>(
+  adjustments: [Adjustment<K, D, C>],
+  is_forward: Bool,
+  positions: [Int],
+) -> [Int] {
+  require every at in positions { 0 <= at < adjustments.size }
+  claim every at in result { positions.has(at) }
+  claim every at in positions { result.has(at) }
+  claim is_in_order(adjustments, is_forward, result)
+
+  at = positions.first() else return []
+  others = in_order(adjustments, is_forward, positions[1..])
+  earlier = others.filter(other => is_met_first(adjustments, is_forward, other, at))
+  later = others.filter(other => is_met_first(adjustments, is_forward, at, other))
+  prove is_in_order(adjustments, is_forward, earlier)
+    and is_in_order(adjustments, is_forward, later)
+  prove every first in earlier {
+    every second in later { is_met_first(adjustments, is_forward, first, second) }
+  }
+
+  earlier + [at] + later
+}
+
+// The fate of an item that has this key, and these adjustments ahead of it.
+pub spec fn walk<K: Key + Copy, D: Ordered, C: Copy + Owned>(
+  adjustments: [Adjustment<K, D, C>],
+  ahead: [Int],
+  is_forward: Bool,
   key: K,
-) -> Fate<K, D, C> {
-  claim if result is :arrives(_, taken) {
-    every step in taken {
-      step.refusal is none and any met in outward { identical(met, step) }
-    }
-  }
-
-  step = outward.last() else return :arrives(key, [])
-  nearer = outward[..outward.size - 1]
-  if key != step.from {
-    return if key == step.to and step.takes_over {
-      :stops(step, :key_reused)
-    } else {
-      fate(nearer, key)
-    }
-  }
-
-  if step.refusal is some(reason) { return :stops(step, reason) }
-  match fate(nearer, step.to) {
-    :arrives(last_key, taken) => :arrives(last_key, [step] + taken)
-    :stops(later, reason) => :stops(later, reason)
+  reverse: fn(C) -> C?,
+) -> Fate<K, C> {
+  at = ahead.first() else return :arrives(key, [], [])
+  match effect(adjustments, at, is_forward, key, reverse) {
+    :nothing => walk(adjustments, ahead[1..], is_forward, key, reverse)
+    :carries(next_key, change) =>
+      walk(adjustments, ahead[1..], is_forward, next_key, reverse).preceded_by(at, change)
+    :bars(reason) => :stops(at, reason)
   }
 }
 
-// What some changes come to. There's `no_answer` if `compose` fails, panics or doesn't end.
-pub spec type Combined<C> = no_change | change(C) | no_answer
+pub spec fn effect<K: Key + Copy, D: Ordered, C: Copy + Owned>(
+  adjustments: [Adjustment<K, D, C>],
+  at: Int,
+  is_forward: Bool,
+  key: K,
+  reverse: fn(C) -> C?,
+) -> Effect<K, C> {
+  adjustment = adjustments.get(at) else return :nothing
+  if is_forward {
+    if key == adjustment.key { return :carries(adjustment.key_after(), adjustment.change) }
+    if key == adjustment.key_after() and not joins(adjustments, at) { return :bars(:key_reused) }
+  } else if key == adjustment.key_after() {
+    if joins(adjustments, at) { return :bars(:merged) }
+    change = adjustment.change else return :carries(adjustment.key, none)
+    if reverse(change) returns some(undone) { return :carries(adjustment.key, undone) }
+    return :bars(:irreversible)
+  } else if key == adjustment.key {
+    return :bars(:key_reused)
+  }
 
-// The changes of these steps composed in order.
-pub spec fn combined<K, D, C: Copy + Owned, E>(
-  taken: [Step<K, D, C>],
-  compose: fn(C, C) -> C fails E,
-) -> Combined<C> {
-  step = taken.first() else return :no_change
-  rest = combined(taken[1..], compose)
-  first = step.change else return rest
-  if rest is :no_change { return :change(first) }
-  if rest is :change(second) and compose(first, second) returns both { return :change(both) }
-  :no_answer
+  :nothing
+}
+
+// The fate of an item that first receives this adjustment, and then has self's.
+pub spec fn Fate.preceded_by<K: Copy, C: Copy>(self, at: Int, change: C?) -> Fate<K, C> {
+  :arrives(key, received, changes) = self else return self
+  :arrives(key, [at] + received, if change is some(first) { [first] + changes } else { changes })
+}
+
+// These changes composed in order. It's none if there aren't any, or if `compose` fails, panics or
+// doesn't end.
+pub spec fn combined<C: Copy + Owned, E>(changes: [C], compose: fn(C, C) -> C fails E) -> C? {
+  first = try changes.first()
+  if changes.size == 1 { return first }
+  rest = try combined(changes[1..], compose)
+  if compose(first, rest) returns both { return both }
+  none
 }

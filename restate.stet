@@ -10,8 +10,8 @@ must not panic
 
 part rules, proofs/restate
 
-import ./history { precedes }
-import ./journey { combined, is_between, way }
+import ./history
+import ./journey { Fate, combined, effect, is_between, is_in_order, is_met_first, walk, way }
 import ./steps { Sides, Step }
 import ./sweep { Obstacle, Start }
 import ./trail
@@ -51,21 +51,25 @@ pub fn as_of<K: Key + Copy + Owned, D: Ordered + Key + Copy, V: Copy + Owned, C:
   apply: fn(V, C) -> V fails E,
   reverse: fn(C) -> C? = no_reverse,
 ) -> Restatement<K, V> fails E {
-  spec all_steps = steps.around(target, adjustments, reverse)
-
   // Each item ends up as it would by walking to the target, one adjustment at a time.
   claim if succeeds {
-    every done in result.restated { done.is_right(target, items, all_steps) }
+    every done in result.restated {
+      done.item < items.size and done.is_right(items[done.item].fate(target, adjustments, reverse))
+    }
   }
 
   claim if succeeds {
-    every stuck in result.stranded { stuck.is_right(target, items, all_steps) }
+    every stuck in result.stranded {
+      stuck.item < items.size
+        and stuck.is_right(items[stuck.item].fate(target, adjustments, reverse))
+    }
   }
 
   // Its value gets the changes on that walk, composed in order.
   claim if succeeds {
     every done in result.restated {
-      done.has_right_value(target, items, all_steps, compose, apply)
+      item = items[done.item]
+      done.has_right_value(item.value, item.fate(target, adjustments, reverse), compose, apply)
     }
   }
 
@@ -117,24 +121,38 @@ pub fn as_of<K: Key + Copy + Owned, D: Ordered + Key + Copy, V: Copy + Owned, C:
 
   var answer = Restatement<K, V> { restated: [], stranded: [] }
   for at, item in items {
-    invariant every done in answer.restated { done.is_right(target, items, sides) }
     invariant every done in answer.restated {
-      done.has_right_value(target, items, sides, compose, apply)
+      done.item < at and done.is_right(items[done.item].fate(target, adjustments, reverse))
+    }
+
+    invariant every done in answer.restated {
+      earlier = items[done.item]
+      done.has_right_value(
+        earlier.value,
+        earlier.fate(target, adjustments, reverse),
+        compose,
+        apply,
+      )
     }
 
     invariant every done in answer.restated {
       if done.adjustments.positions().is_empty() { identical(done.value, items[done.item].value) }
     }
 
-    invariant every stuck in answer.stranded { stuck.is_right(target, items, sides) }
+    invariant every stuck in answer.stranded {
+      stuck.item < at and stuck.is_right(items[stuck.item].fate(target, adjustments, reverse))
+    }
+
     invariant every n in 0..items.size {
       answer.times_listed(n) == if n < at { 1 } else { 0 }
     }
 
     route = if item.date <= target { from_past[at] } else { from_future[at] }
-    proof way_is_on_one_side(sides, item.date, target)
-    prove route.is_right(way(sides, item.date, target), item.key)
-    prove route.is_composed(way(sides, item.date, target), item.key, compose)
+    spec met =
+      steps_between(if item.date <= target { sides.past } else { sides.future }, item.date, target)
+    prove route.is_right(met, item.key)
+    prove route.is_composed(met, item.key, compose)
+    proof steps_match_way(sides, adjustments, item, target, reverse)
     match route {
       :open(arrival) => {
         value = if arrival.change is some(change) { apply(item.value, change) } else { item.value }
@@ -148,26 +166,6 @@ pub fn as_of<K: Key + Copy + Owned, D: Ordered + Key + Copy, V: Copy + Owned, C:
       :blocked(Obstacle { adjustment, reason }) =>
         answer.stranded.push(Stranded { item: at, adjustment, reason })
     }
-  }
-
-  prove every done in answer.restated {
-    is_in_order_between(done.adjustments.positions(), adjustments, items[done.item].date, target)
-  } by {
-    walk_is_in_order(sides, adjustments, items[done.item], target)
-  }
-
-  prove every item in items {
-    if item.is_current(target, adjustments) { stays(way(sides, item.date, target), item.key) }
-  } by {
-    current_item_stays(sides, adjustments, item, target)
-  }
-
-  prove every done in answer.restated {
-    if target < items[done.item].date {
-      every at in done.adjustments.positions() { adjustments[at].can_be_undone(reverse) }
-    }
-  } by {
-    walk_back_is_allowed(sides, adjustments, items[done.item], target)
   }
 
   answer
@@ -188,10 +186,7 @@ fn Item.start<K: Copy, D: Ordered + Copy, V, C: Copy>(
 ) -> Start<K> {
   claim identical(result.key, @key) and result.distance <= outward.size
   claim if leads_away(outward, target) {
-    identical(
-      outward[..result.distance],
-      outward.filter(step => is_between(step.date, @date, target)),
-    )
+    identical(outward[..result.distance], steps_between(outward, @date, target))
   }
 
   distance =

@@ -1,6 +1,7 @@
 // Turns the adjustments on each side of the target into steps toward it. After that, the past and
 // the future are treated alike.
 import ./history { Adjustment, is_oldest_first, joins, precedes }
+import ./journey { Fate }
 
 // Why an item can't be carried across an adjustment.
 pub table Reason | description: Str {
@@ -25,6 +26,24 @@ pub data Step<K, D, C> {
 // The steps on each side of a target, starting with the nearest to it.
 pub data Sides<K, D, C> { past: List<Step<K, D, C>>, future: List<Step<K, D, C>> }
 
+// The fate of an item that has this key, and meets these steps from the last to the first.
+pub spec fn fate<K: Key + Copy, D, C: Copy>(outward: [Step<K, D, C>], key: K) -> Fate<K, C> {
+  claim if result is :arrives(_, received, changes) { changes.size <= received.size }
+
+  step = outward.last() else return :arrives(key, [], [])
+  nearer = outward[..outward.size - 1]
+  if key == step.from {
+    if step.refusal is some(reason) { return :stops(step.adjustment, reason) }
+    return fate(nearer, step.to).preceded_by(step.adjustment, step.change)
+  }
+
+  if key == step.to and step.takes_over {
+    :stops(step.adjustment, :key_reused)
+  } else {
+    fate(nearer, key)
+  }
+}
+
 // Whether each side has a step for each of its adjustments and no others, in order.
 pub spec fn Sides.are_for<K: Key + Copy, D: Ordered, C>(
   self,
@@ -48,9 +67,12 @@ pub spec fn Sides.are_for<K: Key + Copy, D: Ordered, C>(
     }
 }
 
-spec fn Step.does<K: Key + Copy, D: Ordered, C>(self, adjustments: [Adjustment<K, D, C>]) -> Bool {
+pub spec fn Step.does<K: Key + Copy, D: Ordered, C>(
+  self,
+  adjustments: [Adjustment<K, D, C>],
+) -> Bool {
   source = adjustments.get(@adjustment) else return false
-  @date == source.date
+  identical(@date, source.date)
     and @from == source.key
     and @to == source.key_after()
     and identical(@change, source.change)
@@ -58,12 +80,32 @@ spec fn Step.does<K: Key + Copy, D: Ordered, C>(self, adjustments: [Adjustment<K
     and @takes_over == not joins(adjustments, @adjustment)
 }
 
-spec fn Step.undoes<K: Key + Copy, D: Ordered, C>(
+pub spec fn Step.undoes<K: Key + Copy, D: Ordered, C>(
   self,
   adjustments: [Adjustment<K, D, C>],
 ) -> Bool {
   source = adjustments.get(@adjustment) else return false
-  @date == source.date and @from == source.key_after() and @to == source.key and @takes_over
+  identical(@date, source.date)
+    and @from == source.key_after()
+    and @to == source.key
+    and @takes_over
+}
+
+// Whether it has its adjustment's change reversed, and refuses an item only for cause. This is kept
+// apart from `undoes`, since a claim that names `reverse` says nothing when that has side effects.
+pub spec fn Step.reverses<K: Key + Copy, D: Ordered, C: Copy + Owned>(
+  self,
+  adjustments: [Adjustment<K, D, C>],
+  reverse: fn(C) -> C?,
+) -> Bool {
+  source = adjustments.get(@adjustment) else return false
+  if joins(adjustments, @adjustment) { return @refusal == :merged }
+  change = source.change else return @refusal is none and @change is none
+  if reverse(change) returns some(undone) {
+    return @refusal is none and identical(@change, some(undone))
+  }
+
+  @refusal == :irreversible
 }
 
 // Returns the steps on both sides of the target.
@@ -73,26 +115,7 @@ pub fn around<K: Key + Copy, D: Ordered + Copy, C: Copy + Owned>(
   reverse: fn(C) -> C?,
 ) -> Sides<K, D, C> {
   claim result.are_for(target, adjustments)
-  claim every step in result.future {
-    if step.refusal is none { adjustments[step.adjustment].can_be_undone(reverse) }
-  }
-
-  claim every step in result.future {
-    adjustment = adjustments[step.adjustment]
-    step.refusal
-      == if joins(adjustments, step.adjustment) {
-        some(Reason.merged)
-      } else if adjustment.change is not none and step.change is none {
-        some(Reason.irreversible)
-      } else {
-        none
-      }
-  }
-
-  claim every step in result.future {
-    change = adjustments[step.adjustment].change
-    identical(step.change, if change is some(done) { reverse(done) } else { none })
-  }
+  claim every step in result.future { step.reverses(adjustments, reverse) }
 
   order = history.oldest_first(adjustments)
   is_merge = history.merges(adjustments, order)

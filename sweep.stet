@@ -1,8 +1,8 @@
 // Sweeps outward from the target, and keeps for each key the route from there to the target.
 part proofs/sweep
 
-import ./journey { combined, fate }
-import ./steps { Reason, Step }
+import ./journey { combined }
+import ./steps { Reason, Step, fate }
 import ./trail { Trail }
 
 // Where an item sets out: under this key, with this many steps between it and the target.
@@ -24,13 +24,12 @@ pub spec fn Route.is_right<K: Key + Copy + Owned, C: Copy + Owned, D: Copy>(
   key: K,
 ) -> Bool {
   match fate(outward, key) {
-    :arrives(last_key, taken) => self is :open(arrival)
+    :arrives(last_key, received, changes) => self is :open(arrival)
       and arrival.key == last_key
-      and arrival.trail.positions() == taken.map(step => step.adjustment)
-      and (arrival.change is none or not taken.is_empty())
-    :stops(step, reason) => self is :blocked(obstacle)
-      and obstacle.adjustment == step.adjustment
-      and obstacle.reason == reason
+      and arrival.trail.positions() == received
+      and (arrival.change is none) == changes.is_empty()
+    :stops(at, reason) =>
+      self is :blocked(obstacle) and obstacle.adjustment == at and obstacle.reason == reason
   }
 }
 
@@ -43,12 +42,8 @@ pub spec fn Route.is_composed<K: Key + Copy + Owned, C: Copy + Owned, D: Copy, E
   compose: fn(C, C) -> C fails E,
 ) -> Bool {
   :open(arrival) = self else return true
-  :arrives(_, taken) = fate(outward, key) else return false
-  match combined(taken, compose) {
-    :no_change => arrival.change is none
-    :change(change) => identical(arrival.change, some(change))
-    :no_answer => false
-  }
+  fate(outward, key) is :arrives(_, _, changes)
+    and identical(arrival.change, combined(changes, compose))
 }
 
 // Returns each start's route. The steps begin with the nearest to the target.

@@ -9,97 +9,206 @@ spec fn leads_away<K, D: Ordered, C>(outward: [Step<K, D, C>], target: D) -> Boo
   }
 }
 
-proof fn way_is_on_one_side<K: Copy, D: Ordered + Copy, C: Copy>(
-  sides: Sides<K, D, C>,
+spec fn steps_between<K: Copy, D: Ordered + Copy, C: Copy>(
+  outward: [Step<K, D, C>],
   start: D,
   target: D,
-) {
-  require every step in sides.past { step.date <= target }
-  require every step in sides.future { step.date > target }
-
-  spec side = if start <= target { sides.past } else { sides.future }
-  claim identical(
-    way(sides, start, target),
-    side.filter(step => is_between(step.date, start, target)),
-  )
+) -> [Step<K, D, C>] {
+  outward.filter(step => is_between(step.date, start, target))
 }
 
-spec fn stays<K: Key + Copy, D: Copy, C: Copy>(outward: [Step<K, D, C>], key: K) -> Bool {
-  journey.fate(outward, key) is :arrives(last_key, taken) and last_key == key and taken.is_empty()
-}
-
-proof fn untouched_key_stays<K: Key + Copy, D: Copy, C: Copy>(outward: [Step<K, D, C>], key: K) {
-  require every step in outward { step.from != key and step.to != key }
-  claim stays(outward, key)
-}
-
-proof fn current_item_stays<K: Key + Copy, D: Ordered + Copy, V, C: Copy>(
-  sides: Sides<K, D, C>,
-  adjustments: [Adjustment<K, D, C>],
-  item: Item<K, D, V>,
-  target: D,
-) {
-  require sides.are_for(target, adjustments), item.is_current(target, adjustments)
-  claim stays(way(sides, item.date, target), item.key)
-
-  untouched_key_stays(way(sides, item.date, target), item.key)
-}
-
-proof fn taken_keeps_order<K: Key + Copy, D: Ordered + Copy, C: Copy>(
-  outward: [Step<K, D, C>],
-  key: K,
+// Some adjustments have only one order.
+proof fn order_is_unique<K, D: Ordered, C>(
   adjustments: [Adjustment<K, D, C>],
   is_forward: Bool,
+  left: [Int],
+  right: [Int],
 ) {
-  require every j in 0..outward.size {
-    every i in 0..j {
-      is_met_first(adjustments, is_forward, outward[j].adjustment, outward[i].adjustment)
+  require is_in_order(adjustments, is_forward, left), is_in_order(adjustments, is_forward, right)
+  require every at in left { right.has(at) }, every at in right { left.has(at) }
+  claim left == right
+
+  if left.size > 0 and right.size > 0 {
+    prove left[0] == right[0]
+    order_is_unique(adjustments, is_forward, left[1..], right[1..])
+  }
+}
+
+proof fn steps_match_walk<K: Key + Copy, D: Ordered + Copy, C: Copy + Owned>(
+  outward: [Step<K, D, C>],
+  adjustments: [Adjustment<K, D, C>],
+  ahead: [Int],
+  is_forward: Bool,
+  key: K,
+  reverse: fn(C) -> C?,
+) {
+  require ahead.size == outward.size
+  require every n, step in outward { step.adjustment == ahead[ahead.size - 1 - n] }
+  require every step in outward {
+    if is_forward {
+      step.does(adjustments)
+    } else {
+      step.undoes(adjustments) and step.reverses(adjustments, reverse)
     }
   }
 
-  claim if journey.fate(outward, key) is :arrives(_, taken) {
-    every j in 0..taken.size {
-      every i in 0..j {
-        is_met_first(adjustments, is_forward, taken[i].adjustment, taken[j].adjustment)
-      }
-    }
-  }
+  claim identical(steps.fate(outward, key), walk(adjustments, ahead, is_forward, key, reverse))
 
   if outward.last() is some(step) {
-    taken_keeps_order(
+    next_key = if key == step.from { step.to } else { key }
+    steps_match_walk(
       outward[..outward.size - 1],
-      if key == step.from { step.to } else { key },
       adjustments,
+      ahead[1..],
       is_forward,
+      next_key,
+      reverse,
     )
   }
 }
 
-proof fn walk_is_in_order<K: Key + Copy, D: Ordered + Copy, V, C: Copy>(
-  sides: Sides<K, D, C>,
+// An item meets a step for each adjustment on its way, and no others.
+proof fn steps_are_on_way<K: Copy, D: Ordered + Copy, C: Copy>(
+  side: [Step<K, D, C>],
   adjustments: [Adjustment<K, D, C>],
-  item: Item<K, D, V>,
+  start: D,
   target: D,
 ) {
-  require sides.are_for(target, adjustments)
-  claim if journey.fate(way(sides, item.date, target), item.key) is :arrives(_, taken) {
-    is_in_order_between(taken.map(step => step.adjustment), adjustments, item.date, target)
+  spec met = steps_between(side, start, target)
+  spec ahead = way(adjustments, start, target)
+
+  require every step in side {
+    step.adjustment < adjustments.size and identical(step.date, adjustments[step.adjustment].date)
   }
 
-  way_is_on_one_side(sides, item.date, target)
-  taken_keeps_order(way(sides, item.date, target), item.key, adjustments, item.date <= target)
-}
-
-proof fn walk_back_is_allowed<K: Key + Copy, D: Ordered + Copy, V, C: Copy>(
-  sides: Sides<K, D, C>,
-  adjustments: [Adjustment<K, D, C>],
-  item: Item<K, D, V>,
-  target: D,
-) {
-  require sides.are_for(target, adjustments), target < item.date
-  claim if journey.fate(way(sides, item.date, target), item.key) is :arrives(_, taken) {
-    every at in taken.map(step => step.adjustment) {
-      any step in sides.future { step.adjustment == at and step.refusal is none }
+  require every at in ahead { side.any(step => step.adjustment == at) }
+  require every j in 0..side.size {
+    every i in 0..j {
+      is_met_first(adjustments, start <= target, side[j].adjustment, side[i].adjustment)
     }
   }
+
+  claim met.reversed().map(step => Int(step.adjustment)) == ahead
+
+  positions = met.reversed().map(step => Int(step.adjustment))
+  prove every j in 0..met.size {
+    every i in 0..j {
+      is_met_first(adjustments, start <= target, met[j].adjustment, met[i].adjustment)
+    }
+  }
+
+  prove is_in_order(adjustments, start <= target, positions)
+  prove every step in side {
+    if ahead.has(step.adjustment) { met.any(other => other.adjustment == step.adjustment) }
+  }
+
+  prove every at in ahead { met.any(step => step.adjustment == at) }
+  order_is_unique(adjustments, start <= target, positions, ahead)
+}
+
+// Taking the steps between an item and the target is the same as walking across the adjustments.
+proof fn steps_match_way<K: Key + Copy, D: Ordered + Copy, V, C: Copy + Owned>(
+  sides: Sides<K, D, C>,
+  adjustments: [Adjustment<K, D, C>],
+  item: Item<K, D, V>,
+  target: D,
+  reverse: fn(C) -> C?,
+) {
+  spec is_forward = item.date <= target
+  spec side = if is_forward { sides.past } else { sides.future }
+  spec met = steps_between(side, item.date, target)
+
+  require sides.are_for(target, adjustments)
+
+  claim if every step in sides.future { step.reverses(adjustments, reverse) } {
+    identical(steps.fate(met, item.key), item.fate(target, adjustments, reverse))
+  }
+
+  ahead = way(adjustments, item.date, target)
+  prove every at in ahead { (adjustments[at].date <= target) == is_forward }
+  steps_are_on_way(side, adjustments, item.date, target)
+  if every step in sides.future { step.reverses(adjustments, reverse) } {
+    steps_match_walk(met, adjustments, ahead, is_forward, item.key, reverse)
+  }
+}
+
+proof fn untouched_key_stays<K: Key + Copy, D: Ordered, C: Copy + Owned>(
+  adjustments: [Adjustment<K, D, C>],
+  ahead: [Int],
+  is_forward: Bool,
+  key: K,
+  reverse: fn(C) -> C?,
+) {
+  require every at in ahead {
+    adjustments.get(at) is some(adjustment)
+      and adjustment.key != key
+      and adjustment.key_after() != key
+  }
+
+  claim identical(walk(adjustments, ahead, is_forward, key, reverse), :arrives(key, [], []))
+}
+
+proof fn received_keep_order<K: Key + Copy, D: Ordered, C: Copy + Owned>(
+  adjustments: [Adjustment<K, D, C>],
+  ahead: [Int],
+  is_forward: Bool,
+  key: K,
+  reverse: fn(C) -> C?,
+) {
+  require is_in_order(adjustments, is_forward, ahead)
+  claim if walk(adjustments, ahead, is_forward, key, reverse) is :arrives(_, received, _) {
+    is_in_order(adjustments, is_forward, received) and every at in received { ahead.has(at) }
+  }
+
+  if ahead.first() is some(at) {
+    next_key = if effect(adjustments, at, is_forward, key, reverse) is :carries(next, _) {
+      next
+    } else {
+      key
+    }
+
+    received_keep_order(adjustments, ahead[1..], is_forward, next_key, reverse)
+  }
+}
+
+proof fn walk_back_is_allowed<K: Key + Copy, D: Ordered, C: Copy + Owned>(
+  adjustments: [Adjustment<K, D, C>],
+  ahead: [Int],
+  key: K,
+  reverse: fn(C) -> C?,
+) {
+  claim if walk(adjustments, ahead, false, key, reverse) is :arrives(_, received, _) {
+    every at in received {
+      adjustments.get(at) is some(adjustment) and adjustment.can_be_undone(reverse)
+    }
+  }
+}
+
+// What follows from the walk for one item, in the terms of rules.stet.
+proof fn fate_keeps_rules<K: Key + Copy, D: Ordered + Copy, V, C: Copy + Owned>(
+  item: Item<K, D, V>,
+  target: D,
+  adjustments: [Adjustment<K, D, C>],
+  reverse: fn(C) -> C?,
+) {
+  spec fate = item.fate(target, adjustments, reverse)
+
+  about item.fate(target, adjustments, reverse)
+  claim if item.is_current(target, adjustments) { identical(fate, :arrives(item.key, [], [])) }
+  claim if fate is :arrives(_, received, _) {
+    is_in_order_between(received, adjustments, item.date, target)
+  }
+
+  claim if target < item.date and fate is :arrives(_, received, _) {
+    every at in received { adjustments[at].can_be_undone(reverse) }
+  }
+
+  ahead = way(adjustments, item.date, target)
+  is_forward = item.date <= target
+  if item.is_current(target, adjustments) {
+    untouched_key_stays(adjustments, ahead, is_forward, item.key, reverse)
+  }
+
+  received_keep_order(adjustments, ahead, is_forward, item.key, reverse)
+  walk_back_is_allowed(adjustments, ahead, item.key, reverse)
 }
