@@ -10,7 +10,7 @@ must not panic
 
 part rules, proofs/restate
 
-import ./history
+import ./history { joins }
 import ./journey { Fate, combined, effect, is_between, is_in_order, is_met_first, walk, way }
 import ./steps { Sides, Step }
 import ./sweep { Obstacle, Start }
@@ -80,6 +80,41 @@ pub fn as_of<K: Key + Copy + Owned, D: Ordered + Key + Copy, V: Copy + Owned, C:
     }
   }
 
+  // Its key changes only as the adjustments that it received say.
+  claim if succeeds {
+    every done in result.restated {
+      items[done.item].is_led_to(done.key, target, adjustments, done.adjustments.positions())
+    }
+  }
+
+  // Two things that had different keys on one date never share a key, unless one was merged.
+  claim if succeeds {
+    every one in result.restated {
+      every other in result.restated {
+        if one.key == other.key and items[one.item].is_apart_from(items[other.item]) {
+          has_merge(adjustments, one.adjustments.positions())
+            or has_merge(adjustments, other.adjustments.positions())
+        }
+      }
+    }
+  } by {
+    items_stay_apart(items[one.item], items[other.item], target, adjustments, reverse)
+  }
+
+  // An item is only stranded by an adjustment on its way, and for a reason that's true of that.
+  claim if succeeds {
+    every stuck in result.stranded {
+      can_strand(
+        adjustments,
+        stuck.adjustment,
+        stuck.reason,
+        items[stuck.item].date,
+        target,
+        reverse,
+      )
+    }
+  }
+
   // An item that's already in the target's terms isn't stranded or changed.
   claim if succeeds {
     every stuck in result.stranded { not items[stuck.item].is_current(target, adjustments) }
@@ -104,7 +139,9 @@ pub fn as_of<K: Key + Copy + Owned, D: Ordered + Key + Copy, V: Copy + Owned, C:
   claim if succeeds {
     every done in result.restated {
       if target < items[done.item].date {
-        every at in done.adjustments.positions() { adjustments[at].can_be_undone(reverse) }
+        every at in done.adjustments.positions() {
+          adjustments[at].can_be_undone(reverse) and not joins(adjustments, at)
+        }
       }
     }
   }

@@ -53,6 +53,69 @@ spec fn is_in_order_between<K, D: Ordered, C>(
   }) and is_in_order(adjustments, start <= target, received)
 }
 
+// Whether each of these adjustments is to the key that the last one left the item with, and they
+// end at this key.
+spec fn Item.is_led_to<K: Key + Copy, D: Ordered, V, C>(
+  self,
+  last_key: K,
+  target: D,
+  adjustments: [Adjustment<K, D, C>],
+  received: [Int],
+) -> Bool {
+  if @date <= target {
+    leads(adjustments, received, @key, last_key)
+  } else {
+    leads(adjustments, received.reversed(), last_key, @key)
+  }
+}
+
+spec fn leads<K: Key + Copy, D, C>(
+  adjustments: [Adjustment<K, D, C>],
+  chain: [Int],
+  old_key: K,
+  new_key: K,
+) -> Bool {
+  if chain.is_empty() { return old_key == new_key }
+  (every at in chain { 0 <= at < adjustments.size })
+    and adjustments[chain[0]].key == old_key
+    and (every n in 1..chain.size {
+      adjustments[chain[n]].key == adjustments[chain[n - 1]].key_after()
+    })
+    and adjustments[chain[chain.size - 1]].key_after() == new_key
+}
+
+spec fn Item.is_apart_from<K: Key, D: Ordered, V>(self, other: Item<K, D, V>) -> Bool {
+  identical(@date, other.date) and @key != other.key
+}
+
+spec fn has_merge<K: Key + Copy, D: Ordered, C>(
+  adjustments: [Adjustment<K, D, C>],
+  received: [Int],
+) -> Bool {
+  any at in received { joins(adjustments, at) }
+}
+
+// Whether this adjustment could stop an item with this date, for this reason.
+spec fn can_strand<K: Key + Copy, D: Ordered, C: Owned>(
+  adjustments: [Adjustment<K, D, C>],
+  at: Int,
+  reason: Reason,
+  start: D,
+  target: D,
+  reverse: fn(C) -> C?,
+) -> Bool {
+  adjustment = adjustments.get(at) else return false
+  is_ahead = start < adjustment.date <= target
+  is_behind = target < adjustment.date <= start
+  match reason {
+    :irreversible =>
+      is_behind and not adjustment.can_be_undone(reverse) and not joins(adjustments, at)
+    :merged => is_behind and joins(adjustments, at)
+    :key_reused => adjustment.key_after() != adjustment.key
+      and (is_behind or (is_ahead and not joins(adjustments, at)))
+  }
+}
+
 // Whether no adjustment between the item's date and the target names its key.
 spec fn Item.is_current<K: Key + Copy, D: Ordered, V, C>(
   self,

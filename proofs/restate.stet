@@ -148,6 +148,21 @@ proof fn untouched_key_stays<K: Key + Copy, D: Ordered, C: Copy + Owned>(
   claim identical(walk(adjustments, ahead, is_forward, key, reverse), :arrives(key, [], []))
 }
 
+// The key that an item has once it's past an adjustment.
+spec fn key_past<K: Key + Copy, D: Ordered, C: Copy + Owned>(
+  adjustments: [Adjustment<K, D, C>],
+  at: Int,
+  is_forward: Bool,
+  key: K,
+  reverse: fn(C) -> C?,
+) -> K {
+  if effect(adjustments, at, is_forward, key, reverse) is :carries(next_key, _) {
+    next_key
+  } else {
+    key
+  }
+}
+
 proof fn received_keep_order<K: Key + Copy, D: Ordered, C: Copy + Owned>(
   adjustments: [Adjustment<K, D, C>],
   ahead: [Int],
@@ -161,12 +176,7 @@ proof fn received_keep_order<K: Key + Copy, D: Ordered, C: Copy + Owned>(
   }
 
   if ahead.first() is some(at) {
-    next_key = if effect(adjustments, at, is_forward, key, reverse) is :carries(next, _) {
-      next
-    } else {
-      key
-    }
-
+    next_key = key_past(adjustments, at, is_forward, key, reverse)
     received_keep_order(adjustments, ahead[1..], is_forward, next_key, reverse)
   }
 }
@@ -179,9 +189,119 @@ proof fn walk_back_is_allowed<K: Key + Copy, D: Ordered, C: Copy + Owned>(
 ) {
   claim if walk(adjustments, ahead, false, key, reverse) is :arrives(_, received, _) {
     every at in received {
-      adjustments.get(at) is some(adjustment) and adjustment.can_be_undone(reverse)
+      adjustments.get(at) is some(adjustment)
+        and adjustment.can_be_undone(reverse)
+        and not joins(adjustments, at)
     }
   }
+}
+
+proof fn walk_follows_moves<K: Key + Copy, D: Ordered, C: Copy + Owned>(
+  adjustments: [Adjustment<K, D, C>],
+  ahead: [Int],
+  is_forward: Bool,
+  key: K,
+  reverse: fn(C) -> C?,
+) {
+  claim if walk(adjustments, ahead, is_forward, key, reverse) is :arrives(last_key, received, _) {
+    if is_forward {
+      leads(adjustments, received, key, last_key)
+    } else {
+      leads(adjustments, received.reversed(), last_key, key)
+    }
+  }
+
+  if ahead.first() is some(at) {
+    walk_follows_moves(
+      adjustments,
+      ahead[1..],
+      is_forward,
+      key_past(adjustments, at, is_forward, key, reverse),
+      reverse,
+    )
+  }
+}
+
+proof fn walk_stops_for_cause<K: Key + Copy, D: Ordered, C: Copy + Owned>(
+  adjustments: [Adjustment<K, D, C>],
+  ahead: [Int],
+  start: D,
+  target: D,
+  key: K,
+  reverse: fn(C) -> C?,
+) {
+  require every at in ahead {
+    0 <= at < adjustments.size and is_between(adjustments[at].date, start, target)
+  }
+
+  claim if walk(adjustments, ahead, start <= target, key, reverse) is :stops(at, reason) {
+    can_strand(adjustments, at, reason, start, target, reverse)
+  }
+
+  if ahead.first() is some(at) {
+    walk_stops_for_cause(
+      adjustments,
+      ahead[1..],
+      start,
+      target,
+      key_past(adjustments, at, start <= target, key, reverse),
+      reverse,
+    )
+  }
+}
+
+proof fn keys_stay_apart<K: Key + Copy, D: Ordered, C: Copy + Owned>(
+  adjustments: [Adjustment<K, D, C>],
+  ahead: [Int],
+  is_forward: Bool,
+  one: K,
+  other: K,
+  reverse: fn(C) -> C?,
+) {
+  claim if one != other
+      and walk(adjustments, ahead, is_forward, one, reverse) is :arrives(one_key, one_received, _)
+      and walk(adjustments, ahead, is_forward, other, reverse)
+        is :arrives(other_key, other_received, _) {
+    one_key != other_key
+      or has_merge(adjustments, one_received)
+      or has_merge(adjustments, other_received)
+  }
+
+  if ahead.first() is some(at) {
+    keys_stay_apart(
+      adjustments,
+      ahead[1..],
+      is_forward,
+      key_past(adjustments, at, is_forward, one, reverse),
+      key_past(adjustments, at, is_forward, other, reverse),
+      reverse,
+    )
+  }
+}
+
+proof fn items_stay_apart<K: Key + Copy, D: Ordered + Copy, V, C: Copy + Owned>(
+  one: Item<K, D, V>,
+  other: Item<K, D, V>,
+  target: D,
+  adjustments: [Adjustment<K, D, C>],
+  reverse: fn(C) -> C?,
+) {
+  claim if one.is_apart_from(other)
+      and one.fate(target, adjustments, reverse) is :arrives(one_key, one_received, _)
+      and other.fate(target, adjustments, reverse) is :arrives(other_key, other_received, _) {
+    one_key != other_key
+      or has_merge(adjustments, one_received)
+      or has_merge(adjustments, other_received)
+  }
+
+  keys_stay_apart(
+    adjustments,
+    way(adjustments, one.date, target),
+    one.date <= target,
+    one.key,
+    other.key,
+    reverse,
+  )
 }
 
 // What follows from the walk for one item, in the terms of rules.stet.
@@ -200,7 +320,14 @@ proof fn fate_keeps_rules<K: Key + Copy, D: Ordered + Copy, V, C: Copy + Owned>(
   }
 
   claim if target < item.date and fate is :arrives(_, received, _) {
-    every at in received { adjustments[at].can_be_undone(reverse) }
+    every at in received {
+      adjustments[at].can_be_undone(reverse) and not joins(adjustments, at)
+    }
+  }
+
+  claim if fate is :arrives(key, received, _) { item.is_led_to(key, target, adjustments, received) }
+  claim if fate is :stops(at, reason) {
+    can_strand(adjustments, at, reason, item.date, target, reverse)
   }
 
   ahead = way(adjustments, item.date, target)
@@ -211,4 +338,6 @@ proof fn fate_keeps_rules<K: Key + Copy, D: Ordered + Copy, V, C: Copy + Owned>(
 
   received_keep_order(adjustments, ahead, is_forward, item.key, reverse)
   walk_back_is_allowed(adjustments, ahead, item.key, reverse)
+  walk_follows_moves(adjustments, ahead, is_forward, item.key, reverse)
+  walk_stops_for_cause(adjustments, ahead, item.date, target, item.key, reverse)
 }
