@@ -150,3 +150,8 @@ pub spec fn combined<C: Copy + Owned, E>(changes: [C], compose: fn(C, C) -> C fa
   if compose(first, rest) returns both { return both }
   none
 }
+
+// Whether the item arrives, but with changes that `compose` can't combine.
+pub spec fn Fate.defeats<K, C: Copy + Owned, E>(self, compose: fn(C, C) -> C fails E) -> Bool {
+  self is :arrives(_, _, changes) and not changes.is_empty() and combined(changes, compose) is none
+}

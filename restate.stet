@@ -73,6 +73,13 @@ pub fn as_of<K: Key + Copy + Owned, D: Ordered + Key + Copy, V: Copy + Owned, C:
     }
   }
 
+  // The call only fails if some item could be carried, but its value can't be worked out.
+  claim if fails {
+    any item in items {
+      item.has_no_value(item.fate(target, adjustments, reverse), compose, apply)
+    }
+  }
+
   // An item receives only adjustments between its date and the target, in order and once each.
   claim if succeeds {
     every done in result.restated {
@@ -152,6 +159,15 @@ pub fn as_of<K: Key + Copy + Owned, D: Ordered + Key + Copy, V: Copy + Owned, C:
   }
 
   sides = steps.around(target, adjustments, reverse)
+  prove every item in items {
+    identical(
+      steps.fate(item.steps_in(sides, target), item.key),
+      item.fate(target, adjustments, reverse),
+    )
+  } by {
+    steps_match_way(sides, adjustments, item, target, reverse)
+  }
+
   from_past = sweep.routes(items.map(item => item.start(sides.past, target)), sides.past, compose)
   from_future =
     sweep.routes(items.map(item => item.start(sides.future, target)), sides.future, compose)
@@ -185,11 +201,8 @@ pub fn as_of<K: Key + Copy + Owned, D: Ordered + Key + Copy, V: Copy + Owned, C:
     }
 
     route = if item.date <= target { from_past[at] } else { from_future[at] }
-    spec met =
-      steps_between(if item.date <= target { sides.past } else { sides.future }, item.date, target)
-    prove route.is_right(met, item.key)
-    prove route.is_composed(met, item.key, compose)
-    proof steps_match_way(sides, adjustments, item, target, reverse)
+    prove route.is_right(item.steps_in(sides, target), item.key)
+    prove route.is_composed(item.steps_in(sides, target), item.key, compose)
     match route {
       :open(arrival) => {
         value = if arrival.change is some(change) { apply(item.value, change) } else { item.value }

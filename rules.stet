@@ -30,6 +30,17 @@ spec fn Restated.has_right_value<K, V: Copy + Owned, C: Copy + Owned, E>(
   false
 }
 
+spec fn Item.has_no_value<K, D, V: Copy + Owned, C: Copy + Owned, E>(
+  self,
+  fate: Fate<K, C>,
+  compose: fn(C, C) -> C fails E,
+  apply: fn(V, C) -> V fails E,
+) -> Bool {
+  :arrives(_, _, changes) = fate else return false
+  if combined(changes, compose) is some(change) and apply(@value, change) returns _ { return false }
+  not changes.is_empty()
+}
+
 spec fn Stranded.is_right<K, C>(self, fate: Fate<K, C>) -> Bool {
   fate is :stops(at, reason) and @adjustment == at and @reason == reason
 }

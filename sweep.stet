@@ -64,6 +64,10 @@ pub fn routes<K: Key + Copy + Owned, D: Copy, C: Copy + Owned, E>(
     }
   }
 
+  claim if fails {
+    any start in starts { fate(outward[..start.distance], start.key).defeats(compose) }
+  }
+
   groups = by_distance(starts, outward.size)
   is_needed = needed_steps(starts, groups, outward)
   var by_key = Map<K, Route<K, C>>()
@@ -90,6 +94,7 @@ pub fn routes<K: Key + Copy + Owned, D: Copy, C: Copy + Owned, E>(
     prove found_are_composed(found, starts, outward, distance + 1, compose)
     step = outward.get(distance) else continue
     if is_needed[distance] {
+      proof defeat_reaches_a_start(starts, outward, distance + 1, step.from, compose)
       by_key[step.from] = extended(route_of(by_key, step.to), step, compose)
     }
 

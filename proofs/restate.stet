@@ -17,6 +17,14 @@ spec fn steps_between<K: Copy, D: Ordered + Copy, C: Copy>(
   outward.filter(step => is_between(step.date, start, target))
 }
 
+spec fn Item.steps_in<K: Copy, D: Ordered + Copy, V, C: Copy>(
+  self,
+  sides: Sides<K, D, C>,
+  target: D,
+) -> [Step<K, D, C>] {
+  steps_between(if @date <= target { sides.past } else { sides.future }, @date, target)
+}
+
 // Some adjustments have only one order.
 proof fn order_is_unique<K, D: Ordered, C>(
   adjustments: [Adjustment<K, D, C>],
@@ -116,7 +124,7 @@ proof fn steps_match_way<K: Key + Copy, D: Ordered + Copy, V, C: Copy + Owned>(
 ) {
   spec is_forward = item.date <= target
   spec side = if is_forward { sides.past } else { sides.future }
-  spec met = steps_between(side, item.date, target)
+  spec met = item.steps_in(sides, target)
 
   require sides.are_for(target, adjustments)
 

@@ -96,3 +96,24 @@ spec fn found_are_composed<K: Key + Copy + Owned, D: Copy, C: Copy + Owned, E>(
     }
   }
 }
+
+// If the changes from a key that's held can't be composed, nor can those of the item that holds it.
+proof fn defeat_reaches_a_start<K: Key + Copy, D: Copy, C: Copy + Owned, E>(
+  starts: [Start<K>],
+  outward: [Step<K, D, C>],
+  distance: Int,
+  key: K,
+  compose: fn(C, C) -> C fails E,
+) {
+  require 0 <= distance <= outward.size, every start in starts { start.distance <= outward.size }
+  decreases outward.size - distance
+  claim if is_held(starts, outward, distance, key)
+      and fate(outward[..distance], key).defeats(compose) {
+    any start in starts { fate(outward[..start.distance], start.key).defeats(compose) }
+  }
+
+  if outward.get(distance) is some(step) {
+    defeat_reaches_a_start(starts, outward, distance + 1, key, compose)
+    defeat_reaches_a_start(starts, outward, distance + 1, step.from, compose)
+  }
+}
