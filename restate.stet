@@ -158,6 +158,9 @@ pub fn as_of<K: Key + Copy + Owned, D: Ordered + Key + Copy, V: Copy + Owned, C:
     every at in 0..items.size { result.times_listed(at) == 1 }
   }
 
+  claim if succeeds { result.keeps_order() }
+  claim terminates
+
   sides = steps.around(target, adjustments, reverse)
   prove every item in items {
     identical(
@@ -196,6 +199,7 @@ pub fn as_of<K: Key + Copy + Owned, D: Ordered + Key + Copy, V: Copy + Owned, C:
       stuck.item < at and stuck.is_right(items[stuck.item].fate(target, adjustments, reverse))
     }
 
+    invariant answer.keeps_order()
     invariant every n in 0..items.size {
       answer.times_listed(n) == if n < at { 1 } else { 0 }
     }

@@ -49,6 +49,11 @@ spec fn Restatement.times_listed(self, item: Int) -> Int {
   @restated.count(done => done.item == item) + @stranded.count(stuck => stuck.item == item)
 }
 
+spec fn Restatement.keeps_order(self) -> Bool {
+  (every n in 1..@restated.size { @restated[n - 1].item < @restated[n].item })
+    and every n in 1..@stranded.size { @stranded[n - 1].item < @stranded[n].item }
+}
+
 // The rest don't speak of the walk, so they'd expose a mistake that the sweep and journey.stet
 // shared.
 

@@ -29,6 +29,7 @@ pub fn Trail.is_empty(self) -> Bool {
 // Returns the positions in the order that the item received them.
 pub fn Trail.list(self) -> List<Size> {
   claim result == @positions()
+  claim terminates
 
   var positions = List<Size>(), rest = self
   while rest.head is some(link) {
@@ -41,7 +42,11 @@ pub fn Trail.list(self) -> List<Size> {
 
 // The built-in comparison would recurse once for each link, and a long trail would fill the stack.
 Trail is Equal {
-  fn equals(self, other: Self) -> Bool { @list() == other.list() }
+  fn equals(self, other: Self) -> Bool {
+    claim result == (@positions() == other.positions())
+
+    @list() == other.list()
+  }
 }
 
 Trail is Shown {
