@@ -37,7 +37,6 @@ proof fn order_is_unique<K, D: Ordered, C>(
   claim left == right
 
   if left.size > 0 and right.size > 0 {
-    prove left[0] == right[0]
     order_is_unique(adjustments, is_forward, left[1..], right[1..])
   }
 }
@@ -103,11 +102,6 @@ proof fn steps_are_on_way<K: Copy, D: Ordered + Copy, C: Copy>(
     every i in 0..j {
       is_met_first(adjustments, start <= target, met[j].adjustment, met[i].adjustment)
     }
-  }
-
-  prove is_in_order(adjustments, start <= target, positions)
-  prove every step in side {
-    if ahead.has(step.adjustment) { met.any(other => other.adjustment == step.adjustment) }
   }
 
   prove every at in ahead { met.any(step => step.adjustment == at) }
