@@ -11,7 +11,8 @@
 2. My item follows its key through renames and merges, and never ends up under a key that means something else.
 3. An item that's already in the target's terms comes back unchanged.
 4. My item is never carried backward through an adjustment that can't be reversed.
-5. No item is lost or repeated: each is either restated, or listed with the adjustment that stopped it.
+5. No item is lost or repeated: each is either restated, or listed with the adjustment that stopped it. Only those that can't be carried are listed.
+6. My call ends, and only fails or panics if one of my own functions does.
 
 ## Other rules
 - A rename or a merge of a key to itself is no move at all.

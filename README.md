@@ -75,20 +75,32 @@ A restated item has its new `key` and `value`, and the `adjustments` that it rec
 For n items and adjustments, a call takes O(n log n) time and O(n) memory, apart from your own functions and values. A million of each take a few seconds. Items share their lists of adjustments, until you call `list()`.
 
 ## What's proved
-These hold for calls that succeed:
-- No item is lost or repeated.
-- An item gets the key and the adjustments that it would by walking to the target one adjustment at a time (journey.stet), or is stranded where that walk stops. None between its date and the target is left out of the walk.
-- It receives only adjustments between its date and the target, in order and once each.
-- Its value gets just those changes, reversed if it goes backward, and composed in order. This is proved for a `compose` and an `apply` that can't fail.
-- An item comes back unchanged if no adjustment between its date and the target names its key.
-- No item is carried backward through a change that has no reverse, or a `:merged_into`.
+journey.stet defines the right answer for an item, by walking it across your adjustments one at a time. It shares no code with the package. In a call that succeeds:
+- Each item gets the key and the adjustments that the walk gives it. It's stranded just when the table above says, at the first such adjustment and with that reason. That includes reused keys, and renames that count as merges.
+- Its value gets just those changes, reversed if it goes backward, and composed in order. That holds for a `compose` and an `apply` that can fail too.
+- No item is lost or repeated, and both lists keep your order.
+- `list()` gives the adjustments that these rules speak of.
 
-The proofs are checked with Ints and with the demo's types, for functions that have no side effects.
+These are claimed apart from the walk, in case that's wrong too:
+- An item receives only adjustments between its date and the target, in order and once each.
+- Its key changes only as those adjustments say.
+- Two items with one date and different keys never end up under one key, unless one of them went through a merge.
+- An item is only stranded by an adjustment between its date and the target, and for a reason that's true of it.
+- An item comes back unchanged if no adjustment between its date and the target names its key.
+- No item is carried backward through a merge, or a change that has no reverse.
+
+A call only fails if `compose` or `apply` gives no answer for an item that could be carried. It ends if your functions do, and the package itself never panics, so a program that has `must not panic` can call it.
+
+### Where the proofs stop
+- They're checked with Ints and with the demo's types, for functions that have no side effects. A program that has `must not panic` proves that part again for its own types and functions.
+- Three changes are composed as `compose(a, compose(b, c))`. Nothing checks that your `compose` is associative, that it agrees with `apply`, or that `reverse` really undoes a change.
+- They take the claims of Stet's own library as given, such as those of its sort and its Map. They don't cover running out of memory.
+
+Two checks that positions are in range also run on every call, though they're proved never to fail.
 
 ## What's only tested
-These are checked by examples, and against a plain version in tests/model.tests:
-- An item is stranded just when the table above says, and with that reason. That includes reused keys, and renames that count as merges.
-- A `move` leads to the key that it names.
-- The results keep your order.
-
-Examples also test how often `compose` and `apply` are called, and that their failures are passed on. test/large.stet checks a million items. It isn't proved that a call ends or never panics, and some indexes are checked at run time.
+- How often `compose` and `apply` are called, and that the failure you get is the one that they gave.
+- That an item which is carried there and back retraces its steps, and that a stop on the way makes no difference (tests/model.tests, which also compares the package with a plain version).
+- How a list of adjustments is printed, and that a very long one can be dropped.
+- That a program with `must not panic` can pass functions that have side effects (test/strict_user.sh).
+- Size. test/large.stet restates a million items, and checks each one's key and value, or where and why it's stranded. It checks every list of up to 20 adjustments, and a sample of the longer ones. It prints the times, but nothing checks the limits on time and memory above.

@@ -72,6 +72,7 @@ pub spec fn way<K, D: Ordered + Copy, C>(
   in_order(adjustments, start <= target, between)
 }
 
+// Sorts the positions by insertion.
 spec fn in_order<K, D: Ordered, C>(
   adjustments: [Adjustment<K, D, C>],
   is_forward: Bool,

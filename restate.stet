@@ -158,7 +158,9 @@ pub fn as_of<K: Key + Copy + Owned, D: Ordered + Key + Copy, V: Copy + Owned, C:
     every at in 0..items.size { result.times_listed(at) == 1 }
   }
 
+  // Both lists keep the items' order.
   claim if succeeds { result.keeps_order() }
+
   claim terminates
 
   sides = steps.around(target, adjustments, reverse)

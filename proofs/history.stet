@@ -12,6 +12,7 @@ spec fn is_left_in_use<K: Key + Copy, D, C>(
     or (key != latest.key and is_left_in_use(adjustments, earlier[..earlier.size - 1], key))
 }
 
+// Going through the adjustments in order finds the keys that their dates say are in use.
 proof fn uses_agree<K: Key + Copy, D: Ordered, C>(
   adjustments: [Adjustment<K, D, C>],
   order: [Size],
