@@ -135,6 +135,18 @@ test "an item isn't carried to a date when its key meant something else" {
   expect fate(9, item("B", 1), edits) == "key_reused at 0"
 }
 
+test "a dropped product doesn't get the changes of the one that takes its number" {
+  reuse = [rename("200", 5, "100"), change("100", 6, "b")]
+  expect fate(9, item("100", 3), reuse) == "key_reused at 0"
+  expect fate(9, item("100", 3), reuse + [change("100", 2, "a")]) == "key_reused at 0"
+}
+
+test "renames that are listed in the wrong order don't fold two things into one" {
+  edits = [change("2", 1, "a"), rename("1", 5, "2"), rename("2", 5, each("1", "3"))]
+  answer = spell(9, [item("1", 3), item("2", 3)], edits)
+  expect answer.stranded == [Stranded { item: 1, adjustment: 1, reason: :key_reused }]
+}
+
 test "two keys are swapped through a spare one" {
   edits = [rename("A", 5, "spare"), rename("B", 5, "A"), rename("spare", 5, "B")]
   expect fate(5, item("A", 4), edits) == "B > [0, 2]"
