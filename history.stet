@@ -33,9 +33,14 @@ pub fn Adjustment.new_key<K: Copy, D, C>(self) -> K {
   }
 }
 
+// Whether the caller says that it merges its key into another.
+pub spec fn Adjustment.is_declared_merge<K: Key, D, C>(self) -> Bool {
+  @move is :merged_into(key) and key != @key
+}
+
 // Whether it has no change that's beyond reversing, and isn't declared as a merge.
 pub spec fn Adjustment.can_be_undone<K: Key, D, C: Owned>(self, reverse: fn(C) -> C?) -> Bool {
-  if @move is :merged_into(key) and key != @key { return false }
+  if @is_declared_merge() { return false }
   change = @change else return true
   if reverse(change) returns some(_) { return true }
   false

@@ -94,7 +94,14 @@ pub fn as_of<K: Key + Copy + Owned, D: Ordered + Key + Copy, V: Copy + Owned, C:
     }
   }
 
-  // Two things that had different keys on one date never share a key, unless one was merged.
+  // It misses no adjustment to its key, and never keeps a key that something else is renamed to.
+  claim if succeeds {
+    every done in result.restated {
+      items[done.item].misses_nothing(target, adjustments, done.adjustments.positions())
+    }
+  }
+
+  // Two things with different keys on one date never share a key, unless the caller merged one.
   claim if succeeds {
     every one in result.restated {
       every other in result.restated {

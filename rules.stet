@@ -100,6 +100,41 @@ spec fn leads<K: Key + Copy, D, C>(
     and adjustments[chain[chain.size - 1]].key_after() == new_key
 }
 
+// Whether each adjustment on the item's way was either received, or had no bearing on the key that
+// the item had then.
+spec fn Item.misses_nothing<K: Key + Copy, D: Ordered, V, C>(
+  self,
+  target: D,
+  adjustments: [Adjustment<K, D, C>],
+  received: [Int],
+) -> Bool {
+  every at, adjustment in adjustments {
+    if @date < adjustment.date <= target or target < adjustment.date <= @date {
+      received.has(at) or may_pass(adjustments, at, @date <= target, @key, received)
+    }
+  }
+}
+
+// Whether an item that set out with this key may pass an adjustment without receiving it. If that
+// names its key, it has to be going forward past a merge that the caller declared into that key.
+spec fn may_pass<K: Key + Copy, D: Ordered, C>(
+  adjustments: [Adjustment<K, D, C>],
+  at: Int,
+  is_forward: Bool,
+  key: K,
+  received: [Int],
+) -> Bool {
+  if received.first() is some(first)
+      and is_met_first(adjustments, is_forward, first, at)
+      and adjustments.get(first) is some(taken) {
+    next_key = if is_forward { taken.key_after() } else { taken.key }
+    return may_pass(adjustments, at, is_forward, next_key, received[1..])
+  }
+
+  passed = adjustments.get(at) else return false
+  key != passed.key and (key != passed.key_after() or (is_forward and passed.is_declared_merge()))
+}
+
 spec fn Item.is_apart_from<K: Key, D: Ordered, V>(self, other: Item<K, D, V>) -> Bool {
   identical(@date, other.date) and @key != other.key
 }
@@ -108,7 +143,9 @@ spec fn has_merge<K: Key + Copy, D: Ordered, C>(
   adjustments: [Adjustment<K, D, C>],
   received: [Int],
 ) -> Bool {
-  any at in received { joins(adjustments, at) }
+  any at in received {
+    adjustments.get(at) is some(adjustment) and adjustment.is_declared_merge()
+  }
 }
 
 // Whether this adjustment could stop an item with this date, for this reason.

@@ -224,6 +224,28 @@ proof fn walk_follows_moves<K: Key + Copy, D: Ordered, C: Copy + Owned>(
   }
 }
 
+proof fn walk_misses_nothing<K: Key + Copy, D: Ordered, C: Copy + Owned>(
+  adjustments: [Adjustment<K, D, C>],
+  ahead: [Int],
+  is_forward: Bool,
+  key: K,
+  reverse: fn(C) -> C?,
+) {
+  require is_in_order(adjustments, is_forward, ahead)
+  require every at in ahead { 0 <= at < adjustments.size }
+  claim if walk(adjustments, ahead, is_forward, key, reverse) is :arrives(_, received, _) {
+    every at in ahead {
+      received.has(at) or may_pass(adjustments, at, is_forward, key, received)
+    }
+  }
+
+  if ahead.first() is some(at) {
+    next_key = key_past(adjustments, at, is_forward, key, reverse)
+    received_keep_order(adjustments, ahead[1..], is_forward, next_key, reverse)
+    walk_misses_nothing(adjustments, ahead[1..], is_forward, next_key, reverse)
+  }
+}
+
 proof fn walk_stops_for_cause<K: Key + Copy, D: Ordered, C: Copy + Owned>(
   adjustments: [Adjustment<K, D, C>],
   ahead: [Int],
@@ -328,6 +350,7 @@ proof fn fate_keeps_rules<K: Key + Copy, D: Ordered + Copy, V, C: Copy + Owned>(
   }
 
   claim if fate is :arrives(key, received, _) { item.is_led_to(key, target, adjustments, received) }
+  claim if fate is :arrives(_, received, _) { item.misses_nothing(target, adjustments, received) }
   claim if fate is :stops(at, reason) {
     can_strand(adjustments, at, reason, item.date, target, reverse)
   }
@@ -341,5 +364,6 @@ proof fn fate_keeps_rules<K: Key + Copy, D: Ordered + Copy, V, C: Copy + Owned>(
   received_keep_order(adjustments, ahead, is_forward, item.key, reverse)
   walk_back_is_allowed(adjustments, ahead, item.key, reverse)
   walk_follows_moves(adjustments, ahead, is_forward, item.key, reverse)
+  walk_misses_nothing(adjustments, ahead, is_forward, item.key, reverse)
   walk_stops_for_cause(adjustments, ahead, item.date, target, item.key, reverse)
 }

@@ -123,6 +123,22 @@ test "it agrees for every key, date and target in many histories" {
   }
 }
 
+test "going forward, only the events between an item and the target matter" {
+  var rng = random.new(2)
+  for round in 0..300 {
+    events = List.filled_by(round % 30, _ => random_event(edit rng))
+    for record in every_record() {
+      target = Day(record.date + rng.below(7 - record.date))
+      between = events.filter(event => record.date < event.date <= target)
+      expect keys_and_values(target, record, events) == keys_and_values(target, record, between)
+    }
+  }
+}
+
+fn keys_and_values(target: Day, record: Record, events: [Event]) -> List<(Code, Marks)> {
+  swept(target, [record], events).restated.map(done => (done.key, done.value))
+}
+
 test "an item that's carried there and back retraces its steps" (target: Day, events: List<Event>) {
   records = every_record()
   for there in swept(target, records, events).restated {
