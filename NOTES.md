@@ -4,7 +4,8 @@
 - **Which side of an adjustment is its own date on?** We take the date as the first one in the new terms. So an item or a target with that date already reflects the adjustment.
 - **Do adjustments with one date happen together?** We take them one after another, as they're listed. So swapping two keys takes a spare key.
 - **Can a merge be reversed?** We say never, even for the key that survives it, since nothing says how much of a later item belongs to each of the merged keys.
-- **What does a rename onto a key that's in use mean?** We take it as a merge if earlier adjustments show that the key is in use. Items aren't used as evidence, so that no item's result depends on the others.
+- **What does a rename onto a key that's in use mean?** It could be a merge or a reuse of the key, so we only carry the items for which that makes no difference. The renamed key's older items go forward, the old holder's are stranded, and none goes backward. Taking it as a merge would strand fewer, but could give one product another's changes with no warning.
+- **How do we know that a key is in use?** Only from earlier adjustments, so that no item's result depends on the others. If A is renamed to B and only items show that B was in use, a newer B is carried back to A.
 
 ## Rules that must always hold
 1. My item receives exactly the adjustments to its key between its date and the target, in order and once each.

@@ -58,7 +58,7 @@ If `compose` or `apply` fails, so does `as_of`. They're only given changes that 
 An adjustment has a `change`, a `move` or both.
 - **Its date is the first in the new terms.** An item or a target with that date already reflects it.
 - **Adjustments with one date happen one after another, as they're listed.** So to renumber 1 as 2 and 2 as 3, list the second first, and to swap two keys, go through a spare one.
-- **`:renamed_to(key)`** is for a key that wasn't in use, and is followed both ways. It counts as a merge if earlier adjustments left that key in use, so to reuse a key, first rename its old holder.
+- **`:renamed_to(key)`** is for a key that wasn't in use, and is followed both ways. Any older item under that key is stranded going forward. If earlier adjustments left the key in use, the rename might be a merge, so it isn't followed backward either. To reuse a key, first rename its old holder.
 - **`:merged_into(key)`** is for a key that stands for other things too. Their items aren't affected going forward, and items are never added together.
 
 ## What you get
@@ -69,14 +69,14 @@ A restated item has its new `key` and `value`, and the `adjustments` that it rec
 | Reason | The item would have to go |
 |-|-|
 | `:irreversible` | backward through a change that has no reverse |
-| `:merged` | backward through a merge into its key |
+| `:merged` | backward through a merge into its key, or a rename that might be one |
 | `:key_reused` | to when its key means something else. If A was renamed to B, that's an older item under B going forward, or a newer one under A going backward |
 
 For n items and adjustments, a call takes O(n log n) time and O(n) memory, apart from your own functions and values. A million of each take a few seconds. Items share their lists of adjustments, until you call `list()`.
 
 ## What's proved
 journey.stet defines the right answer for an item, by walking it across your adjustments one at a time. It shares no code with the package. In a call that succeeds:
-- Each item gets the key and the adjustments that the walk gives it. It's stranded just when the table above says, at the first such adjustment and with that reason. That includes reused keys, and renames that count as merges.
+- Each item gets the key and the adjustments that the walk gives it. It's stranded just when the table above says, at the first such adjustment and with that reason. That includes reused keys, and renames that might be merges.
 - Its value gets just those changes, reversed if it goes backward, and composed in order. That holds for a `compose` and an `apply` that can fail too.
 - No item is lost or repeated, and both lists keep your order.
 - `list()` gives the adjustments that these rules speak of.
@@ -84,7 +84,8 @@ journey.stet defines the right answer for an item, by walking it across your adj
 These are claimed apart from the walk, in case that's wrong too:
 - An item receives only adjustments between its date and the target, in order and once each.
 - Its key changes only as those adjustments say.
-- Two items with one date and different keys never end up under one key, unless one of them went through a merge.
+- It misses no adjustment to its key, and never keeps a key that something else is renamed to.
+- Two items with one date and different keys never end up under one key, unless one of them went through a `:merged_into`.
 - An item is only stranded by an adjustment between its date and the target, and for a reason that's true of it.
 - An item comes back unchanged if no adjustment between its date and the target names its key.
 - No item is carried backward through a merge, or a change that has no reverse.
@@ -100,7 +101,7 @@ Two checks that positions are in range also run on every call, though they're pr
 
 ## What's only tested
 - How often `compose` and `apply` are called, and that the failure you get is the one that they gave.
-- That an item which is carried there and back retraces its steps, and that a stop on the way makes no difference (tests/model.tests, which also compares the package with a plain version).
+- That an item which is carried there and back retraces its steps, that a stop on the way makes no difference, and that going forward only the adjustments on its way matter (tests/model.tests, which also compares the package with a plain version).
 - How a list of adjustments is printed, and that a very long one can be dropped.
 - That a program with `must not panic` can pass functions that have side effects (test/strict_user.sh).
 - Size. test/large.stet restates a million items, and checks each one's key and value, or where and why it's stranded. It checks every list of up to 20 adjustments, and a sample of the longer ones. It prints the times, but nothing checks the limits on time and memory above.

@@ -99,8 +99,9 @@ pub spec fn is_in_use<K: Key + Copy, D: Ordered, C>(
   }
 }
 
-// Whether an adjustment joins its key to another. A rename counts if earlier adjustments left its
-// new key in use, since following that back would credit the whole to one of its parts.
+// Whether an adjustment counts as a merge for items that go backward. A rename does if earlier
+// adjustments left its new key in use, since following that back could credit the whole to one of
+// its parts.
 pub spec fn joins<K: Key + Copy, D: Ordered, C>(
   adjustments: [Adjustment<K, D, C>],
   at: Int,
@@ -113,7 +114,7 @@ pub spec fn joins<K: Key + Copy, D: Ordered, C>(
   }
 }
 
-// Returns whether each adjustment is a merge.
+// Returns whether each adjustment counts as a merge for items that go backward.
 pub fn merges<K: Key + Copy, D: Ordered, C>(
   adjustments: [Adjustment<K, D, C>],
   order: [Size],

@@ -123,7 +123,9 @@ pub spec fn effect<K: Key + Copy, D: Ordered, C: Copy + Owned>(
   adjustment = adjustments.get(at) else return :nothing
   if is_forward {
     if key == adjustment.key { return :carries(adjustment.key_after(), adjustment.change) }
-    if key == adjustment.key_after() and not joins(adjustments, at) { return :bars(:key_reused) }
+    if key == adjustment.key_after() and not adjustment.is_declared_merge() {
+      return :bars(:key_reused)
+    }
   } else if key == adjustment.key_after() {
     if joins(adjustments, at) { return :bars(:merged) }
     change = adjustment.change else return :carries(adjustment.key, none)

@@ -114,9 +114,9 @@ test "merged keys keep their own pasts and share a future" {
   expect fate(3, item("A", 9), edits) == "key_reused at 2"
 }
 
-test "a rename onto a key that's in use is a merge" {
+test "a rename onto a key that's in use strands its old holder, and isn't followed backward" {
   edits = [rename("B", 5, "C"), rename("A", 3, "C")]
-  expect fate(9, item("A", 1), edits) == "C > [1]"
+  expect fate(9, item("A", 1), edits) == "key_reused at 0"
   expect fate(9, item("B", 1), edits) == "C > [0]"
   expect fate(1, item("C", 9), edits) == "merged at 0"
   expect fate(1, item("C", 4), edits) == "A > [1]"

@@ -165,7 +165,7 @@ spec fn can_strand<K: Key + Copy, D: Ordered, C: Owned>(
       is_behind and not adjustment.can_be_undone(reverse) and not joins(adjustments, at)
     :merged => is_behind and joins(adjustments, at)
     :key_reused => adjustment.key_after() != adjustment.key
-      and (is_behind or (is_ahead and not joins(adjustments, at)))
+      and (is_behind or (is_ahead and not adjustment.is_declared_merge()))
   }
 }
 

@@ -77,7 +77,7 @@ pub spec fn Step.does<K: Key + Copy, D: Ordered, C>(
     and @to == source.key_after()
     and identical(@change, source.change)
     and @refusal is none
-    and @takes_over == not joins(adjustments, @adjustment)
+    and @takes_over == not source.is_declared_merge()
 }
 
 pub spec fn Step.undoes<K: Key + Copy, D: Ordered, C>(
@@ -120,7 +120,7 @@ pub fn around<K: Key + Copy, D: Ordered + Copy, C: Copy + Owned>(
   order = history.oldest_first(adjustments)
   is_merge = history.merges(adjustments, order)
   Sides {
-    past: forward(adjustments, order, is_merge, target),
+    past: forward(adjustments, order, target),
     future: backward(adjustments, order, is_merge, target, reverse),
   }
 }
@@ -129,10 +129,9 @@ pub fn around<K: Key + Copy, D: Ordered + Copy, C: Copy + Owned>(
 fn forward<K: Key + Copy, D: Ordered + Copy, C: Copy>(
   adjustments: [Adjustment<K, D, C>],
   order: [Size],
-  is_merge: [Bool],
   target: D,
 ) -> List<Step<K, D, C>> {
-  require is_merge.size == adjustments.size, every at in order { at < adjustments.size }
+  require every at in order { at < adjustments.size }
 
   spec is_sorted = is_oldest_first(adjustments, order)
 
@@ -141,7 +140,7 @@ fn forward<K: Key + Copy, D: Ordered + Copy, C: Copy>(
       at = step.adjustment
       at < adjustments.size
         and adjustments[at].date <= target
-        and identical(step, doing(at, adjustments[at], is_merge[at]))
+        and identical(step, doing(at, adjustments[at]))
     }
   }
 
@@ -164,7 +163,7 @@ fn forward<K: Key + Copy, D: Ordered + Copy, C: Copy>(
   order
     .filter(at => adjustments[at].date <= target)
     .reversed()
-    .map(at => doing(at, adjustments[at], is_merge[at]))
+    .map(at => doing(at, adjustments[at]))
 }
 
 // Returns the steps that carry items backward, starting with the nearest to the target.
@@ -209,11 +208,12 @@ fn backward<K: Key + Copy, D: Ordered + Copy, C: Copy + Owned>(
     .map(at => undoing(at, adjustments[at], is_merge[at], reverse))
 }
 
-fn doing<K: Copy, D: Copy, C: Copy>(
+fn doing<K: Key + Copy, D: Copy, C: Copy>(
   at: Size,
   adjustment: Adjustment<K, D, C>,
-  is_merge: Bool,
 ) -> Step<K, D, C> {
+  // Only the caller's word makes a merge here. A rename onto a key that's in use may be reusing it.
+  is_merge = adjustment.move is :merged_into(key) and key != adjustment.key
   Step {
     adjustment: at,
     date: adjustment.date,

@@ -40,7 +40,7 @@ fn plain_fate(target: Day, record: Record, events: [Event]) -> Fate {
       if event.change is some(mark) { value.push(mark) }
       key = new_key(event)
       received.push(order[n])
-    } else if key == new_key(event) and not is_merge(event, timeline[..n]) {
+    } else if key == new_key(event) and event.move is :renamed_to(_) {
       return :stopped(order[n], :key_reused)
     }
   }
