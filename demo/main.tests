@@ -19,3 +19,20 @@ test "the shop's prices are restated both ways" {
 
     """
 }
+
+// Restates a price in the first of these pack sizes as one in the last, or the other way around.
+fn resized(price: Price, sizes: [Int], is_forward: Bool) -> Price {
+  changes = List.filled_by(sizes.size - 1, at => Adjustment<Text, Date, Factor> {
+    key: "oats",
+    date: new_year(2020),
+    change: Factor { times: sizes[at + 1], over: sizes[at] },
+  })
+
+  (date, target) = if is_forward { (2019, 2021) } else { (2021, 2019) }
+  item = Item<Text, Date, Price> { key: "oats", date: new_year(date), value: price }
+  restate.as_of(new_year(target), [item], changes, compose, apply, invert).restated[0].value
+}
+
+test "a pack can change its size eight times" {
+  expect resized(2.00, [500, 450, 500, 450, 500, 450, 500, 450, 400], true) == 1.60
+}
