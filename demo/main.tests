@@ -36,3 +36,11 @@ fn resized(price: Price, sizes: [Int], is_forward: Bool) -> Price {
 test "a pack can change its size eight times" {
   expect resized(2.00, [500, 450, 500, 450, 500, 450, 500, 450, 400], true) == 1.60
 }
+
+type Grams = Int where 1 <= it <= 1_000_000
+
+test "only a pack's first and last sizes matter" (first: Grams, between: List<Grams>, last: Grams) {
+  sizes = ([first].list() + between + [last]).map(Int)
+  expect resized(Price.units(first), sizes, true) == Price.units(last)
+  expect resized(Price.units(last), sizes, false) == Price.units(first)
+}
