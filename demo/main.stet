@@ -4,16 +4,20 @@ import time { Date }
 
 type Price = Decimal(2)
 
+type Positive = Int where it > 0
+
 // A fraction keeps a combined change exact, so that a price is rounded only once.
-data Factor { times: Int, over: Int }
+data Factor { times: Positive, over: Positive }
 
 data TooLarge {}
 
 fn compose(first: Factor, second: Factor) -> Factor {
-  Factor {
-    times: first.times.checked_mul(second.times) else fail TooLarge {},
-    over: first.over.checked_mul(second.over) else fail TooLarge {},
-  }
+  times = first.times.checked_mul(second.times) else fail TooLarge {}
+  over = first.over.checked_mul(second.over) else fail TooLarge {}
+
+  // Without reducing it, the fraction would overflow after a few changes.
+  common = times.gcd(over)
+  Factor { times: times / common, over: over / common }
 }
 
 fn apply(price: Price, factor: Factor) -> Price {
