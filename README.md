@@ -45,7 +45,7 @@ fn main() {
 demo/main.stet is a longer example, with calendar dates, prices and a merge.
 
 ## What you pass
-A key can be of any type that a Map accepts, and a date of any such type that's ordered, like an Int, a `time.Date` or a Moment. Values and changes are your own types. Neither list has to be sorted.
+A key can be of any type that a Map accepts, and a date of any such type that's ordered, like an Int, a `time.Date` or a Moment. Values and changes are your own types. Keys, values and changes can't be borrowed, so use a Text and not a Str. Neither list has to be sorted.
 
 | Function | What it returns |
 |-|-|
@@ -53,11 +53,11 @@ A key can be of any type that a Map accepts, and a date of any such type that's 
 | `apply(value, change)` | The changed value. An item's changes are composed first, so it's rounded only once. |
 | `reverse(change)` | The change that undoes it, or none. Leave it out if no change can be reversed. |
 
-If `compose` or `apply` fails, so does `as_of`. They're only given changes that some restated item receives.
+If `compose` or `apply` fails, so does `as_of`. They're only given changes that some restated item receives. But `reverse` is given every change after the target, even if no item needs it, so have it return none for one such as a factor of 0, and not panic.
 
 An adjustment has a `change`, a `move` or both.
 - **Its date is the first in the new terms.** An item or a target with that date already reflects it.
-- **Adjustments with one date happen one after another, as they're listed.** So to renumber 1 as 2 and 2 as 3, list the second first, and to swap two keys, go through a spare one.
+- **Adjustments with one date happen one after another, as they're listed.** So to renumber 1 as 2 and 2 as 3, list the second first, and to swap two keys, go through a spare one. A change on the date of a move has to name the old key if it's listed before the move, and the new key if it's after. Otherwise the moved items miss it, with no warning.
 - **`:renamed_to(key)`** is for a key that wasn't in use, and is followed both ways. Any older item under that key is stranded going forward. If earlier adjustments left the key in use, the rename might be a merge, so it isn't followed backward either. To reuse a key, first rename its old holder.
 - **`:merged_into(key)`** is for a key that stands for other things too. Their items aren't affected going forward, and items are never added together.
 
@@ -72,7 +72,7 @@ A restated item has its new `key` and `value`, and the `adjustments` that it rec
 | `:merged` | backward through a merge into its key, or a rename that might be one |
 | `:key_reused` | to when its key means something else. If A was renamed to B, that's an older item under B going forward, or a newer one under A going backward |
 
-For n items and adjustments, a call takes O(n log n) time and O(n) memory, apart from your own functions and values. A million of each take a few seconds. Items share their lists of adjustments, until you call `list()`.
+For n items and adjustments, a call takes O(n log n) time and O(n) memory, apart from your own functions and values. A million of each take a few seconds. Items share their lists of adjustments. Calling `list()` on one, printing it or comparing it takes time for its whole length, so `==` on two large answers can take far longer than the calls that made them.
 
 ## What's proved
 journey.stet defines the right answer for an item, by walking it across your adjustments one at a time. It shares no code with the package. In a call that succeeds:
@@ -81,12 +81,12 @@ journey.stet defines the right answer for an item, by walking it across your adj
 - No item is lost or repeated, and both lists keep your order.
 - `list()` gives the adjustments that these rules speak of.
 
-These are claimed apart from the walk, in case that's wrong too:
+These are claimed apart from the walk, in case that's wrong too. They share with it the order of the adjustments, and which renames might be merges.
 - An item receives only adjustments between its date and the target, in order and once each.
 - Its key changes only as those adjustments say.
-- It misses no adjustment to its key, and never keeps a key that something else is renamed to.
+- It misses no adjustment to its key, and never stays under a key as something else is renamed to it.
 - Two items with one date and different keys never end up under one key, unless one of them went through a `:merged_into`.
-- An item is only stranded by an adjustment between its date and the target, and for a reason that's true of it.
+- An item is only stranded by an adjustment between its date and the target, and for a reason that's true of that adjustment. Only the walk says that it's one to the item's own key.
 - An item comes back unchanged if no adjustment between its date and the target names its key.
 - No item is carried backward through a merge, or a change that has no reverse.
 
