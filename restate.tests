@@ -154,6 +154,17 @@ test "two keys are swapped through a spare one" {
   expect fate(4, item("B", 5), edits) == "A > [2, 0]"
 }
 
+test "a change on the day of a move is received under either key, wherever it's listed" {
+  expect fate(9, item("A", 1), [change("B", 5, "p"), rename("A", 5, "B")]) == "B >p [1, 0]"
+  expect fate(9, item("A", 1), [rename("A", 5, "B"), change("A", 5, "r")]) == "B >r [1, 0]"
+}
+
+test "an item receives its old key's changes, then its move, then its new key's" {
+  edits = [change("B", 5, "p"), Edit { ..rename("A", 5, "B"), change: "q" }, change("A", 5, "r")]
+  expect fate(9, item("A", 1), edits) == "B >rqp [2, 1, 0]"
+  expect fate(1, item("B", 9), edits) == "A >PQR [0, 1, 2]"
+}
+
 test "a move to the same key is no move" {
   edits = [change("A", 2, "a"), each(rename("A", 5, "A"), merge("A", 5, "A"))]
   expect fate(9, item("A", 1), edits) == "A >a [0, 1]"
