@@ -171,3 +171,25 @@ test "a stop on the way makes no difference" (target: Day, events: List<Event>) 
     }
   }
 }
+
+// What becomes of each record, leaving out the order of its adjustments. `order` lists the events.
+fn outcomes(target: Day, events: [Event], order: [Size]) -> List<(Size, Code, List<Size>)> {
+  swept(target, every_record(), order.map(at => events[at])).restated
+    .map(done => (done.item, done.key, done.adjustments.list().map(n => order[n]).sorted()))
+}
+
+test "it doesn't matter where the changes are listed among the moves" {
+  var rng = random.new(3)
+  for round in 0..300 {
+    events = List.filled_by(round % 30, _ => random_event(edit rng))
+    listed = List.filled_by(events.size, at => Size(at))
+    var order = listed.filter(at => new_key(events[at]) != events[at].key)
+    for at in listed.filter(at => new_key(events[at]) == events[at].key) {
+      order.insert(rng.below(order.size + 1), at)
+    }
+
+    for target in 0..=6 {
+      expect outcomes(target, events, order) == outcomes(target, events, listed)
+    }
+  }
+}
