@@ -2,7 +2,7 @@
 
 ## Open questions about the spec
 - **Which side of an adjustment is its own date on?** We take the date as the first one in the new terms. So an item or a target with that date already reflects the adjustment.
-- **Do adjustments with one date happen together?** We take them one after another, as they're listed. So swapping two keys takes a spare key, and a wrong order gives a wrong answer: renaming 1 to 2 and then 2 to 3 carries 1's items to 3, and the only sign is that 2's are stranded. A change to B that's listed before A is renamed to B isn't given to A's items, and there's no sign of that. We could instead take one date's moves together, or refuse a date whose order matters.
+- **Do moves with one date happen together?** We take them one after another, as they're listed. So swapping two keys takes a spare key, and a wrong order gives a wrong answer: renaming 1 to 2 and then 2 to 3 carries 1's items to 3, and the only sign is that 2's are stranded. We could instead take one date's moves together, or refuse a date whose order matters.
 - **Can a merge be reversed?** We say never, even for the key that survives it, since nothing says how much of a later item belongs to each of the merged keys.
 - **What does a rename onto a key that's in use mean?** It could be a merge or a reuse of the key, so we only carry the items for which that makes no difference. The renamed key's older items go forward, the old holder's are stranded, and none goes backward. Taking it as a merge would strand fewer, but could give one product another's changes with no warning.
 - **How do we know that a key is in use?** Only from earlier adjustments, so that no item's result depends on the others. If A is renamed to B and only items show that B was in use, a newer B is carried back to A.

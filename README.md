@@ -57,7 +57,8 @@ If `compose` or `apply` fails, so does `as_of`. They're only given changes that 
 
 An adjustment has a `change`, a `move` or both.
 - **Its date is the first in the new terms.** An item or a target with that date already reflects it.
-- **Adjustments with one date happen one after another, as they're listed.** So to renumber 1 as 2 and 2 as 3, list the second first, and to swap two keys, go through a spare one. A change on the date of a move has to name the old key if it's listed before the move, and the new key if it's after. Otherwise the moved items miss it, with no warning.
+- **A date's moves happen one after another, as they're listed.** So to renumber 1 as 2 and 2 as 3, list the second first, and to swap two keys, go through a spare one.
+- **An adjustment with no move is for its key's old holder if that key is moved away on its date.** Otherwise it's for whatever is under the key after the moves. An item receives those for its old key, then its move, then those for its new key, each group as it's listed. Going backward, it's the exact reverse.
 - **`:renamed_to(key)`** is for a key that wasn't in use, and is followed both ways. Any older item under that key is stranded going forward. If earlier adjustments left the key in use, the rename might be a merge, so it isn't followed backward either. To reuse a key, first rename its old holder.
 - **`:merged_into(key)`** is for a key that stands for other things too. Their items aren't affected going forward, and items are never added together.
 

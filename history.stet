@@ -33,6 +33,9 @@ pub fn Adjustment.new_key<K: Copy, D, C>(self) -> K {
   }
 }
 
+// A rename or a merge of a key to itself is no move at all.
+pub spec fn Adjustment.is_move<K: Key + Copy, D, C>(self) -> Bool { @key_after() != @key }
+
 // Whether the caller says that it merges its key into another.
 pub spec fn Adjustment.is_declared_merge<K: Key, D, C>(self) -> Bool {
   @move is :merged_into(key) and key != @key
@@ -46,19 +49,42 @@ pub spec fn Adjustment.can_be_undone<K: Key, D, C: Owned>(self, reverse: fn(C) -
   false
 }
 
-// Whether one adjustment happens before another. Those with one date happen as they're listed.
-pub spec fn precedes<K, D: Ordered, C>(
+// The parts of a date, in the order that they happen.
+pub type Stage = before_moves | moves | after_moves
+
+pub spec fn is_moved_away<K: Key + Copy, D: Ordered, C>(
+  adjustments: [Adjustment<K, D, C>],
+  date: D,
+  key: K,
+) -> Bool {
+  any move in adjustments { move.date == date and move.is_move() and move.key == key }
+}
+
+// An adjustment with no move is for its key's old holder if that key is moved away on its date.
+// Otherwise it's for whatever is under the key after the moves.
+pub spec fn stage<K: Key + Copy, D: Ordered, C>(
+  adjustments: [Adjustment<K, D, C>],
+  at: Int,
+) -> Stage {
+  adjustment = adjustments.get(at) else return :after_moves
+  if adjustment.is_move() { return :moves }
+  if is_moved_away(adjustments, adjustment.date, adjustment.key) { return :before_moves }
+  :after_moves
+}
+
+// Whether one adjustment comes before another: by date, then by stage, and then as they're listed.
+pub spec fn precedes<K: Key + Copy, D: Ordered, C>(
   adjustments: [Adjustment<K, D, C>],
   first: Int,
   second: Int,
 ) -> Bool {
-  0 <= first < adjustments.size
-    and 0 <= second < adjustments.size
-    and (adjustments[first].date < adjustments[second].date
-      or (adjustments[first].date == adjustments[second].date and first < second))
+  one = adjustments.get(first) else return false
+  other = adjustments.get(second) else return false
+  if one.date != other.date { return one.date < other.date }
+  (Int(stage(adjustments, first)), first) < (Int(stage(adjustments, second)), second)
 }
 
-pub spec fn is_oldest_first<K, D: Ordered, C>(
+pub spec fn is_oldest_first<K: Key + Copy, D: Ordered, C>(
   adjustments: [Adjustment<K, D, C>],
   order: [Size],
 ) -> Bool {
@@ -70,16 +96,46 @@ pub spec fn is_oldest_first<K, D: Ordered, C>(
 }
 
 // Returns the adjustments' positions, oldest first.
-pub fn oldest_first<K, D: Ordered + Copy, C>(adjustments: [Adjustment<K, D, C>]) -> List<Size> {
+pub fn oldest_first<K: Key + Copy, D: Ordered + Copy, C>(
+  adjustments: [Adjustment<K, D, C>],
+) -> List<Size> {
   claim every at in result { at < adjustments.size }
   claim is_oldest_first(adjustments, result)
 
   var positions = List.filled_by(adjustments.size, at => Size(at))
   positions.sort_by(at => adjustments[at].date)
+  stage_of = stages(adjustments, positions)
+  positions.sort_by(at => (adjustments[at].date, Int(stage_of[at])))
 
   // This is proved too, but only a test lets `steps.around` rely on it for any caller's `reverse`.
   if not positions.all(at => at < adjustments.size) { never }
   positions
+}
+
+// Returns each adjustment's stage, given their positions in order of date.
+fn stages<K: Key + Copy, D: Ordered + Copy, C>(
+  adjustments: [Adjustment<K, D, C>],
+  by_date: [Size],
+) -> List<Stage> {
+  require every at in by_date { at < adjustments.size }
+
+  var stage_of = List.filled(adjustments.size, Stage.after_moves)
+  for day in by_date.chunks_by(at => adjustments[at].date) {
+    var moved_away = Set<K>()
+    for at in day {
+      if adjustments[at].new_key() != adjustments[at].key { moved_away.add(adjustments[at].key) }
+    }
+
+    for at in day {
+      if adjustments[at].new_key() != adjustments[at].key {
+        stage_of[at] = :moves
+      } else if moved_away.has(adjustments[at].key) {
+        stage_of[at] = :before_moves
+      }
+    }
+  }
+
+  stage_of
 }
 
 // Whether an adjustment before this one left something under a key, and none has moved it since.

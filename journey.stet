@@ -26,7 +26,7 @@ pub spec fn is_between<D: Ordered>(date: D, start: D, target: D) -> Bool {
   (date <= start) != (date <= target)
 }
 
-pub spec fn is_met_first<K, D: Ordered, C>(
+pub spec fn is_met_first<K: Key + Copy, D: Ordered, C>(
   adjustments: [Adjustment<K, D, C>],
   is_forward: Bool,
   first: Int,
@@ -39,7 +39,7 @@ pub spec fn is_met_first<K, D: Ordered, C>(
   }
 }
 
-pub spec fn is_in_order<K, D: Ordered, C>(
+pub spec fn is_in_order<K: Key + Copy, D: Ordered, C>(
   adjustments: [Adjustment<K, D, C>],
   is_forward: Bool,
   positions: [Int],
@@ -52,7 +52,7 @@ pub spec fn is_in_order<K, D: Ordered, C>(
 }
 
 // The positions of the adjustments that an item with this date meets, in the order that it does.
-pub spec fn way<K, D: Ordered + Copy, C>(
+pub spec fn way<K: Key + Copy, D: Ordered + Copy, C>(
   adjustments: [Adjustment<K, D, C>],
   start: D,
   target: D,
@@ -73,7 +73,7 @@ pub spec fn way<K, D: Ordered + Copy, C>(
 }
 
 // Sorts the positions by insertion.
-spec fn in_order<K, D: Ordered, C>(
+spec fn in_order<K: Key + Copy, D: Ordered, C>(
   adjustments: [Adjustment<K, D, C>],
   is_forward: Bool,
   positions: [Int],

@@ -55,7 +55,7 @@ test "an adjustment's date is the first in the new terms" {
   expect fate(each(3, 4), item("A", each(3, 4)), edits) == "A > []"
 }
 
-test "adjustments with one date happen as they're listed" {
+test "one key's changes on one date happen as they're listed" {
   edits = [change("A", 5, "b"), change("A", 5, "a"), change("A", 5, "a")]
   expect fate(5, item("A", 4), edits) == "A >baa [0, 1, 2]"
   expect fate(4, item("A", 5), edits) == "A >AAB [2, 1, 0]"

@@ -57,7 +57,7 @@ spec fn Restatement.keeps_order(self) -> Bool {
 // The rest don't speak of the walk, so they'd expose a mistake that the sweep and journey.stet
 // shared.
 
-spec fn is_in_order_between<K, D: Ordered, C>(
+spec fn is_in_order_between<K: Key + Copy, D: Ordered, C>(
   received: [Int],
   adjustments: [Adjustment<K, D, C>],
   start: D,

@@ -26,7 +26,7 @@ spec fn Item.steps_in<K: Copy, D: Ordered + Copy, V, C: Copy>(
 }
 
 // Some adjustments have only one order.
-proof fn order_is_unique<K, D: Ordered, C>(
+proof fn order_is_unique<K: Key + Copy, D: Ordered, C>(
   adjustments: [Adjustment<K, D, C>],
   is_forward: Bool,
   left: [Int],
@@ -75,7 +75,7 @@ proof fn steps_match_walk<K: Key + Copy, D: Ordered + Copy, C: Copy + Owned>(
 }
 
 // An item meets a step for each adjustment on its way, and no others.
-proof fn steps_are_on_way<K: Copy, D: Ordered + Copy, C: Copy>(
+proof fn steps_are_on_way<K: Key + Copy, D: Ordered + Copy, C: Copy>(
   side: [Step<K, D, C>],
   adjustments: [Adjustment<K, D, C>],
   start: D,

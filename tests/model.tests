@@ -29,9 +29,19 @@ fn is_merge(event: Event, earlier: [Event]) -> Bool {
   event.move is :merged_into(_) or (latest is some(other) and new_key(other) == key)
 }
 
+// A date's moves come after the changes to the keys that they move away, and before all others.
+fn part_of_day(event: Event, events: [Event]) -> Int {
+  if new_key(event) != event.key { return 1 }
+  is_moved = events.any(
+    move => move.date == event.date and move.key == event.key and new_key(move) != move.key
+  )
+  if is_moved { 0 } else { 2 }
+}
+
 fn plain_fate(target: Day, record: Record, events: [Event]) -> Fate {
-  order =
-    List.filled_by(events.size, at => (events[at].date, Size(at))).sorted().map(((_, at)) => at)
+  order = List
+    .filled_by(events.size, at => Size(at))
+    .sorted_by(at => (events[at].date, part_of_day(events[at], events)))
   timeline = order.map(at => events[at])
   var key = record.key, value = copy record.value, received = List<Size>()
   for n, event in timeline {
