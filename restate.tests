@@ -154,6 +154,39 @@ test "two keys are swapped through a spare one" {
   expect fate(4, item("B", 5), edits) == "A > [2, 0]"
 }
 
+test "a renumbering table moves each item once, however it's listed" {
+  rising = [rename("1", 5, "2"), rename("2", 5, "3")]
+  (edits, first, second) = each((rising.list(), 0, 1), (rising.reversed(), 1, 0))
+  expect fate(9, item("1", 1), edits) == "2 > [{first}]"
+  expect fate(9, item("2", 1), edits) == "3 > [{second}]"
+  expect fate(9, item("3", 1), edits) == "key_reused at {second}"
+  expect fate(1, item("2", 9), edits) == "1 > [{first}]"
+  expect fate(1, item("3", 9), edits) == "2 > [{second}]"
+  expect fate(1, item("1", 9), edits) == "key_reused at {first}"
+}
+
+test "two keys that are in use are swapped without a spare one" {
+  edits = [change("A", 2, "a"), change("B", 2, "b"), rename("A", 5, "B"), rename("B", 5, "A")]
+  expect fate(9, item("A", 3), edits) == "B > [2]"
+  expect fate(9, item("B", 3), edits) == "A > [3]"
+  expect fate(3, item("A", 9), edits) == "B > [3]"
+  expect fate(3, item("B", 9), edits) == "A > [2]"
+}
+
+test "a change to a key that's both given up and taken is for its old holder" {
+  edits = [rename("1", 5, "2"), rename("2", 5, "3"), change("2", 5, "a")]
+  expect fate(9, item("1", 1), edits) == "2 > [0]"
+  expect fate(9, item("2", 1), edits) == "3 >a [2, 1]"
+}
+
+test "a merge into a key that's moved away doesn't follow it" {
+  edits = [merge("A", 5, "B"), rename("B", 5, "C")]
+  expect fate(9, item("A", 1), edits) == "B > [0]"
+  expect fate(9, item("B", 1), edits) == "C > [1]"
+  expect fate(1, item("B", 9), edits) == "merged at 0"
+  expect fate(1, item("C", 9), edits) == "B > [1]"
+}
+
 test "a change on the day of a move is received under either key, wherever it's listed" {
   expect fate(9, item("A", 1), [change("B", 5, "p"), rename("A", 5, "B")]) == "B >p [1, 0]"
   expect fate(9, item("A", 1), [rename("A", 5, "B"), change("A", 5, "r")]) == "B >r [1, 0]"
