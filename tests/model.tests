@@ -203,3 +203,35 @@ test "it doesn't matter where the changes are listed among the moves" {
     }
   }
 }
+
+test "it doesn't matter how a date's adjustments are listed" {
+  var rng = random.new(4)
+  for round in 0..300 {
+    events = List.filled_by(round % 30, _ => random_event(edit rng))
+    listed = List.filled_by(events.size, at => Size(at))
+    var order = copy listed
+    rng.shuffle(edit order)
+    for target in 0..=6 {
+      expect outcomes(target, events, order) == outcomes(target, events, listed)
+    }
+  }
+}
+
+test "any shuffle of numbers on one date is followed, both ways" (seed: u64) {
+  var rng = random.new(seed), new_numbers = List.filled_by(1000, n => Int(n))
+  rng.shuffle(edit new_numbers)
+  var table = List.filled_by(1000, n => Adjustment<Int, Int, Int> {
+    key: n,
+    date: 2010,
+    move: :renamed_to(new_numbers[n]),
+  })
+
+  rng.shuffle(edit table)
+  older = List.filled_by(1000, n => Item<Int, Int, Int> { key: n, date: 2005, value: 0 })
+  newer = new_numbers.map(key => Item<Int, Int, Int> { key, date: 2015, value: 0 })
+  for (target, items, expected) in [(2020, older, newer), (2005, newer, older)] {
+    answer = restate.as_of(target, items, table, (a, b) => a + b, (a, b) => a + b)
+    expect answer.stranded.size == 0
+    expect answer.restated.map(done => done.key) == expected.map(item => item.key)
+  }
+}
