@@ -1,12 +1,7 @@
 # Notes
 
 ## Open questions about the spec
-- **Which side of an adjustment is its own date on?** We take the date as the first one in the new terms. So an item or a target with that date already reflects the adjustment.
-- **Do moves with one date happen together?** We take them one after another, as they're listed. So swapping two keys takes a spare key, and a wrong order gives a wrong answer: renaming 1 to 2 and then 2 to 3 carries 1's items to 3, and the only sign is that 2's are stranded. We could instead take one date's moves together, or refuse a date whose order matters.
-- **Can a merge be reversed?** We say never, even for the key that survives it, since nothing says how much of a later item belongs to each of the merged keys.
-- **What does a rename onto a key that's in use mean?** It could be a merge or a reuse of the key, so we only carry the items for which that makes no difference. The renamed key's older items go forward, the old holder's are stranded, and none goes backward. Taking it as a merge would strand fewer, but could give one product another's changes with no warning.
-- **How do we know that a key is in use?** Only from earlier adjustments, so that no item's result depends on the others. If A is renamed to B and only items show that B was in use, a newer B is carried back to A.
-- **Should one bad value or change end the whole call?** It does now. If `compose` or `apply` fails for one item, the call fails, and doesn't say which item that was. If `reverse` panics, so does the call, even for a change that no item needs. We could instead list that item as stranded, and only ask `reverse` about the changes that an item comes to.
+None.
 
 ## Rules that must always hold
 1. My item receives exactly the adjustments to its key between its date and the target, in order and once each.
@@ -15,8 +10,17 @@
 4. My item is never carried backward through an adjustment that can't be reversed.
 5. No item is lost or repeated: each is either restated, or listed with the adjustment that stopped it. Only those that can't be carried are listed.
 6. My call ends, and only fails or panics if one of my own functions does.
+7. The order in which I list one date's adjustments never changes whether an item is carried, which key it ends under, or which adjustments it receives.
+8. Two things never end up under one key unless I declared a merge.
 
 ## Other rules
-- A rename or a merge of a key to itself is no move at all.
+- An adjustment's date is the first in the new terms.
+- A merge is never reversed, even for the key that survives it.
+- A rename onto a key that's in use strands the old holder's items, and isn't followed backward.
+- Only adjustments show that a key is in use. If A is renamed to B and only items show that B was in use, a newer B is carried back to A.
+- A date leaves in use each key that it moves something to, and each that it changes and doesn't move away. Any other key that it moves away is free. Moves that clash count too.
+- A failure of `compose` or `apply` ends the whole call, and `reverse` may be asked about any change after the target.
+- A move only gives `:key_reused` to an item that has no move of its own to take on that date. So if A is merged into B as B is renamed to C, a newer B stops at the merge, however they're listed.
+- A rename or a merge of a key to itself is no move at all, so it can't clash.
 - A merge whose change also has no reverse strands an item as `:merged`.
 - `reverse` can't fail.

@@ -57,10 +57,11 @@ If `compose` or `apply` fails, so does `as_of`. They're only given changes that 
 
 An adjustment has a `change`, a `move` or both.
 - **Its date is the first in the new terms.** An item or a target with that date already reflects it.
-- **A date's moves happen one after another, as they're listed.** So to renumber 1 as 2 and 2 as 3, list the second first, and to swap two keys, go through a spare one.
+- **One date's moves happen all at once.** A move's own key means what it did before that date, and its new key what it does from then on. So you can list a renumbering table in any order, and a swap needs no spare key. An item moves at most once on a date, so **a real chain, A to B and then on to C, needs two dates.**
 - **An adjustment with no move is for its key's old holder if that key is moved away on its date.** Otherwise it's for whatever is under the key after the moves. An item receives those for its old key, then its move, then those for its new key, each group as it's listed. Going backward, it's the exact reverse.
-- **`:renamed_to(key)`** is for a key that wasn't in use, and is followed both ways. Any older item under that key is stranded going forward. If earlier adjustments left the key in use, the rename might be a merge, so it isn't followed backward either. To reuse a key, first rename its old holder.
-- **`:merged_into(key)`** is for a key that stands for other things too. Their items aren't affected going forward, and items are never added together.
+- **`:renamed_to(key)`** is for a key that wasn't in use, and is followed both ways. Unless that key is moved away on the same date, any older item under it is stranded going forward. If earlier dates also left it in use, the rename might be a merge, so it isn't followed backward either. To reuse a key, move its old holder away on the same date or before.
+- **`:merged_into(key)`** is for a key that stands for other things too. Their items aren't affected going forward, and items are never added together. A rename and merges into one key may share a date. All of their items go forward, and none goes backward.
+- **Two moves of one date clash** if they move the same key, or if both are renames to the same key. That includes a move that's listed twice. An item that would take either is stranded. For other items, they count as any moves do.
 
 ## What you get
 Each item is in either `restated` or `stranded`, in your order. Items and adjustments are named by their positions in your lists.
@@ -72,6 +73,9 @@ A restated item has its new `key` and `value`, and the `adjustments` that it rec
 | `:irreversible` | backward through a change that has no reverse |
 | `:merged` | backward through a merge into its key, or a rename that might be one |
 | `:key_reused` | to when its key means something else. If A was renamed to B, that's an older item under B going forward, or a newer one under A going backward |
+| `:clash` | through a move that clashes with another, in either direction. This wins over that move's other reasons |
+
+If several moves of a date would stop an item, it names the first listed going forward, and the last listed going backward.
 
 For n items and adjustments, a call takes O(n log n) time and O(n) memory, apart from your own functions and values. A million of each take a few seconds. Items share their lists of adjustments. Calling `list()` on one, printing it or comparing it takes time for its whole length, so `==` on two large answers can take far longer than the calls that made them.
 

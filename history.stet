@@ -1,5 +1,4 @@
 // The caller's adjustments, and the order that they happened in.
-part proofs/history
 
 // Something that happened to a key.
 pub data Adjustment<K, D, C> {
@@ -95,49 +94,6 @@ pub spec fn is_oldest_first<K: Key + Copy, D: Ordered, C>(
     }
 }
 
-// Returns the adjustments' positions, oldest first.
-pub fn oldest_first<K: Key + Copy, D: Ordered + Copy, C>(
-  adjustments: [Adjustment<K, D, C>],
-) -> List<Size> {
-  claim every at in result { at < adjustments.size }
-  claim is_oldest_first(adjustments, result)
-
-  var positions = List.filled_by(adjustments.size, at => Size(at))
-  positions.sort_by(at => adjustments[at].date)
-  stage_of = stages(adjustments, positions)
-  positions.sort_by(at => (adjustments[at].date, Int(stage_of[at])))
-
-  // This is proved too, but only a test lets `steps.around` rely on it for any caller's `reverse`.
-  if not positions.all(at => at < adjustments.size) { never }
-  positions
-}
-
-// Returns each adjustment's stage, given their positions in order of date.
-fn stages<K: Key + Copy, D: Ordered + Copy, C>(
-  adjustments: [Adjustment<K, D, C>],
-  by_date: [Size],
-) -> List<Stage> {
-  require every at in by_date { at < adjustments.size }
-
-  var stage_of = List.filled(adjustments.size, Stage.after_moves)
-  for day in by_date.chunks_by(at => adjustments[at].date) {
-    var moved_away = Set<K>()
-    for at in day {
-      if adjustments[at].new_key() != adjustments[at].key { moved_away.add(adjustments[at].key) }
-    }
-
-    for at in day {
-      if adjustments[at].new_key() != adjustments[at].key {
-        stage_of[at] = :moves
-      } else if moved_away.has(adjustments[at].key) {
-        stage_of[at] = :before_moves
-      }
-    }
-  }
-
-  stage_of
-}
-
 // Whether an adjustment before this one left something under a key, and none has moved it since.
 pub spec fn is_in_use<K: Key + Copy, D: Ordered, C>(
   adjustments: [Adjustment<K, D, C>],
@@ -168,37 +124,4 @@ pub spec fn joins<K: Key + Copy, D: Ordered, C>(
     :renamed_to(key) => key != adjustment.key and is_in_use(adjustments, at, key)
     :merged_into(key) => key != adjustment.key
   }
-}
-
-// Returns whether each adjustment counts as a merge for items that go backward.
-pub fn merges<K: Key + Copy, D: Ordered, C>(
-  adjustments: [Adjustment<K, D, C>],
-  order: [Size],
-) -> List<Bool> {
-  require every at in order { at < adjustments.size }
-  claim result.size == adjustments.size
-  claim if is_oldest_first(adjustments, order) {
-    every at in 0..adjustments.size { result[at] == joins(adjustments, at) }
-  }
-
-  var is_merge = List.filled(adjustments.size, false), in_use = Set<K>()
-  for done, at in order {
-    invariant every key: K {
-      in_use.has(key) == is_left_in_use(adjustments, order[..done], key)
-    }
-
-    invariant if is_oldest_first(adjustments, order) {
-      every n in 0..done { is_merge[order[n]] == joins(adjustments, order[n]) }
-    }
-
-    adjustment = adjustments[at]
-    new_key = adjustment.new_key()
-    proof if is_oldest_first(adjustments, order) { uses_agree(adjustments, order, done, new_key) }
-    is_move = new_key != adjustment.key
-    is_merge[at] = is_move and (adjustment.move is :merged_into(_) or in_use.has(new_key))
-    if is_move { in_use.swap_remove(adjustment.key) }
-    in_use.add(new_key)
-  }
-
-  is_merge
 }

@@ -141,17 +141,18 @@ test "a dropped product doesn't get the changes of the one that takes its number
   expect fate(9, item("100", 3), reuse + [change("100", 2, "a")]) == "key_reused at 0"
 }
 
-test "renames that are listed in the wrong order don't fold two things into one" {
-  edits = [change("2", 1, "a"), rename("1", 5, "2"), rename("2", 5, each("1", "3"))]
+test "renames of keys that are in use don't fold two things into one" {
+  third = each("1", "3")
+  edits = [change("2", 1, "a"), rename("1", 5, "2"), rename("2", 5, third)]
   answer = spell(9, [item("1", 3), item("2", 3)], edits)
-  expect answer.stranded == [Stranded { item: 1, adjustment: 1, reason: :key_reused }]
+  expect answer.restated.map(done => done.key) == ["2", third]
 }
 
-test "two keys are swapped through a spare one" {
+test "a chain needs two dates, so a spare key keeps what's moved to it" {
   edits = [rename("A", 5, "spare"), rename("B", 5, "A"), rename("spare", 5, "B")]
-  expect fate(5, item("A", 4), edits) == "B > [0, 2]"
+  expect fate(5, item("A", 4), edits) == "spare > [0]"
   expect fate(5, item("B", 4), edits) == "A > [1]"
-  expect fate(4, item("B", 5), edits) == "A > [2, 0]"
+  expect fate(4, item("B", 5), edits) == "spare > [2]"
 }
 
 test "a renumbering table moves each item once, however it's listed" {
@@ -185,6 +186,49 @@ test "a merge into a key that's moved away doesn't follow it" {
   expect fate(9, item("B", 1), edits) == "C > [1]"
   expect fate(1, item("B", 9), edits) == "merged at 0"
   expect fate(1, item("C", 9), edits) == "B > [1]"
+}
+
+test "a rename and a merge into one key both go forward, and nothing goes back" {
+  edits = [change("B", 5, "b"), merge("A", 5, "B"), rename("C", 5, "B")]
+  expect fate(9, item("A", 1), edits) == "B >b [1, 0]"
+  expect fate(9, item("C", 1), edits) == "B >b [2, 0]"
+  expect fate(9, item("B", 1), edits) == "key_reused at 2"
+  expect fate(1, item("B", 9), edits) == "merged at 1"
+}
+
+test "moves that clash strand only the items that would take them" {
+  edits = [("A", "B"), ("A", "C"), ("D", "F"), ("E", "F"), ("G", "H")].map(
+    ((key, to)) => rename(key, 5, to)
+  )
+  expect ["A", "D", "E", "G"].map(key => fate(9, item(key, 1), edits))
+    == ["clash at 0", "clash at 2", "clash at 3", "H > [4]"]
+  expect ["B", "C", "F", "H"].map(key => fate(1, item(key, 9), edits))
+    == ["clash at 0", "clash at 1", "clash at 3", "G > [4]"]
+
+  // They still show that a key is reused.
+  expect fate(9, item("F", 1), edits) == "key_reused at 2"
+  expect fate(1, item("A", 9), edits) == "key_reused at 1"
+}
+
+test "a clash wins over its own move's other reasons, but not over a move that's met first" {
+  edits = [Edit { ..merge("A", 5, "B"), change: "!" }, rename("A", 5, "C")].list()
+  expect fate(1, item("B", 9), edits) == "clash at 0"
+  expect fate(9, item("B", 1), edits) == "B > []"
+  expect fate(1, item("B", 9), edits + [merge("D", 5, "B")]) == "merged at 2"
+  one_way = Edit { ..rename("D", 5, "B"), change: "!" }
+  expect fate(1, item("B", 9), edits + [one_way]) == "irreversible at 2"
+}
+
+test "a move that's listed twice clashes with itself" {
+  move = each(rename("A", 5, "B"), merge("A", 5, "B"))
+  expect fate(9, item("A", 1), [move, move]) == "clash at 0"
+  expect fate(1, item("B", 9), [move, move]) == "clash at 1"
+}
+
+test "a date leaves in use the keys that it moves to, and not those that it only moves away" {
+  edits = [rename("1", 3, "2"), rename("2", 3, "3"), change("1", 3, "a")].list()
+  expect fate(4, item("1", 9), edits + [rename("X", 5, "1")]) == "X > [3]"
+  expect fate(4, item("2", 9), edits + [rename("X", 5, "2")]) == "merged at 3"
 }
 
 test "a change on the day of a move is received under either key, wherever it's listed" {

@@ -163,6 +163,7 @@ spec fn can_strand<K: Key + Copy, D: Ordered, C: Owned>(
   match reason {
     :irreversible =>
       is_behind and not adjustment.can_be_undone(reverse) and not joins(adjustments, at)
+    :clash => (is_ahead or is_behind) and adjustment.is_move()
     :merged => is_behind and joins(adjustments, at)
     :key_reused => adjustment.key_after() != adjustment.key
       and (is_behind or (is_ahead and not adjustment.is_declared_merge()))

@@ -2,12 +2,14 @@
 // the future are treated alike.
 import ./history { Adjustment, is_oldest_first, joins, precedes }
 import ./journey { Fate }
+import ./timeline { Role }
 
 // Why an item can't be carried across an adjustment.
 pub table Reason | description: Str {
   irreversible   | "the change can't be reversed"
   merged         | "a merge can't be taken apart"
   key_reused     | "the key means something else on the other side"
+  clash          | "the move clashes with another on the same date"
 }
 
 // An adjustment, as it's met by an item on its way to the target.
@@ -19,8 +21,19 @@ pub data Step<K, D, C> {
   change: C?,
   // Why an item whose key is `from` can't take this step.
   refusal: Reason?,
+  // Whether that item passes the step instead, since another of its date's moves will stop it.
+  is_passed: Bool,
   // Whether the step takes `to` over, which strands any other item that has that key.
   takes_over: Bool,
+}
+
+// Whether this step and the next one nearer to the target are both moves of one date. An item takes
+// at most one step in a run of those.
+pub fn is_tied<K: Key, D: Ordered, C>(outward: [Step<K, D, C>], distance: Int) -> Bool {
+  if not 0 < distance < outward.size { return false }
+  near = outward[distance - 1]
+  far = outward[distance]
+  near.date == far.date and near.from != near.to and far.from != far.to
 }
 
 // The steps on each side of a target, starting with the nearest to it.
@@ -117,11 +130,10 @@ pub fn around<K: Key + Copy, D: Ordered + Copy, C: Copy + Owned>(
   claim result.are_for(target, adjustments)
   claim every step in result.future { step.reverses(adjustments, reverse) }
 
-  order = history.oldest_first(adjustments)
-  is_merge = history.merges(adjustments, order)
+  timeline.Timeline { order, roles } = timeline.of(adjustments)
   Sides {
-    past: forward(adjustments, order, target),
-    future: backward(adjustments, order, is_merge, target, reverse),
+    past: forward(adjustments, order, roles, target),
+    future: backward(adjustments, order, roles, target, reverse),
   }
 }
 
@@ -129,9 +141,10 @@ pub fn around<K: Key + Copy, D: Ordered + Copy, C: Copy + Owned>(
 fn forward<K: Key + Copy, D: Ordered + Copy, C: Copy>(
   adjustments: [Adjustment<K, D, C>],
   order: [Size],
+  roles: [Role],
   target: D,
 ) -> List<Step<K, D, C>> {
-  require every at in order { at < adjustments.size }
+  require roles.size == adjustments.size, every at in order { at < adjustments.size }
 
   spec is_sorted = is_oldest_first(adjustments, order)
 
@@ -140,7 +153,7 @@ fn forward<K: Key + Copy, D: Ordered + Copy, C: Copy>(
       at = step.adjustment
       at < adjustments.size
         and adjustments[at].date <= target
-        and identical(step, doing(at, adjustments[at]))
+        and identical(step, doing(at, adjustments[at], roles[at]))
     }
   }
 
@@ -163,18 +176,18 @@ fn forward<K: Key + Copy, D: Ordered + Copy, C: Copy>(
   order
     .filter(at => adjustments[at].date <= target)
     .reversed()
-    .map(at => doing(at, adjustments[at]))
+    .map(at => doing(at, adjustments[at], roles[at]))
 }
 
 // Returns the steps that carry items backward, starting with the nearest to the target.
 fn backward<K: Key + Copy, D: Ordered + Copy, C: Copy + Owned>(
   adjustments: [Adjustment<K, D, C>],
   order: [Size],
-  is_merge: [Bool],
+  roles: [Role],
   target: D,
   reverse: fn(C) -> C?,
 ) -> List<Step<K, D, C>> {
-  require is_merge.size == adjustments.size, every at in order { at < adjustments.size }
+  require roles.size == adjustments.size, every at in order { at < adjustments.size }
 
   spec is_sorted = is_oldest_first(adjustments, order)
 
@@ -183,7 +196,7 @@ fn backward<K: Key + Copy, D: Ordered + Copy, C: Copy + Owned>(
       at = step.adjustment
       at < adjustments.size
         and adjustments[at].date > target
-        and identical(step, undoing(at, adjustments[at], is_merge[at], reverse))
+        and identical(step, undoing(at, adjustments[at], roles[at], reverse))
     }
   }
 
@@ -205,12 +218,13 @@ fn backward<K: Key + Copy, D: Ordered + Copy, C: Copy + Owned>(
 
   order
     .filter(at => adjustments[at].date > target)
-    .map(at => undoing(at, adjustments[at], is_merge[at], reverse))
+    .map(at => undoing(at, adjustments[at], roles[at], reverse))
 }
 
 fn doing<K: Key + Copy, D: Copy, C: Copy>(
   at: Size,
   adjustment: Adjustment<K, D, C>,
+  role: Role,
 ) -> Step<K, D, C> {
   // Only the caller's word makes a merge here. A rename onto a key that's in use may be reusing it.
   is_merge = adjustment.move is :merged_into(key) and key != adjustment.key
@@ -220,26 +234,38 @@ fn doing<K: Key + Copy, D: Copy, C: Copy>(
     from: adjustment.key,
     to: adjustment.new_key(),
     change: adjustment.change,
-    refusal: none,
-    takes_over: not is_merge,
+    refusal: if role.clashes { :clash } else { none },
+    is_passed: false,
+    takes_over: not is_merge and not role.is_new_key_moved_away,
   }
 }
 
 fn undoing<K: Copy, D: Copy, C: Copy + Owned>(
   at: Size,
   adjustment: Adjustment<K, D, C>,
-  is_merge: Bool,
+  role: Role,
   reverse: fn(C) -> C?,
 ) -> Step<K, D, C> {
   inverse = if adjustment.change is some(change) { reverse(change) } else { none }
   is_irreversible = adjustment.change is not none and inverse is none
+  refusal: Reason? = if role.clashes {
+    :clash
+  } else if role.joins {
+    :merged
+  } else if is_irreversible {
+    :irreversible
+  } else {
+    none
+  }
+
   Step {
     adjustment: at,
     date: adjustment.date,
     from: adjustment.new_key(),
     to: adjustment.key,
     change: inverse,
-    refusal: if is_merge { :merged } else if is_irreversible { :irreversible } else { none },
-    takes_over: true,
+    refusal,
+    is_passed: refusal is none and role.is_new_key_merged_into,
+    takes_over: not role.is_old_key_moved_into,
   }
 }

@@ -2,7 +2,7 @@
 part proofs/sweep
 
 import ./journey { combined }
-import ./steps { Reason, Step, fate }
+import ./steps { Reason, Step, fate, is_tied }
 import ./trail { Trail }
 
 // Where an item sets out: under this key, with this many steps between it and the target.
@@ -47,7 +47,7 @@ pub spec fn Route.is_composed<K: Key + Copy + Owned, C: Copy + Owned, D: Copy, E
 }
 
 // Returns each start's route. The steps begin with the nearest to the target.
-pub fn routes<K: Key + Copy + Owned, D: Copy, C: Copy + Owned, E>(
+pub fn routes<K: Key + Copy + Owned, D: Ordered + Copy, C: Copy + Owned, E>(
   starts: [Start<K>],
   outward: [Step<K, D, C>],
   compose: fn(C, C) -> C fails E,
@@ -70,14 +70,14 @@ pub fn routes<K: Key + Copy + Owned, D: Copy, C: Copy + Owned, E>(
 
   groups = by_distance(starts, outward.size)
   is_needed = needed_steps(starts, groups, outward)
-  var by_key = Map<K, Route<K, C>>()
+  var known = Known<K, C> {}
 
   // A start's entry stays none if no step on its way touches its key.
   var found: List<Route<K, C>?> = List.filled(starts.size, none)
   for distance, group in groups {
     invariant found.size == starts.size
-    invariant held_keys_are_right(by_key, starts, outward, distance)
-    invariant held_keys_are_composed(by_key, starts, outward, distance, compose)
+    invariant held_keys_are_right(known.by_key, starts, outward, distance)
+    invariant held_keys_are_composed(known.by_key, starts, outward, distance, compose)
     invariant found_are_right(found, starts, outward, distance)
     invariant found_are_composed(found, starts, outward, distance, compose)
 
@@ -85,25 +85,54 @@ pub fn routes<K: Key + Copy + Owned, D: Copy, C: Copy + Owned, E>(
       invariant found.size == starts.size
       invariant found_are_right(found, starts, outward, distance)
       invariant found_are_composed(found, starts, outward, distance, compose)
-      invariant every n in 0..done { identical(found[group[n]], by_key.get(starts[group[n]].key)) }
+      invariant every n in 0..done {
+        identical(found[group[n]], known.by_key.get(starts[group[n]].key))
+      }
 
-      found[at] = by_key.get(starts[at].key)
+      found[at] = known.by_key.get(starts[at].key)
     }
 
     prove found_are_right(found, starts, outward, distance + 1)
     prove found_are_composed(found, starts, outward, distance + 1, compose)
     step = outward.get(distance) else continue
+    has_more_moves = is_tied(outward, distance + 1)
     if is_needed[distance] {
       proof defeat_reaches_a_start(starts, outward, distance + 1, step.from, compose)
-      by_key[step.from] = extended(route_of(by_key, step.to), step, compose)
+      known.set(step.from, extended(known.after_moving(step.to), step, compose), has_more_moves)
     }
 
     if step.takes_over and step.to != step.from {
-      by_key[step.to] = :blocked(Obstacle { adjustment: step.adjustment, reason: :key_reused })
+      obstacle = Obstacle { adjustment: step.adjustment, reason: :key_reused }
+      known.set(step.to, :blocked(obstacle), has_more_moves)
     }
+
+    if not has_more_moves { known.replaced.clear() }
   }
 
   List.filled_by(starts.size, at => found[at] else untouched(starts[at].key))
+}
+
+// The routes that the sweep has worked out so far.
+type Known<K: Key + Owned, C: Owned> {
+  by_key: Map<K, Route<K, C>> = Map(),
+  // While it's partway through a date's moves, the routes that those have replaced.
+  replaced: Map<K, Route<K, C>> = Map(),
+}
+
+// Returns the route of an item that has just taken a step to this key. That item passes the rest of
+// its date's moves.
+fn Known.after_moving<K: Key + Copy + Owned, C: Copy + Owned>(self, key: K) -> Route<K, C> {
+  @replaced.get(key) else route_of(@by_key, key)
+}
+
+fn Known.set<K: Key + Copy + Owned, C: Copy + Owned>(
+  edit self,
+  key: K,
+  take route: Route<K, C>,
+  has_more_moves: Bool,
+) {
+  if has_more_moves { @replaced[key] = @after_moving(key) }
+  @by_key[key] = route
 }
 
 // Returns the positions of the starts at each distance, from 0 to the farthest.
@@ -126,7 +155,7 @@ fn by_distance<K>(starts: [Start<K>], farthest: Size) -> List<List<Size>> {
 
 // Returns whether some item comes to each step. The sweep skips the others, so that changes which
 // no item receives can't make `compose` fail or overflow.
-fn needed_steps<K: Key + Copy, D, C>(
+fn needed_steps<K: Key + Copy, D: Ordered, C>(
   starts: [Start<K>],
   groups: [List<Size>],
   outward: [Step<K, D, C>],
@@ -144,6 +173,9 @@ fn needed_steps<K: Key + Copy, D, C>(
   }
 
   var is_needed = List.filled(outward.size, false), held = Set<K>()
+
+  // The keys of the items that have moved on this date, which pass the rest of its moves.
+  var moved = List<K>()
   for distance, step in reverse outward {
     invariant if lists_agree {
       every key: K {
@@ -173,9 +205,13 @@ fn needed_steps<K: Key + Copy, D, C>(
       every key: K { held.has(key) == is_held(starts, outward, distance + 1, key) }
     }
 
-    is_needed[distance] = held.swap_remove(step.from)
+    is_needed[distance] = not step.is_passed and held.swap_remove(step.from)
     if step.takes_over { held.swap_remove(step.to) }
-    if is_needed[distance] and step.refusal is none { held.add(step.to) }
+    if is_needed[distance] and step.refusal is none { moved.push(step.to) }
+    if not is_tied(outward, distance) {
+      held.extend(moved)
+      moved.clear()
+    }
   }
 
   is_needed

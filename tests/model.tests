@@ -1,5 +1,5 @@
 // Compares the package with a plain version, which carries one item at a time across one
-// adjustment at a time, and never composes.
+// date at a time, and never composes.
 import random
 import restate { Adjustment, Item, Move, Restatement, Stranded }
 
@@ -22,49 +22,102 @@ fn new_key(event: Event) -> Code {
   }
 }
 
-fn is_merge(event: Event, earlier: [Event]) -> Bool {
-  key = new_key(event)
-  if key == event.key { return false }
-  latest = earlier.last_where(other => other.key == key or new_key(other) == key)
-  event.move is :merged_into(_) or (latest is some(other) and new_key(other) == key)
+fn is_move(event: Event) -> Bool { new_key(event) != event.key }
+fn is_rename(event: Event) -> Bool { is_move(event) and event.move is :renamed_to(_) }
+
+// The positions of a date's events that pass a test, as they're listed.
+fn on(date: Int, events: [Event], test: fn(Event) -> Bool) -> List<Size> {
+  List
+    .filled_by(events.size, at => Size(at))
+    .filter(at => events[at].date == date and test(events[at]))
 }
 
-// A date's moves come after the changes to the keys that they move away, and before all others.
-fn part_of_day(event: Event, events: [Event]) -> Int {
-  if new_key(event) != event.key { return 1 }
-  is_moved = events.any(
-    move => move.date == event.date and move.key == event.key and new_key(move) != move.key
-  )
-  if is_moved { 0 } else { 2 }
+fn moves_from(key: Code, date: Int, events: [Event]) -> List<Size> {
+  on(date, events, event => is_move(event) and event.key == key)
+}
+
+fn moves_to(key: Code, date: Int, events: [Event]) -> List<Size> {
+  on(date, events, event => is_move(event) and new_key(event) == key)
+}
+
+fn changes_to(key: Code, date: Int, events: [Event]) -> List<Size> {
+  on(date, events, event => not is_move(event) and event.key == key)
+}
+
+// The changes to whatever is under a key after a date's moves.
+fn changes_after(key: Code, date: Int, events: [Event]) -> List<Size> {
+  if moves_from(key, date, events).is_empty() { changes_to(key, date, events) } else { [] }
+}
+
+fn clashes(move: Event, events: [Event]) -> Bool {
+  renames = moves_to(new_key(move), move.date, events).count(at => is_rename(events[at]))
+  moves_from(move.key, move.date, events).size > 1 or (is_rename(move) and renames > 1)
+}
+
+fn is_merge(move: Event, events: [Event]) -> Bool {
+  if not is_rename(move) { return true }
+  key = new_key(move)
+  if not moves_from(key, move.date, events).is_empty() { return false }
+  for date in reverse 0..move.date {
+    if moves_to(key, date, events).size + changes_after(key, date, events).size > 0 { return true }
+    if not moves_from(key, date, events).is_empty() { return false }
+  }
+
+  false
+}
+
+data Stop { at: Size, reason: restate.Reason }
+
+// The events that an item receives as it goes forward across a date, in order.
+fn do_date(key: Code, date: Int, events: [Event]) -> List<Size> {
+  if moves_from(key, date, events).first() is some(at) {
+    if clashes(events[at], events) { fail Stop { at, reason: :clash } }
+    return changes_to(key, date, events) + [at] + changes_after(new_key(events[at]), date, events)
+  }
+
+  if moves_to(key, date, events).first_where(at => is_rename(events[at])) is some(at) {
+    fail Stop { at, reason: :key_reused }
+  }
+
+  changes_after(key, date, events)
+}
+
+// The same, going backward.
+fn undo_date(key: Code, date: Int, events: [Event]) -> List<Size> {
+  moves = moves_to(key, date, events)
+  if moves.is_empty() and moves_from(key, date, events).last() is some(at) {
+    fail Stop { at, reason: :key_reused }
+  }
+
+  earlier = moves.flat_map(at => changes_to(events[at].key, date, events))
+  received = (earlier + moves + changes_after(key, date, events)).reversed()
+  for at in received {
+    event = events[at]
+    if is_move(event) and clashes(event, events) { fail Stop { at, reason: :clash } }
+    if is_move(event) and is_merge(event, events) { fail Stop { at, reason: :merged } }
+    if event.change == 0 { fail Stop { at, reason: :irreversible } }
+  }
+
+  received
 }
 
 fn plain_fate(target: Day, record: Record, events: [Event]) -> Fate {
-  order = List
-    .filled_by(events.size, at => Size(at))
-    .sorted_by(at => (events[at].date, part_of_day(events[at], events)))
-  timeline = order.map(at => events[at])
   var key = record.key, value = copy record.value, received = List<Size>()
-  for n, event in timeline {
-    if not record.date < event.date <= target { continue }
-    if key == event.key {
-      if event.change is some(mark) { value.push(mark) }
-      key = new_key(event)
-      received.push(order[n])
-    } else if key == new_key(event) and event.move is :renamed_to(_) {
-      return :stopped(order[n], :key_reused)
+  for date in record.date + 1..=target {
+    done = do_date(key, date, events) catch stop { return :stopped(stop.at, stop.reason) }
+    for at in done {
+      if events[at].change is some(mark) { value.push(mark) }
+      key = new_key(events[at])
+      received.push(at)
     }
   }
 
-  for n, event in reverse timeline {
-    if not target < event.date <= record.date { continue }
-    if key == new_key(event) {
-      if is_merge(event, timeline[..n]) { return :stopped(order[n], :merged) }
-      if event.change == 0 { return :stopped(order[n], :irreversible) }
-      if event.change is some(mark) { value.push(-mark) }
-      key = event.key
-      received.push(order[n])
-    } else if key == event.key {
-      return :stopped(order[n], :key_reused)
+  for date in reverse target + 1..record.date + 1 {
+    undone = undo_date(key, date, events) catch stop { return :stopped(stop.at, stop.reason) }
+    for at in undone {
+      if events[at].change is some(mark) { value.push(-mark) }
+      key = events[at].key
+      received.push(at)
     }
   }
 
@@ -159,8 +212,13 @@ test "an item that's carried there and back retraces its steps" (target: Day, ev
       expect back.value == there.value.reversed().map(mark => -mark)
       expect back.adjustments.list() == there.adjustments.list().reversed()
     } else {
-      // Only a merge or a one-way change can bar the way back, and only into the past.
-      expect original.date < target and answer.stranded[0].reason is :merged | :irreversible
+      // Only a merge or a one-way change can bar the way back, and only into the past. A move into
+      // the merge's key may be named first, for its clash.
+      stuck = answer.stranded[0]
+      stop = events[stuck.adjustment]
+      has_merge = moves_to(new_key(stop), stop.date, events).any(at => not is_rename(events[at]))
+      expect original.date < target
+      expect stuck.reason is :merged | :irreversible or (stuck.reason == :clash and has_merge)
     }
   }
 }
@@ -193,8 +251,8 @@ test "it doesn't matter where the changes are listed among the moves" {
   for round in 0..300 {
     events = List.filled_by(round % 30, _ => random_event(edit rng))
     listed = List.filled_by(events.size, at => Size(at))
-    var order = listed.filter(at => new_key(events[at]) != events[at].key)
-    for at in listed.filter(at => new_key(events[at]) == events[at].key) {
+    var order = listed.filter(at => is_move(events[at]))
+    for at in listed.filter(at => not is_move(events[at])) {
       order.insert(rng.below(order.size + 1), at)
     }
 
