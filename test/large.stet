@@ -1,4 +1,4 @@
-// Restates a million items across a million shuffled adjustments, in histories of several shapes.
+// Restates a million items across a million adjustments, in histories of several shapes.
 // It checks what becomes of every item, and prints the times. Carrying each item on its own would
 // take hours.
 import random
@@ -183,10 +183,31 @@ fn one_way_shifts() {
   )
 }
 
+// Each number is renamed to the next on one date, in rising order, and has one older item.
+fn renumbering_table() {
+  items = List.filled_by(count, at => Reading { key: at + 1, date: 2005, value: at })
+  table = List.filled_by(count, at => Shift { key: at + 1, date: 2010, move: :renamed_to(at + 2) })
+
+  began = Clock.monotonic()
+  answer = restate.as_of(2020, items, table, add, add, negate)
+  Console.print("a renumbering table: {(Clock.monotonic() - began).ms()} ms")
+
+  if answer.restated.size != count { panic("every item should be restated") }
+  for at, done in answer.restated {
+    if done.item != at
+        or done.key != at + 2
+        or done.value != at
+        or done.adjustments.list() != [at] {
+      panic("item {at} should take just its own rename")
+    }
+  }
+}
+
 fn main() {
   one_key()
   separate_keys()
   chain_of_merges()
   chain_of_renames()
   one_way_shifts()
+  renumbering_table()
 }
