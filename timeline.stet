@@ -36,6 +36,14 @@ fn roles_of<K: Key + Copy, D: Ordered + Copy, C>(
 
   var roles = List.filled(adjustments.size, Role {}), in_use = Set<K>()
   for day in by_date.chunks_by(at => adjustments[at].date) {
+    // It's much quicker not to build sets for a date that has just one adjustment.
+    if day is [at] {
+      roles[at] = lone_role(adjustments[at], in_use)
+      if roles[at].stage == :moves { in_use.swap_remove(adjustments[at].key) }
+      in_use.add(adjustments[at].new_key())
+      continue
+    }
+
     moves = Moves.of(adjustments, day)
     for at in day { roles[at] = moves.role_of(adjustments[at], in_use) }
     for key in moves.away { in_use.swap_remove(key) }
@@ -45,6 +53,13 @@ fn roles_of<K: Key + Copy, D: Ordered + Copy, C>(
   }
 
   roles
+}
+
+fn lone_role<K: Key + Copy, D, C>(adjustment: Adjustment<K, D, C>, in_use: Set<K>) -> Role {
+  new_key = adjustment.new_key()
+  if new_key == adjustment.key { return Role {} }
+  is_merge = adjustment.move is :merged_into(_)
+  Role { stage: :moves, joins: is_merge or in_use.has(new_key), is_new_key_merged_into: is_merge }
 }
 
 // The keys that one date's moves name.
