@@ -59,6 +59,41 @@ pub spec fn is_moved_away<K: Key + Copy, D: Ordered, C>(
   any move in adjustments { move.date == date and move.is_move() and move.key == key }
 }
 
+pub spec fn is_moved_into<K: Key + Copy, D: Ordered, C>(
+  adjustments: [Adjustment<K, D, C>],
+  date: D,
+  key: K,
+) -> Bool {
+  any move in adjustments {
+    move.date == date and move.is_move() and move.key_after() == key
+  }
+}
+
+// Whether both are moves of one date.
+pub spec fn are_simultaneous<K: Key + Copy, D: Ordered, C>(
+  adjustments: [Adjustment<K, D, C>],
+  first: Int,
+  second: Int,
+) -> Bool {
+  one = adjustments.get(first) else return false
+  other = adjustments.get(second) else return false
+  one.date == other.date and one.is_move() and other.is_move()
+}
+
+// Two moves of one date clash if they move the same key, or if both are renames to the same key.
+pub spec fn clashes<K: Key + Copy, D: Ordered, C>(
+  adjustments: [Adjustment<K, D, C>],
+  at: Int,
+) -> Bool {
+  one = adjustments.get(at) else return false
+  any n, other in adjustments {
+    n != at
+      and are_simultaneous(adjustments, at, n)
+      and (one.key == other.key
+        or (one.move is :renamed_to(name) and other.move is :renamed_to(same) and name == same))
+  }
+}
+
 // An adjustment with no move is for its key's old holder if that key is moved away on its date.
 // Otherwise it's for whatever is under the key after the moves.
 pub spec fn stage<K: Key + Copy, D: Ordered, C>(
@@ -72,6 +107,7 @@ pub spec fn stage<K: Key + Copy, D: Ordered, C>(
 }
 
 // Whether one adjustment comes before another: by date, then by stage, and then as they're listed.
+// Among a date's moves, that only decides which is named when several would stop an item.
 pub spec fn precedes<K: Key + Copy, D: Ordered, C>(
   adjustments: [Adjustment<K, D, C>],
   first: Int,
@@ -94,26 +130,25 @@ pub spec fn is_oldest_first<K: Key + Copy, D: Ordered, C>(
     }
 }
 
-// Whether an adjustment before this one left something under a key, and none has moved it since.
+// Whether an earlier date left something under a key, and no date since has moved it away.
 pub spec fn is_in_use<K: Key + Copy, D: Ordered, C>(
   adjustments: [Adjustment<K, D, C>],
-  at: Int,
+  date: D,
   key: K,
 ) -> Bool {
-  any used, adjustment in adjustments {
-    adjustment.key_after() == key
-      and precedes(adjustments, used, at)
-      and every since, later in adjustments {
-        if precedes(adjustments, used, since) and precedes(adjustments, since, at) {
-          later.key != key or later.key_after() == key
-        }
+  any use in adjustments {
+    use.date < date
+      and use.key_after() == key
+      and (use.is_move() or not is_moved_away(adjustments, use.date, key))
+      and every later in adjustments {
+        if use.date < later.date < date { later.key != key or not later.is_move() }
       }
   }
 }
 
-// Whether an adjustment counts as a merge for items that go backward. A rename does if earlier
-// adjustments left its new key in use, since following that back could credit the whole to one of
-// its parts.
+// Whether an adjustment counts as a merge for items that go backward. A rename does if its new key
+// is in use and isn't moved away, since following that back could credit the whole to one of its
+// parts.
 pub spec fn joins<K: Key + Copy, D: Ordered, C>(
   adjustments: [Adjustment<K, D, C>],
   at: Int,
@@ -121,7 +156,9 @@ pub spec fn joins<K: Key + Copy, D: Ordered, C>(
   adjustment = adjustments.get(at) else return false
   match adjustment.move {
     :stays => false
-    :renamed_to(key) => key != adjustment.key and is_in_use(adjustments, at, key)
+    :renamed_to(key) => key != adjustment.key
+      and is_in_use(adjustments, adjustment.date, key)
+      and not is_moved_away(adjustments, adjustment.date, key)
     :merged_into(key) => key != adjustment.key
   }
 }

@@ -1,6 +1,9 @@
-// Defines the right answer for one item, by walking it across the caller's adjustments one at a
-// time. Only claims use this, and it calls none of the code that they judge.
-import ./history { Adjustment, joins, precedes }
+// Defines the right answer for one item, by walking it across the caller's adjustments a turn at
+// a time. A turn is all of one date's moves, or else one adjustment that has no move. Only claims
+// use this, and it calls none of the code that they judge.
+import ./history {
+  Adjustment, are_simultaneous, clashes, is_moved_away, is_moved_into, joins, precedes,
+}
 import ./steps { Reason }
 
 // An item arrives under a key, having received some adjustments and their changes, or else it stops
@@ -104,15 +107,54 @@ pub spec fn walk<K: Key + Copy, D: Ordered, C: Copy + Owned>(
   key: K,
   reverse: fn(C) -> C?,
 ) -> Fate<K, C> {
-  at = ahead.first() else return :arrives(key, [], [])
+  if ahead.is_empty() { return :arrives(key, [], []) }
+  end = turn_size(adjustments, ahead)
+  at = decisive(adjustments, ahead[..end], is_forward, key, reverse)
   match effect(adjustments, at, is_forward, key, reverse) {
-    :nothing => walk(adjustments, ahead[1..], is_forward, key, reverse)
+    :nothing => walk(adjustments, ahead[end..], is_forward, key, reverse)
     :carries(next_key, change) =>
-      walk(adjustments, ahead[1..], is_forward, next_key, reverse).preceded_by(at, change)
+      walk(adjustments, ahead[end..], is_forward, next_key, reverse).preceded_by(at, change)
     :bars(reason) => :stops(at, reason)
   }
 }
 
+// How many of these adjustments are in the first turn.
+pub spec fn turn_size<K: Key + Copy, D: Ordered, C>(
+  adjustments: [Adjustment<K, D, C>],
+  ahead: [Int],
+) -> Int {
+  require not ahead.is_empty()
+  claim 1 <= result <= ahead.size
+  claim every n in 1..result { are_simultaneous(adjustments, ahead[0], ahead[n]) }
+  claim result == ahead.size or not are_simultaneous(adjustments, ahead[0], ahead[result])
+
+  if ahead.size == 1 or not are_simultaneous(adjustments, ahead[0], ahead[1]) { return 1 }
+  1 + turn_size(adjustments, ahead[1..])
+}
+
+// The adjustment that decides a turn for an item: the first that bars it, or else one that carries
+// it, if there is one.
+pub spec fn decisive<K: Key + Copy, D: Ordered, C: Copy + Owned>(
+  adjustments: [Adjustment<K, D, C>],
+  turn: [Int],
+  is_forward: Bool,
+  key: K,
+  reverse: fn(C) -> C?,
+) -> Int {
+  require not turn.is_empty()
+  claim turn.has(result)
+
+  if turn.size == 1 { return turn[0] }
+  other = decisive(adjustments, turn[1..], is_forward, key, reverse)
+  match effect(adjustments, turn[0], is_forward, key, reverse) {
+    :bars(_) => turn[0]
+    :carries(_, _) if effect(adjustments, other, is_forward, key, reverse) is not :bars(_) =>
+      turn[0]
+    else => other
+  }
+}
+
+// What an adjustment does to an item that begins the turn with this key.
 pub spec fn effect<K: Key + Copy, D: Ordered, C: Copy + Owned>(
   adjustments: [Adjustment<K, D, C>],
   at: Int,
@@ -122,16 +164,23 @@ pub spec fn effect<K: Key + Copy, D: Ordered, C: Copy + Owned>(
 ) -> Effect<K, C> {
   adjustment = adjustments.get(at) else return :nothing
   if is_forward {
-    if key == adjustment.key { return :carries(adjustment.key_after(), adjustment.change) }
-    if key == adjustment.key_after() and not adjustment.is_declared_merge() {
+    if key == adjustment.key {
+      if clashes(adjustments, at) { return :bars(:clash) }
+      return :carries(adjustment.key_after(), adjustment.change)
+    }
+
+    if key == adjustment.key_after()
+        and not adjustment.is_declared_merge()
+        and not is_moved_away(adjustments, adjustment.date, key) {
       return :bars(:key_reused)
     }
   } else if key == adjustment.key_after() {
+    if clashes(adjustments, at) { return :bars(:clash) }
     if joins(adjustments, at) { return :bars(:merged) }
     change = adjustment.change else return :carries(adjustment.key, none)
     if reverse(change) returns some(undone) { return :carries(adjustment.key, undone) }
     return :bars(:irreversible)
-  } else if key == adjustment.key {
+  } else if key == adjustment.key and not is_moved_into(adjustments, adjustment.date, key) {
     return :bars(:key_reused)
   }
 

@@ -10,7 +10,7 @@ must not panic
 
 part rules, proofs/restate
 
-import ./history { joins }
+import ./history { are_simultaneous, clashes, joins }
 import ./journey { Fate, combined, effect, is_between, is_in_order, is_met_first, walk, way }
 import ./steps { Sides, Step }
 import ./sweep { Obstacle, Start }
@@ -51,7 +51,7 @@ pub fn as_of<K: Key + Copy + Owned, D: Ordered + Key + Copy, V: Copy + Owned, C:
   apply: fn(V, C) -> V fails E,
   reverse: fn(C) -> C? = no_reverse,
 ) -> Restatement<K, V> fails E {
-  // Each item ends up as it would by walking to the target, one adjustment at a time.
+  // Each item ends up as it would by walking to the target, one turn at a time.
   claim if succeeds {
     every done in result.restated {
       done.item < items.size and done.is_right(items[done.item].fate(target, adjustments, reverse))
@@ -92,6 +92,11 @@ pub fn as_of<K: Key + Copy + Owned, D: Ordered + Key + Copy, V: Copy + Owned, C:
     every done in result.restated {
       items[done.item].is_led_to(done.key, target, adjustments, done.adjustments.positions())
     }
+  }
+
+  // It moves at most once on a date, and never by a move that clashes.
+  claim if succeeds {
+    every done in result.restated { moves_once_a_date(adjustments, done.adjustments.positions()) }
   }
 
   // It misses no adjustment to its key, and never keeps a key that something else is renamed to.

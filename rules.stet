@@ -116,7 +116,8 @@ spec fn Item.misses_nothing<K: Key + Copy, D: Ordered, V, C>(
 }
 
 // Whether an item that set out with this key may pass an adjustment without receiving it. If that
-// names its key, it has to be going forward past a merge that the caller declared into that key.
+// names its key, the item has to be going forward past a merge that the caller declared into that
+// key, or leaving the key by a move of its own as this one takes it over.
 spec fn may_pass<K: Key + Copy, D: Ordered, C>(
   adjustments: [Adjustment<K, D, C>],
   at: Int,
@@ -124,15 +125,30 @@ spec fn may_pass<K: Key + Copy, D: Ordered, C>(
   key: K,
   received: [Int],
 ) -> Bool {
-  if received.first() is some(first)
-      and is_met_first(adjustments, is_forward, first, at)
-      and adjustments.get(first) is some(taken) {
-    next_key = if is_forward { taken.key_after() } else { taken.key }
-    return may_pass(adjustments, at, is_forward, next_key, received[1..])
+  passed = adjustments.get(at) else return false
+  if received.first() is some(first) and adjustments.get(first) is some(taken) {
+    if are_simultaneous(adjustments, first, at) {
+      return key != if is_forward { passed.key } else { passed.key_after() }
+    }
+
+    if is_met_first(adjustments, is_forward, first, at) {
+      next_key = if is_forward { taken.key_after() } else { taken.key }
+      return may_pass(adjustments, at, is_forward, next_key, received[1..])
+    }
   }
 
-  passed = adjustments.get(at) else return false
   key != passed.key and (key != passed.key_after() or (is_forward and passed.is_declared_merge()))
+}
+
+// Whether no two of these are moves of one date, and none clashes.
+spec fn moves_once_a_date<K: Key + Copy, D: Ordered, C>(
+  adjustments: [Adjustment<K, D, C>],
+  received: [Int],
+) -> Bool {
+  every j, at in received {
+    not clashes(adjustments, at)
+      and every i in 0..j { not are_simultaneous(adjustments, received[i], at) }
+  }
 }
 
 spec fn Item.is_apart_from<K: Key, D: Ordered, V>(self, other: Item<K, D, V>) -> Bool {
@@ -163,7 +179,7 @@ spec fn can_strand<K: Key + Copy, D: Ordered, C: Owned>(
   match reason {
     :irreversible =>
       is_behind and not adjustment.can_be_undone(reverse) and not joins(adjustments, at)
-    :clash => (is_ahead or is_behind) and adjustment.is_move()
+    :clash => (is_ahead or is_behind) and clashes(adjustments, at)
     :merged => is_behind and joins(adjustments, at)
     :key_reused => adjustment.key_after() != adjustment.key
       and (is_behind or (is_ahead and not adjustment.is_declared_merge()))
