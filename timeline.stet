@@ -1,5 +1,10 @@
 // Puts the adjustments in order, and works out how each relates to the others on its date.
-import ./history { Adjustment, Stage }
+part proofs/timeline
+
+import ./history {
+  Adjustment, Stage, clashes, is_in_use, is_moved_away, is_moved_into, is_oldest_first, joins,
+  stage,
+}
 
 // What the other adjustments mean for one of them.
 pub data Role {
@@ -13,13 +18,44 @@ pub data Role {
   is_new_key_merged_into: Bool = false,
 }
 
+pub spec fn Role.is_right<K: Key + Copy, D: Ordered, C>(
+  self,
+  adjustments: [Adjustment<K, D, C>],
+  at: Int,
+) -> Bool {
+  own = adjustments.get(at) else return false
+  @stage == stage(adjustments, at)
+    and @clashes == clashes(adjustments, at)
+    and @joins == joins(adjustments, at)
+    and @is_old_key_moved_into == (own.is_move() and is_moved_into(adjustments, own.date, own.key))
+    and @is_new_key_moved_away
+      == (own.is_move() and is_moved_away(adjustments, own.date, own.key_after()))
+    and @is_new_key_merged_into
+      == (own.is_move() and is_merged_into(adjustments, own.date, own.key_after()))
+}
+
+pub spec fn is_merged_into<K: Key + Copy, D: Ordered, C>(
+  adjustments: [Adjustment<K, D, C>],
+  date: D,
+  key: K,
+) -> Bool {
+  any move in adjustments {
+    move.date == date and move.is_declared_merge() and move.key_after() == key
+  }
+}
+
 // The adjustments' positions, oldest first, and the role of the adjustment at each position.
 pub data Timeline { order: List<Size>, roles: List<Role> }
 
 pub fn of<K: Key + Copy, D: Ordered + Copy, C>(adjustments: [Adjustment<K, D, C>]) -> Timeline {
+  claim every at in result.order { at < adjustments.size }
+  claim is_oldest_first(adjustments, result.order)
+  claim result.roles.size == adjustments.size
+  claim every at, role in result.roles { role.is_right(adjustments, at) }
+
   var order = List.filled_by(adjustments.size, at => Size(at))
   order.sort_by(at => adjustments[at].date)
-  if not order.all(at => at < adjustments.size) { never }
+  prove is_by_date(adjustments, order)
   roles = roles_of(adjustments, order)
   order.sort_by(at => (adjustments[at].date, Int(roles[at].stage)))
 
@@ -34,25 +70,114 @@ fn roles_of<K: Key + Copy, D: Ordered + Copy, C>(
 ) -> List<Role> {
   require every at in by_date { at < adjustments.size }
 
-  var roles = List.filled(adjustments.size, Role {}), in_use = Set<K>()
-  for day in by_date.chunks_by(at => adjustments[at].date) {
-    // It's much quicker not to build sets for a date that has just one adjustment.
-    if day is [at] {
-      roles[at] = lone_role(adjustments[at], in_use)
-      if roles[at].stage == :moves { in_use.swap_remove(adjustments[at].key) }
-      in_use.add(adjustments[at].new_key())
+  spec is_sorted = is_by_date(adjustments, by_date)
+
+  claim result.size == adjustments.size
+  claim if is_sorted {
+    every at, role in result { role.is_right(adjustments, at) }
+  }
+
+  var roles = List.filled(adjustments.size, Role {}), in_use = Set<K>(), start: Size = 0
+  for last, at in by_date {
+    invariant start <= last and roles.size == adjustments.size
+    invariant last == by_date.size
+      or adjustments[by_date[start]].date == adjustments[by_date[last]].date
+    invariant last < by_date.size or start == last
+    invariant 0 == start
+      or start == by_date.size
+      or adjustments[by_date[start - 1]].date != adjustments[by_date[start]].date
+    invariant if is_sorted and start < by_date.size {
+      are_in_use(in_use, adjustments, adjustments[by_date[start]].date)
+    }
+
+    invariant if is_sorted {
+      every n in 0..start { roles[by_date[n]].is_right(adjustments, by_date[n]) }
+    }
+
+    if by_date.get(last + 1) is some(next) and adjustments[next].date == adjustments[at].date {
       continue
     }
 
-    moves = Moves.of(adjustments, day)
-    for at in day { roles[at] = moves.role_of(adjustments[at], in_use) }
-    for key in moves.away { in_use.swap_remove(key) }
-    for at in day {
-      if roles[at].stage != :before_moves { in_use.add(adjustments[at].new_key()) }
+    day = by_date[start..last + 1]
+    spec date = adjustments[at].date
+    prove if is_sorted { is_day(adjustments, day, date) } by {
+      run_is_day(adjustments, by_date, start, last + 1)
     }
+
+    add_day(edit roles, edit in_use, adjustments, day)
+    proof if is_sorted and last + 1 < by_date.size {
+      uses_carry_over(in_use, adjustments, date, adjustments[by_date[last + 1]].date)
+    }
+
+    start = last + 1
   }
 
   roles
+}
+
+// Fills in the roles of one date's adjustments, and brings the keys in use up to its end.
+fn add_day<K: Key + Copy, D: Ordered + Copy, C>(
+  edit roles: [Role],
+  edit in_use: Set<K>,
+  adjustments: [Adjustment<K, D, C>],
+  day: [Size],
+) {
+  from adjustments
+  require roles.size == adjustments.size,
+    not day.is_empty(),
+    every at in day { at < adjustments.size }
+
+  spec date = adjustments[day[0]].date
+  spec is_ready = is_day(adjustments, day, date) and are_in_use(old in_use, adjustments, date)
+
+  claim every at in 0..roles.size { day.has(at) or roles[at] == (old roles)[at] }
+  claim if is_ready {
+    every at in day { roles[at].is_right(adjustments, at) }
+  }
+
+  claim if is_ready {
+    every key: K { in_use.has(key) == is_left_in_use(adjustments, date, key) }
+  }
+
+  // It's much quicker not to build sets for a date that has just one adjustment.
+  if day is [at] {
+    roles[at] = lone_role(adjustments[at], in_use)
+    if roles[at].stage == :moves { in_use.swap_remove(adjustments[at].key) }
+    in_use.add(adjustments[at].new_key())
+    return
+  }
+
+  moves = Moves.of(adjustments, day)
+  for done, at in day {
+    invariant every n in 0..roles.size { day.has(n) or roles[n] == (old roles)[n] }
+    invariant if is_ready {
+      every n in 0..done { roles[day[n]].is_right(adjustments, day[n]) }
+    }
+
+    roles[at] = moves.role_of(adjustments[at], in_use)
+    proof if is_ready { role_is_right(moves, in_use, adjustments, day, at) }
+  }
+
+  for key in moves.away {
+    invariant every other: K {
+      in_use.has(other)
+        == ((old in_use).has(other) and (_rest.has(other) or not moves.away.has(other)))
+    }
+
+    in_use.swap_remove(key)
+  }
+
+  spec kept = in_use
+  for done, at in day {
+    invariant every key: K {
+      in_use.has(key)
+        == (kept.has(key) or any n in 0..done {
+          roles[day[n]].stage != :before_moves and adjustments[day[n]].key_after() == key
+        })
+    }
+
+    if roles[at].stage != :before_moves { in_use.add(adjustments[at].new_key()) }
+  }
 }
 
 fn lone_role<K: Key + Copy, D, C>(adjustment: Adjustment<K, D, C>, in_use: Set<K>) -> Role {
@@ -73,9 +198,12 @@ type Moves<K: Key> {
 
 fn Moves.of<K: Key + Copy, D, C>(adjustments: [Adjustment<K, D, C>], day: [Size]) -> Moves<K> {
   require every at in day { at < adjustments.size }
+  claim result.are_of(adjustments, day, day.size)
 
   var moves = Moves<K> {}
-  for at in day {
+  for done, at in day {
+    invariant moves.are_of(adjustments, day, done)
+
     adjustment = adjustments[at]
     new_key = adjustment.new_key()
     if new_key == adjustment.key { continue }
