@@ -1,8 +1,10 @@
 // Turns the adjustments on each side of the target into steps toward it. After that, the past and
 // the future are treated alike.
-import ./history { Adjustment, is_oldest_first, joins, precedes }
+import ./history {
+  Adjustment, clashes, is_moved_away, is_moved_into, is_oldest_first, joins, precedes,
+}
 import ./journey { Fate }
-import ./timeline { Role }
+import ./timeline { Role, is_merged_into }
 
 // Why an item can't be carried across an adjustment.
 pub table Reason | description: Str {
@@ -27,33 +29,51 @@ pub data Step<K, D, C> {
   takes_over: Bool,
 }
 
-// Whether this step and the next one nearer to the target are both moves of one date. An item takes
-// at most one step in a run of those.
+// Whether both are moves of one date. An item takes at most one step in a run of those.
+pub fn Step.is_tied_to<K: Key, D: Ordered, C>(self, other: Step<K, D, C>) -> Bool {
+  @date == other.date and @from != @to and other.from != other.to
+}
+
+// Whether the step at this distance is tied to the next one nearer to the target.
+pub spec fn has_tie<K: Key, D: Ordered, C>(outward: [Step<K, D, C>], distance: Int) -> Bool {
+  0 < distance < outward.size and outward[distance].is_tied_to(outward[distance - 1])
+}
+
 pub fn is_tied<K: Key, D: Ordered, C>(outward: [Step<K, D, C>], distance: Int) -> Bool {
-  if not 0 < distance < outward.size { return false }
-  near = outward[distance - 1]
-  far = outward[distance]
-  near.date == far.date and near.from != near.to and far.from != far.to
+  claim result == has_tie(outward, distance)
+
+  0 < distance < outward.size and outward[distance].is_tied_to(outward[distance - 1])
 }
 
 // The steps on each side of a target, starting with the nearest to it.
 pub data Sides<K, D, C> { past: List<Step<K, D, C>>, future: List<Step<K, D, C>> }
 
+// Where the last step's run of tied steps begins. An item that takes it goes on from there.
+pub spec fn run_start<K: Key, D: Ordered, C>(outward: [Step<K, D, C>]) -> Int {
+  require not outward.is_empty()
+  claim 0 <= result < outward.size
+
+  last = outward.size - 1
+  if has_tie(outward, last) { run_start(outward[..last]) } else { last }
+}
+
 // The fate of an item that has this key, and meets these steps from the last to the first.
-pub spec fn fate<K: Key + Copy, D, C: Copy>(outward: [Step<K, D, C>], key: K) -> Fate<K, C> {
+pub spec fn fate<K: Key + Copy, D: Ordered, C: Copy>(
+  outward: [Step<K, D, C>],
+  key: K,
+) -> Fate<K, C> {
   claim if result is :arrives(_, received, changes) { changes.size <= received.size }
 
   step = outward.last() else return :arrives(key, [], [])
-  nearer = outward[..outward.size - 1]
-  if key == step.from {
+  if key == step.from and not step.is_passed {
     if step.refusal is some(reason) { return :stops(step.adjustment, reason) }
-    return fate(nearer, step.to).preceded_by(step.adjustment, step.change)
+    return fate(outward[..run_start(outward)], step.to).preceded_by(step.adjustment, step.change)
   }
 
-  if key == step.to and step.takes_over {
+  if key == step.to and key != step.from and step.takes_over {
     :stops(step.adjustment, :key_reused)
   } else {
-    fate(nearer, key)
+    fate(outward[..outward.size - 1], key)
   }
 }
 
@@ -89,8 +109,10 @@ pub spec fn Step.does<K: Key + Copy, D: Ordered, C>(
     and @from == source.key
     and @to == source.key_after()
     and identical(@change, source.change)
-    and @refusal is none
-    and @takes_over == not source.is_declared_merge()
+    and (if clashes(adjustments, @adjustment) { @refusal == :clash } else { @refusal is none })
+    and not @is_passed
+    and (@from == @to
+      or @takes_over == not (source.is_declared_merge() or is_moved_away(adjustments, @date, @to)))
 }
 
 pub spec fn Step.undoes<K: Key + Copy, D: Ordered, C>(
@@ -101,7 +123,9 @@ pub spec fn Step.undoes<K: Key + Copy, D: Ordered, C>(
   identical(@date, source.date)
     and @from == source.key_after()
     and @to == source.key
-    and @takes_over
+    and @is_passed
+      == (@from != @to and @refusal is none and is_merged_into(adjustments, @date, @from))
+    and (@from == @to or @takes_over == not is_moved_into(adjustments, @date, @to))
 }
 
 // Whether it has its adjustment's change reversed, and refuses an item only for cause. This is kept
@@ -112,6 +136,7 @@ pub spec fn Step.reverses<K: Key + Copy, D: Ordered, C: Copy + Owned>(
   reverse: fn(C) -> C?,
 ) -> Bool {
   source = adjustments.get(@adjustment) else return false
+  if clashes(adjustments, @adjustment) { return @refusal == :clash }
   if joins(adjustments, @adjustment) { return @refusal == :merged }
   change = source.change else return @refusal is none and @change is none
   if reverse(change) returns some(undone) {

@@ -2,7 +2,7 @@
 part proofs/sweep
 
 import ./journey { combined }
-import ./steps { Reason, Step, fate, is_tied }
+import ./steps { Reason, Step, fate, has_tie, is_tied, run_start }
 import ./trail { Trail }
 
 // Where an item sets out: under this key, with this many steps between it and the target.
@@ -18,7 +18,7 @@ pub type Route<K: Owned, C: Owned> = open(Frozen<Arrival<K, C>>) | blocked(Obsta
 
 // Whether this is the route of an item that has this key, and these steps between it and the
 // target.
-pub spec fn Route.is_right<K: Key + Copy + Owned, C: Copy + Owned, D: Copy>(
+pub spec fn Route.is_right<K: Key + Copy + Owned, C: Copy + Owned, D: Ordered + Copy>(
   self,
   outward: [Step<K, D, C>],
   key: K,
@@ -35,7 +35,7 @@ pub spec fn Route.is_right<K: Key + Copy + Owned, C: Copy + Owned, D: Copy>(
 
 // Whether it has that item's combined change. This is kept apart from `is_right`, since a claim
 // that names `compose` says nothing when that has side effects.
-pub spec fn Route.is_composed<K: Key + Copy + Owned, C: Copy + Owned, D: Copy, E>(
+pub spec fn Route.is_composed<K: Key + Copy + Owned, C: Copy + Owned, D: Ordered + Copy, E>(
   self,
   outward: [Step<K, D, C>],
   key: K,
@@ -76,6 +76,9 @@ pub fn routes<K: Key + Copy + Owned, D: Ordered + Copy, C: Copy + Owned, E>(
   var found: List<Route<K, C>?> = List.filled(starts.size, none)
   for distance, group in groups {
     invariant found.size == starts.size
+    invariant has_tie(outward, distance) or known.replaced.is_empty()
+    invariant moved_keys_are_right(known, starts, outward, distance)
+    invariant moved_keys_are_composed(known, starts, outward, distance, compose)
     invariant held_keys_are_right(known.by_key, starts, outward, distance)
     invariant held_keys_are_composed(known.by_key, starts, outward, distance, compose)
     invariant found_are_right(found, starts, outward, distance)
@@ -169,7 +172,7 @@ fn needed_steps<K: Key + Copy, D: Ordered, C>(
 
   claim result.size == outward.size
   claim if lists_agree {
-    every n, step in outward { result[n] == is_held(starts, outward, n + 1, step.from) }
+    every n in 0..outward.size { result[n] == is_reached(starts, outward, n) }
   }
 
   var is_needed = List.filled(outward.size, false), held = Set<K>()
@@ -184,9 +187,14 @@ fn needed_steps<K: Key + Copy, D: Ordered, C>(
     }
 
     invariant if lists_agree {
-      every n in distance..outward.size {
-        is_needed[n] == is_held(starts, outward, n + 1, outward[n].from)
+      every key: K {
+        moved.has(key)
+          == (has_tie(outward, distance) and is_moved_to(starts, outward, distance, key))
       }
+    }
+
+    invariant if lists_agree {
+      every n in distance..outward.size { is_needed[n] == is_reached(starts, outward, n) }
     }
 
     group = groups[distance + 1]
@@ -206,7 +214,7 @@ fn needed_steps<K: Key + Copy, D: Ordered, C>(
     }
 
     is_needed[distance] = not step.is_passed and held.swap_remove(step.from)
-    if step.takes_over { held.swap_remove(step.to) }
+    if step.takes_over and step.to != step.from { held.swap_remove(step.to) }
     if is_needed[distance] and step.refusal is none { moved.push(step.to) }
     if not is_tied(outward, distance) {
       held.extend(moved)
