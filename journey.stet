@@ -143,6 +143,13 @@ pub spec fn decisive<K: Key + Copy, D: Ordered, C: Copy + Owned>(
 ) -> Int {
   require not turn.is_empty()
   claim turn.has(result)
+  claim effect(adjustments, result, is_forward, key, reverse) is :bars(_) or every at in turn {
+    effect(adjustments, at, is_forward, key, reverse) is not :bars(_)
+  }
+
+  claim effect(adjustments, result, is_forward, key, reverse) is not :nothing or every at in turn {
+    effect(adjustments, at, is_forward, key, reverse) is :nothing
+  }
 
   if turn.size == 1 { return turn[0] }
   other = decisive(adjustments, turn[1..], is_forward, key, reverse)

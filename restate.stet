@@ -8,11 +8,13 @@ pub module
 // So that a program with this line can call the package. It doesn't cover a caller's functions.
 must not panic
 
-part rules, proofs/restate
+part rules, proofs/restate, proofs/turns
 
 import ./history { are_simultaneous, clashes, joins }
-import ./journey { Fate, combined, effect, is_between, is_in_order, is_met_first, walk, way }
-import ./steps { Sides, Step }
+import ./journey {
+  Fate, combined, decisive, effect, is_between, is_in_order, is_met_first, turn_size, walk, way,
+}
+import ./steps { Sides, Step, run_start }
 import ./sweep { Obstacle, Start }
 import ./trail
 

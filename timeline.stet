@@ -68,7 +68,7 @@ fn roles_of<K: Key + Copy, D: Ordered + Copy, C>(
   adjustments: [Adjustment<K, D, C>],
   by_date: [Size],
 ) -> List<Role> {
-  require every at in by_date { at < adjustments.size }
+  proved require every at in by_date { at < adjustments.size }
 
   spec is_sorted = is_by_date(adjustments, by_date)
 
@@ -123,7 +123,7 @@ fn add_day<K: Key + Copy, D: Ordered + Copy, C>(
   day: [Size],
 ) {
   from adjustments
-  require roles.size == adjustments.size,
+  proved require roles.size == adjustments.size,
     not day.is_empty(),
     every at in day { at < adjustments.size }
 
@@ -197,7 +197,7 @@ type Moves<K: Key> {
 }
 
 fn Moves.of<K: Key + Copy, D, C>(adjustments: [Adjustment<K, D, C>], day: [Size]) -> Moves<K> {
-  require every at in day { at < adjustments.size }
+  proved require every at in day { at < adjustments.size }
   claim result.are_of(adjustments, day, day.size)
 
   var moves = Moves<K> {}

@@ -41,6 +41,72 @@ proof fn order_is_unique<K: Key + Copy, D: Ordered, C>(
   }
 }
 
+// Whether these steps, from the last to the first, are for these adjustments.
+spec fn are_steps_for<K: Key + Copy, D: Ordered, C>(
+  outward: [Step<K, D, C>],
+  adjustments: [Adjustment<K, D, C>],
+  ahead: [Int],
+  is_forward: Bool,
+) -> Bool {
+  ahead.size == outward.size and every n, step in outward {
+    step.adjustment == ahead[ahead.size - 1 - n]
+      and if is_forward { step.does(adjustments) } else { step.undoes(adjustments) }
+  }
+}
+
+proof fn run_is_turn<K: Key + Copy, D: Ordered, C>(
+  outward: [Step<K, D, C>],
+  adjustments: [Adjustment<K, D, C>],
+  ahead: [Int],
+  is_forward: Bool,
+) {
+  require not ahead.is_empty(), are_steps_for(outward, adjustments, ahead, is_forward)
+  claim run_start(outward) == outward.size - turn_size(adjustments, ahead)
+
+  if ahead.size > 1 {
+    prove steps.has_tie(outward, outward.size - 1)
+      == are_simultaneous(adjustments, ahead[0], ahead[1])
+    run_is_turn(outward[..outward.size - 1], adjustments, ahead[1..], is_forward)
+  }
+}
+
+// A step does what its adjustment does. It's passed just when another of its date's moves bars the
+// item that it would carry.
+proof fn step_has_effect<K: Key + Copy, D: Ordered, C: Copy + Owned>(
+  step: Step<K, D, C>,
+  adjustments: [Adjustment<K, D, C>],
+  is_forward: Bool,
+  key: K,
+  reverse: fn(C) -> C?,
+) {
+  spec outcome = effect(adjustments, step.adjustment, is_forward, key, reverse)
+
+  require if is_forward {
+    step.does(adjustments)
+  } else {
+    step.undoes(adjustments) and step.reverses(adjustments, reverse)
+  }
+
+  claim if key == step.from {
+    if step.refusal is some(reason) {
+      identical(outcome, :bars(reason)) and not step.is_passed
+    } else {
+      identical(outcome, :carries(step.to, step.change))
+    }
+  } else if key == step.to and step.takes_over {
+    identical(outcome, :bars(:key_reused))
+  } else {
+    outcome is :nothing
+  }
+
+  claim if key == step.from and step.refusal is none {
+    step.is_passed == any other in 0..adjustments.size {
+      are_simultaneous(adjustments, step.adjustment, other)
+        and effect(adjustments, other, is_forward, key, reverse) is :bars(_)
+    }
+  }
+}
+
 proof fn steps_match_walk<K: Key + Copy, D: Ordered + Copy, C: Copy + Owned>(
   outward: [Step<K, D, C>],
   adjustments: [Adjustment<K, D, C>],
@@ -49,28 +115,59 @@ proof fn steps_match_walk<K: Key + Copy, D: Ordered + Copy, C: Copy + Owned>(
   key: K,
   reverse: fn(C) -> C?,
 ) {
-  require ahead.size == outward.size
-  require every n, step in outward { step.adjustment == ahead[ahead.size - 1 - n] }
-  require every step in outward {
-    if is_forward {
-      step.does(adjustments)
-    } else {
-      step.undoes(adjustments) and step.reverses(adjustments, reverse)
+  require are_steps_for(outward, adjustments, ahead, is_forward)
+  require is_forward or every step in outward { step.reverses(adjustments, reverse) }
+  require is_in_order(adjustments, is_forward, ahead)
+
+  // The item may be partway through a turn, so long as nothing there has barred it.
+  require every at in ahead {
+    every other in 0..adjustments.size {
+      if are_simultaneous(adjustments, at, other) and not ahead.has(other) {
+        are_simultaneous(adjustments, ahead[0], other)
+          and effect(adjustments, other, is_forward, key, reverse) is not :bars(_)
+      }
     }
   }
 
+  decreases ahead.size
   claim identical(steps.fate(outward, key), walk(adjustments, ahead, is_forward, key, reverse))
 
   if outward.last() is some(step) {
-    next_key = if key == step.from { step.to } else { key }
-    steps_match_walk(
-      outward[..outward.size - 1],
-      adjustments,
-      ahead[1..],
-      is_forward,
-      next_key,
-      reverse,
-    )
+    end = turn_size(adjustments, ahead)
+    chosen = decisive(adjustments, ahead[..end], is_forward, key, reverse)
+    prove step.adjustment == ahead[0]
+    step_has_effect(step, adjustments, is_forward, key, reverse)
+    run_is_turn(outward, adjustments, ahead, is_forward)
+    turn_ends(adjustments, ahead, is_forward)
+    if effect(adjustments, ahead[0], is_forward, key, reverse) is :bars(_) {
+      prove chosen == ahead[0]
+    } else if key == step.from and not step.is_passed {
+      prove chosen == ahead[0]
+      steps_match_walk(
+        outward[..outward.size - end],
+        adjustments,
+        ahead[end..],
+        is_forward,
+        step.to,
+        reverse,
+      )
+    } else {
+      prove if key == step.from {
+        any at in ahead[..end] {
+          effect(adjustments, at, is_forward, key, reverse) is :bars(_)
+        }
+      }
+
+      first_is_passed(adjustments, ahead, is_forward, key, reverse)
+      steps_match_walk(
+        outward[..outward.size - 1],
+        adjustments,
+        ahead[1..],
+        is_forward,
+        key,
+        reverse,
+      )
+    }
   }
 }
 
@@ -150,21 +247,6 @@ proof fn untouched_key_stays<K: Key + Copy, D: Ordered, C: Copy + Owned>(
   claim identical(walk(adjustments, ahead, is_forward, key, reverse), :arrives(key, [], []))
 }
 
-// The key that an item has once it's past an adjustment.
-spec fn key_past<K: Key + Copy, D: Ordered, C: Copy + Owned>(
-  adjustments: [Adjustment<K, D, C>],
-  at: Int,
-  is_forward: Bool,
-  key: K,
-  reverse: fn(C) -> C?,
-) -> K {
-  if effect(adjustments, at, is_forward, key, reverse) is :carries(next_key, _) {
-    next_key
-  } else {
-    key
-  }
-}
-
 proof fn received_keep_order<K: Key + Copy, D: Ordered, C: Copy + Owned>(
   adjustments: [Adjustment<K, D, C>],
   ahead: [Int],
@@ -177,9 +259,29 @@ proof fn received_keep_order<K: Key + Copy, D: Ordered, C: Copy + Owned>(
     is_in_order(adjustments, is_forward, received) and every at in received { ahead.has(at) }
   }
 
-  if ahead.first() is some(at) {
-    next_key = key_past(adjustments, at, is_forward, key, reverse)
-    received_keep_order(adjustments, ahead[1..], is_forward, next_key, reverse)
+  if not ahead.is_empty() {
+    next_key = key_past(adjustments, ahead, is_forward, key, reverse)
+    received_keep_order(adjustments, past_turn(adjustments, ahead), is_forward, next_key, reverse)
+  }
+}
+
+proof fn walk_moves_once<K: Key + Copy, D: Ordered, C: Copy + Owned>(
+  adjustments: [Adjustment<K, D, C>],
+  ahead: [Int],
+  is_forward: Bool,
+  key: K,
+  reverse: fn(C) -> C?,
+) {
+  require is_in_order(adjustments, is_forward, ahead)
+  claim if walk(adjustments, ahead, is_forward, key, reverse) is :arrives(_, received, _) {
+    moves_once_a_date(adjustments, received)
+  }
+
+  if not ahead.is_empty() {
+    next_key = key_past(adjustments, ahead, is_forward, key, reverse)
+    turn_ends(adjustments, ahead, is_forward)
+    received_keep_order(adjustments, past_turn(adjustments, ahead), is_forward, next_key, reverse)
+    walk_moves_once(adjustments, past_turn(adjustments, ahead), is_forward, next_key, reverse)
   }
 }
 
@@ -213,12 +315,12 @@ proof fn walk_follows_moves<K: Key + Copy, D: Ordered, C: Copy + Owned>(
     }
   }
 
-  if ahead.first() is some(at) {
+  if not ahead.is_empty() {
     walk_follows_moves(
       adjustments,
-      ahead[1..],
+      past_turn(adjustments, ahead),
       is_forward,
-      key_past(adjustments, at, is_forward, key, reverse),
+      key_past(adjustments, ahead, is_forward, key, reverse),
       reverse,
     )
   }
@@ -232,17 +334,18 @@ proof fn walk_misses_nothing<K: Key + Copy, D: Ordered, C: Copy + Owned>(
   reverse: fn(C) -> C?,
 ) {
   require is_in_order(adjustments, is_forward, ahead)
-  require every at in ahead { 0 <= at < adjustments.size }
+  require has_whole_turns(adjustments, ahead)
   claim if walk(adjustments, ahead, is_forward, key, reverse) is :arrives(_, received, _) {
     every at in ahead {
       received.has(at) or may_pass(adjustments, at, is_forward, key, received)
     }
   }
 
-  if ahead.first() is some(at) {
-    next_key = key_past(adjustments, at, is_forward, key, reverse)
-    received_keep_order(adjustments, ahead[1..], is_forward, next_key, reverse)
-    walk_misses_nothing(adjustments, ahead[1..], is_forward, next_key, reverse)
+  if not ahead.is_empty() {
+    next_key = key_past(adjustments, ahead, is_forward, key, reverse)
+    turn_is_whole(adjustments, ahead, is_forward)
+    turn_misses_nothing(adjustments, ahead, is_forward, key, reverse)
+    walk_misses_nothing(adjustments, past_turn(adjustments, ahead), is_forward, next_key, reverse)
   }
 }
 
@@ -262,13 +365,13 @@ proof fn walk_stops_for_cause<K: Key + Copy, D: Ordered, C: Copy + Owned>(
     can_strand(adjustments, at, reason, start, target, reverse)
   }
 
-  if ahead.first() is some(at) {
+  if not ahead.is_empty() {
     walk_stops_for_cause(
       adjustments,
-      ahead[1..],
+      past_turn(adjustments, ahead),
       start,
       target,
-      key_past(adjustments, at, start <= target, key, reverse),
+      key_past(adjustments, ahead, start <= target, key, reverse),
       reverse,
     )
   }
@@ -282,6 +385,7 @@ proof fn keys_stay_apart<K: Key + Copy, D: Ordered, C: Copy + Owned>(
   other: K,
   reverse: fn(C) -> C?,
 ) {
+  require is_in_order(adjustments, is_forward, ahead), has_whole_turns(adjustments, ahead)
   claim if one != other
       and walk(adjustments, ahead, is_forward, one, reverse) is :arrives(one_key, one_received, _)
       and walk(adjustments, ahead, is_forward, other, reverse)
@@ -291,13 +395,15 @@ proof fn keys_stay_apart<K: Key + Copy, D: Ordered, C: Copy + Owned>(
       or has_merge(adjustments, other_received)
   }
 
-  if ahead.first() is some(at) {
+  if not ahead.is_empty() {
+    turn_is_whole(adjustments, ahead, is_forward)
+    turn_keeps_apart(adjustments, ahead, is_forward, one, other, reverse)
     keys_stay_apart(
       adjustments,
-      ahead[1..],
+      past_turn(adjustments, ahead),
       is_forward,
-      key_past(adjustments, at, is_forward, one, reverse),
-      key_past(adjustments, at, is_forward, other, reverse),
+      key_past(adjustments, ahead, is_forward, one, reverse),
+      key_past(adjustments, ahead, is_forward, other, reverse),
       reverse,
     )
   }
@@ -350,6 +456,7 @@ proof fn fate_keeps_rules<K: Key + Copy, D: Ordered + Copy, V, C: Copy + Owned>(
   }
 
   claim if fate is :arrives(key, received, _) { item.is_led_to(key, target, adjustments, received) }
+  claim if fate is :arrives(_, received, _) { moves_once_a_date(adjustments, received) }
   claim if fate is :arrives(_, received, _) { item.misses_nothing(target, adjustments, received) }
   claim if fate is :stops(at, reason) {
     can_strand(adjustments, at, reason, item.date, target, reverse)
@@ -362,6 +469,7 @@ proof fn fate_keeps_rules<K: Key + Copy, D: Ordered + Copy, V, C: Copy + Owned>(
   }
 
   received_keep_order(adjustments, ahead, is_forward, item.key, reverse)
+  walk_moves_once(adjustments, ahead, is_forward, item.key, reverse)
   walk_back_is_allowed(adjustments, ahead, item.key, reverse)
   walk_follows_moves(adjustments, ahead, is_forward, item.key, reverse)
   walk_misses_nothing(adjustments, ahead, is_forward, item.key, reverse)
