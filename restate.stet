@@ -8,7 +8,7 @@ pub module
 // So that a program with this line can call the package. It doesn't cover a caller's functions.
 must not panic
 
-part rules, proofs/restate, proofs/turns
+part rules, proofs/listing, proofs/restate, proofs/turns
 
 import ./history { are_simultaneous, clashes, joins }
 import ./journey {
@@ -239,6 +239,30 @@ pub fn as_of<K: Key + Copy + Owned, D: Ordered + Key + Copy, V: Copy + Owned, C:
   }
 
   answer
+}
+
+// The order in which the adjustments are listed never changes whether an item is carried, which key
+// it ends under, or which adjustments it receives. `places` says where each is in the second list.
+pub proof fn listing_order_is_ignored<K: Key + Copy + Owned, D: Ordered + Key + Copy, V: Copy + Owned, C: Copy + Owned, E>(
+  target: D,
+  items: [Item<K, D, V>],
+  adjustments: [Adjustment<K, D, C>],
+  relisted: [Adjustment<K, D, C>],
+  places: [Int],
+  compose: fn(C, C) -> C fails E,
+  apply: fn(V, C) -> V fails E,
+  reverse: fn(C) -> C?,
+) {
+  require is_relisting(adjustments, relisted, places)
+  claim if as_of(target, items, adjustments, compose, apply, reverse) returns first
+      and as_of(target, items, relisted, compose, apply, reverse) returns second {
+    first.agrees_with(second, places)
+  }
+
+  if as_of(target, items, adjustments, compose, apply, reverse) returns first
+      and as_of(target, items, relisted, compose, apply, reverse) returns second {
+    answers_agree(first, second, target, items, adjustments, relisted, places, reverse)
+  }
 }
 
 // The default for `reverse`.

@@ -198,3 +198,34 @@ spec fn Item.is_current<K: Key + Copy, D: Ordered, V, C>(
     }
   }
 }
+
+// Whether the second list has just the first one's adjustments, each at its own place.
+spec fn is_relisting<K, D, C>(
+  adjustments: [Adjustment<K, D, C>],
+  relisted: [Adjustment<K, D, C>],
+  places: [Int],
+) -> Bool {
+  adjustments.size == places.size
+    and relisted.size == places.size
+    and (every at, place in places {
+      0 <= place < relisted.size
+        and identical(relisted[place], adjustments[at])
+        and every other in 0..at { places[other] != place }
+    })
+    and every place in 0..relisted.size { places.has(place) }
+}
+
+// Whether the other answer strands the same items, and gives the rest the same keys and
+// adjustments.
+spec fn Restatement.agrees_with<K: Key, V>(self, other: Restatement<K, V>, places: [Int]) -> Bool {
+  (every stuck in @stranded { other.stranded.any(again => again.item == stuck.item) })
+    and every done in @restated {
+      any again in other.restated { again.item == done.item and done.agrees_with(again, places) }
+    }
+}
+
+spec fn Restated.agrees_with<K: Key, V>(self, other: Restated<K, V>, places: [Int]) -> Bool {
+  @key == other.key and every at, place in places {
+    @adjustments.positions().has(at) == other.adjustments.positions().has(place)
+  }
+}
