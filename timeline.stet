@@ -79,7 +79,6 @@ fn roles_of<K: Key + Copy, D: Ordered + Copy, C>(
 
   var roles = List.filled(adjustments.size, Role {}), in_use = Set<K>(), start: Size = 0
   for last, at in by_date {
-    invariant start <= last and roles.size == adjustments.size
     invariant last == by_date.size
       or adjustments[by_date[start]].date == adjustments[by_date[last]].date
     invariant last < by_date.size or start == last

@@ -94,10 +94,6 @@ proof fn changes_cross<K: Key + Copy, D: Ordered, C: Copy + Owned>(
 
   if end > 0 {
     prove turn_size(adjustments, ahead) == 1
-    prove first_met(adjustments, ahead, is_forward, key, reverse) == ahead[0]
-    prove key_past(adjustments, ahead, is_forward, key, reverse) == key
-    prove ahead[1..][end - 1..] == ahead[end..]
-      and ahead[..end] == [ahead[0]] + ahead[1..][..end - 1]
     changes_cross(adjustments, ahead[1..], end - 1, is_forward, key, reverse)
   }
 }
@@ -146,11 +142,8 @@ proof fn stage_crosses<K: Key + Copy, D: Ordered, C: Copy + Owned>(
           and effect(adjustments, chosen, is_forward, key, reverse) is :carries(_, _) {
         at == chosen
       }
-    } by {
-      prove are_simultaneous(adjustments, chosen, at)
     }
   } else {
-    prove chosen == ahead[0] and next_key == key
     changes_cross(adjustments, ahead, end, is_forward, key, reverse)
   }
 }
@@ -168,8 +161,6 @@ proof fn stage_comes_first<K: Key + Copy, D: Ordered, C>(
   }
 
   claim is_in_order(adjustments, is_forward, ahead[end..])
-
-  prove every n in end..ahead.size { not share_stage(adjustments, ahead[0], ahead[n]) }
 }
 
 // Whether each adjustment has the same date, stage and effects at its new place.
@@ -211,13 +202,6 @@ proof fn relisting_keeps_uses<K: Key + Copy, D: Ordered, C>(
 ) {
   require is_relisting(adjustments, relisted, places)
   claim history.is_in_use(adjustments, date, key) == history.is_in_use(relisted, date, key)
-
-  prove every use in adjustments {
-    history.is_moved_away(adjustments, use.date, key)
-      == history.is_moved_away(relisted, use.date, key)
-  } by {
-    relisting_keeps_moves(adjustments, relisted, places, use.date, key)
-  }
 }
 
 proof fn relisting_keeps_effects<K: Key + Copy, D: Ordered, C: Copy + Owned>(
@@ -254,7 +238,6 @@ proof fn relisting_keeps_effects<K: Key + Copy, D: Ordered, C: Copy + Owned>(
       adjustments[at].key_after(),
     )
     prove clashes(adjustments, at) == clashes(relisted, place)
-    prove joins(adjustments, at) == joins(relisted, place)
   }
 }
 
@@ -289,12 +272,7 @@ proof fn first_stages_correspond<K: Key + Copy, D: Ordered, C>(
   claim is_in_order(adjustments, is_forward, ahead[end..])
     and is_in_order(relisted, is_forward, other[other_end..])
 
-  prove other.has(places[ahead[0]])
-  prove places.has(other[0])
   prove share_stage(relisted, other[0], places[ahead[0]])
-  prove every at, place in places {
-    share_stage(adjustments, ahead[0], at) == share_stage(relisted, other[0], place)
-  }
 
   stage_comes_first(adjustments, ahead, end, is_forward)
   stage_comes_first(relisted, other, other_end, is_forward)
@@ -319,7 +297,6 @@ proof fn relisting_keeps_walk<K: Key + Copy, D: Ordered, C: Copy + Owned>(
     places,
   )
 
-  prove if not ahead.is_empty() { other.has(places[ahead[0]]) }
   prove if not other.is_empty() { places.has(other[0]) }
 
   if not ahead.is_empty() {
@@ -435,8 +412,6 @@ proof fn answers_agree<K: Key + Copy, D: Ordered + Copy, V, C: Copy + Owned>(
 
   prove every at in 0..items.size {
     second.restated.any(done => done.item == at) or second.stranded.any(stuck => stuck.item == at)
-  } by {
-    prove second.times_listed(at) == 1
   }
 
   prove every done in first.restated {
@@ -447,9 +422,5 @@ proof fn answers_agree<K: Key + Copy, D: Ordered + Copy, V, C: Copy + Owned>(
       items[done.item].fate(target, relisted, reverse),
       places,
     )
-    prove second.restated.any(again => again.item == done.item)
-    prove every again in second.restated {
-      again.item != done.item or done.agrees_with(again, places)
-    }
   }
 }

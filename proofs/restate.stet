@@ -64,8 +64,6 @@ proof fn run_is_turn<K: Key + Copy, D: Ordered, C>(
   claim run_start(outward) == outward.size - turn_size(adjustments, ahead)
 
   if ahead.size > 1 {
-    prove steps.has_tie(outward, outward.size - 1)
-      == are_simultaneous(adjustments, ahead[0], ahead[1])
     run_is_turn(outward[..outward.size - 1], adjustments, ahead[1..], is_forward)
   }
 }

@@ -37,8 +37,6 @@ proof fn run_is_day<K, D: Ordered, C>(
   require end == order.size or adjustments[order[end]].date != date
 
   claim is_day(adjustments, order[start..end], date)
-
-  prove every n in 0..order.size { (adjustments[order[n]].date == date) == (start <= n < end) }
 }
 
 spec fn are_in_use<K: Key + Copy, D: Ordered, C>(
@@ -70,14 +68,6 @@ proof fn uses_carry_over<K: Key + Copy, D: Ordered, C>(
   require date < next_date, every other in adjustments { not (date < other.date < next_date) }
   require every key: K { keys.has(key) == is_left_in_use(adjustments, date, key) }
   claim are_in_use(keys, adjustments, next_date)
-
-  prove every key: K {
-    if is_left_in_use(adjustments, date, key) { is_in_use(adjustments, next_date, key) }
-  }
-
-  prove every key: K {
-    if is_in_use(adjustments, next_date, key) { is_left_in_use(adjustments, date, key) }
-  }
 }
 
 spec fn moves_away<K: Key + Copy, D, C>(

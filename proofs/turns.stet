@@ -88,8 +88,6 @@ proof fn turn_is_whole<K: Key + Copy, D: Ordered, C>(
 
   claim has_whole_turns(adjustments, past_turn(adjustments, ahead))
   claim is_in_order(adjustments, is_forward, past_turn(adjustments, ahead))
-
-  turn_ends(adjustments, ahead, is_forward)
 }
 
 // An adjustment can be left out if it does nothing, or if a later one in its turn bars the item.
@@ -149,11 +147,6 @@ proof fn turn_keeps_apart<K: Key + Copy, D: Ordered, C: Copy + Owned>(
   turn_is_whole(adjustments, ahead, is_forward)
   turn = ahead[..turn_size(adjustments, ahead)]
   prove one_at == other_at or are_simultaneous(adjustments, one_at, other_at)
-  prove every n in 0..adjustments.size {
-    if are_simultaneous(adjustments, one_at, n) or are_simultaneous(adjustments, other_at, n) {
-      turn.has(n)
-    }
-  }
 
   arrival_is_alone(adjustments, turn, one_at, other_at, is_forward, one, other, reverse)
   arrival_is_alone(adjustments, turn, other_at, one_at, is_forward, other, one, reverse)
