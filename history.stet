@@ -48,9 +48,6 @@ pub spec fn Adjustment.can_be_undone<K: Key, D, C: Owned>(self, reverse: fn(C) -
   false
 }
 
-// The parts of a date, in the order that they happen.
-pub type Stage = before_moves | moves | after_moves
-
 pub spec fn is_moved_away<K: Key + Copy, D: Ordered, C>(
   adjustments: [Adjustment<K, D, C>],
   date: D,
@@ -94,16 +91,16 @@ pub spec fn clashes<K: Key + Copy, D: Ordered, C>(
   }
 }
 
-// An adjustment with no move is for its key's old holder if that key is moved away on its date.
-// Otherwise it's for whatever is under the key after the moves.
+// A date's moves are its stage 1. An adjustment with no move comes before them, and is for its
+// key's old holder, if that key is moved away. Otherwise it's for whatever is under the key after
+// them.
 pub spec fn stage<K: Key + Copy, D: Ordered, C>(
   adjustments: [Adjustment<K, D, C>],
   at: Int,
-) -> Stage {
-  adjustment = adjustments.get(at) else return :after_moves
-  if adjustment.is_move() { return :moves }
-  if is_moved_away(adjustments, adjustment.date, adjustment.key) { return :before_moves }
-  :after_moves
+) -> Int {
+  adjustment = adjustments.get(at) else return 2
+  if adjustment.is_move() { return 1 }
+  if is_moved_away(adjustments, adjustment.date, adjustment.key) { 0 } else { 2 }
 }
 
 // Whether one adjustment comes before another: by date, then by stage, and then as they're listed.
@@ -116,7 +113,7 @@ pub spec fn precedes<K: Key + Copy, D: Ordered, C>(
   one = adjustments.get(first) else return false
   other = adjustments.get(second) else return false
   if one.date != other.date { return one.date < other.date }
-  (Int(stage(adjustments, first)), first) < (Int(stage(adjustments, second)), second)
+  (stage(adjustments, first), first) < (stage(adjustments, second), second)
 }
 
 pub spec fn is_oldest_first<K: Key + Copy, D: Ordered, C>(

@@ -2,9 +2,11 @@
 part proofs/timeline
 
 import ./history {
-  Adjustment, Stage, clashes, is_in_use, is_moved_away, is_moved_into, is_oldest_first, joins,
-  stage,
+  Adjustment, clashes, is_in_use, is_moved_away, is_moved_into, is_oldest_first, joins, stage,
 }
+
+// The parts of a date, in the order that they happen.
+pub type Stage = before_moves | moves | after_moves
 
 // What the other adjustments mean for one of them.
 pub data Role {
@@ -24,7 +26,7 @@ pub spec fn Role.is_right<K: Key + Copy, D: Ordered, C>(
   at: Int,
 ) -> Bool {
   own = adjustments.get(at) else return false
-  @stage == stage(adjustments, at)
+  Int(@stage) == stage(adjustments, at)
     and @clashes == clashes(adjustments, at)
     and @joins == joins(adjustments, at)
     and @is_old_key_moved_into == (own.is_move() and is_moved_into(adjustments, own.date, own.key))
@@ -64,6 +66,7 @@ pub fn of<K: Key + Copy, D: Ordered + Copy, C>(adjustments: [Adjustment<K, D, C>
   Timeline { order, roles }
 }
 
+// Returns each adjustment's role, given their positions in order of date.
 fn roles_of<K: Key + Copy, D: Ordered + Copy, C>(
   adjustments: [Adjustment<K, D, C>],
   by_date: [Size],
