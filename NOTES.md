@@ -22,5 +22,5 @@ None.
 - A failure of `compose` or `apply` ends the whole call, and `reverse` may be asked about any change after the target.
 - A move only gives `:key_reused` to an item that has no move of its own to take on that date. So if A is merged into B as B is renamed to C, a newer B stops at the merge, however they're listed.
 - A rename or a merge of a key to itself is no move at all, so it can't clash.
-- A merge whose change also has no reverse strands an item as `:merged`.
+- A merge whose change also has no reverse strands an item as `:merged`, unless it clashes.
 - `reverse` can't fail.

@@ -80,17 +80,19 @@ If several moves of a date would stop an item, it names the first listed going f
 For n items and adjustments, a call takes O(n log n) time and O(n) memory, apart from your own functions and values. A million of each take a few seconds. Items share their lists of adjustments. Calling `list()` on one, printing it or comparing it takes time for its whole length, so `==` on two large answers can take far longer than the calls that made them.
 
 ## What's proved
-journey.stet defines the right answer for an item, by walking it across your adjustments one at a time. It shares no code with the package. In a call that succeeds:
-- Each item gets the key and the adjustments that the walk gives it. It's stranded just when the table above says, at the first such adjustment and with that reason. That includes reused keys, and renames that might be merges.
+journey.stet defines the right answer for an item, by walking it across your adjustments in order, taking each date's moves together. It shares no code with the package. In a call that succeeds:
+- Each item gets the key and the adjustments that the walk gives it. It's stranded just when the table above says, at the first such adjustment and with that reason. That includes reused keys, clashes, renames that might be merges, and which move is named when several would stop it.
 - Its value gets just those changes, reversed if it goes backward, and composed in order. That holds for a `compose` and an `apply` that can fail too.
 - No item is lost or repeated, and both lists keep your order.
 - `list()` gives the adjustments that these rules speak of.
 
-These are claimed apart from the walk, in case that's wrong too. They share with it the order of the adjustments, and which renames might be merges.
+These are claimed apart from the walk, in case that's wrong too. They share with it the order of the adjustments, which moves clash, and which renames might be merges.
 - An item receives only adjustments between its date and the target, in order and once each.
 - Its key changes only as those adjustments say.
+- It moves at most once on a date, and never by a move that clashes.
 - It misses no adjustment to its key, and never stays under a key as something else is renamed to it.
 - Two items with one date and different keys never end up under one key, unless one of them went through a `:merged_into`.
+- If you list the same adjustments in another order and both calls succeed, the same items are carried, to the same keys, and they receive the same adjustments. One key's changes on one date are composed as they're listed, so the values may differ. So may the adjustment and the reason that are given for a stranded item.
 - An item is only stranded by an adjustment between its date and the target, and for a reason that's true of that adjustment. Only the walk says that it's one to the item's own key.
 - An item comes back unchanged if no adjustment between its date and the target names its key.
 - No item is carried backward through a merge, or a change that has no reverse.
@@ -98,7 +100,7 @@ These are claimed apart from the walk, in case that's wrong too. They share with
 A call only fails if `compose` or `apply` gives no answer for an item that could be carried. It ends if your functions do, and the package itself never panics, so a program that has `must not panic` can call it.
 
 ### Where the proofs stop
-- They're checked with Ints and with the demo's types, for functions that have no side effects. A program that has `must not panic` proves that part again for its own types and functions.
+- They're checked with Ints and with the demo's types, for functions that have no side effects. The rule about the order of listing is checked with Ints alone. A program that has `must not panic` proves that part again for its own types and functions.
 - Three changes are composed as `compose(a, compose(b, c))`. Nothing checks that your `compose` is associative, that it agrees with `apply`, or that `reverse` really undoes a change.
 - They take the claims of Stet's own library as given, such as those of its sort and its Map. They don't cover running out of memory.
 
@@ -109,4 +111,4 @@ Two checks that positions are in range also run on every call, though they're pr
 - That an item which is carried there and back retraces its steps, that a stop on the way makes no difference, and that going forward only the adjustments on its way matter (tests/model.tests, which also compares the package with a plain version).
 - How a list of adjustments is printed, and that a very long one can be dropped.
 - That a program with `must not panic` can pass functions that have side effects (test/strict_user.sh).
-- Size. test/large.stet restates a million items, and checks each one's key and value, or where and why it's stranded. It checks every list of up to 20 adjustments, and a sample of the longer ones. It prints the times, but nothing checks the limits on time and memory above.
+- Size. test/large.stet restates a million items, and checks each one's key and value, or where and why it's stranded. One of its histories renumbers a million keys on one date. It checks every list of up to 20 adjustments, and a sample of the longer ones. It prints the times, but nothing checks the limits on time and memory above.
