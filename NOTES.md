@@ -4,7 +4,8 @@
 None.
 
 ## Rules that must always hold
-1. My item receives exactly the adjustments to its key between its date and the target, in order and once each.
+These hold for both ordinary and general adjustments.
+1. My item receives exactly the adjustments between its date and the target that are to its key, or are general and don't spare it. It receives them in order and once each, however it's renamed or merged on the way.
 2. My item follows its key through renames and merges, and never ends up under a key that means something else.
 3. An item that's already in the target's terms comes back unchanged.
 4. My item is never carried backward through an adjustment that can't be reversed.
@@ -12,15 +13,20 @@ None.
 6. My call ends, and only fails or panics if one of my own functions does.
 7. The order in which I list one date's adjustments never changes whether an item is carried, which key it ends under, or which adjustments it receives.
 8. Two things never end up under one key unless I declared a merge.
+9. Adding general adjustments never changes which key a carried item ends under, or which ordinary adjustments it receives. It never frees a stranded item, and only strands one at a general change that has no reverse.
+10. Changes are never reordered, and are only composed together if some carried item receives them one straight after another.
 
 ## Other rules
 - An adjustment's date is the first in the new terms.
 - A merge is never reversed, even for the key that survives it.
 - A rename onto a key that's in use strands the old holder's items, and isn't followed backward.
-- Only adjustments show that a key is in use. If A is renamed to B and only items show that B was in use, a newer B is carried back to A.
+- Only ordinary adjustments show that a key is in use. If A is renamed to B and only items show that B was in use, a newer B is carried back to A.
 - A date leaves in use each key that it moves something to, and each that it changes and doesn't move away. Any other key that it moves away is free. Moves that clash count too.
 - A failure of `compose` or `apply` ends the whole call, and `reverse` may be asked about any change after the target.
 - A move only gives `:key_reused` to an item that has no move of its own to take on that date. So if A is merged into B as B is renamed to C, a newer B stops at the merge, however they're listed.
 - A rename or a merge of a key to itself is no move at all, so it can't clash.
 - A merge whose change also has no reverse strands an item as `:merged`, unless it clashes.
 - `reverse` can't fail.
+- A date's general adjustments come before its ordinary ones, as they're listed. So a spared key means what it did just before that date.
+- An answer numbers the general adjustments after the ordinary ones, so `general[n]` is `adjustments.size + n`.
+- With no general adjustments, three changes are composed as `compose(a, compose(b, c))`. With some, an item's changes may be grouped in any way, and the other items can affect which.
