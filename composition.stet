@@ -1,0 +1,116 @@
+// What it means to compose some changes in order. Only claims use this.
+
+// Whether `compose` can make this change from these, without reordering them. Unless they may be
+// regrouped, three changes are composed as `compose(a, compose(b, c))`.
+pub spec fn is_composite<C: Copy + Owned, E>(
+  whole: C,
+  changes: [C],
+  may_regroup: Bool,
+  compose: fn(C, C) -> C fails E,
+) -> Bool {
+  opaque
+
+  decreases changes.size
+
+  if changes.size == 1 { return identical(whole, changes[0]) }
+  any cut in 1..changes.size {
+    (cut == 1 or may_regroup) and any first: C {
+      any second: C {
+        is_composite(first, changes[..cut], may_regroup, compose)
+          and is_composite(second, changes[cut..], may_regroup, compose)
+          and identical(composed(first, second, compose), some(whole))
+      }
+    }
+  }
+}
+
+// The same, where none stands for no changes.
+pub spec fn is_total<C: Copy + Owned, E>(
+  total: C?,
+  changes: [C],
+  may_regroup: Bool,
+  compose: fn(C, C) -> C fails E,
+) -> Bool {
+  whole = total else return changes.is_empty()
+  not changes.is_empty() and is_composite(whole, changes, may_regroup, compose)
+}
+
+// Whether `compose` gives no answer at some point, in some such grouping of these changes.
+pub spec fn can_defeat<C: Copy + Owned, E>(
+  changes: [C],
+  may_regroup: Bool,
+  compose: fn(C, C) -> C fails E,
+) -> Bool {
+  opaque
+
+  decreases changes.size
+
+  any cut in 1..changes.size {
+    (cut == 1 or may_regroup)
+      and (can_defeat(changes[..cut], may_regroup, compose)
+        or can_defeat(changes[cut..], may_regroup, compose)
+        or any first: C {
+          any second: C {
+            is_composite(first, changes[..cut], may_regroup, compose)
+              and is_composite(second, changes[cut..], may_regroup, compose)
+              and composed(first, second, compose) is none
+          }
+        })
+  }
+}
+
+// This is none if `compose` fails, panics or doesn't end.
+pub spec fn composed<C: Copy + Owned, E>(
+  first: C,
+  second: C,
+  compose: fn(C, C) -> C fails E,
+) -> C? {
+  if compose(first, second) returns both { return both }
+  none
+}
+
+pub proof fn one_is_composite<C: Copy + Owned, E>(
+  change: C,
+  may_regroup: Bool,
+  compose: fn(C, C) -> C fails E,
+) {
+  claim is_composite(change, [change], may_regroup, compose)
+}
+
+// What comes of composing the totals of two runs of changes.
+pub proof fn totals_join<C: Copy + Owned, E>(
+  first: C,
+  earlier: [C],
+  second: C,
+  later: [C],
+  may_regroup: Bool,
+  compose: fn(C, C) -> C fails E,
+) {
+  claim if (earlier.size == 1 or may_regroup)
+      and is_total(first, earlier, may_regroup, compose)
+      and is_total(second, later, may_regroup, compose) {
+    if composed(first, second, compose) is some(both) {
+      is_composite(both, earlier + later, may_regroup, compose)
+    } else {
+      can_defeat(earlier + later, may_regroup, compose)
+    }
+  }
+
+  prove identical((earlier + later)[..earlier.size], earlier)
+  prove identical((earlier + later)[earlier.size..], later)
+}
+
+pub proof fn defeat_spreads<C: Copy + Owned, E>(
+  earlier: [C],
+  later: [C],
+  may_regroup: Bool,
+  compose: fn(C, C) -> C fails E,
+) {
+  claim if (earlier.size == 1 or may_regroup)
+      and (can_defeat(earlier, may_regroup, compose) or can_defeat(later, may_regroup, compose)) {
+    can_defeat(earlier + later, may_regroup, compose)
+  }
+
+  prove identical((earlier + later)[..earlier.size], earlier)
+  prove identical((earlier + later)[earlier.size..], later)
+}
