@@ -14,6 +14,40 @@ pub data Adjustment<K, D, C> {
 // followed backward. A merge is into a key that stands for other things too, so it can't.
 pub type Move<K> = stays | renamed_to(K) | merged_into(K)
 
+// Something that happened to every key at once, such as a new currency.
+pub data GeneralAdjustment<K, D, C> {
+  // The first date in the new terms.
+  date: D,
+  change: C,
+  // The keys that don't receive it. Each means what it did just before the date.
+  spares: List<K> = [],
+}
+
+// Both of the caller's lists. The general adjustments' positions follow the ordinary ones'.
+pub data Adjustments<K, D, C> {
+  ordinary: [Adjustment<K, D, C>],
+  general: [GeneralAdjustment<K, D, C>],
+}
+
+pub spec fn Adjustments.size(self) -> Int { @ordinary.size + @general.size }
+
+pub spec fn Adjustments.general_at(self, at: Int) -> read GeneralAdjustment<K, D, C>? {
+  @general.get(at - @ordinary.size)
+}
+
+// Claims use this and never `date_at`.
+pub spec fn Adjustments.date_of(self, at: Int) -> read D {
+  require 0 <= at < @size()
+
+  if at < @ordinary.size { @ordinary[at].date } else { @general[at - @ordinary.size].date }
+}
+
+pub fn Adjustments.date_at(self, at: Size) -> read D {
+  require at < @ordinary.size + @general.size
+
+  if at < @ordinary.size { @ordinary[at].date } else { @general[at - @ordinary.size].date }
+}
+
 // The key that a move names, or else the adjustment's own. Claims use this and never `new_key`, so
 // that one slip can't change both them and the code.
 pub spec fn Adjustment.key_after<K: Copy, D, C>(self) -> K {
@@ -45,6 +79,14 @@ pub spec fn Adjustment.can_be_undone<K: Key, D, C: Owned>(self, reverse: fn(C) -
   if @is_declared_merge() { return false }
   change = @change else return true
   if reverse(change) returns some(_) { return true }
+  false
+}
+
+// The same, for an adjustment of either kind.
+pub spec fn Adjustments.can_undo<K: Key, D, C: Owned>(self, at: Int, reverse: fn(C) -> C?) -> Bool {
+  if @ordinary.get(at) is some(adjustment) { return adjustment.can_be_undone(reverse) }
+  general = @general_at(at) else return false
+  if reverse(general.change) returns some(_) { return true }
   false
 }
 
@@ -93,12 +135,12 @@ pub spec fn clashes<K: Key + Copy, D: Ordered, C>(
 
 // A date's moves are its stage 1. An adjustment with no move comes before them, and is for its
 // key's old holder, if that key is moved away. Otherwise it's for whatever is under the key after
-// them.
+// them. General adjustments, whose positions are past this list's end, come before all of those.
 pub spec fn stage<K: Key + Copy, D: Ordered, C>(
   adjustments: [Adjustment<K, D, C>],
   at: Int,
 ) -> Int {
-  adjustment = adjustments.get(at) else return 2
+  adjustment = adjustments.get(at) else return -1
   if adjustment.is_move() { return 1 }
   if is_moved_away(adjustments, adjustment.date, adjustment.key) { 0 } else { 2 }
 }
@@ -106,22 +148,23 @@ pub spec fn stage<K: Key + Copy, D: Ordered, C>(
 // Whether one adjustment comes before another: by date, then by stage, and then as they're listed.
 // Among a date's moves, that only decides which is named when several would stop an item.
 pub spec fn precedes<K: Key + Copy, D: Ordered, C>(
-  adjustments: [Adjustment<K, D, C>],
+  adjustments: Adjustments<K, D, C>,
   first: Int,
   second: Int,
 ) -> Bool {
-  one = adjustments.get(first) else return false
-  other = adjustments.get(second) else return false
-  if one.date != other.date { return one.date < other.date }
-  (stage(adjustments, first), first) < (stage(adjustments, second), second)
+  if not (0 <= first < adjustments.size() and 0 <= second < adjustments.size()) { return false }
+  one = adjustments.date_of(first)
+  other = adjustments.date_of(second)
+  if one != other { return one < other }
+  (stage(adjustments.ordinary, first), first) < (stage(adjustments.ordinary, second), second)
 }
 
 pub spec fn is_oldest_first<K: Key + Copy, D: Ordered, C>(
-  adjustments: [Adjustment<K, D, C>],
+  adjustments: Adjustments<K, D, C>,
   order: [Size],
 ) -> Bool {
-  (every at in order { at < adjustments.size })
-    and (every at in 0..adjustments.size { order.has(at) })
+  (every at in order { at < adjustments.size() })
+    and (every at in 0..adjustments.size() { order.has(at) })
     and every j in 0..order.size {
       every i in 0..j { precedes(adjustments, order[i], order[j]) }
     }

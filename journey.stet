@@ -2,7 +2,7 @@
 // a time. A turn is all of one date's moves, or else one adjustment that has no move. Only claims
 // use this, and it calls none of the code that they judge.
 import ./history {
-  Adjustment, are_simultaneous, clashes, is_moved_away, is_moved_into, joins, precedes,
+  Adjustments, are_simultaneous, clashes, is_moved_away, is_moved_into, joins, precedes,
 }
 import ./steps { Reason }
 
@@ -15,7 +15,7 @@ pub spec type Effect<K, C> = nothing | carries(K, C?) | bars(Reason)
 
 // The fate of an item that has this key and date.
 pub spec fn fate<K: Key + Copy, D: Ordered + Copy, C: Copy + Owned>(
-  adjustments: [Adjustment<K, D, C>],
+  adjustments: Adjustments<K, D, C>,
   key: K,
   start: D,
   target: D,
@@ -30,7 +30,7 @@ pub spec fn is_between<D: Ordered>(date: D, start: D, target: D) -> Bool {
 }
 
 pub spec fn is_met_first<K: Key + Copy, D: Ordered, C>(
-  adjustments: [Adjustment<K, D, C>],
+  adjustments: Adjustments<K, D, C>,
   is_forward: Bool,
   first: Int,
   second: Int,
@@ -43,7 +43,7 @@ pub spec fn is_met_first<K: Key + Copy, D: Ordered, C>(
 }
 
 pub spec fn is_in_order<K: Key + Copy, D: Ordered, C>(
-  adjustments: [Adjustment<K, D, C>],
+  adjustments: Adjustments<K, D, C>,
   is_forward: Bool,
   positions: [Int],
 ) -> Bool {
@@ -56,32 +56,32 @@ pub spec fn is_in_order<K: Key + Copy, D: Ordered, C>(
 
 // The positions of the adjustments that an item with this date meets, in the order that it does.
 pub spec fn way<K: Key + Copy, D: Ordered + Copy, C>(
-  adjustments: [Adjustment<K, D, C>],
+  adjustments: Adjustments<K, D, C>,
   start: D,
   target: D,
 ) -> [Int] {
   claim every at in result {
-    0 <= at < adjustments.size and is_between(adjustments[at].date, start, target)
+    0 <= at < adjustments.size() and is_between(adjustments.date_of(at), start, target)
   }
 
-  claim every at, adjustment in adjustments {
-    if is_between(adjustment.date, start, target) { result.has(at) }
+  claim every at in 0..adjustments.size() {
+    if is_between(adjustments.date_of(at), start, target) { result.has(at) }
   }
 
   claim is_in_order(adjustments, start <= target, result)
 
-  between =
-    range_list(0, adjustments.size).filter(at => is_between(adjustments[at].date, start, target))
+  between = range_list(0, adjustments.size())
+    .filter(at => is_between(adjustments.date_of(at), start, target))
   in_order(adjustments, start <= target, between)
 }
 
 // Sorts the positions by insertion.
 spec fn in_order<K: Key + Copy, D: Ordered, C>(
-  adjustments: [Adjustment<K, D, C>],
+  adjustments: Adjustments<K, D, C>,
   is_forward: Bool,
   positions: [Int],
 ) -> [Int] {
-  require every at in positions { 0 <= at < adjustments.size }
+  require every at in positions { 0 <= at < adjustments.size() }
   claim every at in result { positions.has(at) }
   claim every at in positions { result.has(at) }
   claim is_in_order(adjustments, is_forward, result)
@@ -101,7 +101,7 @@ spec fn in_order<K: Key + Copy, D: Ordered, C>(
 
 // The fate of an item that has this key, and these adjustments ahead of it.
 pub spec fn walk<K: Key + Copy, D: Ordered, C: Copy + Owned>(
-  adjustments: [Adjustment<K, D, C>],
+  adjustments: Adjustments<K, D, C>,
   ahead: [Int],
   is_forward: Bool,
   key: K,
@@ -120,22 +120,22 @@ pub spec fn walk<K: Key + Copy, D: Ordered, C: Copy + Owned>(
 
 // How many of these adjustments are in the first turn.
 pub spec fn turn_size<K: Key + Copy, D: Ordered, C>(
-  adjustments: [Adjustment<K, D, C>],
+  adjustments: Adjustments<K, D, C>,
   ahead: [Int],
 ) -> Int {
   require not ahead.is_empty()
   claim 1 <= result <= ahead.size
-  claim every n in 1..result { are_simultaneous(adjustments, ahead[0], ahead[n]) }
-  claim result == ahead.size or not are_simultaneous(adjustments, ahead[0], ahead[result])
+  claim every n in 1..result { are_simultaneous(adjustments.ordinary, ahead[0], ahead[n]) }
+  claim result == ahead.size or not are_simultaneous(adjustments.ordinary, ahead[0], ahead[result])
 
-  if ahead.size == 1 or not are_simultaneous(adjustments, ahead[0], ahead[1]) { return 1 }
+  if ahead.size == 1 or not are_simultaneous(adjustments.ordinary, ahead[0], ahead[1]) { return 1 }
   1 + turn_size(adjustments, ahead[1..])
 }
 
 // The adjustment that decides a turn for an item: the first that bars it, or else one that carries
 // it, if there is one.
 pub spec fn decisive<K: Key + Copy, D: Ordered, C: Copy + Owned>(
-  adjustments: [Adjustment<K, D, C>],
+  adjustments: Adjustments<K, D, C>,
   turn: [Int],
   is_forward: Bool,
   key: K,
@@ -163,31 +163,39 @@ pub spec fn decisive<K: Key + Copy, D: Ordered, C: Copy + Owned>(
 
 // What an adjustment does to an item that begins the turn with this key.
 pub spec fn effect<K: Key + Copy, D: Ordered, C: Copy + Owned>(
-  adjustments: [Adjustment<K, D, C>],
+  adjustments: Adjustments<K, D, C>,
   at: Int,
   is_forward: Bool,
   key: K,
   reverse: fn(C) -> C?,
 ) -> Effect<K, C> {
-  adjustment = adjustments.get(at) else return :nothing
+  if adjustments.general_at(at) is some(general) {
+    if general.spares.has(key) { return :nothing }
+    if is_forward { return :carries(key, general.change) }
+    if reverse(general.change) returns some(undone) { return :carries(key, undone) }
+    return :bars(:irreversible)
+  }
+
+  adjustment = adjustments.ordinary.get(at) else return :nothing
   if is_forward {
     if key == adjustment.key {
-      if clashes(adjustments, at) { return :bars(:clash) }
+      if clashes(adjustments.ordinary, at) { return :bars(:clash) }
       return :carries(adjustment.key_after(), adjustment.change)
     }
 
     if key == adjustment.key_after()
         and not adjustment.is_declared_merge()
-        and not is_moved_away(adjustments, adjustment.date, key) {
+        and not is_moved_away(adjustments.ordinary, adjustment.date, key) {
       return :bars(:key_reused)
     }
   } else if key == adjustment.key_after() {
-    if clashes(adjustments, at) { return :bars(:clash) }
-    if joins(adjustments, at) { return :bars(:merged) }
+    if clashes(adjustments.ordinary, at) { return :bars(:clash) }
+    if joins(adjustments.ordinary, at) { return :bars(:merged) }
     change = adjustment.change else return :carries(adjustment.key, none)
     if reverse(change) returns some(undone) { return :carries(adjustment.key, undone) }
     return :bars(:irreversible)
-  } else if key == adjustment.key and not is_moved_into(adjustments, adjustment.date, key) {
+  } else if key == adjustment.key
+      and not is_moved_into(adjustments.ordinary, adjustment.date, key) {
     return :bars(:key_reused)
   }
 

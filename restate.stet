@@ -10,7 +10,7 @@ must not panic
 
 part rules, proofs/listing, proofs/restate, proofs/turns
 
-import ./history { are_simultaneous, clashes, joins }
+import ./history { Adjustments, are_simultaneous, clashes, joins }
 import ./journey {
   Fate, combined, decisive, effect, is_between, is_in_order, is_met_first, turn_size, walk, way,
 }
@@ -53,17 +53,18 @@ pub fn as_of<K: Key + Copy + Owned, D: Ordered + Key + Copy, V: Copy + Owned, C:
   apply: fn(V, C) -> V fails E,
   reverse: fn(C) -> C? = no_reverse,
 ) -> Restatement<K, V> fails E {
+  spec all = Adjustments { ordinary: adjustments, general: [] }
+
   // Each item ends up as it would by walking to the target, one turn at a time.
   claim if succeeds {
     every done in result.restated {
-      done.item < items.size and done.is_right(items[done.item].fate(target, adjustments, reverse))
+      done.item < items.size and done.is_right(items[done.item].fate(target, all, reverse))
     }
   }
 
   claim if succeeds {
     every stuck in result.stranded {
-      stuck.item < items.size
-        and stuck.is_right(items[stuck.item].fate(target, adjustments, reverse))
+      stuck.item < items.size and stuck.is_right(items[stuck.item].fate(target, all, reverse))
     }
   }
 
@@ -71,40 +72,40 @@ pub fn as_of<K: Key + Copy + Owned, D: Ordered + Key + Copy, V: Copy + Owned, C:
   claim if succeeds {
     every done in result.restated {
       item = items[done.item]
-      done.has_right_value(item.value, item.fate(target, adjustments, reverse), compose, apply)
+      done.has_right_value(item.value, item.fate(target, all, reverse), compose, apply)
     }
   }
 
   // The call only fails if some item could be carried, but its value can't be worked out.
   claim if fails {
     any item in items {
-      item.has_no_value(item.fate(target, adjustments, reverse), compose, apply)
+      item.has_no_value(item.fate(target, all, reverse), compose, apply)
     }
   }
 
   // An item receives only adjustments between its date and the target, in order and once each.
   claim if succeeds {
     every done in result.restated {
-      is_in_order_between(done.adjustments.positions(), adjustments, items[done.item].date, target)
+      is_in_order_between(done.adjustments.positions(), all, items[done.item].date, target)
     }
   }
 
   // Its key changes only as the adjustments that it received say.
   claim if succeeds {
     every done in result.restated {
-      items[done.item].is_led_to(done.key, target, adjustments, done.adjustments.positions())
+      items[done.item].is_led_to(done.key, target, all, done.adjustments.positions())
     }
   }
 
   // It moves at most once on a date, and never by a move that clashes.
   claim if succeeds {
-    every done in result.restated { moves_once_a_date(adjustments, done.adjustments.positions()) }
+    every done in result.restated { moves_once_a_date(all, done.adjustments.positions()) }
   }
 
   // It misses no adjustment to its key, and never keeps a key that something else is renamed to.
   claim if succeeds {
     every done in result.restated {
-      items[done.item].misses_nothing(target, adjustments, done.adjustments.positions())
+      items[done.item].misses_nothing(target, all, done.adjustments.positions())
     }
   }
 
@@ -113,38 +114,31 @@ pub fn as_of<K: Key + Copy + Owned, D: Ordered + Key + Copy, V: Copy + Owned, C:
     every one in result.restated {
       every other in result.restated {
         if one.key == other.key and items[one.item].is_apart_from(items[other.item]) {
-          has_merge(adjustments, one.adjustments.positions())
-            or has_merge(adjustments, other.adjustments.positions())
+          has_merge(all, one.adjustments.positions())
+            or has_merge(all, other.adjustments.positions())
         }
       }
     }
   } by {
-    items_stay_apart(items[one.item], items[other.item], target, adjustments, reverse)
+    items_stay_apart(items[one.item], items[other.item], target, all, reverse)
   }
 
   // An item is only stranded by an adjustment on its way, and for a reason that's true of that.
   claim if succeeds {
     every stuck in result.stranded {
-      can_strand(
-        adjustments,
-        stuck.adjustment,
-        stuck.reason,
-        items[stuck.item].date,
-        target,
-        reverse,
-      )
+      can_strand(all, stuck.adjustment, stuck.reason, items[stuck.item].date, target, reverse)
     }
   }
 
   // An item that's already in the target's terms isn't stranded or changed.
   claim if succeeds {
-    every stuck in result.stranded { not items[stuck.item].is_current(target, adjustments) }
+    every stuck in result.stranded { not items[stuck.item].is_current(target, all) }
   }
 
   claim if succeeds {
     every done in result.restated {
       item = items[done.item]
-      if item.is_current(target, adjustments) {
+      if item.is_current(target, all) {
         done.key == item.key and done.adjustments.positions().is_empty()
       }
     }
@@ -161,7 +155,7 @@ pub fn as_of<K: Key + Copy + Owned, D: Ordered + Key + Copy, V: Copy + Owned, C:
     every done in result.restated {
       if target < items[done.item].date {
         every at in done.adjustments.positions() {
-          adjustments[at].can_be_undone(reverse) and not joins(adjustments, at)
+          all.can_undo(at, reverse) and not joins(adjustments, at)
         }
       }
     }
@@ -177,14 +171,11 @@ pub fn as_of<K: Key + Copy + Owned, D: Ordered + Key + Copy, V: Copy + Owned, C:
 
   claim terminates
 
-  sides = steps.around(target, adjustments, reverse)
+  sides = steps.around(target, Adjustments { ordinary: adjustments, general: [] }, reverse)
   prove every item in items {
-    identical(
-      steps.fate(item.steps_in(sides, target), item.key),
-      item.fate(target, adjustments, reverse),
-    )
+    identical(steps.fate(item.steps_in(sides, target), item.key), item.fate(target, all, reverse))
   } by {
-    steps_match_way(sides, adjustments, item, target, reverse)
+    steps_match_way(sides, all, item, target, reverse)
   }
 
   from_past = sweep.routes(items.map(item => item.start(sides.past, target)), sides.past, compose)
@@ -194,17 +185,12 @@ pub fn as_of<K: Key + Copy + Owned, D: Ordered + Key + Copy, V: Copy + Owned, C:
   var answer = Restatement<K, V> { restated: [], stranded: [] }
   for at, item in items {
     invariant every done in answer.restated {
-      done.item < at and done.is_right(items[done.item].fate(target, adjustments, reverse))
+      done.item < at and done.is_right(items[done.item].fate(target, all, reverse))
     }
 
     invariant every done in answer.restated {
       earlier = items[done.item]
-      done.has_right_value(
-        earlier.value,
-        earlier.fate(target, adjustments, reverse),
-        compose,
-        apply,
-      )
+      done.has_right_value(earlier.value, earlier.fate(target, all, reverse), compose, apply)
     }
 
     invariant every done in answer.restated {
@@ -212,7 +198,7 @@ pub fn as_of<K: Key + Copy + Owned, D: Ordered + Key + Copy, V: Copy + Owned, C:
     }
 
     invariant every stuck in answer.stranded {
-      stuck.item < at and stuck.is_right(items[stuck.item].fate(target, adjustments, reverse))
+      stuck.item < at and stuck.is_right(items[stuck.item].fate(target, all, reverse))
     }
 
     invariant answer.keeps_order()
@@ -253,7 +239,11 @@ pub proof fn listing_order_is_ignored<K: Key + Copy + Owned, D: Ordered + Key + 
   apply: fn(V, C) -> V fails E,
   reverse: fn(C) -> C?,
 ) {
-  require is_relisting(adjustments, relisted, places)
+  spec one = Adjustments { ordinary: adjustments, general: [] }
+  spec other = Adjustments { ordinary: relisted, general: [] }
+
+  require is_relisting(one, other, places)
+
   claim if as_of(target, items, adjustments, compose, apply, reverse) returns first
       and as_of(target, items, relisted, compose, apply, reverse) returns second {
     first.agrees_with(second, places)
@@ -261,7 +251,7 @@ pub proof fn listing_order_is_ignored<K: Key + Copy + Owned, D: Ordered + Key + 
 
   if as_of(target, items, adjustments, compose, apply, reverse) returns first
       and as_of(target, items, relisted, compose, apply, reverse) returns second {
-    answers_agree(first, second, target, items, adjustments, relisted, places, reverse)
+    answers_agree(first, second, target, items, one, other, places, reverse)
   }
 }
 

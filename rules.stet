@@ -4,7 +4,7 @@ part of restate
 spec fn Item.fate<K: Key + Copy, D: Ordered + Copy, V, C: Copy + Owned>(
   self,
   target: D,
-  adjustments: [Adjustment<K, D, C>],
+  adjustments: Adjustments<K, D, C>,
   reverse: fn(C) -> C?,
 ) -> Fate<K, C> {
   journey.fate(adjustments, @key, @date, target, reverse)
@@ -59,56 +59,61 @@ spec fn Restatement.keeps_order(self) -> Bool {
 
 spec fn is_in_order_between<K: Key + Copy, D: Ordered, C>(
   received: [Int],
-  adjustments: [Adjustment<K, D, C>],
+  adjustments: Adjustments<K, D, C>,
   start: D,
   target: D,
 ) -> Bool {
   (every at in received {
-    0 <= at < adjustments.size
-      and (start < adjustments[at].date <= target or target < adjustments[at].date <= start)
+    0 <= at < adjustments.size()
+      and (start < adjustments.date_of(at) <= target or target < adjustments.date_of(at) <= start)
   }) and is_in_order(adjustments, start <= target, received)
 }
 
-// Whether each of these adjustments is to the key that the last one left the item with, and they
-// end at this key.
+// Whether each ordinary one of these adjustments is to the key that the last left the item with,
+// and they end at this key.
 spec fn Item.is_led_to<K: Key + Copy, D: Ordered, V, C>(
   self,
   last_key: K,
   target: D,
-  adjustments: [Adjustment<K, D, C>],
+  adjustments: Adjustments<K, D, C>,
   received: [Int],
 ) -> Bool {
+  chain = ordinary_among(adjustments, received)
   if @date <= target {
-    leads(adjustments, received, @key, last_key)
+    leads(adjustments, chain, @key, last_key)
   } else {
-    leads(adjustments, received.reversed(), last_key, @key)
+    leads(adjustments, chain.reversed(), last_key, @key)
   }
 }
 
+spec fn ordinary_among<K, D, C>(adjustments: Adjustments<K, D, C>, positions: [Int]) -> [Int] {
+  positions.filter(at => at < adjustments.ordinary.size)
+}
+
 spec fn leads<K: Key + Copy, D, C>(
-  adjustments: [Adjustment<K, D, C>],
+  adjustments: Adjustments<K, D, C>,
   chain: [Int],
   old_key: K,
   new_key: K,
 ) -> Bool {
   if chain.is_empty() { return old_key == new_key }
-  (every at in chain { 0 <= at < adjustments.size })
-    and adjustments[chain[0]].key == old_key
+  (every at in chain { 0 <= at < adjustments.ordinary.size })
+    and adjustments.ordinary[chain[0]].key == old_key
     and (every n in 1..chain.size {
-      adjustments[chain[n]].key == adjustments[chain[n - 1]].key_after()
+      adjustments.ordinary[chain[n]].key == adjustments.ordinary[chain[n - 1]].key_after()
     })
-    and adjustments[chain[chain.size - 1]].key_after() == new_key
+    and adjustments.ordinary[chain[chain.size - 1]].key_after() == new_key
 }
 
-// Whether each adjustment on the item's way was either received, or had no bearing on the key that
-// the item had then.
+// Whether each ordinary adjustment on the item's way was either received, or had no bearing on the
+// key that the item had then.
 spec fn Item.misses_nothing<K: Key + Copy, D: Ordered, V, C>(
   self,
   target: D,
-  adjustments: [Adjustment<K, D, C>],
+  adjustments: Adjustments<K, D, C>,
   received: [Int],
 ) -> Bool {
-  every at, adjustment in adjustments {
+  every at, adjustment in adjustments.ordinary {
     if @date < adjustment.date <= target or target < adjustment.date <= @date {
       received.has(at) or may_pass(adjustments, at, @date <= target, @key, received)
     }
@@ -119,20 +124,20 @@ spec fn Item.misses_nothing<K: Key + Copy, D: Ordered, V, C>(
 // names its key, the item has to be going forward past a merge that the caller declared into that
 // key, or leaving the key by a move of its own as this one takes it over.
 spec fn may_pass<K: Key + Copy, D: Ordered, C>(
-  adjustments: [Adjustment<K, D, C>],
+  adjustments: Adjustments<K, D, C>,
   at: Int,
   is_forward: Bool,
   key: K,
   received: [Int],
 ) -> Bool {
-  passed = adjustments.get(at) else return false
-  if received.first() is some(first) and adjustments.get(first) is some(taken) {
-    if are_simultaneous(adjustments, first, at) {
+  passed = adjustments.ordinary.get(at) else return false
+  if received.first() is some(first) {
+    if are_simultaneous(adjustments.ordinary, first, at) {
       return key != if is_forward { passed.key } else { passed.key_after() }
     }
 
     if is_met_first(adjustments, is_forward, first, at) {
-      next_key = if is_forward { taken.key_after() } else { taken.key }
+      next_key = key_beyond(adjustments, first, is_forward, key)
       return may_pass(adjustments, at, is_forward, next_key, received[1..])
     }
   }
@@ -140,14 +145,25 @@ spec fn may_pass<K: Key + Copy, D: Ordered, C>(
   key != passed.key and (key != passed.key_after() or (is_forward and passed.is_declared_merge()))
 }
 
+// The key that an item has once it has received this adjustment.
+spec fn key_beyond<K: Copy, D, C>(
+  adjustments: Adjustments<K, D, C>,
+  at: Int,
+  is_forward: Bool,
+  key: K,
+) -> K {
+  taken = adjustments.ordinary.get(at) else return key
+  if is_forward { taken.key_after() } else { taken.key }
+}
+
 // Whether no two of these are moves of one date, and none clashes.
 spec fn moves_once_a_date<K: Key + Copy, D: Ordered, C>(
-  adjustments: [Adjustment<K, D, C>],
+  adjustments: Adjustments<K, D, C>,
   received: [Int],
 ) -> Bool {
   every j, at in received {
-    not clashes(adjustments, at)
-      and every i in 0..j { not are_simultaneous(adjustments, received[i], at) }
+    not clashes(adjustments.ordinary, at)
+      and every i in 0..j { not are_simultaneous(adjustments.ordinary, received[i], at) }
   }
 }
 
@@ -156,63 +172,69 @@ spec fn Item.is_apart_from<K: Key, D: Ordered, V>(self, other: Item<K, D, V>) ->
 }
 
 spec fn has_merge<K: Key + Copy, D: Ordered, C>(
-  adjustments: [Adjustment<K, D, C>],
+  adjustments: Adjustments<K, D, C>,
   received: [Int],
 ) -> Bool {
   any at in received {
-    adjustments.get(at) is some(adjustment) and adjustment.is_declared_merge()
+    adjustments.ordinary.get(at) is some(adjustment) and adjustment.is_declared_merge()
   }
 }
 
 // Whether this adjustment could stop an item with this date, for this reason.
 spec fn can_strand<K: Key + Copy, D: Ordered, C: Owned>(
-  adjustments: [Adjustment<K, D, C>],
+  adjustments: Adjustments<K, D, C>,
   at: Int,
   reason: Reason,
   start: D,
   target: D,
   reverse: fn(C) -> C?,
 ) -> Bool {
-  adjustment = adjustments.get(at) else return false
-  is_ahead = start < adjustment.date <= target
-  is_behind = target < adjustment.date <= start
+  if not (0 <= at < adjustments.size()) { return false }
+  is_ahead = start < adjustments.date_of(at) <= target
+  is_behind = target < adjustments.date_of(at) <= start
   match reason {
     :irreversible =>
-      is_behind and not adjustment.can_be_undone(reverse) and not joins(adjustments, at)
-    :clash => (is_ahead or is_behind) and clashes(adjustments, at)
-    :merged => is_behind and joins(adjustments, at)
-    :key_reused => adjustment.key_after() != adjustment.key
+      is_behind and not adjustments.can_undo(at, reverse) and not joins(adjustments.ordinary, at)
+    :clash => (is_ahead or is_behind) and clashes(adjustments.ordinary, at)
+    :merged => is_behind and joins(adjustments.ordinary, at)
+    :key_reused => adjustments.ordinary.get(at) is some(adjustment)
+      and adjustment.key_after() != adjustment.key
       and (is_behind or (is_ahead and not adjustment.is_declared_merge()))
   }
 }
 
-// Whether no adjustment between the item's date and the target names its key.
+// Whether no adjustment between the item's date and the target names its key, or is general and
+// doesn't spare it.
 spec fn Item.is_current<K: Key + Copy, D: Ordered, V, C>(
   self,
   target: D,
-  adjustments: [Adjustment<K, D, C>],
+  adjustments: Adjustments<K, D, C>,
 ) -> Bool {
-  every adjustment in adjustments {
-    if is_between(adjustment.date, @date, target) {
-      adjustment.key != @key and adjustment.key_after() != @key
+  (every general in adjustments.general {
+    if is_between(general.date, @date, target) { general.spares.has(@key) }
+  })
+    and every adjustment in adjustments.ordinary {
+      if is_between(adjustment.date, @date, target) {
+        adjustment.key != @key and adjustment.key_after() != @key
+      }
     }
-  }
 }
 
-// Whether the second list has just the first one's adjustments, each at its own place.
+// Whether the second lists have just the first ones' adjustments, each at its own place.
 spec fn is_relisting<K, D, C>(
-  adjustments: [Adjustment<K, D, C>],
-  relisted: [Adjustment<K, D, C>],
+  adjustments: Adjustments<K, D, C>,
+  relisted: Adjustments<K, D, C>,
   places: [Int],
 ) -> Bool {
-  adjustments.size == places.size
-    and relisted.size == places.size
+  adjustments.size() == places.size
+    and relisted.size() == places.size
     and (every at, place in places {
-      0 <= place < relisted.size
-        and identical(relisted[place], adjustments[at])
+      0 <= place < relisted.size()
+        and identical(relisted.ordinary.get(place), adjustments.ordinary.get(at))
+        and identical(relisted.general_at(place), adjustments.general_at(at))
         and every other in 0..at { places[other] != place }
     })
-    and every place in 0..relisted.size { places.has(place) }
+    and every place in 0..relisted.size() { places.has(place) }
 }
 
 // Whether the other answer strands the same items, and gives the rest the same keys and

@@ -1,7 +1,7 @@
 // Turns the adjustments on each side of the target into steps toward it. After that, the past and
 // the future are treated alike.
 import ./history {
-  Adjustment, clashes, is_moved_away, is_moved_into, is_oldest_first, joins, precedes,
+  Adjustment, Adjustments, clashes, is_moved_away, is_moved_into, is_oldest_first, joins, precedes,
 }
 import ./journey { Fate }
 import ./timeline { Role, is_merged_into }
@@ -81,11 +81,11 @@ pub spec fn fate<K: Key + Copy, D: Ordered, C: Copy>(
 pub spec fn Sides.are_for<K: Key + Copy, D: Ordered, C>(
   self,
   target: D,
-  adjustments: [Adjustment<K, D, C>],
+  adjustments: Adjustments<K, D, C>,
 ) -> Bool {
   (every step in @past { step.date <= target and step.does(adjustments) })
     and (every step in @future { step.date > target and step.undoes(adjustments) })
-    and (every at in 0..adjustments.size {
+    and (every at in 0..adjustments.size() {
       @past.any(step => step.adjustment == at) or @future.any(step => step.adjustment == at)
     })
     and (every j in 0..@past.size {
@@ -102,42 +102,47 @@ pub spec fn Sides.are_for<K: Key + Copy, D: Ordered, C>(
 
 pub spec fn Step.does<K: Key + Copy, D: Ordered, C>(
   self,
-  adjustments: [Adjustment<K, D, C>],
+  adjustments: Adjustments<K, D, C>,
 ) -> Bool {
-  source = adjustments.get(@adjustment) else return false
+  source = adjustments.ordinary.get(@adjustment) else return false
   identical(@date, source.date)
     and @from == source.key
     and @to == source.key_after()
     and identical(@change, source.change)
-    and (if clashes(adjustments, @adjustment) { @refusal == :clash } else { @refusal is none })
+    and (if clashes(adjustments.ordinary, @adjustment) {
+      @refusal == :clash
+    } else {
+      @refusal is none
+    })
     and not @is_passed
     and (@from == @to
-      or @takes_over == not (source.is_declared_merge() or is_moved_away(adjustments, @date, @to)))
+      or @takes_over
+        == not (source.is_declared_merge() or is_moved_away(adjustments.ordinary, @date, @to)))
 }
 
 pub spec fn Step.undoes<K: Key + Copy, D: Ordered, C>(
   self,
-  adjustments: [Adjustment<K, D, C>],
+  adjustments: Adjustments<K, D, C>,
 ) -> Bool {
-  source = adjustments.get(@adjustment) else return false
+  source = adjustments.ordinary.get(@adjustment) else return false
   identical(@date, source.date)
     and @from == source.key_after()
     and @to == source.key
     and @is_passed
-      == (@from != @to and @refusal is none and is_merged_into(adjustments, @date, @from))
-    and (@from == @to or @takes_over == not is_moved_into(adjustments, @date, @to))
+      == (@from != @to and @refusal is none and is_merged_into(adjustments.ordinary, @date, @from))
+    and (@from == @to or @takes_over == not is_moved_into(adjustments.ordinary, @date, @to))
 }
 
 // Whether it has its adjustment's change reversed, and refuses an item only for cause. This is kept
 // apart from `undoes`, since a claim that names `reverse` says nothing when that has side effects.
 pub spec fn Step.reverses<K: Key + Copy, D: Ordered, C: Copy + Owned>(
   self,
-  adjustments: [Adjustment<K, D, C>],
+  adjustments: Adjustments<K, D, C>,
   reverse: fn(C) -> C?,
 ) -> Bool {
-  source = adjustments.get(@adjustment) else return false
-  if clashes(adjustments, @adjustment) { return @refusal == :clash }
-  if joins(adjustments, @adjustment) { return @refusal == :merged }
+  source = adjustments.ordinary.get(@adjustment) else return false
+  if clashes(adjustments.ordinary, @adjustment) { return @refusal == :clash }
+  if joins(adjustments.ordinary, @adjustment) { return @refusal == :merged }
   change = source.change else return @refusal is none and @change is none
   if reverse(change) returns some(undone) {
     return @refusal is none and identical(@change, some(undone))
@@ -149,7 +154,7 @@ pub spec fn Step.reverses<K: Key + Copy, D: Ordered, C: Copy + Owned>(
 // Returns the steps on both sides of the target.
 pub fn around<K: Key + Copy, D: Ordered + Copy, C: Copy + Owned>(
   target: D,
-  adjustments: [Adjustment<K, D, C>],
+  adjustments: Adjustments<K, D, C>,
   reverse: fn(C) -> C?,
 ) -> Sides<K, D, C> {
   claim result.are_for(target, adjustments)
@@ -164,27 +169,28 @@ pub fn around<K: Key + Copy, D: Ordered + Copy, C: Copy + Owned>(
 
 // Returns the steps that carry items forward, starting with the nearest to the target.
 fn forward<K: Key + Copy, D: Ordered + Copy, C: Copy>(
-  adjustments: [Adjustment<K, D, C>],
+  adjustments: Adjustments<K, D, C>,
   order: [Size],
   roles: [Role],
   target: D,
 ) -> List<Step<K, D, C>> {
-  require roles.size == adjustments.size, every at in order { at < adjustments.size }
+  require roles.size == adjustments.ordinary.size
+  require every at in order { at < adjustments.ordinary.size + adjustments.general.size }
 
   spec is_sorted = is_oldest_first(adjustments, order)
 
   claim if is_sorted {
     every step in result {
       at = step.adjustment
-      at < adjustments.size
-        and adjustments[at].date <= target
-        and identical(step, doing(at, adjustments[at], roles[at]))
+      at < adjustments.size()
+        and adjustments.date_of(at) <= target
+        and identical(step, doing(at, adjustments.ordinary[at], roles[at]))
     }
   }
 
   claim if is_sorted {
-    every at, adjustment in adjustments {
-      if adjustment.date <= target {
+    every at in 0..adjustments.size() {
+      if adjustments.date_of(at) <= target {
         any step in result { step.adjustment == at }
       }
     }
@@ -199,35 +205,36 @@ fn forward<K: Key + Copy, D: Ordered + Copy, C: Copy>(
   }
 
   order
-    .filter(at => adjustments[at].date <= target)
+    .filter(at => adjustments.date_at(at) <= target)
     .reversed()
-    .map(at => doing(at, adjustments[at], roles[at]))
+    .map(at => doing(at, adjustments.ordinary[at], roles[at]))
 }
 
 // Returns the steps that carry items backward, starting with the nearest to the target.
 fn backward<K: Key + Copy, D: Ordered + Copy, C: Copy + Owned>(
-  adjustments: [Adjustment<K, D, C>],
+  adjustments: Adjustments<K, D, C>,
   order: [Size],
   roles: [Role],
   target: D,
   reverse: fn(C) -> C?,
 ) -> List<Step<K, D, C>> {
-  require roles.size == adjustments.size, every at in order { at < adjustments.size }
+  require roles.size == adjustments.ordinary.size
+  require every at in order { at < adjustments.ordinary.size + adjustments.general.size }
 
   spec is_sorted = is_oldest_first(adjustments, order)
 
   claim if is_sorted {
     every step in result {
       at = step.adjustment
-      at < adjustments.size
-        and adjustments[at].date > target
-        and identical(step, undoing(at, adjustments[at], roles[at], reverse))
+      at < adjustments.size()
+        and adjustments.date_of(at) > target
+        and identical(step, undoing(at, adjustments.ordinary[at], roles[at], reverse))
     }
   }
 
   claim if is_sorted {
-    every at, adjustment in adjustments {
-      if adjustment.date > target {
+    every at in 0..adjustments.size() {
+      if adjustments.date_of(at) > target {
         any step in result { step.adjustment == at }
       }
     }
@@ -242,8 +249,8 @@ fn backward<K: Key + Copy, D: Ordered + Copy, C: Copy + Owned>(
   }
 
   order
-    .filter(at => adjustments[at].date > target)
-    .map(at => undoing(at, adjustments[at], roles[at], reverse))
+    .filter(at => adjustments.date_at(at) > target)
+    .map(at => undoing(at, adjustments.ordinary[at], roles[at], reverse))
 }
 
 fn doing<K: Key + Copy, D: Copy, C: Copy>(

@@ -2,7 +2,8 @@
 part proofs/timeline
 
 import ./history {
-  Adjustment, clashes, is_in_use, is_moved_away, is_moved_into, is_oldest_first, joins, stage,
+  Adjustment, Adjustments, clashes, is_in_use, is_moved_away, is_moved_into, is_oldest_first, joins,
+  stage,
 }
 
 // The parts of a date, in the order that they happen.
@@ -46,23 +47,33 @@ pub spec fn is_merged_into<K: Key + Copy, D: Ordered, C>(
   }
 }
 
-// The adjustments' positions, oldest first, and the role of the adjustment at each position.
+// All the adjustments' positions, oldest first, and the role of each ordinary one.
 pub data Timeline { order: List<Size>, roles: List<Role> }
 
-pub fn of<K: Key + Copy, D: Ordered + Copy, C>(adjustments: [Adjustment<K, D, C>]) -> Timeline {
-  claim every at in result.order { at < adjustments.size }
+pub fn of<K: Key + Copy, D: Ordered + Copy, C>(adjustments: Adjustments<K, D, C>) -> Timeline {
+  claim every at in result.order { at < adjustments.ordinary.size + adjustments.general.size }
   claim is_oldest_first(adjustments, result.order)
-  claim result.roles.size == adjustments.size
-  claim every at, role in result.roles { role.is_right(adjustments, at) }
+  claim result.roles.size == adjustments.ordinary.size
+  claim every at, role in result.roles { role.is_right(adjustments.ordinary, at) }
 
-  var order = List.filled_by(adjustments.size, at => Size(at))
-  order.sort_by(at => adjustments[at].date)
-  prove is_by_date(adjustments, order)
-  roles = roles_of(adjustments, order)
-  order.sort_by(at => (adjustments[at].date, Int(roles[at].stage)))
+  ordinary = adjustments.ordinary
+  var by_date = List.filled_by(ordinary.size, at => Size(at))
+  by_date.sort_by(at => ordinary[at].date)
+  prove is_by_date(ordinary, by_date)
+  roles = roles_of(ordinary, by_date)
+
+  // A general adjustment has no role, and comes before its date's stages.
+  var order = by_date + List.filled_by(adjustments.general.size, n => Size(ordinary.size + n))
+  prove every at in 0..adjustments.size() { order.has(at) } by {
+    prove if at >= ordinary.size { order[order.size - adjustments.size() + at] == at }
+  }
+
+  order.sort_by(
+    at => (adjustments.date_at(at), if at < roles.size { Int(roles[at].stage) } else { -1 })
+  )
 
   // This is proved too, but only a test lets `steps.around` rely on it for any caller's `reverse`.
-  if not order.all(at => at < adjustments.size) { never }
+  if not order.all(at => at < ordinary.size + adjustments.general.size) { never }
   Timeline { order, roles }
 }
 

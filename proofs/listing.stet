@@ -10,18 +10,19 @@ spec fn fates_agree<K: Key, C>(one: Fate<K, C>, other: Fate<K, C>, places: [Int]
 }
 
 spec fn share_stage<K: Key + Copy, D: Ordered, C>(
-  adjustments: [Adjustment<K, D, C>],
+  adjustments: Adjustments<K, D, C>,
   first: Int,
   second: Int,
 ) -> Bool {
-  one = adjustments.get(first) else return false
-  other = adjustments.get(second) else return false
-  one.date == other.date and history.stage(adjustments, first) == history.stage(adjustments, second)
+  one = adjustments.ordinary.get(first) else return false
+  other = adjustments.ordinary.get(second) else return false
+  one.date == other.date
+    and history.stage(adjustments.ordinary, first) == history.stage(adjustments.ordinary, second)
 }
 
 // Whether the first stage among these adjustments has this many.
 spec fn is_stage_size<K: Key + Copy, D: Ordered, C>(
-  adjustments: [Adjustment<K, D, C>],
+  adjustments: Adjustments<K, D, C>,
   ahead: [Int],
   end: Int,
 ) -> Bool {
@@ -31,10 +32,10 @@ spec fn is_stage_size<K: Key + Copy, D: Ordered, C>(
 }
 
 spec fn stage_size<K: Key + Copy, D: Ordered, C>(
-  adjustments: [Adjustment<K, D, C>],
+  adjustments: Adjustments<K, D, C>,
   ahead: [Int],
 ) -> Int {
-  require not ahead.is_empty(), every at in ahead { 0 <= at < adjustments.size }
+  require not ahead.is_empty(), every at in ahead { 0 <= at < adjustments.size() }
   claim is_stage_size(adjustments, ahead, result)
 
   if ahead.size == 1 or not share_stage(adjustments, ahead[0], ahead[1]) { return 1 }
@@ -43,7 +44,7 @@ spec fn stage_size<K: Key + Copy, D: Ordered, C>(
 
 // Whether an item's fate is what it gets from this stage, in any order, followed by the rest.
 spec fn crosses<K: Key + Copy, D: Ordered, C: Copy + Owned>(
-  adjustments: [Adjustment<K, D, C>],
+  adjustments: Adjustments<K, D, C>,
   stage: [Int],
   is_forward: Bool,
   key: K,
@@ -60,7 +61,7 @@ spec fn crosses<K: Key + Copy, D: Ordered, C: Copy + Owned>(
   :arrives(last_key, later, _) = rest else return fate is :stops(_, _)
   fate is :arrives(same_key, received, _)
     and same_key == last_key
-    and every at in 0..adjustments.size {
+    and every at in 0..adjustments.size() {
       received.has(at)
         == (later.has(at)
           or (stage.has(at)
@@ -69,7 +70,7 @@ spec fn crosses<K: Key + Copy, D: Ordered, C: Copy + Owned>(
 }
 
 proof fn changes_cross<K: Key + Copy, D: Ordered, C: Copy + Owned>(
-  adjustments: [Adjustment<K, D, C>],
+  adjustments: Adjustments<K, D, C>,
   ahead: [Int],
   end: Int,
   is_forward: Bool,
@@ -78,7 +79,7 @@ proof fn changes_cross<K: Key + Copy, D: Ordered, C: Copy + Owned>(
 ) {
   require 0 <= end <= ahead.size
   require every n in 0..end {
-    adjustments.get(ahead[n]) is some(change) and not change.is_move()
+    adjustments.ordinary.get(ahead[n]) is some(change) and not change.is_move()
   }
 
   decreases end
@@ -99,7 +100,7 @@ proof fn changes_cross<K: Key + Copy, D: Ordered, C: Copy + Owned>(
 }
 
 proof fn stage_crosses<K: Key + Copy, D: Ordered, C: Copy + Owned>(
-  adjustments: [Adjustment<K, D, C>],
+  adjustments: Adjustments<K, D, C>,
   ahead: [Int],
   end: Int,
   is_forward: Bool,
@@ -135,7 +136,7 @@ proof fn stage_crosses<K: Key + Copy, D: Ordered, C: Copy + Owned>(
   }
 
   chosen = first_met(adjustments, ahead, is_forward, key, reverse)
-  if adjustments[ahead[0]].is_move() {
+  if adjustments.ordinary[ahead[0]].is_move() {
     prove turn_size(adjustments, ahead) == end
     prove every at in stage {
       if effect(adjustments, at, is_forward, key, reverse) is :carries(_, _)
@@ -149,13 +150,13 @@ proof fn stage_crosses<K: Key + Copy, D: Ordered, C: Copy + Owned>(
 }
 
 proof fn stage_comes_first<K: Key + Copy, D: Ordered, C>(
-  adjustments: [Adjustment<K, D, C>],
+  adjustments: Adjustments<K, D, C>,
   ahead: [Int],
   end: Int,
   is_forward: Bool,
 ) {
   require is_stage_size(adjustments, ahead, end), is_in_order(adjustments, is_forward, ahead)
-  claim every at in 0..adjustments.size {
+  claim every at in 0..adjustments.size() {
     ahead[..end].has(at) == (ahead.has(at) and share_stage(adjustments, ahead[0], at))
       and ahead[end..].has(at) == (ahead.has(at) and not share_stage(adjustments, ahead[0], at))
   }
@@ -165,15 +166,15 @@ proof fn stage_comes_first<K: Key + Copy, D: Ordered, C>(
 
 // Whether each adjustment has the same date, stage and effects at its new place.
 spec fn act_alike<K: Key + Copy, D: Ordered, C: Copy + Owned>(
-  adjustments: [Adjustment<K, D, C>],
-  relisted: [Adjustment<K, D, C>],
+  adjustments: Adjustments<K, D, C>,
+  relisted: Adjustments<K, D, C>,
   places: [Int],
   is_forward: Bool,
   key: K,
   reverse: fn(C) -> C?,
 ) -> Bool {
   every at, place in places {
-    history.stage(adjustments, at) == history.stage(relisted, place)
+    history.stage(adjustments.ordinary, at) == history.stage(relisted.ordinary, place)
       and identical(
         effect(adjustments, at, is_forward, key, reverse),
         effect(relisted, place, is_forward, key, reverse),
@@ -182,31 +183,34 @@ spec fn act_alike<K: Key + Copy, D: Ordered, C: Copy + Owned>(
 }
 
 proof fn relisting_keeps_moves<K: Key + Copy, D: Ordered, C>(
-  adjustments: [Adjustment<K, D, C>],
-  relisted: [Adjustment<K, D, C>],
+  adjustments: Adjustments<K, D, C>,
+  relisted: Adjustments<K, D, C>,
   places: [Int],
   date: D,
   key: K,
 ) {
   require is_relisting(adjustments, relisted, places)
-  claim history.is_moved_away(adjustments, date, key) == history.is_moved_away(relisted, date, key)
-  claim history.is_moved_into(adjustments, date, key) == history.is_moved_into(relisted, date, key)
+  claim history.is_moved_away(adjustments.ordinary, date, key)
+    == history.is_moved_away(relisted.ordinary, date, key)
+  claim history.is_moved_into(adjustments.ordinary, date, key)
+    == history.is_moved_into(relisted.ordinary, date, key)
 }
 
 proof fn relisting_keeps_uses<K: Key + Copy, D: Ordered, C>(
-  adjustments: [Adjustment<K, D, C>],
-  relisted: [Adjustment<K, D, C>],
+  adjustments: Adjustments<K, D, C>,
+  relisted: Adjustments<K, D, C>,
   places: [Int],
   date: D,
   key: K,
 ) {
   require is_relisting(adjustments, relisted, places)
-  claim history.is_in_use(adjustments, date, key) == history.is_in_use(relisted, date, key)
+  claim history.is_in_use(adjustments.ordinary, date, key)
+    == history.is_in_use(relisted.ordinary, date, key)
 }
 
 proof fn relisting_keeps_effects<K: Key + Copy, D: Ordered, C: Copy + Owned>(
-  adjustments: [Adjustment<K, D, C>],
-  relisted: [Adjustment<K, D, C>],
+  adjustments: Adjustments<K, D, C>,
+  relisted: Adjustments<K, D, C>,
   places: [Int],
   is_forward: Bool,
   key: K,
@@ -216,28 +220,34 @@ proof fn relisting_keeps_effects<K: Key + Copy, D: Ordered, C: Copy + Owned>(
   claim act_alike(adjustments, relisted, places, is_forward, key, reverse)
 
   prove every at, place in places {
-    history.stage(adjustments, at) == history.stage(relisted, place)
+    history.stage(adjustments.ordinary, at) == history.stage(relisted.ordinary, place)
       and identical(
         effect(adjustments, at, is_forward, key, reverse),
         effect(relisted, place, is_forward, key, reverse),
       )
   } by {
-    relisting_keeps_moves(adjustments, relisted, places, adjustments[at].date, adjustments[at].key)
     relisting_keeps_moves(
       adjustments,
       relisted,
       places,
-      adjustments[at].date,
-      adjustments[at].key_after(),
+      adjustments.date_of(at),
+      adjustments.ordinary[at].key,
+    )
+    relisting_keeps_moves(
+      adjustments,
+      relisted,
+      places,
+      adjustments.date_of(at),
+      adjustments.ordinary[at].key_after(),
     )
     relisting_keeps_uses(
       adjustments,
       relisted,
       places,
-      adjustments[at].date,
-      adjustments[at].key_after(),
+      adjustments.date_of(at),
+      adjustments.ordinary[at].key_after(),
     )
-    prove clashes(adjustments, at) == clashes(relisted, place)
+    prove clashes(adjustments.ordinary, at) == clashes(relisted.ordinary, place)
   }
 }
 
@@ -249,8 +259,8 @@ spec fn correspond(ahead: [Int], other: [Int], places: [Int]) -> Bool {
 }
 
 proof fn first_stages_correspond<K: Key + Copy, D: Ordered, C>(
-  adjustments: [Adjustment<K, D, C>],
-  relisted: [Adjustment<K, D, C>],
+  adjustments: Adjustments<K, D, C>,
+  relisted: Adjustments<K, D, C>,
   places: [Int],
   ahead: [Int],
   other: [Int],
@@ -258,7 +268,7 @@ proof fn first_stages_correspond<K: Key + Copy, D: Ordered, C>(
 ) {
   require is_relisting(adjustments, relisted, places), correspond(ahead, other, places)
   require every at, place in places {
-    history.stage(adjustments, at) == history.stage(relisted, place)
+    history.stage(adjustments.ordinary, at) == history.stage(relisted.ordinary, place)
   }
 
   require is_in_order(adjustments, is_forward, ahead), is_in_order(relisted, is_forward, other)
@@ -279,8 +289,8 @@ proof fn first_stages_correspond<K: Key + Copy, D: Ordered, C>(
 }
 
 proof fn relisting_keeps_walk<K: Key + Copy, D: Ordered, C: Copy + Owned>(
-  adjustments: [Adjustment<K, D, C>],
-  relisted: [Adjustment<K, D, C>],
+  adjustments: Adjustments<K, D, C>,
+  relisted: Adjustments<K, D, C>,
   places: [Int],
   ahead: [Int],
   other: [Int],
@@ -343,8 +353,8 @@ proof fn relisting_keeps_walk<K: Key + Copy, D: Ordered, C: Copy + Owned>(
 proof fn relisting_keeps_fate<K: Key + Copy, D: Ordered + Copy, V, C: Copy + Owned>(
   item: Item<K, D, V>,
   target: D,
-  adjustments: [Adjustment<K, D, C>],
-  relisted: [Adjustment<K, D, C>],
+  adjustments: Adjustments<K, D, C>,
+  relisted: Adjustments<K, D, C>,
   places: [Int],
   reverse: fn(C) -> C?,
 ) {
@@ -372,7 +382,7 @@ spec fn Restatement.follows_walk<K: Key + Copy, V, D: Ordered + Copy, C: Copy + 
   self,
   target: D,
   items: [Item<K, D, V>],
-  adjustments: [Adjustment<K, D, C>],
+  adjustments: Adjustments<K, D, C>,
   reverse: fn(C) -> C?,
 ) -> Bool {
   (every done in @restated {
@@ -390,8 +400,8 @@ proof fn answers_agree<K: Key + Copy, D: Ordered + Copy, V, C: Copy + Owned>(
   second: Restatement<K, V>,
   target: D,
   items: [Item<K, D, V>],
-  adjustments: [Adjustment<K, D, C>],
-  relisted: [Adjustment<K, D, C>],
+  adjustments: Adjustments<K, D, C>,
+  relisted: Adjustments<K, D, C>,
   places: [Int],
   reverse: fn(C) -> C?,
 ) {

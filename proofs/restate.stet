@@ -27,7 +27,7 @@ spec fn Item.steps_in<K: Copy, D: Ordered + Copy, V, C: Copy>(
 
 // Some adjustments have only one order.
 proof fn order_is_unique<K: Key + Copy, D: Ordered, C>(
-  adjustments: [Adjustment<K, D, C>],
+  adjustments: Adjustments<K, D, C>,
   is_forward: Bool,
   left: [Int],
   right: [Int],
@@ -44,7 +44,7 @@ proof fn order_is_unique<K: Key + Copy, D: Ordered, C>(
 // Whether these steps, from the last to the first, are for these adjustments.
 spec fn are_steps_for<K: Key + Copy, D: Ordered, C>(
   outward: [Step<K, D, C>],
-  adjustments: [Adjustment<K, D, C>],
+  adjustments: Adjustments<K, D, C>,
   ahead: [Int],
   is_forward: Bool,
 ) -> Bool {
@@ -56,7 +56,7 @@ spec fn are_steps_for<K: Key + Copy, D: Ordered, C>(
 
 proof fn run_is_turn<K: Key + Copy, D: Ordered, C>(
   outward: [Step<K, D, C>],
-  adjustments: [Adjustment<K, D, C>],
+  adjustments: Adjustments<K, D, C>,
   ahead: [Int],
   is_forward: Bool,
 ) {
@@ -72,7 +72,7 @@ proof fn run_is_turn<K: Key + Copy, D: Ordered, C>(
 // item that it would carry.
 proof fn step_has_effect<K: Key + Copy, D: Ordered, C: Copy + Owned>(
   step: Step<K, D, C>,
-  adjustments: [Adjustment<K, D, C>],
+  adjustments: Adjustments<K, D, C>,
   is_forward: Bool,
   key: K,
   reverse: fn(C) -> C?,
@@ -98,8 +98,8 @@ proof fn step_has_effect<K: Key + Copy, D: Ordered, C: Copy + Owned>(
   }
 
   claim if key == step.from and step.refusal is none {
-    step.is_passed == any other in 0..adjustments.size {
-      are_simultaneous(adjustments, step.adjustment, other)
+    step.is_passed == any other in 0..adjustments.size() {
+      are_simultaneous(adjustments.ordinary, step.adjustment, other)
         and effect(adjustments, other, is_forward, key, reverse) is :bars(_)
     }
   }
@@ -107,7 +107,7 @@ proof fn step_has_effect<K: Key + Copy, D: Ordered, C: Copy + Owned>(
 
 proof fn steps_match_walk<K: Key + Copy, D: Ordered + Copy, C: Copy + Owned>(
   outward: [Step<K, D, C>],
-  adjustments: [Adjustment<K, D, C>],
+  adjustments: Adjustments<K, D, C>,
   ahead: [Int],
   is_forward: Bool,
   key: K,
@@ -119,9 +119,9 @@ proof fn steps_match_walk<K: Key + Copy, D: Ordered + Copy, C: Copy + Owned>(
 
   // The item may be partway through a turn, so long as nothing there has barred it.
   require every at in ahead {
-    every other in 0..adjustments.size {
-      if are_simultaneous(adjustments, at, other) and not ahead.has(other) {
-        are_simultaneous(adjustments, ahead[0], other)
+    every other in 0..adjustments.size() {
+      if are_simultaneous(adjustments.ordinary, at, other) and not ahead.has(other) {
+        are_simultaneous(adjustments.ordinary, ahead[0], other)
           and effect(adjustments, other, is_forward, key, reverse) is not :bars(_)
       }
     }
@@ -172,7 +172,7 @@ proof fn steps_match_walk<K: Key + Copy, D: Ordered + Copy, C: Copy + Owned>(
 // An item meets a step for each adjustment on its way, and no others.
 proof fn steps_are_on_way<K: Key + Copy, D: Ordered + Copy, C: Copy>(
   side: [Step<K, D, C>],
-  adjustments: [Adjustment<K, D, C>],
+  adjustments: Adjustments<K, D, C>,
   start: D,
   target: D,
 ) {
@@ -180,7 +180,8 @@ proof fn steps_are_on_way<K: Key + Copy, D: Ordered + Copy, C: Copy>(
   spec ahead = way(adjustments, start, target)
 
   require every step in side {
-    step.adjustment < adjustments.size and identical(step.date, adjustments[step.adjustment].date)
+    step.adjustment < adjustments.size()
+      and identical(step.date, adjustments.date_of(step.adjustment))
   }
 
   require every at in ahead { side.any(step => step.adjustment == at) }
@@ -206,7 +207,7 @@ proof fn steps_are_on_way<K: Key + Copy, D: Ordered + Copy, C: Copy>(
 // Taking the steps between an item and the target is the same as walking across the adjustments.
 proof fn steps_match_way<K: Key + Copy, D: Ordered + Copy, V, C: Copy + Owned>(
   sides: Sides<K, D, C>,
-  adjustments: [Adjustment<K, D, C>],
+  adjustments: Adjustments<K, D, C>,
   item: Item<K, D, V>,
   target: D,
   reverse: fn(C) -> C?,
@@ -222,7 +223,7 @@ proof fn steps_match_way<K: Key + Copy, D: Ordered + Copy, V, C: Copy + Owned>(
   }
 
   ahead = way(adjustments, item.date, target)
-  prove every at in ahead { (adjustments[at].date <= target) == is_forward }
+  prove every at in ahead { (adjustments.date_of(at) <= target) == is_forward }
   steps_are_on_way(side, adjustments, item.date, target)
   if every step in sides.future { step.reverses(adjustments, reverse) } {
     steps_match_walk(met, adjustments, ahead, is_forward, item.key, reverse)
@@ -230,14 +231,14 @@ proof fn steps_match_way<K: Key + Copy, D: Ordered + Copy, V, C: Copy + Owned>(
 }
 
 proof fn untouched_key_stays<K: Key + Copy, D: Ordered, C: Copy + Owned>(
-  adjustments: [Adjustment<K, D, C>],
+  adjustments: Adjustments<K, D, C>,
   ahead: [Int],
   is_forward: Bool,
   key: K,
   reverse: fn(C) -> C?,
 ) {
   require every at in ahead {
-    adjustments.get(at) is some(adjustment)
+    adjustments.ordinary.get(at) is some(adjustment)
       and adjustment.key != key
       and adjustment.key_after() != key
   }
@@ -246,7 +247,7 @@ proof fn untouched_key_stays<K: Key + Copy, D: Ordered, C: Copy + Owned>(
 }
 
 proof fn received_keep_order<K: Key + Copy, D: Ordered, C: Copy + Owned>(
-  adjustments: [Adjustment<K, D, C>],
+  adjustments: Adjustments<K, D, C>,
   ahead: [Int],
   is_forward: Bool,
   key: K,
@@ -264,7 +265,7 @@ proof fn received_keep_order<K: Key + Copy, D: Ordered, C: Copy + Owned>(
 }
 
 proof fn walk_moves_once<K: Key + Copy, D: Ordered, C: Copy + Owned>(
-  adjustments: [Adjustment<K, D, C>],
+  adjustments: Adjustments<K, D, C>,
   ahead: [Int],
   is_forward: Bool,
   key: K,
@@ -284,22 +285,22 @@ proof fn walk_moves_once<K: Key + Copy, D: Ordered, C: Copy + Owned>(
 }
 
 proof fn walk_back_is_allowed<K: Key + Copy, D: Ordered, C: Copy + Owned>(
-  adjustments: [Adjustment<K, D, C>],
+  adjustments: Adjustments<K, D, C>,
   ahead: [Int],
   key: K,
   reverse: fn(C) -> C?,
 ) {
   claim if walk(adjustments, ahead, false, key, reverse) is :arrives(_, received, _) {
     every at in received {
-      adjustments.get(at) is some(adjustment)
+      adjustments.ordinary.get(at) is some(adjustment)
         and adjustment.can_be_undone(reverse)
-        and not joins(adjustments, at)
+        and not joins(adjustments.ordinary, at)
     }
   }
 }
 
 proof fn walk_follows_moves<K: Key + Copy, D: Ordered, C: Copy + Owned>(
-  adjustments: [Adjustment<K, D, C>],
+  adjustments: Adjustments<K, D, C>,
   ahead: [Int],
   is_forward: Bool,
   key: K,
@@ -325,7 +326,7 @@ proof fn walk_follows_moves<K: Key + Copy, D: Ordered, C: Copy + Owned>(
 }
 
 proof fn walk_misses_nothing<K: Key + Copy, D: Ordered, C: Copy + Owned>(
-  adjustments: [Adjustment<K, D, C>],
+  adjustments: Adjustments<K, D, C>,
   ahead: [Int],
   is_forward: Bool,
   key: K,
@@ -348,7 +349,7 @@ proof fn walk_misses_nothing<K: Key + Copy, D: Ordered, C: Copy + Owned>(
 }
 
 proof fn walk_stops_for_cause<K: Key + Copy, D: Ordered, C: Copy + Owned>(
-  adjustments: [Adjustment<K, D, C>],
+  adjustments: Adjustments<K, D, C>,
   ahead: [Int],
   start: D,
   target: D,
@@ -356,7 +357,7 @@ proof fn walk_stops_for_cause<K: Key + Copy, D: Ordered, C: Copy + Owned>(
   reverse: fn(C) -> C?,
 ) {
   require every at in ahead {
-    0 <= at < adjustments.size and is_between(adjustments[at].date, start, target)
+    0 <= at < adjustments.size() and is_between(adjustments.date_of(at), start, target)
   }
 
   claim if walk(adjustments, ahead, start <= target, key, reverse) is :stops(at, reason) {
@@ -376,7 +377,7 @@ proof fn walk_stops_for_cause<K: Key + Copy, D: Ordered, C: Copy + Owned>(
 }
 
 proof fn keys_stay_apart<K: Key + Copy, D: Ordered, C: Copy + Owned>(
-  adjustments: [Adjustment<K, D, C>],
+  adjustments: Adjustments<K, D, C>,
   ahead: [Int],
   is_forward: Bool,
   one: K,
@@ -411,7 +412,7 @@ proof fn items_stay_apart<K: Key + Copy, D: Ordered + Copy, V, C: Copy + Owned>(
   one: Item<K, D, V>,
   other: Item<K, D, V>,
   target: D,
-  adjustments: [Adjustment<K, D, C>],
+  adjustments: Adjustments<K, D, C>,
   reverse: fn(C) -> C?,
 ) {
   claim if one.is_apart_from(other)
@@ -436,7 +437,7 @@ proof fn items_stay_apart<K: Key + Copy, D: Ordered + Copy, V, C: Copy + Owned>(
 proof fn fate_keeps_rules<K: Key + Copy, D: Ordered + Copy, V, C: Copy + Owned>(
   item: Item<K, D, V>,
   target: D,
-  adjustments: [Adjustment<K, D, C>],
+  adjustments: Adjustments<K, D, C>,
   reverse: fn(C) -> C?,
 ) {
   spec fate = item.fate(target, adjustments, reverse)
@@ -449,7 +450,7 @@ proof fn fate_keeps_rules<K: Key + Copy, D: Ordered + Copy, V, C: Copy + Owned>(
 
   claim if target < item.date and fate is :arrives(_, received, _) {
     every at in received {
-      adjustments[at].can_be_undone(reverse) and not joins(adjustments, at)
+      adjustments.ordinary[at].can_be_undone(reverse) and not joins(adjustments.ordinary, at)
     }
   }
 

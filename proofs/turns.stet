@@ -3,18 +3,18 @@ part of restate
 
 // Whether a date's moves are all here, if any of them is.
 spec fn has_whole_turns<K: Key + Copy, D: Ordered, C>(
-  adjustments: [Adjustment<K, D, C>],
+  adjustments: Adjustments<K, D, C>,
   ahead: [Int],
 ) -> Bool {
   every at in ahead {
-    0 <= at < adjustments.size and every other in 0..adjustments.size {
-      if are_simultaneous(adjustments, at, other) { ahead.has(other) }
+    0 <= at < adjustments.size() and every other in 0..adjustments.size() {
+      if are_simultaneous(adjustments.ordinary, at, other) { ahead.has(other) }
     }
   }
 }
 
 spec fn past_turn<K: Key + Copy, D: Ordered, C>(
-  adjustments: [Adjustment<K, D, C>],
+  adjustments: Adjustments<K, D, C>,
   ahead: [Int],
 ) -> [Int] {
   require not ahead.is_empty()
@@ -24,7 +24,7 @@ spec fn past_turn<K: Key + Copy, D: Ordered, C>(
 
 // The adjustment that decides the first turn for an item with this key.
 spec fn first_met<K: Key + Copy, D: Ordered, C: Copy + Owned>(
-  adjustments: [Adjustment<K, D, C>],
+  adjustments: Adjustments<K, D, C>,
   ahead: [Int],
   is_forward: Bool,
   key: K,
@@ -37,7 +37,7 @@ spec fn first_met<K: Key + Copy, D: Ordered, C: Copy + Owned>(
 
 // The key that an item has once it's past the first turn.
 spec fn key_past<K: Key + Copy, D: Ordered, C: Copy + Owned>(
-  adjustments: [Adjustment<K, D, C>],
+  adjustments: Adjustments<K, D, C>,
   ahead: [Int],
   is_forward: Bool,
   key: K,
@@ -59,31 +59,31 @@ spec fn received_in<K, C>(fate: Fate<K, C>) -> [Int] {
 
 // Nothing comes between one date's moves.
 proof fn turn_ends<K: Key + Copy, D: Ordered, C>(
-  adjustments: [Adjustment<K, D, C>],
+  adjustments: Adjustments<K, D, C>,
   ahead: [Int],
   is_forward: Bool,
 ) {
   require not ahead.is_empty(), is_in_order(adjustments, is_forward, ahead)
   claim every n in turn_size(adjustments, ahead)..ahead.size {
-    not are_simultaneous(adjustments, ahead[0], ahead[n])
+    not are_simultaneous(adjustments.ordinary, ahead[0], ahead[n])
   }
 }
 
 proof fn turn_is_whole<K: Key + Copy, D: Ordered, C>(
-  adjustments: [Adjustment<K, D, C>],
+  adjustments: Adjustments<K, D, C>,
   ahead: [Int],
   is_forward: Bool,
 ) {
   require not ahead.is_empty(), is_in_order(adjustments, is_forward, ahead)
   require has_whole_turns(adjustments, ahead)
-  claim every other in 0..adjustments.size {
-    if are_simultaneous(adjustments, ahead[0], other) {
+  claim every other in 0..adjustments.size() {
+    if are_simultaneous(adjustments.ordinary, ahead[0], other) {
       ahead[..turn_size(adjustments, ahead)].has(other)
     }
   }
 
   claim every at in past_turn(adjustments, ahead) {
-    not are_simultaneous(adjustments, ahead[0], at)
+    not are_simultaneous(adjustments.ordinary, ahead[0], at)
   }
 
   claim has_whole_turns(adjustments, past_turn(adjustments, ahead))
@@ -92,7 +92,7 @@ proof fn turn_is_whole<K: Key + Copy, D: Ordered, C>(
 
 // An adjustment can be left out if it does nothing, or if a later one in its turn bars the item.
 proof fn first_is_passed<K: Key + Copy, D: Ordered, C: Copy + Owned>(
-  adjustments: [Adjustment<K, D, C>],
+  adjustments: Adjustments<K, D, C>,
   ahead: [Int],
   is_forward: Bool,
   key: K,
@@ -122,7 +122,7 @@ proof fn first_is_passed<K: Key + Copy, D: Ordered, C: Copy + Owned>(
 }
 
 proof fn turn_keeps_apart<K: Key + Copy, D: Ordered, C: Copy + Owned>(
-  adjustments: [Adjustment<K, D, C>],
+  adjustments: Adjustments<K, D, C>,
   ahead: [Int],
   is_forward: Bool,
   one: K,
@@ -140,13 +140,13 @@ proof fn turn_keeps_apart<K: Key + Copy, D: Ordered, C: Copy + Owned>(
   claim if one != other and one_effect is not :bars(_) and other_effect is not :bars(_) {
     key_past(adjustments, ahead, is_forward, one, reverse)
         != key_past(adjustments, ahead, is_forward, other, reverse)
-      or (one_effect is :carries(_, _) and adjustments[one_at].is_declared_merge())
-      or (other_effect is :carries(_, _) and adjustments[other_at].is_declared_merge())
+      or (one_effect is :carries(_, _) and adjustments.ordinary[one_at].is_declared_merge())
+      or (other_effect is :carries(_, _) and adjustments.ordinary[other_at].is_declared_merge())
   }
 
   turn_is_whole(adjustments, ahead, is_forward)
   turn = ahead[..turn_size(adjustments, ahead)]
-  prove one_at == other_at or are_simultaneous(adjustments, one_at, other_at)
+  prove one_at == other_at or are_simultaneous(adjustments.ordinary, one_at, other_at)
 
   arrival_is_alone(adjustments, turn, one_at, other_at, is_forward, one, other, reverse)
   arrival_is_alone(adjustments, turn, other_at, one_at, is_forward, other, one, reverse)
@@ -154,7 +154,7 @@ proof fn turn_keeps_apart<K: Key + Copy, D: Ordered, C: Copy + Owned>(
 
 // Unless it's a declared merge, an adjustment that carries one item to a key leaves no other there.
 proof fn arrival_is_alone<K: Key + Copy, D: Ordered, C: Copy + Owned>(
-  adjustments: [Adjustment<K, D, C>],
+  adjustments: Adjustments<K, D, C>,
   turn: [Int],
   at: Int,
   other_at: Int,
@@ -165,23 +165,25 @@ proof fn arrival_is_alone<K: Key + Copy, D: Ordered, C: Copy + Owned>(
 ) {
   spec other_effect = effect(adjustments, other_at, is_forward, other, reverse)
 
-  require turn.has(at), at == other_at or are_simultaneous(adjustments, at, other_at)
-  require every n in 0..adjustments.size { not are_simultaneous(adjustments, at, n) or turn.has(n) }
+  require turn.has(at), at == other_at or are_simultaneous(adjustments.ordinary, at, other_at)
+  require every n in 0..adjustments.size() {
+    not are_simultaneous(adjustments.ordinary, at, n) or turn.has(n)
+  }
 
   claim if one != other
       and effect(adjustments, at, is_forward, one, reverse) is :carries(key, _)
-      and not adjustments[at].is_declared_merge() {
+      and not adjustments.ordinary[at].is_declared_merge() {
     (key != other or any n in turn {
       effect(adjustments, n, is_forward, other, reverse) is not :nothing
     })
       and if other_effect is :carries(other_key, _) {
-        other_key != key or adjustments[other_at].is_declared_merge()
+        other_key != key or adjustments.ordinary[other_at].is_declared_merge()
       }
   }
 }
 
 proof fn turn_misses_nothing<K: Key + Copy, D: Ordered, C: Copy + Owned>(
-  adjustments: [Adjustment<K, D, C>],
+  adjustments: Adjustments<K, D, C>,
   ahead: [Int],
   is_forward: Bool,
   key: K,
@@ -217,34 +219,37 @@ proof fn turn_misses_nothing<K: Key + Copy, D: Ordered, C: Copy + Owned>(
   turn_is_whole(adjustments, ahead, is_forward)
   received_keep_order(adjustments, past_turn(adjustments, ahead), is_forward, next_key, reverse)
   prove ([chosen] + later)[1..] == later
-  prove every at in turn { at == chosen or are_simultaneous(adjustments, chosen, at) }
+  prove every at in turn {
+    at == chosen or are_simultaneous(adjustments.ordinary, chosen, at)
+  }
+
   prove every at in turn {
     every other in past_turn(adjustments, ahead) {
       is_met_first(adjustments, is_forward, at, other)
-        and not are_simultaneous(adjustments, at, other)
+        and not are_simultaneous(adjustments.ordinary, at, other)
     }
   }
 
   prove every at in turn {
-    every other in 0..adjustments.size {
-      not are_simultaneous(adjustments, at, other) or turn.has(other)
+    every other in 0..adjustments.size() {
+      not are_simultaneous(adjustments.ordinary, at, other) or turn.has(other)
     }
   }
 
   if outcome is :nothing {
     prove every at in turn { may_pass(adjustments, at, is_forward, key, later) } by {
       prove effect(adjustments, at, is_forward, key, reverse) is :nothing
-      prove if adjustments[at].is_move() {
+      prove if adjustments.ordinary[at].is_move() {
         if is_forward {
-          not history.is_moved_away(adjustments, adjustments[at].date, key)
+          not history.is_moved_away(adjustments.ordinary, adjustments.date_of(at), key)
         } else {
-          not history.is_moved_into(adjustments, adjustments[at].date, key)
+          not history.is_moved_into(adjustments.ordinary, adjustments.date_of(at), key)
         }
       }
 
       prove may_pass(adjustments, at, is_forward, key, [])
       prove if later.first() is some(first) {
-        not are_simultaneous(adjustments, first, at)
+        not are_simultaneous(adjustments.ordinary, first, at)
           and not is_met_first(adjustments, is_forward, first, at)
       }
     }
