@@ -1,6 +1,7 @@
 // Defines the right answer for one item, by walking it across the caller's adjustments a turn at
 // a time. A turn is all of one date's moves, or else one adjustment that has no move. Only claims
 // use this, and it calls none of the code that they judge.
+import ./composition { can_defeat }
 import ./history {
   Adjustments, are_simultaneous, clashes, is_moved_away, is_moved_into, joins, precedes,
 }
@@ -208,17 +209,11 @@ pub spec fn Fate.preceded_by<K: Copy, C: Copy>(self, at: Int, change: C?) -> Fat
   :arrives(key, [at] + received, if change is some(first) { [first] + changes } else { changes })
 }
 
-// These changes composed in order. It's none if there aren't any, or if `compose` fails, panics or
-// doesn't end.
-pub spec fn combined<C: Copy + Owned, E>(changes: [C], compose: fn(C, C) -> C fails E) -> C? {
-  first = try changes.first()
-  if changes.size == 1 { return first }
-  rest = try combined(changes[1..], compose)
-  if compose(first, rest) returns both { return both }
-  none
-}
-
-// Whether the item arrives, but with changes that `compose` can't combine.
-pub spec fn Fate.defeats<K, C: Copy + Owned, E>(self, compose: fn(C, C) -> C fails E) -> Bool {
-  self is :arrives(_, _, changes) and not changes.is_empty() and combined(changes, compose) is none
+// Whether the item arrives, but with changes that `compose` may give no answer for.
+pub spec fn Fate.defeats<K, C: Copy + Owned, E>(
+  self,
+  may_regroup: Bool,
+  compose: fn(C, C) -> C fails E,
+) -> Bool {
+  self is :arrives(_, _, changes) and can_defeat(changes, may_regroup, compose)
 }

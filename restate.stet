@@ -10,15 +10,17 @@ must not panic
 
 part rules, proofs/listing, proofs/restate, proofs/turns
 
+import ./composition { is_composite }
 import ./history { Adjustments, are_simultaneous, clashes, joins }
 import ./journey {
-  Fate, combined, decisive, effect, is_between, is_in_order, is_met_first, turn_size, walk, way,
+  Fate, decisive, effect, is_between, is_in_order, is_met_first, turn_size, walk, way,
 }
 import ./steps { Sides, Step, run_start }
 import ./sweep { Obstacle, Start }
 import ./trail
 
 pub type Adjustment<K, D, C> = history.Adjustment<K, D, C>
+pub type GeneralAdjustment<K, D, C> = history.GeneralAdjustment<K, D, C>
 pub type Move<K> = history.Move<K>
 pub type Reason = steps.Reason
 pub type Trail = trail.Trail
@@ -35,13 +37,15 @@ pub data Stranded { item: Size, adjustment: Size, reason: Reason }
 // Each item is in just one of these lists, and both keep the items' order.
 pub data Restatement<K, V> { restated: List<Restated<K, V>>, stranded: List<Stranded> }
 
-// Restates the items in the terms of the target date. Neither list has to be sorted.
+// Restates the items in the terms of the target date. None of the lists has to be sorted.
 //
 // - `compose(first, second)` returns one change that does what the two do in that order. It has to
 //   be associative.
 // - `apply(value, change)` returns the changed value.
 // - `reverse(change)` returns the change that undoes it, or none if there isn't one. If it's left
 //   out, no change can be reversed.
+// - `general` has the adjustments that are for every key. The answer numbers them after the
+//   ordinary ones, so `general[n]` is `adjustments.size + n`.
 //
 // If `compose` or `apply` fails, so does the call. A date has to be a Key only to rule out floats,
 // since a NaN is on neither side of the target.
@@ -52,8 +56,10 @@ pub fn as_of<K: Key + Copy + Owned, D: Ordered + Key + Copy, V: Copy + Owned, C:
   compose: fn(C, C) -> C fails E,
   apply: fn(V, C) -> V fails E,
   reverse: fn(C) -> C? = no_reverse,
+  general: [GeneralAdjustment<K, D, C>] = [],
 ) -> Restatement<K, V> fails E {
-  spec all = Adjustments { ordinary: adjustments, general: [] }
+  spec all = Adjustments { ordinary: adjustments, general }
+  spec may_regroup = not general.is_empty()
 
   // Each item ends up as it would by walking to the target, one turn at a time.
   claim if succeeds {
@@ -68,18 +74,19 @@ pub fn as_of<K: Key + Copy + Owned, D: Ordered + Key + Copy, V: Copy + Owned, C:
     }
   }
 
-  // Its value gets the changes on that walk, composed in order.
+  // Its value gets the changes on that walk, composed in order. They're only regrouped if there
+  // are general adjustments.
   claim if succeeds {
     every done in result.restated {
       item = items[done.item]
-      done.has_right_value(item.value, item.fate(target, all, reverse), compose, apply)
+      done.has_right_value(item.value, item.fate(target, all, reverse), may_regroup, compose, apply)
     }
   }
 
   // The call only fails if some item could be carried, but its value can't be worked out.
   claim if fails {
     any item in items {
-      item.has_no_value(item.fate(target, all, reverse), compose, apply)
+      item.has_no_value(item.fate(target, all, reverse), may_regroup, compose, apply)
     }
   }
 
@@ -171,16 +178,25 @@ pub fn as_of<K: Key + Copy + Owned, D: Ordered + Key + Copy, V: Copy + Owned, C:
 
   claim terminates
 
-  sides = steps.around(target, Adjustments { ordinary: adjustments, general: [] }, reverse)
+  sides = steps.around(target, Adjustments { ordinary: adjustments, general }, reverse)
   prove every item in items {
     identical(steps.fate(item.steps_in(sides, target), item.key), item.fate(target, all, reverse))
   } by {
     steps_match_way(sides, all, item, target, reverse)
   }
 
-  from_past = sweep.routes(items.map(item => item.start(sides.past, target)), sides.past, compose)
-  from_future =
-    sweep.routes(items.map(item => item.start(sides.future, target)), sides.future, compose)
+  from_past = sweep.routes(
+    items.map(item => item.start(sides.past, target)),
+    sides.past,
+    proof_only(may_regroup),
+    compose,
+  )
+  from_future = sweep.routes(
+    items.map(item => item.start(sides.future, target)),
+    sides.future,
+    proof_only(may_regroup),
+    compose,
+  )
 
   var answer = Restatement<K, V> { restated: [], stranded: [] }
   for at, item in items {
@@ -190,7 +206,13 @@ pub fn as_of<K: Key + Copy + Owned, D: Ordered + Key + Copy, V: Copy + Owned, C:
 
     invariant every done in answer.restated {
       earlier = items[done.item]
-      done.has_right_value(earlier.value, earlier.fate(target, all, reverse), compose, apply)
+      done.has_right_value(
+        earlier.value,
+        earlier.fate(target, all, reverse),
+        may_regroup,
+        compose,
+        apply,
+      )
     }
 
     invariant every done in answer.restated {
@@ -207,8 +229,8 @@ pub fn as_of<K: Key + Copy + Owned, D: Ordered + Key + Copy, V: Copy + Owned, C:
     }
 
     route = if item.date <= target { from_past[at] } else { from_future[at] }
-    prove route.is_right(item.steps_in(sides, target), item.key)
-    prove route.is_composed(item.steps_in(sides, target), item.key, compose)
+    prove identical(route.fate(), item.fate(target, all, reverse))
+    prove route.is_composed(may_regroup, compose)
     match route {
       :open(arrival) => {
         value = if arrival.change is some(change) { apply(item.value, change) } else { item.value }

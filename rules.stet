@@ -18,27 +18,35 @@ spec fn Restated.has_right_value<K, V: Copy + Owned, C: Copy + Owned, E>(
   self,
   original: V,
   fate: Fate<K, C>,
+  may_regroup: Bool,
   compose: fn(C, C) -> C fails E,
   apply: fn(V, C) -> V fails E,
 ) -> Bool {
   :arrives(_, _, changes) = fate else return false
   if changes.is_empty() { return identical(@value, original) }
-  if combined(changes, compose) is some(change) and apply(original, change) returns value {
-    return identical(@value, value)
+  any change: C {
+    is_composite(change, changes, may_regroup, compose)
+      and identical(applied(original, change, apply), some(@value))
   }
-
-  false
 }
 
 spec fn Item.has_no_value<K, D, V: Copy + Owned, C: Copy + Owned, E>(
   self,
   fate: Fate<K, C>,
+  may_regroup: Bool,
   compose: fn(C, C) -> C fails E,
   apply: fn(V, C) -> V fails E,
 ) -> Bool {
   :arrives(_, _, changes) = fate else return false
-  if combined(changes, compose) is some(change) and apply(@value, change) returns _ { return false }
-  not changes.is_empty()
+  fate.defeats(may_regroup, compose) or any change: C {
+    is_composite(change, changes, may_regroup, compose) and applied(@value, change, apply) is none
+  }
+}
+
+// This is none if `apply` fails, panics or doesn't end.
+spec fn applied<V: Copy + Owned, C, E>(value: V, change: C, apply: fn(V, C) -> V fails E) -> V? {
+  if apply(value, change) returns changed { return changed }
+  none
 }
 
 spec fn Stranded.is_right<K, C>(self, fate: Fate<K, C>) -> Bool {

@@ -37,10 +37,33 @@ pub spec fn Series.is_composed<C: Copy + Owned, E>(self, compose: fn(C, C) -> C 
 }
 
 pub fn Series.push_front<C: Copy + Owned>(edit self, change: C) {
-  claim identical(@changes, [change] + old @changes)
+  claim identical(@changes, [change] + old @changes) and @extends(old self)
 
   @spans.push(Span { change, size: 1 })
   @changes = proof_only([change] + @changes)
+}
+
+// Whether it's the other series with one more change.
+pub spec fn Series.extends<C: Copy + Owned>(self, other: Series<C>) -> Bool {
+  change = @changes.first() else return false
+  identical(@changes, [change] + other.changes)
+    and identical(@spans, other.spans + [Span { change, size: 1 }])
+}
+
+pub proof fn stays_composed<C: Copy + Owned, E>(
+  before: Series<C>,
+  after: Series<C>,
+  compose: fn(C, C) -> C fails E,
+) {
+  claim if after.extends(before) and before.is_composed(compose) { after.is_composed(compose) }
+
+  if after.extends(before) {
+    one_is_composite(after.changes[0], true, compose)
+    prove identical(after.between(before.spans.size + 1, before.spans.size), [after.changes[0]])
+    prove every at, span in before.spans {
+      identical(after.between(at + span.size, at), before.between(at + span.size, at))
+    }
+  }
 }
 
 // Returns all but the last `left` changes as one, or none if that leaves no changes.

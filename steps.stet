@@ -15,9 +15,13 @@ pub table Reason | description: Str {
 }
 
 // An adjustment, as it's met by an item on its way to the target.
-pub data Step<K, D, C> {
-  adjustment: Size,
-  date: D,
+pub data Step<K, D, C> { adjustment: Size, date: D, action: Action<K, C> }
+
+// A general action has its change, which is none if it can't be reversed, and the keys it spares.
+pub type Action<K, C> = ordinary(Passage<K, C>) | general(C?, List<K>)
+
+// What an ordinary step does.
+pub data Passage<K, C> {
   from: K,
   to: K,
   change: C?,
@@ -31,7 +35,11 @@ pub data Step<K, D, C> {
 
 // Whether both are moves of one date. An item takes at most one step in a run of those.
 pub fn Step.is_tied_to<K: Key, D: Ordered, C>(self, other: Step<K, D, C>) -> Bool {
-  @date == other.date and @from != @to and other.from != other.to
+  @date == other.date and @is_move() and other.is_move()
+}
+
+fn Step.is_move<K: Key, D, C>(self) -> Bool {
+  @action is :ordinary(passage) and passage.from != passage.to
 }
 
 // Whether the step at this distance is tied to the next one nearer to the target.
@@ -65,12 +73,23 @@ pub spec fn fate<K: Key + Copy, D: Ordered, C: Copy>(
   claim if result is :arrives(_, received, changes) { changes.size <= received.size }
 
   step = outward.last() else return :arrives(key, [], [])
-  if key == step.from and not step.is_passed {
-    if step.refusal is some(reason) { return :stops(step.adjustment, reason) }
-    return fate(outward[..run_start(outward)], step.to).preceded_by(step.adjustment, step.change)
+  passage = match step.action {
+    :ordinary(own) => own
+    :general(change, spares) => {
+      onward = fate(outward[..outward.size - 1], key)
+      if spares.has(key) { return onward }
+      if change is none { return :stops(step.adjustment, :irreversible) }
+      return onward.preceded_by(step.adjustment, change)
+    }
   }
 
-  if key == step.to and key != step.from and step.takes_over {
+  if key == passage.from and not passage.is_passed {
+    if passage.refusal is some(reason) { return :stops(step.adjustment, reason) }
+    return fate(outward[..run_start(outward)], passage.to)
+      .preceded_by(step.adjustment, passage.change)
+  }
+
+  if key == passage.to and key != passage.from and passage.takes_over {
     :stops(step.adjustment, :key_reused)
   } else {
     fate(outward[..outward.size - 1], key)
@@ -104,33 +123,50 @@ pub spec fn Step.does<K: Key + Copy, D: Ordered, C>(
   self,
   adjustments: Adjustments<K, D, C>,
 ) -> Bool {
+  if adjustments.general_at(@adjustment) is some(general) {
+    return identical(@date, general.date)
+      and identical(@action, :general(general.change, general.spares))
+  }
+
   source = adjustments.ordinary.get(@adjustment) else return false
+  :ordinary(passage) = @action else return false
   identical(@date, source.date)
-    and @from == source.key
-    and @to == source.key_after()
-    and identical(@change, source.change)
+    and passage.from == source.key
+    and passage.to == source.key_after()
+    and identical(passage.change, source.change)
     and (if clashes(adjustments.ordinary, @adjustment) {
-      @refusal == :clash
+      passage.refusal == :clash
     } else {
-      @refusal is none
+      passage.refusal is none
     })
-    and not @is_passed
-    and (@from == @to
-      or @takes_over
-        == not (source.is_declared_merge() or is_moved_away(adjustments.ordinary, @date, @to)))
+    and not passage.is_passed
+    and (passage.from == passage.to
+      or passage.takes_over
+        == not (source.is_declared_merge()
+          or is_moved_away(adjustments.ordinary, @date, passage.to)))
 }
 
 pub spec fn Step.undoes<K: Key + Copy, D: Ordered, C>(
   self,
   adjustments: Adjustments<K, D, C>,
 ) -> Bool {
+  if adjustments.general_at(@adjustment) is some(general) {
+    return identical(@date, general.date)
+      and @action is :general(_, spares)
+      and identical(spares, general.spares)
+  }
+
   source = adjustments.ordinary.get(@adjustment) else return false
+  :ordinary(passage) = @action else return false
   identical(@date, source.date)
-    and @from == source.key_after()
-    and @to == source.key
-    and @is_passed
-      == (@from != @to and @refusal is none and is_merged_into(adjustments.ordinary, @date, @from))
-    and (@from == @to or @takes_over == not is_moved_into(adjustments.ordinary, @date, @to))
+    and passage.from == source.key_after()
+    and passage.to == source.key
+    and passage.is_passed
+      == (passage.from != passage.to
+        and passage.refusal is none
+        and is_merged_into(adjustments.ordinary, @date, passage.from))
+    and (passage.from == passage.to
+      or passage.takes_over == not is_moved_into(adjustments.ordinary, @date, passage.to))
 }
 
 // Whether it has its adjustment's change reversed, and refuses an item only for cause. This is kept
@@ -140,15 +176,22 @@ pub spec fn Step.reverses<K: Key + Copy, D: Ordered, C: Copy + Owned>(
   adjustments: Adjustments<K, D, C>,
   reverse: fn(C) -> C?,
 ) -> Bool {
-  source = adjustments.ordinary.get(@adjustment) else return false
-  if clashes(adjustments.ordinary, @adjustment) { return @refusal == :clash }
-  if joins(adjustments.ordinary, @adjustment) { return @refusal == :merged }
-  change = source.change else return @refusal is none and @change is none
-  if reverse(change) returns some(undone) {
-    return @refusal is none and identical(@change, some(undone))
+  if adjustments.general_at(@adjustment) is some(general) {
+    :general(inverse, _) = @action else return false
+    if reverse(general.change) returns some(undone) { return identical(inverse, some(undone)) }
+    return inverse is none
   }
 
-  @refusal == :irreversible
+  source = adjustments.ordinary.get(@adjustment) else return false
+  :ordinary(passage) = @action else return false
+  if clashes(adjustments.ordinary, @adjustment) { return passage.refusal == :clash }
+  if joins(adjustments.ordinary, @adjustment) { return passage.refusal == :merged }
+  change = source.change else return passage.refusal is none and passage.change is none
+  if reverse(change) returns some(undone) {
+    return passage.refusal is none and identical(passage.change, some(undone))
+  }
+
+  passage.refusal == :irreversible
 }
 
 // Returns the steps on both sides of the target.
@@ -184,7 +227,7 @@ fn forward<K: Key + Copy, D: Ordered + Copy, C: Copy>(
       at = step.adjustment
       at < adjustments.size()
         and adjustments.date_of(at) <= target
-        and identical(step, doing(at, adjustments.ordinary[at], roles[at]))
+        and identical(step, step_forward(adjustments, roles, at))
     }
   }
 
@@ -207,7 +250,7 @@ fn forward<K: Key + Copy, D: Ordered + Copy, C: Copy>(
   order
     .filter(at => adjustments.date_at(at) <= target)
     .reversed()
-    .map(at => doing(at, adjustments.ordinary[at], roles[at]))
+    .map(at => step_forward(adjustments, roles, at))
 }
 
 // Returns the steps that carry items backward, starting with the nearest to the target.
@@ -228,7 +271,7 @@ fn backward<K: Key + Copy, D: Ordered + Copy, C: Copy + Owned>(
       at = step.adjustment
       at < adjustments.size()
         and adjustments.date_of(at) > target
-        and identical(step, undoing(at, adjustments.ordinary[at], roles[at], reverse))
+        and identical(step, step_back(adjustments, roles, at, reverse))
     }
   }
 
@@ -250,19 +293,48 @@ fn backward<K: Key + Copy, D: Ordered + Copy, C: Copy + Owned>(
 
   order
     .filter(at => adjustments.date_at(at) > target)
-    .map(at => undoing(at, adjustments.ordinary[at], roles[at], reverse))
+    .map(at => step_back(adjustments, roles, at, reverse))
 }
 
-fn doing<K: Key + Copy, D: Copy, C: Copy>(
+fn step_forward<K: Key + Copy, D: Copy, C: Copy>(
+  adjustments: Adjustments<K, D, C>,
+  roles: [Role],
   at: Size,
-  adjustment: Adjustment<K, D, C>,
-  role: Role,
 ) -> Step<K, D, C> {
+  require roles.size == adjustments.ordinary.size, at < roles.size + adjustments.general.size
+
+  action: Action<K, C> = if at < roles.size {
+    :ordinary(doing(adjustments.ordinary[at], roles[at]))
+  } else {
+    general = adjustments.general[at - roles.size]
+    :general(general.change, general.spares)
+  }
+
+  Step { adjustment: at, date: adjustments.date_at(at), action }
+}
+
+fn step_back<K: Copy, D: Copy, C: Copy + Owned>(
+  adjustments: Adjustments<K, D, C>,
+  roles: [Role],
+  at: Size,
+  reverse: fn(C) -> C?,
+) -> Step<K, D, C> {
+  require roles.size == adjustments.ordinary.size, at < roles.size + adjustments.general.size
+
+  action: Action<K, C> = if at < roles.size {
+    :ordinary(undoing(adjustments.ordinary[at], roles[at], reverse))
+  } else {
+    general = adjustments.general[at - roles.size]
+    :general(reverse(general.change), general.spares)
+  }
+
+  Step { adjustment: at, date: adjustments.date_at(at), action }
+}
+
+fn doing<K: Key + Copy, D, C: Copy>(adjustment: Adjustment<K, D, C>, role: Role) -> Passage<K, C> {
   // Only the caller's word makes a merge here. A rename onto a key that's in use may be reusing it.
   is_merge = adjustment.move is :merged_into(key) and key != adjustment.key
-  Step {
-    adjustment: at,
-    date: adjustment.date,
+  Passage {
     from: adjustment.key,
     to: adjustment.new_key(),
     change: adjustment.change,
@@ -272,12 +344,11 @@ fn doing<K: Key + Copy, D: Copy, C: Copy>(
   }
 }
 
-fn undoing<K: Copy, D: Copy, C: Copy + Owned>(
-  at: Size,
+fn undoing<K: Copy, D, C: Copy + Owned>(
   adjustment: Adjustment<K, D, C>,
   role: Role,
   reverse: fn(C) -> C?,
-) -> Step<K, D, C> {
+) -> Passage<K, C> {
   inverse = if adjustment.change is some(change) { reverse(change) } else { none }
   is_irreversible = adjustment.change is not none and inverse is none
   refusal: Reason? = if role.clashes {
@@ -290,9 +361,7 @@ fn undoing<K: Copy, D: Copy, C: Copy + Owned>(
     none
   }
 
-  Step {
-    adjustment: at,
-    date: adjustment.date,
+  Passage {
     from: adjustment.new_key(),
     to: adjustment.key,
     change: inverse,

@@ -1,131 +1,325 @@
 // Sweeps outward from the target, and keeps for each key the route from there to the target.
+//
+// A general step isn't added to every route, which would cost keys times steps. A route catches up
+// on those that it has missed when it's next needed.
 part proofs/sweep
 
-import ./journey { combined }
-import ./steps { Reason, Step, fate, has_tie, is_tied, run_start }
-import ./trail { Trail }
+import ./composition { defeat_spreads, is_total, one_is_composite, totals_join }
+import ./journey { Fate }
+import ./series { Series }
+import ./steps { Passage, Reason, Step, fate, has_tie, is_tied, run_start }
+import ./trail { Chain, Trail }
 
 // Where an item sets out: under this key, with this many steps between it and the target.
 pub data Start<K> { key: K, distance: Size }
 
 // How an item reaches the target. The change is all of the trail's in one, if it has any.
-pub data Arrival<K, C> { key: K, change: C? = none, trail: Trail = Trail.empty() }
+pub data Arrival<K, C> {
+  key: K,
+  change: C? = none,
+  trail: Trail = Trail.empty(),
+  changes: ProofOnly<List<C>> = proof_only([]),
+}
 
 pub data Obstacle { adjustment: Size, reason: Reason }
 
 // An arrival is shared by all the items that make it, since a combined change may be large.
 pub type Route<K: Owned, C: Owned> = open(Frozen<Arrival<K, C>>) | blocked(Obstacle)
 
-// Whether this is the route of an item that has this key, and these steps between it and the
-// target.
-pub spec fn Route.is_right<K: Key + Copy + Owned, C: Copy + Owned, D: Ordered + Copy>(
-  self,
-  outward: [Step<K, D, C>],
-  key: K,
-) -> Bool {
-  match fate(outward, key) {
-    :arrives(last_key, received, changes) => self is :open(arrival)
-      and arrival.key == last_key
-      and arrival.trail.positions() == received
-      and (arrival.change is none) == changes.is_empty()
-    :stops(at, reason) =>
-      self is :blocked(obstacle) and obstacle.adjustment == at and obstacle.reason == reason
+// The fate of an item that takes this route.
+pub spec fn Route.fate<K: Copy + Owned, C: Copy + Owned>(self) -> Fate<K, C> {
+  match self {
+    :open(arrival) => :arrives(arrival.key, arrival.trail.positions(), arrival.changes)
+    :blocked(obstacle) => :stops(obstacle.adjustment, obstacle.reason)
   }
 }
 
-// Whether it has that item's combined change. This is kept apart from `is_right`, since a claim
-// that names `compose` says nothing when that has side effects.
-pub spec fn Route.is_composed<K: Key + Copy + Owned, C: Copy + Owned, D: Ordered + Copy, E>(
+// Whether it has that item's combined change. This is kept apart from its fate, since a claim that
+// names `compose` says nothing when that has side effects.
+pub spec fn Route.is_composed<K: Owned, C: Copy + Owned, E>(
   self,
-  outward: [Step<K, D, C>],
-  key: K,
+  may_regroup: Bool,
   compose: fn(C, C) -> C fails E,
 ) -> Bool {
   :open(arrival) = self else return true
-  fate(outward, key) is :arrives(_, _, changes)
-    and identical(arrival.change, combined(changes, compose))
+  is_total(arrival.change, arrival.changes, may_regroup, compose)
 }
 
 // Returns each start's route. The steps begin with the nearest to the target.
 pub fn routes<K: Key + Copy + Owned, D: Ordered + Copy, C: Copy + Owned, E>(
   starts: [Start<K>],
   outward: [Step<K, D, C>],
+  may_regroup: ProofOnly<Bool>,
   compose: fn(C, C) -> C fails E,
 ) -> List<Route<K, C>> fails E {
   require every start in starts { start.distance <= outward.size }
+
+  // Only general steps make it regroup changes.
+  spec is_allowed = may_regroup or every step in outward { step.action is :ordinary(_) }
+
   claim if succeeds { result.size == starts.size }
   claim if succeeds {
-    every at, start in starts { result[at].is_right(outward[..start.distance], start.key) }
-  }
-
-  claim if succeeds {
     every at, start in starts {
-      result[at].is_composed(outward[..start.distance], start.key, compose)
+      identical(result[at].fate(), fate(outward[..start.distance], start.key))
     }
   }
 
-  claim if fails {
-    any start in starts { fate(outward[..start.distance], start.key).defeats(compose) }
+  claim if succeeds and is_allowed {
+    every route in result { route.is_composed(may_regroup, compose) }
+  }
+
+  claim if fails and is_allowed {
+    any start in starts {
+      fate(outward[..start.distance], start.key).defeats(may_regroup, compose)
+    }
   }
 
   groups = by_distance(starts, outward.size)
-  is_needed = needed_steps(starts, groups, outward)
-  var known = Known<K, C> {}
-
-  // A start's entry stays none if no step on its way touches its key.
-  var found: List<Route<K, C>?> = List.filled(starts.size, none)
-  for distance, group in groups {
-    invariant found.size == starts.size
-    invariant has_tie(outward, distance) or known.replaced.is_empty()
-    invariant moved_keys_are_right(known, starts, outward, distance)
-    invariant moved_keys_are_composed(known, starts, outward, distance, compose)
-    invariant held_keys_are_right(known.by_key, starts, outward, distance)
-    invariant held_keys_are_composed(known.by_key, starts, outward, distance, compose)
+  needs = needs_of(starts, groups, outward)
+  var known = Known<K, C> { may_regroup }
+  var found = starts.map(start => untouched<K, C>(start.key))
+  for distance, step in outward {
+    invariant found.size == starts.size and known.may_regroup == may_regroup
+    invariant known.is_right(starts, outward, distance)
     invariant found_are_right(found, starts, outward, distance)
-    invariant found_are_composed(found, starts, outward, distance, compose)
+    invariant if is_allowed {
+      known.is_composed(compose)
+        and every route in found { route.is_composed(may_regroup, compose) }
+    }
+
+    proof defeats_reach_a_start(starts, outward, distance, may_regroup, compose)
+    spec before = known
+    match step.action {
+      :ordinary(passage) => {
+        proof taken_step_is_right(known, starts, outward, distance)
+        has_more_moves = is_tied(outward, distance + 1)
+        known.add_ordinary(
+          step.adjustment,
+          passage,
+          needs.is_reached[distance],
+          has_more_moves,
+          compose,
+        )
+        proof ordinary_keeps_right(before, known, starts, outward, distance, passage)
+      }
+      :general(change, spares) => {
+        spared = spares.filter(key => needs.spared.has((distance, key)))
+        prove every key: K { spared.has(key) == is_spared(starts, outward, distance, key) }
+        known.add_general(step.adjustment, change, spared, compose)
+        proof general_keeps_right(before, known, starts, outward, distance, change, spared)
+      }
+    }
+
+    group = groups[distance + 1]
+    spec settled = known
+    prove every at in group {
+      identical(settled.fate(starts[at].key), fate(outward[..starts[at].distance], starts[at].key))
+    }
 
     for done, at in group {
-      invariant found.size == starts.size
+      invariant found.size == starts.size and known.agrees_with(settled)
       invariant found_are_right(found, starts, outward, distance)
-      invariant found_are_composed(found, starts, outward, distance, compose)
       invariant every n in 0..done {
-        identical(found[group[n]], known.by_key.get(starts[group[n]].key))
+        identical(found[group[n]].fate(), settled.fate(starts[group[n]].key))
       }
 
-      found[at] = known.by_key.get(starts[at].key)
-    }
+      invariant if is_allowed {
+        known.is_composed(compose)
+          and every route in found { route.is_composed(may_regroup, compose) }
+      }
 
-    prove found_are_right(found, starts, outward, distance + 1)
-    prove found_are_composed(found, starts, outward, distance + 1, compose)
-    step = outward.get(distance) else continue
-    has_more_moves = is_tied(outward, distance + 1)
-    if is_needed[distance] {
-      proof defeat_reaches_a_start(starts, outward, distance + 1, step.from, compose)
-      known.set(step.from, extended(known.after_moving(step.to), step, compose), has_more_moves)
+      found[at] = known.route(starts[at].key, compose)
     }
-
-    if step.takes_over and step.to != step.from {
-      obstacle = Obstacle { adjustment: step.adjustment, reason: :key_reused }
-      known.set(step.to, :blocked(obstacle), has_more_moves)
-    }
-
-    if not has_more_moves { known.replaced.clear() }
   }
 
-  List.filled_by(starts.size, at => found[at] else untouched(starts[at].key))
+  found
 }
+
+// A route as it was when the sweep had crossed this many general changes.
+data Saved<K: Owned, C: Owned> { route: Route<K, C>, crossed: Size }
 
 // The routes that the sweep has worked out so far.
 type Known<K: Key + Owned, C: Owned> {
-  by_key: Map<K, Route<K, C>> = Map(),
+  by_key: Map<K, Saved<K, C>> = Map(),
   // While it's partway through a date's moves, the routes that those have replaced.
-  replaced: Map<K, Route<K, C>> = Map(),
+  replaced: Map<K, Saved<K, C>> = Map(),
+  // The general changes that it has crossed, and their adjustments, starting with the farthest.
+  general: Series<C> = Series.new(),
+  chain: Chain = Chain.empty(),
+  // The farthest general step that can't be taken. It stops every key that has no route here.
+  barrier: Obstacle? = none,
+  may_regroup: ProofOnly<Bool>,
+}
+  claim @chain.positions().size == @general.size()
+  claim every _, saved in @by_key { saved.crossed <= @general.size() }
+
+// Adds an ordinary step, which is only composed if some item reaches it.
+fn Known.add_ordinary<K: Key + Copy + Owned, C: Copy + Owned, E>(
+  edit self,
+  adjustment: Size,
+  passage: Passage<K, C>,
+  is_reached: Bool,
+  has_more_moves: Bool,
+  compose: fn(C, C) -> C fails E,
+) fails E {
+  spec was_composed = (old self).is_composed(compose)
+
+  claim if succeeds {
+    @follows_ordinary(old self, adjustment, passage, is_reached, has_more_moves)
+  }
+
+  claim if was_composed and succeeds { @is_composed(compose) }
+  claim if was_composed and fails {
+    is_reached and (old self).fate_through(adjustment, passage).defeats(@may_regroup, compose)
+  }
+
+  if is_reached {
+    route: Route<K, C> = if passage.refusal is some(reason) {
+      :blocked(Obstacle { adjustment, reason })
+    } else {
+      onward = @caught_up(@after_moving(passage.to), compose)
+      extended(onward, adjustment, passage.change, @may_regroup, compose)
+    }
+
+    @set(passage.from, route, has_more_moves)
+  }
+
+  if passage.takes_over and passage.to != passage.from {
+    @set(passage.to, :blocked(Obstacle { adjustment, reason: :key_reused }), has_more_moves)
+  }
+
+  if not has_more_moves { @replaced.clear() }
+}
+
+// Adds a general step. `spared` has just those of its spared keys that some item has there.
+fn Known.add_general<K: Key + Copy + Owned, C: Copy + Owned, E>(
+  edit self,
+  adjustment: Size,
+  change: C?,
+  spared: [K],
+  compose: fn(C, C) -> C fails E,
+) fails E {
+  spec was_composed = (old self).is_composed(compose)
+
+  claim if succeeds { @follows_general(old self, adjustment, change, spared) }
+  claim if was_composed and succeeds and @may_regroup { @is_composed(compose) }
+  claim if was_composed and fails {
+    any key in spared { (old self).fate(key).defeats(@may_regroup, compose) }
+  }
+
+  var kept = List<Route<K, C>>()
+  for done, key in spared {
+    invariant kept.size == done and @agrees_with(old self)
+    invariant every n, route in kept { identical(route.fate(), (old self).fate(spared[n])) }
+    invariant if was_composed {
+      @is_composed(compose) and every route in kept { route.is_composed(@may_regroup, compose) }
+    }
+
+    kept.push(@route(key, compose))
+  }
+
+  spec before = self
+  @add_to_all(adjustment, change)
+  proof series.stays_composed(before.general, @general, compose)
+  spec unspared = self
+  for done, key in spared {
+    invariant identical(@replaced, (old self).replaced)
+    invariant every other: K {
+      identical(
+        @fate(other),
+        if spared[..done].has(other) { (old self).fate(other) } else { unspared.fate(other) },
+      )
+    }
+
+    invariant if was_composed and @may_regroup { @is_composed(compose) }
+
+    @set(key, kept[done], has_more_moves: false)
+  }
+}
+
+// Adds a general step that spares nothing.
+fn Known.add_to_all<K: Key + Copy + Owned, C: Copy + Owned>(
+  edit self,
+  adjustment: Size,
+  change: C?,
+) {
+  claim @follows_general(old self, adjustment, change, [])
+  claim @by_key.is_empty() or identical(@by_key, old @by_key)
+  claim @general.extends(old @general) or identical(@general, old @general)
+
+  if change is some(first) {
+    @general.push_front(first)
+    @chain = @chain.preceded_by(adjustment)
+  } else {
+    @by_key = Map()
+    @barrier = Obstacle { adjustment, reason: :irreversible }
+  }
+}
+
+// Returns the route of an item that has this key, and saves it for the next such item.
+fn Known.route<K: Key + Copy + Owned, C: Copy + Owned, E>(
+  edit self,
+  key: K,
+  compose: fn(C, C) -> C fails E,
+) -> Route<K, C> fails E {
+  spec was_composed = (old self).is_composed(compose)
+
+  claim if succeeds {
+    @agrees_with(old self) and identical(result.fate(), (old self).fate(key))
+  }
+
+  claim if was_composed and succeeds {
+    @is_composed(compose) and result.is_composed(@may_regroup, compose)
+  }
+
+  claim if was_composed and fails { (old self).fate(key).defeats(@may_regroup, compose) }
+
+  saved = @saved(key)
+  if saved.crossed == @general.size() { return saved.route }
+  route = @caught_up(saved, compose)
+  @set(key, route, has_more_moves: false)
+  route
+}
+
+// Returns the route that takes the general steps that this one has missed, and then follows it.
+fn Known.caught_up<K: Key + Copy + Owned, C: Copy + Owned, E>(
+  edit self,
+  saved: Saved<K, C>,
+  compose: fn(C, C) -> C fails E,
+) -> Route<K, C> fails E {
+  spec was_composed =
+    (old self).is_composed(compose) and saved.route.is_composed(old @may_regroup, compose)
+  spec whole = (old self).fate_of(saved)
+
+  claim @agrees_with(old self)
+  claim if succeeds { identical(result.fate(), whole) }
+  claim if was_composed and succeeds {
+    @is_composed(compose) and result.is_composed(@may_regroup, compose)
+  }
+
+  claim if was_composed and fails { whole.defeats(@may_regroup, compose) }
+
+  count = @general.size() - saved.crossed
+  if count <= 0 { return saved.route }
+  :open(arrival) = saved.route else return saved.route
+  spec changes = @general.changes[..count]
+  proof defeat_spreads(changes, arrival.changes, true, compose)
+  missed = @general.all_but_last(saved.crossed, compose)
+  trail = arrival.trail.preceded_by_run(@chain, count)
+  arrival.preceded_by(missed, proof_only(changes), trail, @may_regroup, compose)
+}
+
+fn Known.saved<K: Key + Copy + Owned, C: Copy + Owned>(self, key: K) -> Saved<K, C> {
+  @by_key.get(key) else Saved {
+    route: if @barrier is some(obstacle) { :blocked(obstacle) } else { untouched(key) },
+    crossed: 0,
+  }
 }
 
 // Returns the route of an item that has just taken a step to this key. That item passes the rest of
 // its date's moves.
-fn Known.after_moving<K: Key + Copy + Owned, C: Copy + Owned>(self, key: K) -> Route<K, C> {
-  @replaced.get(key) else route_of(@by_key, key)
+fn Known.after_moving<K: Key + Copy + Owned, C: Copy + Owned>(self, key: K) -> Saved<K, C> {
+  @replaced.get(key) else @saved(key)
 }
 
 fn Known.set<K: Key + Copy + Owned, C: Copy + Owned>(
@@ -134,8 +328,18 @@ fn Known.set<K: Key + Copy + Owned, C: Copy + Owned>(
   take route: Route<K, C>,
   has_more_moves: Bool,
 ) {
+  claim every other: K {
+    identical(@fate(other), if other == key { (old route).fate() } else { (old self).fate(other) })
+  }
+
+  claim if has_more_moves {
+    every other: K { identical(@moved_fate(other), (old self).moved_fate(other)) }
+  } else {
+    identical(@replaced, old @replaced)
+  }
+
   if has_more_moves { @replaced[key] = @after_moving(key) }
-  @by_key[key] = route
+  @by_key[key] = Saved { route, crossed: @general.size() }
 }
 
 // Returns the positions of the starts at each distance, from 0 to the farthest.
@@ -156,13 +360,20 @@ fn by_distance<K>(starts: [Start<K>], farthest: Size) -> List<List<Size>> {
   groups
 }
 
-// Returns whether some item comes to each step. The sweep skips the others, so that changes which
-// no item receives can't make `compose` fail or overflow.
-fn needed_steps<K: Key + Copy, D: Ordered, C>(
+// Where the items go. The sweep skips the rest, so that changes which no item receives can't make
+// `compose` fail or overflow.
+data Needs<K: Key> {
+  // Whether some item comes to the ordinary step at each distance.
+  is_reached: List<Bool>,
+  // Each general step's distance, with each key under which it spares some item.
+  spared: Set<(Int, K)>,
+}
+
+fn needs_of<K: Key + Copy + Owned, D: Ordered, C>(
   starts: [Start<K>],
   groups: [List<Size>],
   outward: [Step<K, D, C>],
-) -> List<Bool> {
+) -> Needs<K> {
   require groups.size == outward.size + 1
   require every group in groups {
     every at in group { at < starts.size }
@@ -170,12 +381,20 @@ fn needed_steps<K: Key + Copy, D: Ordered, C>(
 
   spec lists_agree = are_grouped(starts, groups)
 
-  claim result.size == outward.size
+  claim result.is_reached.size == outward.size
   claim if lists_agree {
-    every n in 0..outward.size { result[n] == is_reached(starts, outward, n) }
+    every n in 0..outward.size { result.is_reached[n] == is_reached(starts, outward, n) }
   }
 
-  var is_needed = List.filled(outward.size, false), held = Set<K>()
+  claim if lists_agree {
+    every n in 0..outward.size {
+      every key: K {
+        result.spared.has((n, key)) == is_spared(starts, outward, n, key)
+      }
+    }
+  }
+
+  var is_needed = List.filled(outward.size, false), held = Set<K>(), spared = Set<(Int, K)>()
 
   // The keys of the items that have moved on this date, which pass the rest of its moves.
   var moved = List<K>()
@@ -197,6 +416,14 @@ fn needed_steps<K: Key + Copy, D: Ordered, C>(
       every n in distance..outward.size { is_needed[n] == is_reached(starts, outward, n) }
     }
 
+    invariant if lists_agree {
+      every n in 0..outward.size {
+        every key: K {
+          spared.has((n, key)) == (n >= distance and is_spared(starts, outward, n, key))
+        }
+      }
+    }
+
     group = groups[distance + 1]
     spec carried_in = held
     for done, at in group {
@@ -213,47 +440,122 @@ fn needed_steps<K: Key + Copy, D: Ordered, C>(
       every key: K { held.has(key) == is_held(starts, outward, distance + 1, key) }
     }
 
-    is_needed[distance] = not step.is_passed and held.swap_remove(step.from)
-    if step.takes_over and step.to != step.from { held.swap_remove(step.to) }
-    if is_needed[distance] and step.refusal is none { moved.push(step.to) }
+    match step.action {
+      :ordinary(passage) => {
+        is_needed[distance] = not passage.is_passed and held.swap_remove(passage.from)
+        if passage.takes_over and passage.to != passage.from { held.swap_remove(passage.to) }
+        if is_needed[distance] and passage.refusal is none { moved.push(passage.to) }
+      }
+      :general(change, spares) => {
+        passing = note_spared(edit spared, distance, spares, held)
+        if change is none { held = passing }
+      }
+    }
+
     if not is_tied(outward, distance) {
       held.extend(moved)
       moved.clear()
     }
   }
 
-  is_needed
+  Needs { is_reached: is_needed, spared }
 }
 
-fn route_of<K: Key + Copy + Owned, C: Copy + Owned>(
-  by_key: Map<K, Route<K, C>>,
-  key: K,
-) -> Route<K, C> {
-  by_key.get(key) else untouched(key)
+// Returns those of a general step's spared keys that are held, and adds them to `spared`.
+fn note_spared<K: Key + Copy + Owned>(
+  edit spared: Set<(Int, K)>,
+  distance: Int,
+  spares: [K],
+  held: Set<K>,
+) -> Set<K> {
+  claim every key: K { result.has(key) == (spares.has(key) and held.has(key)) }
+  claim every n: Int {
+    every key: K {
+      spared.has((n, key)) == ((old spared).has((n, key)) or (n == distance and result.has(key)))
+    }
+  }
+
+  var passing = Set<K>()
+  for done, key in spares {
+    invariant every other: K {
+      passing.has(other) == (spares[..done].has(other) and held.has(other))
+    }
+
+    invariant every n: Int {
+      every other: K {
+        spared.has((n, other))
+          == ((old spared).has((n, other)) or (n == distance and passing.has(other)))
+      }
+    }
+
+    if held.has(key) {
+      passing.add(key)
+      spared.add((distance, key))
+    }
+  }
+
+  passing
 }
 
 // A key that no step has touched reaches the target as it is.
 fn untouched<K: Copy + Owned, C: Owned>(key: K) -> Route<K, C> { :open(Frozen.of(Arrival { key })) }
 
-// Returns the route that takes this step and then follows `onward`.
-fn extended<K: Copy + Owned, D, C: Copy + Owned, E>(
+// Returns the route that takes this ordinary adjustment and then follows `onward`.
+fn extended<K: Copy + Owned, C: Copy + Owned, E>(
   onward: Route<K, C>,
-  step: Step<K, D, C>,
+  adjustment: Size,
+  change: C?,
+  may_regroup: ProofOnly<Bool>,
   compose: fn(C, C) -> C fails E,
 ) -> Route<K, C> fails E {
-  if step.refusal is some(reason) {
-    return :blocked(Obstacle { adjustment: step.adjustment, reason })
+  spec whole = onward.fate().preceded_by(adjustment, change)
+
+  claim if succeeds { identical(result.fate(), whole) }
+  claim if onward.is_composed(may_regroup, compose) {
+    if succeeds {
+      result.is_composed(may_regroup, compose)
+    } else {
+      whole.defeats(may_regroup, compose)
+    }
   }
 
   :open(arrival) = onward else return onward
-  change = match (step.change, arrival.change) {
+  spec changes: List<C> = if change is some(only) { [only] } else { [] }
+  proof if change is some(only) { one_is_composite(only, may_regroup, compose) }
+  trail = arrival.trail.preceded_by(adjustment)
+  arrival.preceded_by(change, proof_only(changes), trail, may_regroup, compose)
+}
+
+// Returns the route with this trail, which has these changes and then self's.
+fn Arrival.preceded_by<K: Copy + Owned, C: Copy + Owned, E>(
+  self,
+  total: C?,
+  changes: ProofOnly<List<C>>,
+  take trail: Trail,
+  may_regroup: ProofOnly<Bool>,
+  compose: fn(C, C) -> C fails E,
+) -> Route<K, C> fails E {
+  spec whole = Fate<K, C>.arrives(@key, (old trail).positions(), changes + @changes)
+
+  claim if succeeds { identical(result.fate(), whole) }
+  claim if (changes.size <= 1 or may_regroup)
+      and is_total(total, changes, may_regroup, compose)
+      and is_total(@change, @changes, may_regroup, compose) {
+    if succeeds {
+      result.is_composed(may_regroup, compose)
+    } else {
+      whole.defeats(may_regroup, compose)
+    }
+  }
+
+  proof if total is some(first) and @change is some(second) {
+    totals_join(first, changes, second, @changes, may_regroup, compose)
+  }
+
+  change = match (total, @change) {
     (some(first), some(second)) => some(compose(first, second))
     (only, none) | (none, only) => only
   }
 
-  :open(Frozen.of(Arrival {
-    key: arrival.key,
-    change,
-    trail: arrival.trail.preceded_by(step.adjustment),
-  }))
+  :open(Frozen.of(Arrival { key: @key, change, trail, changes: proof_only(changes + @changes) }))
 }

@@ -85,20 +85,33 @@ proof fn step_has_effect<K: Key + Copy, D: Ordered, C: Copy + Owned>(
     step.undoes(adjustments) and step.reverses(adjustments, reverse)
   }
 
-  claim if key == step.from {
-    if step.refusal is some(reason) {
-      identical(outcome, :bars(reason)) and not step.is_passed
-    } else {
-      identical(outcome, :carries(step.to, step.change))
-    }
-  } else if key == step.to and step.takes_over {
-    identical(outcome, :bars(:key_reused))
-  } else {
-    outcome is :nothing
+  claim if step.action is :general(change, spares) {
+    step.adjustment >= adjustments.ordinary.size
+      and if spares.has(key) {
+        outcome is :nothing
+      } else if change is none {
+        identical(outcome, :bars(:irreversible))
+      } else {
+        identical(outcome, :carries(key, change))
+      }
   }
 
-  claim if key == step.from and step.refusal is none {
-    step.is_passed == any other in 0..adjustments.size() {
+  claim if step.action is :ordinary(passage) {
+    if key == passage.from {
+      if passage.refusal is some(reason) {
+        identical(outcome, :bars(reason)) and not passage.is_passed
+      } else {
+        identical(outcome, :carries(passage.to, passage.change))
+      }
+    } else if key == passage.to and passage.takes_over {
+      identical(outcome, :bars(:key_reused))
+    } else {
+      outcome is :nothing
+    }
+  }
+
+  claim if step.action is :ordinary(passage) and key == passage.from and passage.refusal is none {
+    passage.is_passed == any other in 0..adjustments.size() {
       are_simultaneous(adjustments.ordinary, step.adjustment, other)
         and effect(adjustments, other, is_forward, key, reverse) is :bars(_)
     }
@@ -139,18 +152,28 @@ proof fn steps_match_walk<K: Key + Copy, D: Ordered + Copy, C: Copy + Owned>(
     turn_ends(adjustments, ahead, is_forward)
     if effect(adjustments, ahead[0], is_forward, key, reverse) is :bars(_) {
       prove chosen == ahead[0]
-    } else if key == step.from and not step.is_passed {
+    } else if step.action is :general(_, _) {
+      prove end == 1 and chosen == ahead[0]
+      steps_match_walk(
+        outward[..outward.size - 1],
+        adjustments,
+        ahead[1..],
+        is_forward,
+        key,
+        reverse,
+      )
+    } else if step.action is :ordinary(passage) and key == passage.from and not passage.is_passed {
       prove chosen == ahead[0]
       steps_match_walk(
         outward[..outward.size - end],
         adjustments,
         ahead[end..],
         is_forward,
-        step.to,
+        passage.to,
         reverse,
       )
     } else {
-      prove if key == step.from {
+      prove if step.action is :ordinary(own) and key == own.from {
         any at in ahead[..end] {
           effect(adjustments, at, is_forward, key, reverse) is :bars(_)
         }

@@ -33,13 +33,13 @@ spec fn is_carried_in<K: Key, D: Ordered, C>(
   decreases (max(outward.size - distance, 0), 2)
 
   step = outward.get(distance) else return false
-  is_untouched = if key == step.from {
-    step.is_passed
-  } else {
-    key != step.to or not step.takes_over
+  keeps_key = match step.action {
+    :ordinary(passage) if key == passage.from => passage.is_passed
+    :ordinary(passage) => key != passage.to or not passage.takes_over
+    :general(change, spares) => change is not none or spares.has(key)
   }
 
-  (is_untouched and is_held(starts, outward, distance + 1, key))
+  (keeps_key and is_held(starts, outward, distance + 1, key))
     or (not has_tie(outward, distance) and is_moved_to(starts, outward, distance, key))
 }
 
@@ -53,7 +53,10 @@ spec fn is_moved_to<K: Key, D: Ordered, C>(
   decreases (max(outward.size - distance, 0), 1)
 
   step = outward.get(distance) else return false
-  (key == step.to and step.refusal is none and is_reached(starts, outward, distance))
+  (step.action is :ordinary(passage)
+      and key == passage.to
+      and passage.refusal is none
+      and is_reached(starts, outward, distance))
     or (has_tie(outward, distance + 1) and is_moved_to(starts, outward, distance + 1, key))
 }
 
@@ -66,91 +69,207 @@ spec fn is_reached<K: Key, D: Ordered, C>(
   decreases (max(outward.size - distance, 0), 0)
 
   step = outward.get(distance) else return false
-  not step.is_passed and is_held(starts, outward, distance + 1, step.from)
+  step.action is :ordinary(passage)
+    and not passage.is_passed
+    and is_held(starts, outward, distance + 1, passage.from)
 }
 
-spec fn held_keys_are_right<K: Key + Copy + Owned, D: Ordered + Copy, C: Copy + Owned>(
-  by_key: Map<K, Route<K, C>>,
+// Whether the step at this distance is a general one, and spares some item that has this key.
+spec fn is_spared<K: Key, D: Ordered, C>(
   starts: [Start<K>],
   outward: [Step<K, D, C>],
   distance: Int,
+  key: K,
 ) -> Bool {
-  every key: K {
-    if 0 <= distance <= outward.size and is_held(starts, outward, distance, key) {
-      route_of(by_key, key).is_right(outward[..distance], key)
+  step = outward.get(distance) else return false
+  step.action is :general(_, spares)
+    and spares.has(key)
+    and is_held(starts, outward, distance + 1, key)
+}
+
+// The fate of an item that takes the general steps that a route has missed, and then follows it.
+spec fn Known.fate_of<K: Key + Copy + Owned, C: Copy + Owned>(
+  self,
+  saved: Saved<K, C>,
+) -> Fate<K, C> {
+  count = @general.changes.size - saved.crossed
+  if count <= 0 { return saved.route.fate() }
+  :arrives(key, received, changes) = saved.route.fate() else return saved.route.fate()
+  :arrives(key, @chain.positions()[..count] + received, @general.changes[..count] + changes)
+}
+
+spec fn Known.fate<K: Key + Copy + Owned, C: Copy + Owned>(self, key: K) -> Fate<K, C> {
+  opaque
+
+  @fate_of(@saved(key))
+}
+
+spec fn Known.moved_fate<K: Key + Copy + Owned, C: Copy + Owned>(self, key: K) -> Fate<K, C> {
+  if @replaced.get(key) is some(saved) { @fate_of(saved) } else { @fate(key) }
+}
+
+spec fn Known.fate_through<K: Key + Copy + Owned, C: Copy + Owned>(
+  self,
+  adjustment: Int,
+  passage: Passage<K, C>,
+) -> Fate<K, C> {
+  if passage.refusal is some(reason) { return :stops(adjustment, reason) }
+  @moved_fate(passage.to).preceded_by(adjustment, passage.change)
+}
+
+// Whether they differ only in how far their routes have caught up.
+spec fn Known.agrees_with<K: Key + Copy + Owned, C: Copy + Owned>(
+  self,
+  other: Known<K, C>,
+) -> Bool {
+  @may_regroup == other.may_regroup
+    and identical(@replaced, other.replaced)
+    and identical(@general.changes, other.general.changes)
+    and identical(@chain, other.chain)
+    and every key: K { identical(@fate(key), other.fate(key)) }
+}
+
+spec fn Known.follows_ordinary<K: Key + Copy + Owned, C: Copy + Owned>(
+  self,
+  before: Known<K, C>,
+  adjustment: Int,
+  passage: Passage<K, C>,
+  is_taken: Bool,
+  has_more_moves: Bool,
+) -> Bool {
+  (every key: K {
+    if is_taken and key == passage.from {
+      identical(@fate(key), before.fate_through(adjustment, passage))
+    } else if key == passage.to and key != passage.from and passage.takes_over {
+      identical(@fate(key), :stops(adjustment, :key_reused))
+    } else {
+      identical(@fate(key), before.fate(key))
+    }
+  })
+    and if has_more_moves {
+      every key: K { identical(@moved_fate(key), before.moved_fate(key)) }
+    } else {
+      @replaced.is_empty()
+    }
+}
+
+spec fn Known.follows_general<K: Key + Copy + Owned, C: Copy + Owned>(
+  self,
+  before: Known<K, C>,
+  adjustment: Int,
+  change: C?,
+  spared: [K],
+) -> Bool {
+  identical(@replaced, before.replaced) and every key: K {
+    if spared.has(key) {
+      identical(@fate(key), before.fate(key))
+    } else if change is none {
+      identical(@fate(key), :stops(adjustment, :irreversible))
+    } else {
+      identical(@fate(key), before.fate(key).preceded_by(adjustment, change))
     }
   }
 }
 
-spec fn moved_keys_are_right<K: Key + Copy + Owned, D: Ordered + Copy, C: Copy + Owned>(
-  known: Known<K, C>,
+spec fn Known.is_composed<K: Key + Copy + Owned, C: Copy + Owned, E>(
+  self,
+  compose: fn(C, C) -> C fails E,
+) -> Bool {
+  @general.is_composed(compose)
+    and (@may_regroup or @general.size() == 0)
+    and (every _, saved in @by_key { saved.route.is_composed(@may_regroup, compose) })
+    and every _, saved in @replaced { saved.route.is_composed(@may_regroup, compose) }
+}
+
+// Whether it has the right fate for every item that comes to this distance.
+spec fn Known.is_right<K: Key + Copy + Owned, C: Copy + Owned, D: Ordered + Copy>(
+  self,
   starts: [Start<K>],
   outward: [Step<K, D, C>],
   distance: Int,
 ) -> Bool {
-  every key: K {
-    if has_tie(outward, distance) and is_moved_to(starts, outward, distance, key) {
-      known.after_moving(key).is_right(outward[..run_start(outward[..distance])], key)
+  0 <= distance <= outward.size
+    and (has_tie(outward, distance) or @replaced.is_empty())
+    and (every key: K {
+      if is_held(starts, outward, distance, key) {
+        identical(@fate(key), fate(outward[..distance], key))
+      }
+    })
+    and every key: K {
+      if has_tie(outward, distance) and is_moved_to(starts, outward, distance, key) {
+        identical(@moved_fate(key), fate(outward[..run_start(outward[..distance])], key))
+      }
     }
-  }
 }
 
 spec fn found_are_right<K: Key + Copy + Owned, D: Ordered + Copy, C: Copy + Owned>(
-  found: [Route<K, C>?],
+  found: [Route<K, C>],
   starts: [Start<K>],
   outward: [Step<K, D, C>],
   distance: Int,
 ) -> Bool {
   every at, start in starts {
-    if at < found.size and start.distance < distance and start.distance <= outward.size {
-      (found[at] else untouched<K, C>(start.key)).is_right(outward[..start.distance], start.key)
+    if at < found.size and start.distance <= distance <= outward.size {
+      identical(found[at].fate(), fate(outward[..start.distance], start.key))
     }
   }
 }
 
-spec fn held_keys_are_composed<K: Key + Copy + Owned, D: Ordered + Copy, C: Copy + Owned, E>(
-  by_key: Map<K, Route<K, C>>,
-  starts: [Start<K>],
-  outward: [Step<K, D, C>],
-  distance: Int,
-  compose: fn(C, C) -> C fails E,
-) -> Bool {
-  every key: K {
-    if 0 <= distance <= outward.size and is_held(starts, outward, distance, key) {
-      route_of(by_key, key).is_composed(outward[..distance], key, compose)
-    }
-  }
-}
-
-spec fn moved_keys_are_composed<K: Key + Copy + Owned, D: Ordered + Copy, C: Copy + Owned, E>(
+proof fn taken_step_is_right<K: Key + Copy + Owned, C: Copy + Owned, D: Ordered + Copy>(
   known: Known<K, C>,
   starts: [Start<K>],
   outward: [Step<K, D, C>],
   distance: Int,
-  compose: fn(C, C) -> C fails E,
-) -> Bool {
-  every key: K {
-    if has_tie(outward, distance) and is_moved_to(starts, outward, distance, key) {
-      known.after_moving(key).is_composed(outward[..run_start(outward[..distance])], key, compose)
-    }
+) {
+  require 0 <= distance < outward.size
+  claim if known.is_right(starts, outward, distance)
+      and is_reached(starts, outward, distance)
+      and outward[distance].action is :ordinary(passage) {
+    identical(
+      known.fate_through(outward[distance].adjustment, passage),
+      fate(outward[..distance + 1], passage.from),
+    )
   }
 }
 
-spec fn found_are_composed<K: Key + Copy + Owned, D: Ordered + Copy, C: Copy + Owned, E>(
-  found: [Route<K, C>?],
+proof fn ordinary_keeps_right<K: Key + Copy + Owned, C: Copy + Owned, D: Ordered + Copy>(
+  before: Known<K, C>,
+  after: Known<K, C>,
   starts: [Start<K>],
   outward: [Step<K, D, C>],
   distance: Int,
-  compose: fn(C, C) -> C fails E,
-) -> Bool {
-  every at, start in starts {
-    if at < found.size and start.distance < distance and start.distance <= outward.size {
-      (found[at] else untouched<K, C>(start.key)).is_composed(
-        outward[..start.distance],
-        start.key,
-        compose,
-      )
-    }
+  passage: Passage<K, C>,
+) {
+  require 0 <= distance < outward.size, identical(outward[distance].action, :ordinary(passage))
+  claim if before.is_right(starts, outward, distance)
+      and after.follows_ordinary(
+        before,
+        outward[distance].adjustment,
+        passage,
+        is_reached(starts, outward, distance),
+        has_tie(outward, distance + 1),
+      ) {
+    after.is_right(starts, outward, distance + 1)
+  }
+
+  taken_step_is_right(before, starts, outward, distance)
+}
+
+proof fn general_keeps_right<K: Key + Copy + Owned, C: Copy + Owned, D: Ordered + Copy>(
+  before: Known<K, C>,
+  after: Known<K, C>,
+  starts: [Start<K>],
+  outward: [Step<K, D, C>],
+  distance: Int,
+  change: C?,
+  spared: [K],
+) {
+  require 0 <= distance < outward.size
+  require outward[distance].action is :general(own, _) and identical(own, change)
+  require every key: K { spared.has(key) == is_spared(starts, outward, distance, key) }
+  claim if before.is_right(starts, outward, distance)
+      and after.follows_general(before, outward[distance].adjustment, change, spared) {
+    after.is_right(starts, outward, distance + 1)
   }
 }
 
@@ -160,28 +279,52 @@ proof fn defeat_reaches_a_start<K: Key + Copy, D: Ordered + Copy, C: Copy + Owne
   outward: [Step<K, D, C>],
   distance: Int,
   key: K,
+  may_regroup: Bool,
   compose: fn(C, C) -> C fails E,
 ) {
   require 0 <= distance <= outward.size, every start in starts { start.distance <= outward.size }
   decreases outward.size - distance
 
   spec is_defeated = any start in starts {
-    fate(outward[..start.distance], start.key).defeats(compose)
+    fate(outward[..start.distance], start.key).defeats(may_regroup, compose)
   }
 
   claim if is_held(starts, outward, distance, key)
-      and fate(outward[..distance], key).defeats(compose) {
+      and fate(outward[..distance], key).defeats(may_regroup, compose) {
     is_defeated
   }
 
   claim if is_moved_to(starts, outward, distance, key)
       and distance < outward.size
-      and fate(outward[..run_start(outward[..distance + 1])], key).defeats(compose) {
+      and fate(outward[..run_start(outward[..distance + 1])], key).defeats(may_regroup, compose) {
     is_defeated
   }
 
   if outward.get(distance) is some(step) {
-    defeat_reaches_a_start(starts, outward, distance + 1, key, compose)
-    defeat_reaches_a_start(starts, outward, distance + 1, step.from, compose)
+    defeat_reaches_a_start(starts, outward, distance + 1, key, may_regroup, compose)
+    if step.action is :ordinary(passage) {
+      defeat_reaches_a_start(starts, outward, distance + 1, passage.from, may_regroup, compose)
+    }
+  }
+}
+
+// The same, for every key that's held just beyond the step at this distance.
+proof fn defeats_reach_a_start<K: Key + Copy, D: Ordered + Copy, C: Copy + Owned, E>(
+  starts: [Start<K>],
+  outward: [Step<K, D, C>],
+  distance: Int,
+  may_regroup: Bool,
+  compose: fn(C, C) -> C fails E,
+) {
+  require 0 <= distance < outward.size, every start in starts { start.distance <= outward.size }
+  claim every key: K {
+    if is_held(starts, outward, distance + 1, key)
+        and fate(outward[..distance + 1], key).defeats(may_regroup, compose) {
+      any start in starts {
+        fate(outward[..start.distance], start.key).defeats(may_regroup, compose)
+      }
+    }
+  } by {
+    defeat_reaches_a_start(starts, outward, distance + 1, key, may_regroup, compose)
   }
 }
