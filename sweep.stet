@@ -77,14 +77,15 @@ pub fn routes<K: Key + Copy + Owned, D: Ordered + Copy, C: Copy + Owned, E>(
   groups = by_distance(starts, outward.size)
   needs = needs_of(starts, groups, outward)
   var known = Known<K, C> { may_regroup }
-  var found = starts.map(start => untouched<K, C>(start.key))
+
+  // A start's entry stays none if it has no steps to take.
+  var found: List<Route<K, C>?> = List.filled(starts.size, none)
   for distance, step in outward {
     invariant found.size == starts.size and known.may_regroup == may_regroup
     invariant known.is_right(starts, outward, distance)
     invariant found_are_right(found, starts, outward, distance)
     invariant if is_allowed {
-      known.is_composed(compose)
-        and every route in found { route.is_composed(may_regroup, compose) }
+      known.is_composed(compose) and found_are_composed(found, may_regroup, compose)
     }
 
     proof defeats_reach_a_start(starts, outward, distance, may_regroup, compose)
@@ -120,19 +121,19 @@ pub fn routes<K: Key + Copy + Owned, D: Ordered + Copy, C: Copy + Owned, E>(
       invariant found.size == starts.size and known.agrees_with(settled)
       invariant found_are_right(found, starts, outward, distance)
       invariant every n in 0..done {
-        identical(found[group[n]].fate(), settled.fate(starts[group[n]].key))
+        found[group[n]] is some(route)
+          and identical(route.fate(), settled.fate(starts[group[n]].key))
       }
 
       invariant if is_allowed {
-        known.is_composed(compose)
-          and every route in found { route.is_composed(may_regroup, compose) }
+        known.is_composed(compose) and found_are_composed(found, may_regroup, compose)
       }
 
       found[at] = known.route(starts[at].key, compose)
     }
   }
 
-  found
+  List.filled_by(starts.size, at => found[at] else untouched(starts[at].key))
 }
 
 // A route as it was when the sweep had crossed this many general changes.
@@ -177,6 +178,14 @@ fn Known.add_ordinary<K: Key + Copy + Owned, C: Copy + Owned, E>(
     route: Route<K, C> = if passage.refusal is some(reason) {
       :blocked(Obstacle { adjustment, reason })
     } else {
+      prove identical(@fate_of(@after_moving(passage.to)), @moved_fate(passage.to))
+      proof defeat_goes_outward(
+        @moved_fate(passage.to),
+        adjustment,
+        passage.change,
+        @may_regroup,
+        compose,
+      )
       onward = @caught_up(@after_moving(passage.to), compose)
       extended(onward, adjustment, passage.change, @may_regroup, compose)
     }

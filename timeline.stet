@@ -68,9 +68,25 @@ pub fn of<K: Key + Copy, D: Ordered + Copy, C>(adjustments: Adjustments<K, D, C>
     prove if at >= ordinary.size { order[order.size - adjustments.size() + at] == at }
   }
 
+  prove every at in order { at < adjustments.size() }
+  prove every at, role in roles { Int(role.stage) == stage(ordinary, at) }
+  prove every j in 0..order.size {
+    every i in 0..j {
+      order[i] < order[j] or adjustments.date_of(order[i]) != adjustments.date_of(order[j])
+    }
+  }
+
   order.sort_by(
     at => (adjustments.date_at(at), if at < roles.size { Int(roles[at].stage) } else { -1 })
   )
+  prove every at in order { at < adjustments.size() }
+  prove every j in 0..order.size {
+    every i in 0..j {
+      order[i] < order[j]
+        or adjustments.date_of(order[i]) != adjustments.date_of(order[j])
+        or stage(ordinary, order[i]) != stage(ordinary, order[j])
+    }
+  }
 
   // This is proved too, but only a test lets `steps.around` rely on it for any caller's `reverse`.
   if not order.all(at => at < ordinary.size + adjustments.general.size) { never }

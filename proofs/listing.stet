@@ -14,9 +14,9 @@ spec fn share_stage<K: Key + Copy, D: Ordered, C>(
   first: Int,
   second: Int,
 ) -> Bool {
-  one = adjustments.ordinary.get(first) else return false
-  other = adjustments.ordinary.get(second) else return false
-  one.date == other.date
+  0 <= first < adjustments.size()
+    and 0 <= second < adjustments.size()
+    and adjustments.date_of(first) == adjustments.date_of(second)
     and history.stage(adjustments.ordinary, first) == history.stage(adjustments.ordinary, second)
 }
 
@@ -78,9 +78,7 @@ proof fn changes_cross<K: Key + Copy, D: Ordered, C: Copy + Owned>(
   reverse: fn(C) -> C?,
 ) {
   require 0 <= end <= ahead.size
-  require every n in 0..end {
-    adjustments.ordinary.get(ahead[n]) is some(change) and not change.is_move()
-  }
+  require every n in 0..end { history.stage(adjustments.ordinary, ahead[n]) != 1 }
 
   decreases end
   claim crosses(
@@ -136,7 +134,7 @@ proof fn stage_crosses<K: Key + Copy, D: Ordered, C: Copy + Owned>(
   }
 
   chosen = first_met(adjustments, ahead, is_forward, key, reverse)
-  if adjustments.ordinary[ahead[0]].is_move() {
+  if history.stage(adjustments.ordinary, ahead[0]) == 1 {
     prove turn_size(adjustments, ahead) == end
     prove every at in stage {
       if effect(adjustments, at, is_forward, key, reverse) is :carries(_, _)
@@ -226,28 +224,30 @@ proof fn relisting_keeps_effects<K: Key + Copy, D: Ordered, C: Copy + Owned>(
         effect(relisted, place, is_forward, key, reverse),
       )
   } by {
-    relisting_keeps_moves(
-      adjustments,
-      relisted,
-      places,
-      adjustments.date_of(at),
-      adjustments.ordinary[at].key,
-    )
-    relisting_keeps_moves(
-      adjustments,
-      relisted,
-      places,
-      adjustments.date_of(at),
-      adjustments.ordinary[at].key_after(),
-    )
-    relisting_keeps_uses(
-      adjustments,
-      relisted,
-      places,
-      adjustments.date_of(at),
-      adjustments.ordinary[at].key_after(),
-    )
-    prove clashes(adjustments.ordinary, at) == clashes(relisted.ordinary, place)
+    if at < adjustments.ordinary.size {
+      relisting_keeps_moves(
+        adjustments,
+        relisted,
+        places,
+        adjustments.date_of(at),
+        adjustments.ordinary[at].key,
+      )
+      relisting_keeps_moves(
+        adjustments,
+        relisted,
+        places,
+        adjustments.date_of(at),
+        adjustments.ordinary[at].key_after(),
+      )
+      relisting_keeps_uses(
+        adjustments,
+        relisted,
+        places,
+        adjustments.date_of(at),
+        adjustments.ordinary[at].key_after(),
+      )
+      prove clashes(adjustments.ordinary, at) == clashes(relisted.ordinary, place)
+    }
   }
 }
 

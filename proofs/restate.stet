@@ -227,6 +227,23 @@ proof fn steps_are_on_way<K: Key + Copy, D: Ordered + Copy, C: Copy>(
   order_is_unique(adjustments, start <= target, positions, ahead)
 }
 
+proof fn step_is_on_its_side<K: Key + Copy, D: Ordered, C>(
+  sides: Sides<K, D, C>,
+  adjustments: Adjustments<K, D, C>,
+  target: D,
+  at: Int,
+) {
+  require sides.are_for(target, adjustments), 0 <= at < adjustments.size()
+  claim if adjustments.date_of(at) <= target {
+    sides.past.any(step => step.adjustment == at)
+  } else {
+    sides.future.any(step => step.adjustment == at)
+  }
+
+  prove every step in sides.past { step.adjustment != at or adjustments.date_of(at) <= target }
+  prove every step in sides.future { step.adjustment != at or adjustments.date_of(at) > target }
+}
+
 // Taking the steps between an item and the target is the same as walking across the adjustments.
 proof fn steps_match_way<K: Key + Copy, D: Ordered + Copy, V, C: Copy + Owned>(
   sides: Sides<K, D, C>,
@@ -247,6 +264,10 @@ proof fn steps_match_way<K: Key + Copy, D: Ordered + Copy, V, C: Copy + Owned>(
 
   ahead = way(adjustments, item.date, target)
   prove every at in ahead { (adjustments.date_of(at) <= target) == is_forward }
+  prove every at in ahead { side.any(step => step.adjustment == at) } by {
+    step_is_on_its_side(sides, adjustments, target, at)
+  }
+
   steps_are_on_way(side, adjustments, item.date, target)
   if every step in sides.future { step.reverses(adjustments, reverse) } {
     steps_match_walk(met, adjustments, ahead, is_forward, item.key, reverse)
@@ -261,9 +282,7 @@ proof fn untouched_key_stays<K: Key + Copy, D: Ordered, C: Copy + Owned>(
   reverse: fn(C) -> C?,
 ) {
   require every at in ahead {
-    adjustments.ordinary.get(at) is some(adjustment)
-      and adjustment.key != key
-      and adjustment.key_after() != key
+    effect(adjustments, at, is_forward, key, reverse) is :nothing
   }
 
   claim identical(walk(adjustments, ahead, is_forward, key, reverse), :arrives(key, [], []))
@@ -315,9 +334,7 @@ proof fn walk_back_is_allowed<K: Key + Copy, D: Ordered, C: Copy + Owned>(
 ) {
   claim if walk(adjustments, ahead, false, key, reverse) is :arrives(_, received, _) {
     every at in received {
-      adjustments.ordinary.get(at) is some(adjustment)
-        and adjustment.can_be_undone(reverse)
-        and not joins(adjustments.ordinary, at)
+      adjustments.can_undo(at, reverse) and not joins(adjustments.ordinary, at)
     }
   }
 }
@@ -331,9 +348,9 @@ proof fn walk_follows_moves<K: Key + Copy, D: Ordered, C: Copy + Owned>(
 ) {
   claim if walk(adjustments, ahead, is_forward, key, reverse) is :arrives(last_key, received, _) {
     if is_forward {
-      leads(adjustments, received, key, last_key)
+      leads(adjustments, ordinary_among(adjustments, received), key, last_key)
     } else {
-      leads(adjustments, received.reversed(), last_key, key)
+      leads(adjustments, ordinary_among(adjustments, received).reversed(), last_key, key)
     }
   }
 
@@ -359,7 +376,9 @@ proof fn walk_misses_nothing<K: Key + Copy, D: Ordered, C: Copy + Owned>(
   require has_whole_turns(adjustments, ahead)
   claim if walk(adjustments, ahead, is_forward, key, reverse) is :arrives(_, received, _) {
     every at in ahead {
-      received.has(at) or may_pass(adjustments, at, is_forward, key, received)
+      at >= adjustments.ordinary.size
+        or received.has(at)
+        or may_pass(adjustments, at, is_forward, key, received)
     }
   }
 
@@ -473,7 +492,7 @@ proof fn fate_keeps_rules<K: Key + Copy, D: Ordered + Copy, V, C: Copy + Owned>(
 
   claim if target < item.date and fate is :arrives(_, received, _) {
     every at in received {
-      adjustments.ordinary[at].can_be_undone(reverse) and not joins(adjustments.ordinary, at)
+      adjustments.can_undo(at, reverse) and not joins(adjustments.ordinary, at)
     }
   }
 

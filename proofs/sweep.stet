@@ -203,15 +203,28 @@ spec fn Known.is_right<K: Key + Copy + Owned, C: Copy + Owned, D: Ordered + Copy
 }
 
 spec fn found_are_right<K: Key + Copy + Owned, D: Ordered + Copy, C: Copy + Owned>(
-  found: [Route<K, C>],
+  found: [Route<K, C>?],
   starts: [Start<K>],
   outward: [Step<K, D, C>],
   distance: Int,
 ) -> Bool {
   every at, start in starts {
     if at < found.size and start.distance <= distance <= outward.size {
-      identical(found[at].fate(), fate(outward[..start.distance], start.key))
+      identical(
+        (found[at] else untouched<K, C>(start.key)).fate(),
+        fate(outward[..start.distance], start.key),
+      )
     }
+  }
+}
+
+spec fn found_are_composed<K: Owned, C: Copy + Owned, E>(
+  found: [Route<K, C>?],
+  may_regroup: Bool,
+  compose: fn(C, C) -> C fails E,
+) -> Bool {
+  every entry in found {
+    if entry is some(route) { route.is_composed(may_regroup, compose) }
   }
 }
 
@@ -273,6 +286,22 @@ proof fn general_keeps_right<K: Key + Copy + Owned, C: Copy + Owned, D: Ordered 
   }
 }
 
+proof fn defeat_goes_outward<K: Copy, C: Copy + Owned, E>(
+  onward: Fate<K, C>,
+  adjustment: Int,
+  change: C?,
+  may_regroup: Bool,
+  compose: fn(C, C) -> C fails E,
+) {
+  claim if onward.defeats(may_regroup, compose) {
+    onward.preceded_by(adjustment, change).defeats(may_regroup, compose)
+  }
+
+  if change is some(first) and onward is :arrives(_, _, changes) {
+    defeat_spreads([first], changes, may_regroup, compose)
+  }
+}
+
 // If the changes from a key that's held can't be composed, nor can those of the item that holds it.
 proof fn defeat_reaches_a_start<K: Key + Copy, D: Ordered + Copy, C: Copy + Owned, E>(
   starts: [Start<K>],
@@ -302,7 +331,19 @@ proof fn defeat_reaches_a_start<K: Key + Copy, D: Ordered + Copy, C: Copy + Owne
 
   if outward.get(distance) is some(step) {
     defeat_reaches_a_start(starts, outward, distance + 1, key, may_regroup, compose)
+    if step.action is :general(change, _) {
+      defeat_goes_outward(
+        fate(outward[..distance], key),
+        step.adjustment,
+        change,
+        may_regroup,
+        compose,
+      )
+    }
+
     if step.action is :ordinary(passage) {
+      onward = fate(outward[..run_start(outward[..distance + 1])], passage.to)
+      defeat_goes_outward(onward, step.adjustment, passage.change, may_regroup, compose)
       defeat_reaches_a_start(starts, outward, distance + 1, passage.from, may_regroup, compose)
     }
   }

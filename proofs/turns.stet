@@ -57,6 +57,10 @@ spec fn received_in<K, C>(fate: Fate<K, C>) -> [Int] {
   if fate is :arrives(_, received, _) { received } else { [] }
 }
 
+spec fn is_merge<K: Key, D, C>(adjustments: Adjustments<K, D, C>, at: Int) -> Bool {
+  adjustments.ordinary.get(at) is some(adjustment) and adjustment.is_declared_merge()
+}
+
 // Nothing comes between one date's moves.
 proof fn turn_ends<K: Key + Copy, D: Ordered, C>(
   adjustments: Adjustments<K, D, C>,
@@ -140,8 +144,8 @@ proof fn turn_keeps_apart<K: Key + Copy, D: Ordered, C: Copy + Owned>(
   claim if one != other and one_effect is not :bars(_) and other_effect is not :bars(_) {
     key_past(adjustments, ahead, is_forward, one, reverse)
         != key_past(adjustments, ahead, is_forward, other, reverse)
-      or (one_effect is :carries(_, _) and adjustments.ordinary[one_at].is_declared_merge())
-      or (other_effect is :carries(_, _) and adjustments.ordinary[other_at].is_declared_merge())
+      or (one_effect is :carries(_, _) and is_merge(adjustments, one_at))
+      or (other_effect is :carries(_, _) and is_merge(adjustments, other_at))
   }
 
   turn_is_whole(adjustments, ahead, is_forward)
@@ -172,12 +176,12 @@ proof fn arrival_is_alone<K: Key + Copy, D: Ordered, C: Copy + Owned>(
 
   claim if one != other
       and effect(adjustments, at, is_forward, one, reverse) is :carries(key, _)
-      and not adjustments.ordinary[at].is_declared_merge() {
+      and not is_merge(adjustments, at) {
     (key != other or any n in turn {
       effect(adjustments, n, is_forward, other, reverse) is not :nothing
     })
       and if other_effect is :carries(other_key, _) {
-        other_key != key or adjustments.ordinary[other_at].is_declared_merge()
+        other_key != key or is_merge(adjustments, other_at)
       }
   }
 }
@@ -199,7 +203,7 @@ proof fn turn_misses_nothing<K: Key + Copy, D: Ordered, C: Copy + Owned>(
   spec later =
     received_in(walk(adjustments, past_turn(adjustments, ahead), is_forward, next_key, reverse))
 
-  claim if outcome is :nothing {
+  claim if outcome is :nothing and ahead[0] < adjustments.ordinary.size {
     every at in turn { may_pass(adjustments, at, is_forward, key, later) }
   }
 
@@ -236,7 +240,7 @@ proof fn turn_misses_nothing<K: Key + Copy, D: Ordered, C: Copy + Owned>(
     }
   }
 
-  if outcome is :nothing {
+  if outcome is :nothing and ahead[0] < adjustments.ordinary.size {
     prove every at in turn { may_pass(adjustments, at, is_forward, key, later) } by {
       prove effect(adjustments, at, is_forward, key, reverse) is :nothing
       prove if adjustments.ordinary[at].is_move() {
