@@ -63,22 +63,27 @@ pub fn of<K: Key + Copy, D: Ordered + Copy, C>(adjustments: Adjustments<K, D, C>
   roles = roles_of(ordinary, by_date)
 
   // A general adjustment has no role, and comes before its date's stages.
+  ranks: List<(D, Int)> = List.filled_by(
+    ordinary.size,
+    at => (ordinary[at].date, Int(roles[at].stage)),
+  ) + adjustments.general.map(general => (general.date, -1))
+  prove every at, rank in ranks {
+    identical(rank.0, adjustments.date_of(at)) and rank.1 == stage(ordinary, at)
+  }
+
   var order = by_date + List.filled_by(adjustments.general.size, n => Size(ordinary.size + n))
   prove every at in 0..adjustments.size() { order.has(at) } by {
     prove if at >= ordinary.size { order[order.size - adjustments.size() + at] == at }
   }
 
   prove every at in order { at < adjustments.size() }
-  prove every at, role in roles { Int(role.stage) == stage(ordinary, at) }
   prove every j in 0..order.size {
     every i in 0..j {
       order[i] < order[j] or adjustments.date_of(order[i]) != adjustments.date_of(order[j])
     }
   }
 
-  order.sort_by(
-    at => (adjustments.date_at(at), if at < roles.size { Int(roles[at].stage) } else { -1 })
-  )
+  order.sort_by(at => ranks[at])
   prove every at in order { at < adjustments.size() }
   prove every j in 0..order.size {
     every i in 0..j {
