@@ -8,7 +8,7 @@ pub module
 // So that a program with this line can call the package. It doesn't cover a caller's functions.
 must not panic
 
-part rules, proofs/listing, proofs/restate, proofs/turns
+part rules, proofs/general, proofs/listing, proofs/restate, proofs/turns
 
 import ./composition { is_composite }
 import ./history { Adjustments, are_simultaneous, clashes, joins }
@@ -113,6 +113,13 @@ pub fn as_of<K: Key + Copy + Owned, D: Ordered + Key + Copy, V: Copy + Owned, C:
   claim if succeeds {
     every done in result.restated {
       items[done.item].misses_nothing(target, all, done.adjustments.positions())
+    }
+  }
+
+  // It receives every general adjustment on its way that doesn't spare it, and no other.
+  claim if succeeds {
+    every done in result.restated {
+      items[done.item].gets_each_general(target, all, done.adjustments.positions())
     }
   }
 
@@ -250,30 +257,61 @@ pub fn as_of<K: Key + Copy + Owned, D: Ordered + Key + Copy, V: Copy + Owned, C:
 }
 
 // The order in which the adjustments are listed never changes whether an item is carried, which key
-// it ends under, or which adjustments it receives. `places` says where each is in the second list.
+// it ends under, or which adjustments it receives. `places` says where each is in the second call.
 pub proof fn listing_order_is_ignored<K: Key + Copy + Owned, D: Ordered + Key + Copy, V: Copy + Owned, C: Copy + Owned, E>(
   target: D,
   items: [Item<K, D, V>],
   adjustments: [Adjustment<K, D, C>],
+  general: [GeneralAdjustment<K, D, C>],
   relisted: [Adjustment<K, D, C>],
+  relisted_general: [GeneralAdjustment<K, D, C>],
   places: [Int],
   compose: fn(C, C) -> C fails E,
   apply: fn(V, C) -> V fails E,
   reverse: fn(C) -> C?,
 ) {
-  spec one = Adjustments { ordinary: adjustments, general: [] }
-  spec other = Adjustments { ordinary: relisted, general: [] }
+  spec one = Adjustments { ordinary: adjustments, general }
+  spec other = Adjustments { ordinary: relisted, general: relisted_general }
 
   require is_relisting(one, other, places)
 
-  claim if as_of(target, items, adjustments, compose, apply, reverse) returns first
-      and as_of(target, items, relisted, compose, apply, reverse) returns second {
+  claim if as_of(target, items, adjustments, compose, apply, reverse, general) returns first
+      and as_of(target, items, relisted, compose, apply, reverse, relisted_general) returns second {
     first.agrees_with(second, places)
   }
 
-  if as_of(target, items, adjustments, compose, apply, reverse) returns first
-      and as_of(target, items, relisted, compose, apply, reverse) returns second {
+  if as_of(target, items, adjustments, compose, apply, reverse, general) returns first
+      and as_of(target, items, relisted, compose, apply, reverse, relisted_general) returns second {
     answers_agree(first, second, target, items, one, other, places, reverse)
+  }
+}
+
+// Adding general adjustments never changes which key a carried item ends under, or which of the
+// other adjustments it receives. It never frees a stranded item, and only strands one at an added
+// change that has no reverse.
+pub proof fn general_adjustments_only_add<K: Key + Copy + Owned, D: Ordered + Key + Copy, V: Copy + Owned, C: Copy + Owned, E>(
+  target: D,
+  items: [Item<K, D, V>],
+  adjustments: [Adjustment<K, D, C>],
+  general: [GeneralAdjustment<K, D, C>],
+  more_general: [GeneralAdjustment<K, D, C>],
+  compose: fn(C, C) -> C fails E,
+  apply: fn(V, C) -> V fails E,
+  reverse: fn(C) -> C?,
+) {
+  spec fewer = Adjustments { ordinary: adjustments, general }
+  spec more = Adjustments { ordinary: adjustments, general: more_general }
+
+  require only_adds_general(fewer, more)
+
+  claim if as_of(target, items, adjustments, compose, apply, reverse, general) returns first
+      and as_of(target, items, adjustments, compose, apply, reverse, more_general) returns second {
+    second.only_adds_to(first, fewer.size(), more, reverse)
+  }
+
+  if as_of(target, items, adjustments, compose, apply, reverse, general) returns first
+      and as_of(target, items, adjustments, compose, apply, reverse, more_general) returns second {
+    answer_only_adds(first, second, target, items, fewer, more, reverse)
   }
 }
 

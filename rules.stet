@@ -164,6 +164,42 @@ spec fn key_beyond<K: Copy, D, C>(
   if is_forward { taken.key_after() } else { taken.key }
 }
 
+// Whether the item received just those general adjustments on its way that don't spare the key
+// that it had then.
+spec fn Item.gets_each_general<K: Key + Copy, D: Ordered, V, C>(
+  self,
+  target: D,
+  adjustments: Adjustments<K, D, C>,
+  received: [Int],
+) -> Bool {
+  every at in 0..adjustments.size() {
+    if adjustments.general_at(at) is some(general) {
+      received.has(at)
+        == ((@date < general.date <= target or target < general.date <= @date)
+          and not general.spares.has(key_at(adjustments, at, @date <= target, @key, received)))
+    }
+  }
+}
+
+// The key under which an item that set out with this one comes to an adjustment.
+spec fn key_at<K: Key + Copy, D: Ordered, C>(
+  adjustments: Adjustments<K, D, C>,
+  at: Int,
+  is_forward: Bool,
+  key: K,
+  received: [Int],
+) -> K {
+  first = received.first() else return key
+  if not is_met_first(adjustments, is_forward, first, at) { return key }
+  key_at(
+    adjustments,
+    at,
+    is_forward,
+    key_beyond(adjustments, first, is_forward, key),
+    received[1..],
+  )
+}
+
 // Whether no two of these are moves of one date, and none clashes.
 spec fn moves_once_a_date<K: Key + Copy, D: Ordered, C>(
   adjustments: Adjustments<K, D, C>,
@@ -259,3 +295,42 @@ spec fn Restated.agrees_with<K: Key, V>(self, other: Restated<K, V>, places: [In
     @adjustments.positions().has(at) == other.adjustments.positions().has(place)
   }
 }
+
+// Whether the second has the first one's adjustments, and perhaps more general ones after them.
+spec fn only_adds_general<K, D, C>(
+  fewer: Adjustments<K, D, C>,
+  more: Adjustments<K, D, C>,
+) -> Bool {
+  identical(fewer.ordinary, more.ordinary)
+    and fewer.general.size <= more.general.size
+    and every n, general in fewer.general { identical(general, more.general[n]) }
+}
+
+// Whether each item that this answer carries is carried by the earlier one too, to the same key and
+// by all but the added adjustments. Any other item that that carries stops at an added one.
+spec fn Restatement.only_adds_to<K: Key + Copy, V, D, C: Owned>(
+  self,
+  earlier: Restatement<K, V>,
+  first_added: Int,
+  adjustments: Adjustments<K, D, C>,
+  reverse: fn(C) -> C?,
+) -> Bool {
+  (every done in @restated {
+    any before in earlier.restated {
+      before.item == done.item and done.only_adds_to(before, first_added)
+    }
+  })
+    and every stuck in @stranded {
+      earlier.stranded.any(before => before.item == stuck.item)
+        or (first_added <= stuck.adjustment < adjustments.size()
+          and stuck.reason == :irreversible
+          and not adjustments.can_undo(stuck.adjustment, reverse))
+    }
+}
+
+spec fn Restated.only_adds_to<K: Key, V>(self, earlier: Restated<K, V>, first_added: Int) -> Bool {
+  @key == earlier.key
+    and below(first_added, @adjustments.positions()) == earlier.adjustments.positions()
+}
+
+spec fn below(limit: Int, positions: [Int]) -> [Int] { positions.filter(at => at < limit) }

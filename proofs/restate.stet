@@ -499,6 +499,10 @@ proof fn fate_keeps_rules<K: Key + Copy, D: Ordered + Copy, V, C: Copy + Owned>(
   claim if fate is :arrives(key, received, _) { item.is_led_to(key, target, adjustments, received) }
   claim if fate is :arrives(_, received, _) { moves_once_a_date(adjustments, received) }
   claim if fate is :arrives(_, received, _) { item.misses_nothing(target, adjustments, received) }
+  claim if fate is :arrives(_, received, _) {
+    item.gets_each_general(target, adjustments, received)
+  }
+
   claim if fate is :stops(at, reason) {
     can_strand(adjustments, at, reason, item.date, target, reverse)
   }
@@ -514,5 +518,6 @@ proof fn fate_keeps_rules<K: Key + Copy, D: Ordered + Copy, V, C: Copy + Owned>(
   walk_back_is_allowed(adjustments, ahead, item.key, reverse)
   walk_follows_moves(adjustments, ahead, is_forward, item.key, reverse)
   walk_misses_nothing(adjustments, ahead, is_forward, item.key, reverse)
+  walk_gets_each_general(adjustments, ahead, is_forward, item.key, reverse)
   walk_stops_for_cause(adjustments, ahead, item.date, target, item.key, reverse)
 }
