@@ -1,7 +1,7 @@
 // Compares the package with a plain version, which carries one item at a time across one
 // date at a time, and never composes.
 import random
-import restate { Adjustment, Item, Move, Restatement, Stranded }
+import restate { Adjustment, GeneralAdjustment, Item, Move, Restatement, Stranded }
 
 // With so few keys and dates, ties and reused keys are common.
 type Code = a | b | c | d
@@ -12,6 +12,7 @@ type Marks = List<Int>
 type Mark = Int where 0 <= it <= 9
 type Record = Item<Code, Day, Marks>
 type Event = Adjustment<Code, Day, Mark>
+type General = GeneralAdjustment<Code, Day, Mark>
 
 type Fate = carried(Code, Marks, List<Size>) | stopped(Size, restate.Reason)
 
@@ -101,9 +102,15 @@ fn undo_date(key: Code, date: Int, events: [Event]) -> List<Size> {
   received
 }
 
-fn plain_fate(target: Day, record: Record, events: [Event]) -> Fate {
+fn plain_fate(target: Day, record: Record, events: [Event], general: [General]) -> Fate {
   var key = record.key, value = copy record.value, received = List<Size>()
   for date in record.date + 1..=target {
+    for n, one in general {
+      if one.date != date or one.spares.has(key) { continue }
+      value.push(one.change)
+      received.push(events.size + n)
+    }
+
     done = do_date(key, date, events) catch stop { return :stopped(stop.at, stop.reason) }
     for at in done {
       if events[at].change is some(mark) { value.push(mark) }
@@ -119,12 +126,34 @@ fn plain_fate(target: Day, record: Record, events: [Event]) -> Fate {
       key = events[at].key
       received.push(at)
     }
+
+    for n, one in reverse general {
+      if one.date != date or one.spares.has(key) { continue }
+      if one.change == 0 { return :stopped(events.size + n, :irreversible) }
+      value.push(-one.change)
+      received.push(events.size + n)
+    }
   }
 
   :carried(key, value, received)
 }
 
-fn swept(target: Day, records: [Record], events: [Event]) -> Restatement<Code, Marks> {
+fn swept(
+  target: Day,
+  records: [Record],
+  events: [Event],
+  general: [General] = [],
+) -> Restatement<Code, Marks> {
+  swept_by(target, records, events, general, (first, second) => first + second)
+}
+
+fn swept_by(
+  target: Day,
+  records: [Record],
+  events: [Event],
+  general: [General],
+  compose: fn(Marks, Marks) -> Marks,
+) -> Restatement<Code, Marks> {
   adjustments = events.map(event => Adjustment<Code, Day, Marks> {
     key: event.key,
     date: event.date,
@@ -136,19 +165,25 @@ fn swept(target: Day, records: [Record], events: [Event]) -> Restatement<Code, M
     target,
     records,
     adjustments,
-    compose: (first, second) => first + second,
+    compose,
     apply: (value, marks) => value + marks,
     reverse: marks => if marks.has(0) { none } else { marks.reversed().map(mark => -mark) },
+    general: general.map(one => GeneralAdjustment<Code, Day, Marks> {
+      date: one.date,
+      change: [Int(one.change)],
+      spares: one.spares,
+    }),
   )
 }
 
-fn expect_agreement(target: Day, records: [Record], events: [Event]) {
-  answer = swept(target, records, events)
+fn expect_agreement(target: Day, records: [Record], events: [Event], general: [General] = []) {
+  answer = swept(target, records, events, general)
   carried = answer.restated.map(
     done => (done.item, Fate.carried(done.key, done.value, done.adjustments.list()))
   )
   stopped = answer.stranded.map(stuck => (stuck.item, Fate.stopped(stuck.adjustment, stuck.reason)))
-  expected = List.filled_by(records.size, at => (Size(at), plain_fate(target, records[at], events)))
+  expected =
+    List.filled_by(records.size, at => (Size(at), plain_fate(target, records[at], events, general)))
   expect carried == expected.filter(((_, fate)) => fate is :carried(_, _, _))
   expect stopped == expected.filter(((_, fate)) => fate is :stopped(_, _))
 }
@@ -291,5 +326,48 @@ test "any shuffle of numbers on one date is followed, both ways" (seed: u64) {
     answer = restate.as_of(target, items, table, (a, b) => a + b, (a, b) => a + b)
     expect answer.stranded.size == 0
     expect answer.restated.map(done => done.key) == expected.map(item => item.key)
+  }
+}
+
+fn random_general(edit rng: random.Rng) -> General {
+  spares = List.filled_by(rng.below(4), _ => Code.all[rng.below(4)])
+  General { date: Day(rng.below(7)), change: Mark(rng.below(10)), spares }
+}
+
+test "it agrees with general adjustments too" (
+  target: Day,
+  records: List<Record>,
+  events: List<Event>,
+  general: List<General>,
+) {
+  expect_agreement(target, records, events, general)
+}
+
+test "it agrees in many histories that have general adjustments" {
+  var rng = random.new(5)
+  for round in 0..300 {
+    events = List.filled_by(round % 20, _ => random_event(edit rng))
+    general = List.filled_by(round % 13, _ => random_general(edit rng))
+    for target in 0..=6 { expect_agreement(target, every_record(), events, general) }
+  }
+}
+
+test "changes are only composed if a carried item receives them one straight after another" {
+  var rng = random.new(6)
+  for round in 0..2000 {
+    events = List.filled_by(round % 20, _ => random_event(edit rng))
+    general = List.filled_by(round % 13, _ => random_general(edit rng))
+    records = every_record().filter(_ => rng.below(8) == 0)
+    var composed = List<Marks>()
+    answer = swept_by(Day(rng.below(7)), records, events, general, (first, second) => {
+      composed.push(first + second)
+      first + second
+    })
+
+    for run in composed {
+      expect answer.restated.any(done => any at in 0..=done.value.size - run.size {
+        done.value[at..at + run.size] == run
+      })
+    }
   }
 }
