@@ -2,7 +2,7 @@
 // It checks what becomes of every item, and prints the times. Carrying each item on its own would
 // take hours.
 import random
-import restate { Adjustment, Item, Reason, Restated }
+import restate { Adjustment, GeneralAdjustment, Item, Reason, Restated }
 
 const count = 1_000_000
 const middle = count / 2
@@ -203,6 +203,56 @@ fn renumbering_table() {
   }
 }
 
+// Every tenth date also adds 1,000 to all the keys but one, which is a tenth of the date.
+fn price_index() {
+  var rng = random.new(1)
+  var items = List.filled_by(count, _ => Reading {
+    key: rng.below(many_keys),
+    date: rng.below(count),
+    value: 0,
+  })
+
+  items[0] = Reading { key: 7, date: 0, value: 0 }
+  items[1] = Reading { key: 60_000, date: 999_999, value: 0 }
+  shifts = List.filled_by(count, date => Shift { key: date % many_keys, date, change: 1 })
+  index = List.filled_by(count / 10, n => GeneralAdjustment<Int, Int, Int> {
+    date: n * 10,
+    change: 1000,
+    spares: [n],
+  })
+
+  began = Clock.monotonic()
+  answer = restate.as_of(middle, items, shifts, add, add, negate, general: index)
+  Console.print("a price index: {(Clock.monotonic() - began).ms()} ms")
+
+  if answer.restated.size != count { panic("every item should be restated") }
+  if answer.restated[0].value != 49_999_005 or answer.restated[1].value != -49_998_005 {
+    panic("the first two items have the wrong values")
+  }
+
+  for at, done in answer.restated {
+    item = items[at]
+    (low, high) = (min(item.date, middle), max(item.date, middle))
+    own = dates_between(item, middle, many_keys)
+    indexed = high / 10 - low / 10 - (if low < item.key * 10 <= high { 1 } else { 0 })
+    if done.item != at
+        or done.key != item.key
+        or done.value != (own.size + indexed * 1000) * (middle - item.date).sign() {
+      panic("item {at} has the wrong key or value")
+    }
+
+    if indexed > longest_short_trail and at % sample_interval != 0 { continue }
+    var expected = List<Size>()
+    for date in low + 1..=high {
+      if date % 10 == 0 and date / 10 != item.key { expected.push(count + date / 10) }
+      if date % many_keys == item.key { expected.push(date) }
+    }
+
+    if item.date > middle { expected.reverse() }
+    if done.adjustments.list() != expected { panic("item {at} has the wrong adjustments") }
+  }
+}
+
 fn main() {
   one_key()
   separate_keys()
@@ -210,4 +260,5 @@ fn main() {
   chain_of_renames()
   one_way_shifts()
   renumbering_table()
+  price_index()
 }

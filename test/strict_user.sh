@@ -12,7 +12,7 @@ cp "$package/package.stet" .
 cat > src/main.stet <<'END'
 must not panic
 
-import local/restate { Adjustment, Item }
+import local/restate { Adjustment, GeneralAdjustment, Item }
 
 data Overflow {}
 
@@ -27,7 +27,8 @@ fn printing(a: Int, b: Int) -> Int {
 fn main() {
   items: List<Item<Text, Int, Int>> = [Item { key: "mill", date: Env.args().size, value: 210 }]
   shifts: List<Adjustment<Text, Int, Int>> = [Adjustment { key: "mill", date: 5, change: 35 }]
-  first = restate.as_of(9, items, shifts, checked, checked)
+  general: List<GeneralAdjustment<Text, Int, Int>> = [GeneralAdjustment { date: 7, change: 2 }]
+  first = restate.as_of(9, items, shifts, checked, checked, general: general)
   second = restate.as_of(9, items, shifts, wrapping, wrapping, shift => 0 -% shift)
   third = restate.as_of(9, items, shifts, printing, printing, shift => printing(0, shift))
   for done in first.restated { Console.print("{done.value} by {done.adjustments}") }
