@@ -45,7 +45,7 @@ fn main() {
 demo/main.stet is a longer example, with calendar dates, prices and a merge.
 
 ## What you pass
-A key can be of any type that a Map accepts, and a date of any such type that's ordered, like an Int, a `time.Date` or a Moment. Values and changes are your own types. Keys, values and changes can't be borrowed, so use a Text and not a Str. Neither list has to be sorted.
+A key can be of any type that a Map accepts, and a date of any such type that's ordered, like an Int, a `time.Date` or a Moment. Values and changes are your own types. Keys, values and changes can't be borrowed, so use a Text and not a Str. None of the lists has to be sorted.
 
 | Function | What it returns |
 |-|-|
@@ -53,9 +53,9 @@ A key can be of any type that a Map accepts, and a date of any such type that's 
 | `apply(value, change)` | The changed value. An item's changes are composed first, so it's rounded only once. |
 | `reverse(change)` | The change that undoes it, or none. Leave it out if no change can be reversed. |
 
-If `compose` or `apply` fails, so does `as_of`. They're only given changes that some restated item receives. But `reverse` is given every change after the target, even if no item needs it, so have it return none for one such as a factor of 0, and not panic.
+If `compose` or `apply` fails, so does `as_of`. They're only given changes that some restated item receives, and changes are only composed together if such an item receives them one straight after another. But `reverse` is given every change after the target, even if no item needs it, so have it return none for one such as a factor of 0, and not panic.
 
-An adjustment has a `change`, a `move` or both.
+An ordinary adjustment has a `key`, and a `change`, a `move` or both.
 - **Its date is the first in the new terms.** An item or a target with that date already reflects it.
 - **One date's moves happen all at once.** A move's own key means what it did before that date, and its new key what it does from then on. So you can list a renumbering table in any order, and a swap needs no spare key. An item moves at most once on a date, so **a real chain, A to B and then on to C, needs two dates.**
 - **An adjustment with no move is for its key's old holder if that key is moved away on its date.** Otherwise it's for whatever is under the key after the moves. An item receives those for its old key, then its move, then those for its new key, each group as it's listed. Going backward, it's the exact reverse.
@@ -63,8 +63,72 @@ An adjustment has a `change`, a `move` or both.
 - **`:merged_into(key)`** is for a key that stands for other things too. Their items aren't affected going forward, and items are never added together. A rename and merges into one key may share a date. All of their items go forward, and none goes backward.
 - **Two moves of one date clash** if they move the same key, or if both are renames to the same key. That includes a move that's listed twice. An item that would take either is stranded. For other items, they count as any moves do.
 
+### General adjustments
+A new currency, a new datum or a price index changes every record at once. Pass those as `general`.
+
+```stet
+import local/restate { Adjustment, GeneralAdjustment, Item }
+
+// A price is multiplied by `times`, and then `plus` is added.
+data Change { times: Int = 1, plus: Int = 0 }
+
+fn main() {
+  prices: List<Item<Text, Int, Int>> = [
+    Item { key: "tea", date: 2005, value: 3 },
+    Item { key: "oats", date: 2005, value: 2 },
+    Item { key: "coffee", date: 2005, value: 7 },
+  ]
+
+  // Each old crown becomes 20 new ones, but coffee is priced in dollars.
+  general: List<GeneralAdjustment<Text, Int, Change>> = [
+    GeneralAdjustment { date: 2010, change: Change { times: 20 }, spares: ["coffee"] },
+  ]
+
+  // On the same day, tea gets a duty of 5 new crowns.
+  adjustments: List<Adjustment<Text, Int, Change>> = [
+    Adjustment { key: "tea", date: 2010, change: Change { plus: 5 } },
+  ]
+
+  answer = restate.as_of(
+    2020,
+    prices,
+    adjustments,
+    compose: (a, b) => Change { times: a.times * b.times, plus: a.plus * b.times + b.plus },
+    apply: (price, change) => price * change.times + change.plus,
+    general: general,
+  )
+
+  for done in answer.restated {
+    Console.print("{done.key}: {done.value}")
+    for at in done.adjustments.list() {
+      if at < adjustments.size {
+        Console.print("  by adjustments[{at}]")
+      } else {
+        Console.print("  by general[{at - adjustments.size}]")
+      }
+    }
+  }
+}
+```
+```text
+tea: 65
+  by general[0]
+  by adjustments[0]
+oats: 40
+  by general[0]
+coffee: 7
+```
+
+A general adjustment has a `date`, a `change` and, if you wish, the keys that it `spares`. It has no key of its own and no move.
+- **Every item that crosses its date receives it, unless it's spared,** even an item whose key no adjustment names. Its date is the first in the new terms.
+- **On one date, the general adjustments come first,** as they're listed, and then the ordinary ones. So a key's own change on the day of a new currency is in the new currency. Going backward, it's the exact reverse.
+- **A spared key means what it did just before that date.** An item is spared if that's the key it has at that point on its way, whichever key it set out with. Sparing holds for that one adjustment alone. It does no harm to spare a key twice, or one that nothing has.
+- **Going backward, a change with no reverse strands each item that would receive it,** as `:irreversible`. Spared items go on.
+- **Neither it nor its spared keys show that any key is in use,** so it never makes a rename look like a merge.
+- **An item's changes of both kinds are composed into one, and applied once.** They may be grouped in any way, but are never reordered. The other items can affect the grouping, so a `compose` that rounds, as floats do, may give slightly different answers in different calls.
+
 ## What you get
-Each item is in either `restated` or `stranded`, in your order. Items and adjustments are named by their positions in your lists.
+Each item is in either `restated` or `stranded`, in your order. Items and adjustments are named by their positions in your lists. The general adjustments are numbered after the ordinary ones, so `general[n]` is `adjustments.size + n`.
 
 A restated item has its new `key` and `value`, and the `adjustments` that it received, in order. A stranded one has the first `adjustment` that stops it, and a `reason`:
 
@@ -77,12 +141,12 @@ A restated item has its new `key` and `value`, and the `adjustments` that it rec
 
 If several moves of a date would stop an item, it names the first listed going forward, and the last listed going backward.
 
-For n items and adjustments, a call takes O(n log n) time and O(n) memory, apart from your own functions and values. A million of each take a few seconds. Items share their lists of adjustments. Calling `list()` on one, printing it or comparing it takes time for its whole length, so `==` on two large answers can take far longer than the calls that made them.
+For n items and adjustments, a call takes O(n log n) time and O(n) memory, apart from your own functions and values. Each general adjustment and each spared key counts as one more. A million of each take a few seconds. Items share their lists of adjustments. Calling `list()` on one, printing it or comparing it takes time for its whole length, so `==` on two large answers can take far longer than the calls that made them.
 
 ## What's proved
-journey.stet defines the right answer for an item, by walking it across your adjustments in order, taking each date's moves together. It shares no code with the package. In a call that succeeds:
+journey.stet defines the right answer for an item, by walking it across your adjustments in order, taking each date's moves together. It shares no code with the package. All of these rules cover both kinds of adjustment. In a call that succeeds:
 - Each item gets the key and the adjustments that the walk gives it. It's stranded just when the table above says, at the first such adjustment and with that reason. That includes reused keys, clashes, renames that might be merges, and which move is named when several would stop it.
-- Its value gets just those changes, reversed if it goes backward, and composed in order. That holds for a `compose` and an `apply` that can fail too.
+- Its value gets just those changes, reversed if it goes backward, and composed in order, in some grouping. That holds for a `compose` and an `apply` that can fail too.
 - No item is lost or repeated, and both lists keep your order.
 - `list()` gives the adjustments that these rules speak of.
 
@@ -91,17 +155,19 @@ These are claimed apart from the walk, in case that's wrong too. They share with
 - Its key changes only as those adjustments say.
 - It moves at most once on a date, and never by a move that clashes.
 - It misses no adjustment to its key, and never stays under a key as something else is renamed to it.
+- It receives every general adjustment on its way that doesn't spare the key that it has then, and no other.
+- If you add general adjustments to the end of their list and both calls succeed, each item that's still carried keeps its key and its other adjustments. No stranded item is freed, and an item is only newly stranded at an added change that has no reverse.
 - Two items with one date and different keys never end up under one key, unless one of them went through a `:merged_into`.
-- If you list the same adjustments in another order and both calls succeed, the same items are carried, to the same keys, and they receive the same adjustments. One key's changes on one date are composed as they're listed, so the values may differ. So may the adjustment and the reason that are given for a stranded item.
-- An item is only stranded by an adjustment between its date and the target, and for a reason that's true of that adjustment. Only the walk says that it's one to the item's own key.
-- An item comes back unchanged if no adjustment between its date and the target names its key.
+- If you list the same adjustments in another order and both calls succeed, the same items are carried, to the same keys, and they receive the same adjustments. One date's general changes, and its changes to one key, are composed as they're listed, so the values may differ. So may the adjustment and the reason that are given for a stranded item.
+- An item is only stranded by an adjustment between its date and the target, and for a reason that's true of that adjustment. Only the walk says that it's one to the item's own key, or a general one that doesn't spare it.
+- An item comes back unchanged if no ordinary adjustment between its date and the target names its key, and every general one there spares it.
 - No item is carried backward through a merge, or a change that has no reverse.
 
-A call only fails if `compose` or `apply` gives no answer for an item that could be carried. It ends if your functions do, and the package itself never panics, so a program that has `must not panic` can call it.
+A call only fails if `compose` or `apply` gives no answer for an item that could be carried, in some grouping of its changes. It ends if your functions do, and the package itself never panics, so a program that has `must not panic` can call it.
 
 ### Where the proofs stop
-- They're checked with Ints and with the demo's types, for functions that have no side effects. The rule about the order of listing is checked with Ints alone. A program that has `must not panic` proves that part again for its own types and functions.
-- Three changes are composed as `compose(a, compose(b, c))`. Nothing checks that your `compose` is associative, that it agrees with `apply`, or that `reverse` really undoes a change.
+- They're checked with Ints and with the demo's types, for functions that have no side effects. The rules about the order of listing and about adding general adjustments are checked with Ints alone. A program that has `must not panic` proves that part again for its own types and functions.
+- In a call with no general adjustments, three changes are composed as `compose(a, compose(b, c))`. Otherwise the proofs allow any grouping. Nothing checks that your `compose` is associative, that it agrees with `apply`, or that `reverse` really undoes a change.
 - They take the claims of Stet's own library as given, such as those of its sort and its Map. They don't cover running out of memory.
 
 Two checks that positions are in range also run on every call, though they're proved never to fail.
@@ -109,6 +175,7 @@ Two checks that positions are in range also run on every call, though they're pr
 ## What's only tested
 - How often `compose` and `apply` are called, and that the failure you get is the one that they gave.
 - That an item which is carried there and back retraces its steps, that a stop on the way makes no difference, and that going forward only the adjustments on its way matter (tests/model.tests, which also compares the package with a plain version).
+- That a call which succeeds only composed changes that some carried item receives one straight after another.
 - How a list of adjustments is printed, and that a very long one can be dropped.
 - That a program with `must not panic` can pass functions that have side effects (test/strict_user.sh).
-- Size. test/large.stet restates a million items, and checks each one's key and value, or where and why it's stranded. One of its histories renumbers a million keys on one date. It checks every list of up to 20 adjustments, and a sample of the longer ones. It prints the times, but nothing checks the limits on time and memory above.
+- Size. test/large.stet restates a million items, and checks each one's key and value, or where and why it's stranded. One of its histories renumbers a million keys on one date, and another has 100,000 general adjustments over 100,000 keys. It checks every list of up to 20 adjustments, and a sample of the longer ones. It prints the times, but nothing checks the limits on time and memory above.
