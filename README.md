@@ -176,6 +176,7 @@ Two checks that positions are in range also run on every call, though they're pr
 - How often `compose` and `apply` are called, and that the failure you get is the one that they gave.
 - That an item which is carried there and back retraces its steps, that a stop on the way makes no difference, and that going forward only the adjustments on its way matter (tests/model.tests, which also compares the package with a plain version).
 - That a call which succeeds only composed changes that some carried item receives one straight after another.
+- That this page's examples print what it shows, and that an ordinary adjustment with no key is refused (test/readme.sh).
 - How a list of adjustments is printed, and that a very long one can be dropped.
 - That a program with `must not panic` can pass functions that have side effects (test/strict_user.sh).
 - Size. test/large.stet restates a million items, and checks each one's key and value, or where and why it's stranded. One of its histories renumbers a million keys on one date, and another has 100,000 general adjustments over 100,000 keys. It checks every list of up to 20 adjustments, and a sample of the longer ones. It prints the times, but nothing checks the limits on time and memory above.
