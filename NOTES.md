@@ -1,7 +1,9 @@
 # Notes
 
 ## Open questions about the spec
-None.
+- If B absorbs A on a date when B is itself moved away, should a newer B go back? The ticket says that it keeps its key, but the older B is then another thing, and rule 2 outranks that. For now it's stranded as `:key_reused`, at the move that takes B away.
+- If B absorbs A on a date when C is renamed to B, should a newer B keep its key? For the same reason it doesn't. For now it follows the rename back to C, as it would without the absorption.
+- If an unmarked merge and an absorption that clashes both stop an item, which is named? For now it's the last listed, as it is for two merges.
 
 ## Rules that must always hold
 These hold for both ordinary and general adjustments.
@@ -15,17 +17,20 @@ These hold for both ordinary and general adjustments.
 8. Two things never end up under one key unless I declared a merge.
 9. Adding general adjustments never changes which key a carried item ends under, or which ordinary adjustments it receives. It never frees a stranded item, and only strands one at a general change that has no reverse.
 10. Changes are never reordered, and are only composed together if some carried item receives them one straight after another.
+11. Going backward, my item never receives an absorption or its change.
+12. Marking a merge as an absorption never changes the answer for an item that's going forward, or for one that was already carried.
 
 ## Other rules
 - An adjustment's date is the first in the new terms.
-- A merge is never reversed, even for the key that survives it.
+- A merge is never reversed. Going backward, an item under the surviving key is stranded at an unmarked merge, but passes an absorption and goes on to that key's older adjustments.
+- Nothing is carried back into an absorbed key. In all else an absorption is a merge, and one that clashes is treated just as if it weren't marked.
 - A rename onto a key that's in use strands the old holder's items, and isn't followed backward.
 - Only ordinary adjustments show that a key is in use. If A is renamed to B and only items show that B was in use, a newer B is carried back to A.
 - A date leaves in use each key that it moves something to, and each that it changes and doesn't move away. Any other key that it moves away is free. Moves that clash count too.
 - A failure of `compose` or `apply` ends the whole call, and `reverse` may be asked about any change after the target.
-- A move only gives `:key_reused` to an item that has no move of its own to take on that date. So if A is merged into B as B is renamed to C, a newer B stops at the merge, however they're listed.
-- A rename or a merge of a key to itself is no move at all, so it can't clash.
-- A merge whose change also has no reverse strands an item as `:merged`, unless it clashes.
+- A move only gives `:key_reused` to an item that has no move of its own to take on that date. So if A is merged into B as B is renamed to C, a newer B stops at the merge, however they're listed. An absorption that the item passes isn't a move of its own.
+- A rename or a merge of a key to itself is no move at all, so it can't clash. Marking such a merge doesn't make it an absorption, so its change is still received both ways.
+- An unmarked merge whose change also has no reverse strands an item as `:merged`, unless it clashes.
 - `reverse` can't fail.
 - A date's general adjustments come before its ordinary ones, as they're listed. So a spared key means what it did just before that date.
 - An answer numbers the general adjustments after the ordinary ones, so `general[n]` is `adjustments.size + n`.
