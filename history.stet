@@ -11,8 +11,9 @@ pub data Adjustment<K, D, C> {
 }
 
 // What becomes of an adjustment's key. A rename is to a key that wasn't in use, so it can be
-// followed backward. A merge is into a key that stands for other things too, so it can't.
-pub type Move<K> = stays | renamed_to(K) | merged_into(K)
+// followed backward. A merge is into a key that stands for other things too, so it can't. An
+// absorption is a merge in which the surviving key just carries on.
+pub type Move<K> = stays | renamed_to(K) | merged_into(K) | absorbed_by(K)
 
 // Something that happened to every key at once, such as a new currency.
 pub data GeneralAdjustment<K, D, C> {
@@ -52,7 +53,7 @@ pub fn Adjustments.date_at(self, at: Size) -> read D {
 // that one slip can't change both them and the code.
 pub spec fn Adjustment.key_after<K: Copy, D, C>(self) -> K {
   if @move is :renamed_to(name) { return name }
-  if @move is :merged_into(survivor) { return survivor }
+  if @move is :merged_into(survivor) | :absorbed_by(survivor) { return survivor }
   @key
 }
 
@@ -62,16 +63,16 @@ pub fn Adjustment.new_key<K: Copy, D, C>(self) -> K {
 
   match @move {
     :stays => @key
-    :renamed_to(key) | :merged_into(key) => key
+    :renamed_to(key) | :merged_into(key) | :absorbed_by(key) => key
   }
 }
 
 // A rename or a merge of a key to itself is no move at all.
 pub spec fn Adjustment.is_move<K: Key + Copy, D, C>(self) -> Bool { @key_after() != @key }
 
-// Whether the caller says that it merges its key into another.
+// Whether the caller says that it merges its key into another, as an absorption or not.
 pub spec fn Adjustment.is_declared_merge<K: Key, D, C>(self) -> Bool {
-  @move is :merged_into(key) and key != @key
+  @move is :merged_into(key) | :absorbed_by(key) and key != @key
 }
 
 // Whether it has no change that's beyond reversing, and isn't declared as a merge.
@@ -199,6 +200,6 @@ pub spec fn joins<K: Key + Copy, D: Ordered, C>(
     :renamed_to(key) => key != adjustment.key
       and is_in_use(adjustments, adjustment.date, key)
       and not is_moved_away(adjustments, adjustment.date, key)
-    :merged_into(key) => key != adjustment.key
+    :merged_into(key) | :absorbed_by(key) => key != adjustment.key
   }
 }

@@ -333,7 +333,7 @@ fn step_back<K: Copy, D: Copy, C: Copy + Owned>(
 
 fn doing<K: Key + Copy, D, C: Copy>(adjustment: Adjustment<K, D, C>, role: Role) -> Passage<K, C> {
   // Only the caller's word makes a merge here. A rename onto a key that's in use may be reusing it.
-  is_merge = adjustment.move is :merged_into(key) and key != adjustment.key
+  is_merge = adjustment.move is :merged_into(key) | :absorbed_by(key) and key != adjustment.key
   Passage {
     from: adjustment.key,
     to: adjustment.new_key(),

@@ -217,7 +217,7 @@ fn add_day<K: Key + Copy, D: Ordered + Copy, C>(
 fn lone_role<K: Key + Copy, D, C>(adjustment: Adjustment<K, D, C>, in_use: Set<K>) -> Role {
   new_key = adjustment.new_key()
   if new_key == adjustment.key { return Role {} }
-  is_merge = adjustment.move is :merged_into(_)
+  is_merge = adjustment.move is :merged_into(_) | :absorbed_by(_)
   Role { stage: :moves, joins: is_merge or in_use.has(new_key), is_new_key_merged_into: is_merge }
 }
 
@@ -242,7 +242,7 @@ fn Moves.of<K: Key + Copy, D, C>(adjustments: [Adjustment<K, D, C>], day: [Size]
     new_key = adjustment.new_key()
     if new_key == adjustment.key { continue }
     if not moves.away.add(adjustment.key) { moves.away_twice.add(adjustment.key) }
-    if adjustment.move is :merged_into(_) {
+    if adjustment.move is :merged_into(_) | :absorbed_by(_) {
       moves.merged_into.add(new_key)
     } else if not moves.renamed_to.add(new_key) {
       moves.renamed_to_twice.add(new_key)

@@ -19,7 +19,7 @@ type Fate = carried(Code, Marks, List<Size>) | stopped(Size, restate.Reason)
 fn new_key(event: Event) -> Code {
   match event.move {
     :stays => event.key
-    :renamed_to(key) | :merged_into(key) => key
+    :renamed_to(key) | :merged_into(key) | :absorbed_by(key) => key
   }
 }
 
