@@ -27,7 +27,8 @@ pub data Passage<K, C> {
   change: C?,
   // Why an item whose key is `from` can't take this step.
   refusal: Reason?,
-  // Whether that item passes the step instead, since another of its date's moves will stop it.
+  // Whether that item passes the step instead. It does if the step absorbed another key into its
+  // own, or if another of its date's moves will stop it.
   is_passed: Bool,
   // Whether the step takes `to` over, which strands any other item that has that key.
   takes_over: Bool,
@@ -313,7 +314,7 @@ fn step_forward<K: Key + Copy, D: Copy, C: Copy>(
   Step { adjustment: at, date: adjustments.date_at(at), action }
 }
 
-fn step_back<K: Copy, D: Copy, C: Copy + Owned>(
+fn step_back<K: Key + Copy, D: Copy, C: Copy + Owned>(
   adjustments: Adjustments<K, D, C>,
   roles: [Role],
   at: Size,
@@ -344,13 +345,20 @@ fn doing<K: Key + Copy, D, C: Copy>(adjustment: Adjustment<K, D, C>, role: Role)
   }
 }
 
-fn undoing<K: Copy, D, C: Copy + Owned>(
+fn undoing<K: Key + Copy, D, C: Copy + Owned>(
   adjustment: Adjustment<K, D, C>,
   role: Role,
   reverse: fn(C) -> C?,
 ) -> Passage<K, C> {
-  inverse = if adjustment.change is some(change) { reverse(change) } else { none }
-  is_irreversible = adjustment.change is not none and inverse is none
+  // An absorption happened to the other line, so its change is never undone.
+  is_absorption = adjustment.move is :absorbed_by(key) and key != adjustment.key
+  inverse = if not is_absorption and adjustment.change is some(change) {
+    reverse(change)
+  } else {
+    none
+  }
+
+  is_irreversible = not is_absorption and adjustment.change is not none and inverse is none
   refusal: Reason? = if role.clashes {
     :clash
   } else if role.joins {
@@ -366,7 +374,7 @@ fn undoing<K: Copy, D, C: Copy + Owned>(
     to: adjustment.key,
     change: inverse,
     refusal,
-    is_passed: refusal is none and role.is_new_key_merged_into,
+    is_passed: refusal is none and (is_absorption or role.is_new_key_merged_into),
     takes_over: not role.is_old_key_moved_into,
   }
 }

@@ -15,7 +15,8 @@ pub data Role {
   clashes: Bool = false,
   // Whether it counts as a merge for items that go backward.
   joins: Bool = false,
-  // These are about the moves on its own date.
+  // These are about the moves on its own date. An absorption only counts as a move into a key if
+  // it clashes.
   is_old_key_moved_into: Bool = false,
   is_new_key_moved_away: Bool = false,
   is_new_key_merged_into: Bool = false,
@@ -217,7 +218,8 @@ fn add_day<K: Key + Copy, D: Ordered + Copy, C>(
 fn lone_role<K: Key + Copy, D, C>(adjustment: Adjustment<K, D, C>, in_use: Set<K>) -> Role {
   new_key = adjustment.new_key()
   if new_key == adjustment.key { return Role {} }
-  is_merge = adjustment.move is :merged_into(_) | :absorbed_by(_)
+  if adjustment.move is :absorbed_by(_) { return Role { stage: :moves } }
+  is_merge = adjustment.move is :merged_into(_)
   Role { stage: :moves, joins: is_merge or in_use.has(new_key), is_new_key_merged_into: is_merge }
 }
 
@@ -227,6 +229,7 @@ type Moves<K: Key> {
   away_twice: Set<K> = Set(),
   renamed_to: Set<K> = Set(),
   renamed_to_twice: Set<K> = Set(),
+  // This leaves out the absorptions that don't clash.
   merged_into: Set<K> = Set(),
 }
 
@@ -242,10 +245,19 @@ fn Moves.of<K: Key + Copy, D, C>(adjustments: [Adjustment<K, D, C>], day: [Size]
     new_key = adjustment.new_key()
     if new_key == adjustment.key { continue }
     if not moves.away.add(adjustment.key) { moves.away_twice.add(adjustment.key) }
-    if adjustment.move is :merged_into(_) | :absorbed_by(_) {
+    if adjustment.move is :merged_into(_) {
       moves.merged_into.add(new_key)
-    } else if not moves.renamed_to.add(new_key) {
+    } else if adjustment.move is :renamed_to(_) and not moves.renamed_to.add(new_key) {
       moves.renamed_to_twice.add(new_key)
+    }
+  }
+
+  // Only now is it known which absorptions clash.
+  for at in day {
+    adjustment = adjustments[at]
+    :absorbed_by(survivor) = adjustment.move else continue
+    if survivor != adjustment.key and moves.away_twice.has(adjustment.key) {
+      moves.merged_into.add(survivor)
     }
   }
 
@@ -269,7 +281,8 @@ fn Moves.role_of<K: Key + Copy, D, C>(
   Role {
     stage: :moves,
     clashes: @away_twice.has(key) or (is_rename and @renamed_to_twice.has(new_key)),
-    joins: not is_rename or (not is_new_key_moved_away and in_use.has(new_key)),
+    joins: adjustment.move is :merged_into(_)
+      or (is_rename and not is_new_key_moved_away and in_use.has(new_key)),
     is_old_key_moved_into: @renamed_to.has(key) or @merged_into.has(key),
     is_new_key_moved_away,
     is_new_key_merged_into: @merged_into.has(new_key),

@@ -25,6 +25,7 @@ fn new_key(event: Event) -> Code {
 
 fn is_move(event: Event) -> Bool { new_key(event) != event.key }
 fn is_rename(event: Event) -> Bool { is_move(event) and event.move is :renamed_to(_) }
+fn is_absorption(event: Event) -> Bool { is_move(event) and event.move is :absorbed_by(_) }
 
 // The positions of a date's events that pass a test, as they're listed.
 fn on(date: Int, events: [Event], test: fn(Event) -> Bool) -> List<Size> {
@@ -85,7 +86,9 @@ fn do_date(key: Code, date: Int, events: [Event]) -> List<Size> {
 
 // The same, going backward.
 fn undo_date(key: Code, date: Int, events: [Event]) -> List<Size> {
+  // An absorption happened to the other line, but one that clashes is like any merge.
   moves = moves_to(key, date, events)
+    .filter(at => not is_absorption(events[at]) or clashes(events[at], events))
   if moves.is_empty() and moves_from(key, date, events).last() is some(at) {
     fail Stop { at, reason: :key_reused }
   }
@@ -198,18 +201,19 @@ fn every_record() -> List<Record> {
 
 fn random_event(edit rng: random.Rng) -> Event {
   other = Code.all[rng.below(4)]
-  moves: [Move<Code>; 5] = [
+  moves: [Move<Code>; 6] = [
     :stays,
     :stays,
     :renamed_to(other),
     :renamed_to(other),
     :merged_into(other),
+    :absorbed_by(other),
   ]
   Event {
     key: Code.all[rng.below(4)],
     date: Day(rng.below(7)),
     change: Mark.of(rng.below(13)),
-    move: moves[rng.below(5)],
+    move: moves[rng.below(6)],
   }
 }
 
@@ -242,7 +246,10 @@ test "an item that's carried there and back retraces its steps" (target: Day, ev
   for there in swept(target, records, events).restated {
     original = records[there.item]
     answer = swept(original.date, [Record { key: there.key, date: target, value: [] }], events)
-    if answer.restated is [back] {
+    if there.adjustments.list().last_where(at => is_absorption(events[at])) is some(last) {
+      // From there on back, it has the past of the line that absorbed it.
+      for back in answer.restated { expect not back.adjustments.list().has(last) }
+    } else if answer.restated is [back] {
       expect back.key == original.key
       expect back.value == there.value.reversed().map(mark => -mark)
       expect back.adjustments.list() == there.adjustments.list().reversed()
