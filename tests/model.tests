@@ -378,3 +378,53 @@ test "changes are only composed if a carried item receives them one straight aft
     }
   }
 }
+
+fn unmarked(event: Event) -> Event {
+  :absorbed_by(key) = event.move else return event
+  Event { ..event, move: :merged_into(key) }
+}
+
+test "marking merges only changes the answer for items that were stranded going backward" {
+  var rng = random.new(7), freed = 0
+  records = every_record()
+  for round in 0..300 {
+    events = List.filled_by(round % 30, _ => random_event(edit rng))
+    general = List.filled_by(round % 4, _ => random_general(edit rng))
+    fewer_marks = events.map(event => if rng.below(4) == 0 { event } else { unmarked(event) })
+    for target in 0..=6 {
+      before = swept(target, records, fewer_marks, general)
+      after = swept(target, records, events, general)
+      for done in before.restated { expect after.restated.has(done) }
+      for stuck in before.stranded {
+        if records[stuck.item].date <= target { expect after.stranded.has(stuck) }
+      }
+
+      freed += after.restated.size - before.restated.size
+    }
+  }
+
+  expect freed > 0
+}
+
+test "going backward, no item receives an absorption or shares a key with another" (
+  target: Day,
+  events: List<Event>,
+) {
+  records = every_record().filter(record => record.date == 6)
+  restated = swept(target, records, events).restated
+  for done in restated {
+    expect not done.adjustments.list().any(at => is_absorption(events[at]))
+    expect restated.count(other => other.key == done.key) == 1
+  }
+}
+
+test "marking a merge that clashes changes nothing" {
+  var rng = random.new(8)
+  for round in 0..300 {
+    events = List.filled_by(round % 30, _ => random_event(edit rng))
+    fewer_marks = events.map(event => if clashes(event, events) { unmarked(event) } else { event })
+    for target in 0..=6 {
+      expect swept(target, every_record(), events) == swept(target, every_record(), fewer_marks)
+    }
+  }
+}
