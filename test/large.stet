@@ -253,6 +253,30 @@ fn price_index() {
   }
 }
 
+// On each date, the key 0 absorbs the key with that number, and then has 1 added to it.
+fn absorbed_lines() {
+  items = List.filled_by(count, at => Reading { key: 0, date: at / 2 + 1, value: 0 })
+  shifts = List.filled_by(middle, at => Shift { key: at + 1, date: at + 1, move: :absorbed_by(0) })
+    + List.filled_by(middle, at => Shift { key: 0, date: at + 1, change: 1 })
+
+  began = Clock.monotonic()
+  answer = restate.as_of(0, items, shifts, add, add, negate)
+  Console.print("back past absorptions: {(Clock.monotonic() - began).ms()} ms")
+
+  if answer.restated.size != count { panic("every item should be restated") }
+  for at, done in answer.restated {
+    date = items[at].date
+    if done.item != at or done.key != 0 or done.value != -date {
+      panic("item {at} has the wrong key or value")
+    }
+
+    if date > longest_short_trail and at % sample_interval != 0 { continue }
+    if done.adjustments.list() != List.filled_by(date, n => Size(middle + date - 1 - n)) {
+      panic("item {at} has the wrong adjustments")
+    }
+  }
+}
+
 fn main() {
   one_key()
   separate_keys()
@@ -261,4 +285,5 @@ fn main() {
   one_way_shifts()
   renumbering_table()
   price_index()
+  absorbed_lines()
 }
