@@ -75,6 +75,11 @@ pub spec fn Adjustment.is_declared_merge<K: Key, D, C>(self) -> Bool {
   @move is :merged_into(key) | :absorbed_by(key) and key != @key
 }
 
+// Whether it's a merge that the caller has marked as an absorption.
+pub spec fn Adjustment.is_absorption<K: Key, D, C>(self) -> Bool {
+  @move is :absorbed_by(key) and key != @key
+}
+
 // Whether it has no change that's beyond reversing, and isn't declared as a merge.
 pub spec fn Adjustment.can_be_undone<K: Key, D, C: Owned>(self, reverse: fn(C) -> C?) -> Bool {
   if @is_declared_merge() { return false }
@@ -99,13 +104,17 @@ pub spec fn is_moved_away<K: Key + Copy, D: Ordered, C>(
   any move in adjustments { move.date == date and move.is_move() and move.key == key }
 }
 
+// Whether an item that goes backward under this key meets a move of its own on this date.
 pub spec fn is_moved_into<K: Key + Copy, D: Ordered, C>(
   adjustments: [Adjustment<K, D, C>],
   date: D,
   key: K,
 ) -> Bool {
-  any move in adjustments {
-    move.date == date and move.is_move() and move.key_after() == key
+  any at, move in adjustments {
+    move.date == date
+      and move.is_move()
+      and move.key_after() == key
+      and not is_passable(adjustments, at)
   }
 }
 
@@ -132,6 +141,14 @@ pub spec fn clashes<K: Key + Copy, D: Ordered, C>(
       and (one.key == other.key
         or (one.move is :renamed_to(name) and other.move is :renamed_to(same) and name == same))
   }
+}
+
+// Whether it's an absorption that the surviving key's items pass as they go backward.
+pub spec fn is_passable<K: Key + Copy, D: Ordered, C>(
+  adjustments: [Adjustment<K, D, C>],
+  at: Int,
+) -> Bool {
+  adjustments.get(at) is some(move) and move.is_absorption() and not clashes(adjustments, at)
 }
 
 // A date's moves are its stage 1. An adjustment with no move comes before them, and is for its
@@ -189,17 +206,17 @@ pub spec fn is_in_use<K: Key + Copy, D: Ordered, C>(
 
 // Whether an adjustment counts as a merge for items that go backward. A rename does if its new key
 // is in use and isn't moved away, since following that back could credit the whole to one of its
-// parts.
+// parts. An absorption doesn't.
 pub spec fn joins<K: Key + Copy, D: Ordered, C>(
   adjustments: [Adjustment<K, D, C>],
   at: Int,
 ) -> Bool {
   adjustment = adjustments.get(at) else return false
   match adjustment.move {
-    :stays => false
+    :stays | :absorbed_by(_) => false
     :renamed_to(key) => key != adjustment.key
       and is_in_use(adjustments, adjustment.date, key)
       and not is_moved_away(adjustments, adjustment.date, key)
-    :merged_into(key) | :absorbed_by(key) => key != adjustment.key
+    :merged_into(key) => key != adjustment.key
   }
 }

@@ -191,6 +191,7 @@ pub spec fn effect<K: Key + Copy, D: Ordered, C: Copy + Owned>(
     }
   } else if key == adjustment.key_after() {
     if clashes(adjustments.ordinary, at) { return :bars(:clash) }
+    if adjustment.is_absorption() { return :nothing }
     if joins(adjustments.ordinary, at) { return :bars(:merged) }
     change = adjustment.change else return :carries(adjustment.key, none)
     if reverse(change) returns some(undone) { return :carries(adjustment.key, undone) }

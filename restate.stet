@@ -11,7 +11,7 @@ must not panic
 part rules, proofs/general, proofs/listing, proofs/restate, proofs/turns
 
 import ./composition { is_composite }
-import ./history { Adjustments, are_simultaneous, clashes, joins }
+import ./history { Adjustments, are_simultaneous, clashes, is_passable, joins }
 import ./journey {
   Fate, decisive, effect, is_between, is_in_order, is_met_first, turn_size, walk, way,
 }
@@ -191,6 +191,9 @@ pub fn as_of<K: Key + Copy + Owned, D: Ordered + Key + Copy, V: Copy + Owned, C:
   } by {
     steps_match_way(sides, all, item, target, reverse)
   }
+
+  // Without this, the prover takes far longer to see which steps each item has to take.
+  proof sides_lead_away(sides, all, target)
 
   from_past = sweep.routes(
     items.map(item => item.start(sides.past, target)),

@@ -130,7 +130,8 @@ spec fn Item.misses_nothing<K: Key + Copy, D: Ordered, V, C>(
 
 // Whether an item that set out with this key may pass an adjustment without receiving it. If that
 // names its key, the item has to be going forward past a merge that the caller declared into that
-// key, or leaving the key by a move of its own as this one takes it over.
+// key, or backward past an absorption by it that doesn't clash, or leaving the key by a move of its
+// own as this one takes it over.
 spec fn may_pass<K: Key + Copy, D: Ordered, C>(
   adjustments: Adjustments<K, D, C>,
   at: Int,
@@ -139,9 +140,15 @@ spec fn may_pass<K: Key + Copy, D: Ordered, C>(
   received: [Int],
 ) -> Bool {
   passed = adjustments.ordinary.get(at) else return false
+  may_keep_key = if is_forward {
+    passed.is_declared_merge()
+  } else {
+    is_passable(adjustments.ordinary, at)
+  }
+
   if received.first() is some(first) {
     if are_simultaneous(adjustments.ordinary, first, at) {
-      return key != if is_forward { passed.key } else { passed.key_after() }
+      return if is_forward { key != passed.key } else { key != passed.key_after() or may_keep_key }
     }
 
     if is_met_first(adjustments, is_forward, first, at) {
@@ -150,7 +157,7 @@ spec fn may_pass<K: Key + Copy, D: Ordered, C>(
     }
   }
 
-  key != passed.key and (key != passed.key_after() or (is_forward and passed.is_declared_merge()))
+  key != passed.key and (key != passed.key_after() or may_keep_key)
 }
 
 // The key that an item has once it has received this adjustment.

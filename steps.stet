@@ -165,7 +165,7 @@ pub spec fn Step.undoes<K: Key + Copy, D: Ordered, C>(
     and passage.is_passed
       == (passage.from != passage.to
         and passage.refusal is none
-        and is_merged_into(adjustments.ordinary, @date, passage.from))
+        and (source.is_absorption() or is_merged_into(adjustments.ordinary, @date, passage.from)))
     and (passage.from == passage.to
       or passage.takes_over == not is_moved_into(adjustments.ordinary, @date, passage.to))
 }
@@ -186,6 +186,7 @@ pub spec fn Step.reverses<K: Key + Copy, D: Ordered, C: Copy + Owned>(
   source = adjustments.ordinary.get(@adjustment) else return false
   :ordinary(passage) = @action else return false
   if clashes(adjustments.ordinary, @adjustment) { return passage.refusal == :clash }
+  if source.is_absorption() { return passage.refusal is none }
   if joins(adjustments.ordinary, @adjustment) { return passage.refusal == :merged }
   change = source.change else return passage.refusal is none and passage.change is none
   if reverse(change) returns some(undone) {

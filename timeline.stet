@@ -2,8 +2,8 @@
 part proofs/timeline
 
 import ./history {
-  Adjustment, Adjustments, clashes, is_in_use, is_moved_away, is_moved_into, is_oldest_first, joins,
-  stage,
+  Adjustment, Adjustments, clashes, is_in_use, is_moved_away, is_moved_into, is_oldest_first,
+  is_passable, joins, stage,
 }
 
 // The parts of a date, in the order that they happen.
@@ -43,8 +43,11 @@ pub spec fn is_merged_into<K: Key + Copy, D: Ordered, C>(
   date: D,
   key: K,
 ) -> Bool {
-  any move in adjustments {
-    move.date == date and move.is_declared_merge() and move.key_after() == key
+  any at, move in adjustments {
+    move.date == date
+      and move.is_declared_merge()
+      and move.key_after() == key
+      and not is_passable(adjustments, at)
   }
 }
 
@@ -235,11 +238,11 @@ type Moves<K: Key> {
 
 fn Moves.of<K: Key + Copy, D, C>(adjustments: [Adjustment<K, D, C>], day: [Size]) -> Moves<K> {
   proved require every at in day { at < adjustments.size }
-  claim result.are_of(adjustments, day, day.size)
+  claim result.are_of(adjustments, day, day.size, day.size)
 
   var moves = Moves<K> {}
   for done, at in day {
-    invariant moves.are_of(adjustments, day, done)
+    invariant moves.are_of(adjustments, day, done, 0)
 
     adjustment = adjustments[at]
     new_key = adjustment.new_key()
@@ -253,7 +256,9 @@ fn Moves.of<K: Key + Copy, D, C>(adjustments: [Adjustment<K, D, C>], day: [Size]
   }
 
   // Only now is it known which absorptions clash.
-  for at in day {
+  for done, at in day {
+    invariant moves.are_of(adjustments, day, day.size, done)
+
     adjustment = adjustments[at]
     :absorbed_by(survivor) = adjustment.move else continue
     if survivor != adjustment.key and moves.away_twice.has(adjustment.key) {

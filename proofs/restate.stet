@@ -9,6 +9,27 @@ spec fn leads_away<K, D: Ordered, C>(outward: [Step<K, D, C>], target: D) -> Boo
   }
 }
 
+proof fn sides_lead_away<K: Key + Copy, D: Ordered, C>(
+  sides: Sides<K, D, C>,
+  adjustments: Adjustments<K, D, C>,
+  target: D,
+) {
+  require sides.are_for(target, adjustments)
+  claim leads_away(sides.past, target) and leads_away(sides.future, target)
+  claim every step in sides.past { step.date <= target }
+  claim every step in sides.future { step.date > target }
+
+  prove every step in sides.past {
+    step.adjustment < adjustments.size()
+      and identical(step.date, adjustments.date_of(step.adjustment))
+  }
+
+  prove every step in sides.future {
+    step.adjustment < adjustments.size()
+      and identical(step.date, adjustments.date_of(step.adjustment))
+  }
+}
+
 spec fn steps_between<K: Copy, D: Ordered + Copy, C: Copy>(
   outward: [Step<K, D, C>],
   start: D,
@@ -68,8 +89,8 @@ proof fn run_is_turn<K: Key + Copy, D: Ordered, C>(
   }
 }
 
-// A step does what its adjustment does. It's passed just when another of its date's moves bars the
-// item that it would carry.
+// A step does what its adjustment does. It's passed just when that does nothing to the item, or
+// another of its date's moves bars it.
 proof fn step_has_effect<K: Key + Copy, D: Ordered, C: Copy + Owned>(
   step: Step<K, D, C>,
   adjustments: Adjustments<K, D, C>,
@@ -100,6 +121,8 @@ proof fn step_has_effect<K: Key + Copy, D: Ordered, C: Copy + Owned>(
     if key == passage.from {
       if passage.refusal is some(reason) {
         identical(outcome, :bars(reason)) and not passage.is_passed
+      } else if not is_forward and is_passable(adjustments.ordinary, step.adjustment) {
+        outcome is :nothing and passage.is_passed
       } else {
         identical(outcome, :carries(passage.to, passage.change))
       }
@@ -110,7 +133,7 @@ proof fn step_has_effect<K: Key + Copy, D: Ordered, C: Copy + Owned>(
     }
   }
 
-  claim if step.action is :ordinary(passage) and key == passage.from and passage.refusal is none {
+  claim if step.action is :ordinary(passage) and key == passage.from and outcome is :carries(_, _) {
     passage.is_passed == any other in 0..adjustments.size() {
       are_simultaneous(adjustments.ordinary, step.adjustment, other)
         and effect(adjustments, other, is_forward, key, reverse) is :bars(_)
@@ -173,7 +196,7 @@ proof fn steps_match_walk<K: Key + Copy, D: Ordered + Copy, C: Copy + Owned>(
         reverse,
       )
     } else {
-      prove if step.action is :ordinary(own) and key == own.from {
+      prove if effect(adjustments, ahead[0], is_forward, key, reverse) is :carries(_, _) {
         any at in ahead[..end] {
           effect(adjustments, at, is_forward, key, reverse) is :bars(_)
         }

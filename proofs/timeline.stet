@@ -94,17 +94,35 @@ spec fn merges_into<K: Key + Copy, D, C>(
   at: Int,
   key: K,
 ) -> Bool {
-  adjustments.get(at) is some(move) and move.is_declared_merge() and move.key_after() == key
+  adjustments.get(at) is some(move)
+    and move.is_declared_merge()
+    and not move.is_absorption()
+    and move.key_after() == key
 }
 
-// Whether the sets have the keys that the first few of a day's adjustments name.
+// Whether it's an absorption by this key, of one of those that are moved twice.
+spec fn clashes_into<K: Key + Copy, D, C>(
+  adjustments: [Adjustment<K, D, C>],
+  at: Int,
+  key: K,
+  away_twice: Set<K>,
+) -> Bool {
+  adjustments.get(at) is some(move)
+    and move.is_absorption()
+    and move.key_after() == key
+    and away_twice.has(move.key)
+}
+
+// Whether the sets have the keys that the first few of a day's adjustments name. Absorptions that
+// clash are added last, so they have an end of their own.
 spec fn Moves.are_of<K: Key + Copy, D, C>(
   self,
   adjustments: [Adjustment<K, D, C>],
   day: [Size],
   end: Int,
+  clashes_end: Int,
 ) -> Bool {
-  0 <= end <= day.size
+  0 <= clashes_end <= end <= day.size
     and (every key: K {
       @away.has(key) == any n in 0..end { moves_away(adjustments, day[n], key) }
     })
@@ -112,7 +130,9 @@ spec fn Moves.are_of<K: Key + Copy, D, C>(
       @renamed_to.has(key) == any n in 0..end { renames_to(adjustments, day[n], key) }
     })
     and (every key: K {
-      @merged_into.has(key) == any n in 0..end { merges_into(adjustments, day[n], key) }
+      @merged_into.has(key)
+        == ((any n in 0..end { merges_into(adjustments, day[n], key) })
+          or any n in 0..clashes_end { clashes_into(adjustments, day[n], key, @away_twice) })
     })
     and (every key: K {
       @away_twice.has(key) == any j in 0..end {
@@ -139,13 +159,19 @@ proof fn role_is_right<K: Key + Copy, D: Ordered, C>(
 
   spec own = adjustments[at]
 
-  require is_day(adjustments, day, own.date), moves.are_of(adjustments, day, day.size)
+  require is_day(adjustments, day, own.date), moves.are_of(adjustments, day, day.size, day.size)
   require are_in_use(in_use, adjustments, own.date)
 
   claim moves.role_of(own, in_use).is_right(adjustments, at)
 
   prove every key: K {
     moves.away.has(key) == is_moved_away(adjustments, own.date, key)
+  }
+
+  prove every n in day {
+    if adjustments[n].is_absorption() {
+      moves.away_twice.has(adjustments[n].key) == clashes(adjustments, n)
+    }
   }
 
   prove every key: K {
