@@ -175,6 +175,15 @@ pub fn as_of<K: Key + Copy + Owned, D: Ordered + Key + Copy, V: Copy + Owned, C:
     }
   }
 
+  // Going backward, no item receives an absorption.
+  claim if succeeds {
+    every done in result.restated {
+      if target < items[done.item].date {
+        every at in done.adjustments.positions() { not is_absorption(all, at) }
+      }
+    }
+  }
+
   // No item is lost or repeated.
   claim if succeeds {
     every at in 0..items.size { result.times_listed(at) == 1 }

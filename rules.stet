@@ -231,6 +231,10 @@ spec fn has_merge<K: Key + Copy, D: Ordered, C>(
   }
 }
 
+spec fn is_absorption<K: Key, D, C>(adjustments: Adjustments<K, D, C>, at: Int) -> Bool {
+  adjustments.ordinary.get(at) is some(adjustment) and adjustment.is_absorption()
+}
+
 // Whether this adjustment could stop an item with this date, for this reason.
 spec fn can_strand<K: Key + Copy, D: Ordered, C: Owned>(
   adjustments: Adjustments<K, D, C>,
@@ -243,6 +247,7 @@ spec fn can_strand<K: Key + Copy, D: Ordered, C: Owned>(
   if not (0 <= at < adjustments.size()) { return false }
   is_ahead = start < adjustments.date_of(at) <= target
   is_behind = target < adjustments.date_of(at) <= start
+  if is_absorption(adjustments, at) and reason is :merged | :irreversible { return false }
   match reason {
     :irreversible =>
       is_behind and not adjustments.can_undo(at, reverse) and not joins(adjustments.ordinary, at)
@@ -255,7 +260,7 @@ spec fn can_strand<K: Key + Copy, D: Ordered, C: Owned>(
 }
 
 // Whether no adjustment between the item's date and the target names its key, or is general and
-// doesn't spare it.
+// doesn't spare it. Going backward, its key may absorb others by moves that don't clash.
 spec fn Item.is_current<K: Key + Copy, D: Ordered, V, C>(
   self,
   target: D,
@@ -264,9 +269,11 @@ spec fn Item.is_current<K: Key + Copy, D: Ordered, V, C>(
   (every general in adjustments.general {
     if is_between(general.date, @date, target) { general.spares.has(@key) }
   })
-    and every adjustment in adjustments.ordinary {
+    and every at, adjustment in adjustments.ordinary {
       if is_between(adjustment.date, @date, target) {
-        adjustment.key != @key and adjustment.key_after() != @key
+        adjustment.key != @key
+          and (adjustment.key_after() != @key
+            or (target < @date and is_passable(adjustments.ordinary, at)))
       }
     }
 }
