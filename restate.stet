@@ -8,7 +8,7 @@ pub module
 // So that a program with this line can call the package. It doesn't cover a caller's functions.
 must not panic
 
-part rules, proofs/general, proofs/listing, proofs/restate, proofs/turns
+part rules, proofs/general, proofs/listing, proofs/marking, proofs/restate, proofs/turns
 
 import ./composition { is_composite }
 import ./history { Adjustments, are_simultaneous, clashes, is_passable, joins }
@@ -324,6 +324,34 @@ pub proof fn general_adjustments_only_add<K: Key + Copy + Owned, D: Ordered + Ke
   if as_of(target, items, adjustments, compose, apply, reverse, general) returns first
       and as_of(target, items, adjustments, compose, apply, reverse, more_general) returns second {
     answer_only_adds(first, second, target, items, fewer, more, reverse)
+  }
+}
+
+// Marking merges as absorptions never changes the answer for an item that's going forward, or for
+// one that was already carried.
+pub proof fn marking_only_frees<K: Key + Copy + Owned, D: Ordered + Key + Copy, V: Copy + Owned, C: Copy + Owned, E>(
+  target: D,
+  items: [Item<K, D, V>],
+  adjustments: [Adjustment<K, D, C>],
+  marked: [Adjustment<K, D, C>],
+  general: [GeneralAdjustment<K, D, C>],
+  compose: fn(C, C) -> C fails E,
+  apply: fn(V, C) -> V fails E,
+  reverse: fn(C) -> C?,
+) {
+  spec before = Adjustments { ordinary: adjustments, general }
+  spec after = Adjustments { ordinary: marked, general }
+
+  require only_marks(before, after)
+
+  claim if as_of(target, items, adjustments, compose, apply, reverse, general) returns first
+      and as_of(target, items, marked, compose, apply, reverse, general) returns second {
+    second.only_frees(first, items, target)
+  }
+
+  if as_of(target, items, adjustments, compose, apply, reverse, general) returns first
+      and as_of(target, items, marked, compose, apply, reverse, general) returns second {
+    answer_only_frees(first, second, target, items, before, after, reverse)
   }
 }
 

@@ -348,3 +348,39 @@ spec fn Restated.only_adds_to<K: Key, V>(self, earlier: Restated<K, V>, first_ad
 }
 
 spec fn below(limit: Int, positions: [Int]) -> [Int] { positions.filter(at => at < limit) }
+
+// Whether the second has the first one's adjustments, perhaps with more of its merges marked.
+spec fn only_marks<K, D, C>(before: Adjustments<K, D, C>, after: Adjustments<K, D, C>) -> Bool {
+  identical(before.general, after.general)
+    and before.ordinary.size == after.ordinary.size
+    and every at, one in before.ordinary {
+      other = after.ordinary[at]
+      identical(one.key, other.key)
+        and identical(one.date, other.date)
+        and identical(one.change, other.change)
+        and (identical(one.move, other.move)
+          or (one.move is :merged_into(key)
+            and other.move is :absorbed_by(same)
+            and identical(key, same)))
+    }
+}
+
+// Whether this answer has each item that the earlier one carries, with the same key and
+// adjustments, and each that it strands going forward, with the same adjustment and reason.
+spec fn Restatement.only_frees<K: Key, V, D: Ordered>(
+  self,
+  earlier: Restatement<K, V>,
+  items: [Item<K, D, V>],
+  target: D,
+) -> Bool {
+  (every done in earlier.restated {
+    any again in @restated {
+      again.item == done.item
+        and again.key == done.key
+        and again.adjustments.positions() == done.adjustments.positions()
+    }
+  })
+    and every stuck in earlier.stranded {
+      items.get(stuck.item) is some(item) and (target < item.date or @stranded.has(stuck))
+    }
+}
