@@ -77,6 +77,23 @@ pub proof fn one_is_composite<C: Copy + Owned, E>(
   claim is_composite(change, [change], may_regroup, compose)
 }
 
+// Unless they may be regrouped, some changes have only one composite.
+pub proof fn composite_is_unique<C: Copy + Owned, E>(changes: [C], compose: fn(C, C) -> C fails E) {
+  claim every one: C {
+    every other: C {
+      if is_composite(one, changes, false, compose)
+          and is_composite(other, changes, false, compose) {
+        identical(one, other)
+      }
+    }
+  }
+
+  if changes.size > 1 {
+    composite_is_unique(changes[..1], compose)
+    composite_is_unique(changes[1..], compose)
+  }
+}
+
 // What comes of composing the totals of two runs of changes.
 pub proof fn totals_join<C: Copy + Owned, E>(
   first: C,

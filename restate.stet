@@ -349,9 +349,44 @@ pub proof fn marking_only_frees<K: Key + Copy + Owned, D: Ordered + Key + Copy, 
     second.only_frees(first, items, target)
   }
 
+  // Such an item's value gets the same changes. They're only regrouped if there are general
+  // adjustments, so otherwise it's the same value, even if `compose` rounds.
+  claim if as_of(target, items, adjustments, compose, apply, reverse, general) returns first
+      and as_of(target, items, marked, compose, apply, reverse, general) returns second {
+    every done in first.restated {
+      every again in second.restated {
+        if again.item == done.item {
+          item = items[done.item]
+          again.has_right_value(
+            item.value,
+            item.fate(target, before, reverse),
+            not general.is_empty(),
+            compose,
+            apply,
+          ) and (not general.is_empty() or identical(again.value, done.value))
+        }
+      }
+    }
+  }
+
   if as_of(target, items, adjustments, compose, apply, reverse, general) returns first
       and as_of(target, items, marked, compose, apply, reverse, general) returns second {
     answer_only_frees(first, second, target, items, before, after, reverse)
+    prove every done in first.restated {
+      item = items[done.item]
+      identical(item.fate(target, before, reverse), item.fate(target, after, reverse))
+    } by {
+      marking_keeps_fate(items[done.item], target, before, after, reverse)
+    }
+
+    prove every done in first.restated {
+      every again in second.restated {
+        if again.item == done.item and general.is_empty() { identical(again.value, done.value) }
+      }
+    } by {
+      item = items[done.item]
+      value_is_unique(done, again, item.value, item.fate(target, before, reverse), compose, apply)
+    }
   }
 }
 

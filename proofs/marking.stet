@@ -213,3 +213,19 @@ proof fn answer_only_frees<K: Key + Copy, D: Ordered + Copy, V, C: Copy + Owned>
     second.restated.any(done => done.item == at) or second.stranded.any(stuck => stuck.item == at)
   }
 }
+
+proof fn value_is_unique<K, V: Copy + Owned, C: Copy + Owned, E>(
+  one: Restated<K, V>,
+  other: Restated<K, V>,
+  original: V,
+  fate: Fate<K, C>,
+  compose: fn(C, C) -> C fails E,
+  apply: fn(V, C) -> V fails E,
+) {
+  claim if one.has_right_value(original, fate, false, compose, apply)
+      and other.has_right_value(original, fate, false, compose, apply) {
+    identical(one.value, other.value)
+  }
+
+  if fate is :arrives(_, _, changes) { composition.composite_is_unique(changes, compose) }
+}
