@@ -34,6 +34,7 @@ const prices: List<Item<Text, Date, Price>> = [
   Item { key: "T-100", date: new_year(2025), value: 3.90 },
   Item { key: "small oats", date: new_year(2021), value: 0.70 },
   Item { key: "oats", date: new_year(2025), value: 1.60 },
+  Item { key: "mixed nuts", date: new_year(2025), value: 4.20 },
 ]
 
 const adjustments: List<Adjustment<Text, Date, Factor>> = [
@@ -41,13 +42,15 @@ const adjustments: List<Adjustment<Text, Date, Factor>> = [
   Adjustment { key: "tea", date: new_year(2021), change: Factor { times: 80, over: 100 } },
   Adjustment { key: "tea", date: new_year(2023), move: :renamed_to("T-100") },
   Adjustment { key: "T-100", date: new_year(2024), change: Factor { times: 160, over: 80 } },
-  // The small bag of oats is folded into the line that's twice its size.
+  // The small bag of oats is folded into the line that's twice its size, which carries on.
   Adjustment {
     key: "small oats",
     date: new_year(2024),
     change: Factor { times: 2, over: 1 },
-    move: :merged_into("oats"),
+    move: :absorbed_by("oats"),
   },
+  // Cashews go into the mix, which is no longer what it was.
+  Adjustment { key: "cashews", date: new_year(2024), move: :merged_into("mixed nuts") },
 ]
 
 fn describe(price: Item<Text, Date, Price>) -> Text {

@@ -10,12 +10,14 @@ test "the shop's prices are restated both ways" {
       T-100 at 3.90 in 2025 is T-100 at 3.90, by []
       small oats at 0.70 in 2021 is oats at 1.40, by [3]
       oats at 1.60 in 2025 is oats at 1.60, by []
+      mixed nuts at 4.20 in 2025 is mixed nuts at 4.20, by []
     In the terms of 2020-01-01:
       tea at 2.00 in 2020 is tea at 2.00, by []
       tea at 1.80 in 2022 is tea at 2.25, by [0]
       T-100 at 3.90 in 2025 is tea at 2.44, by [2, 1, 0]
       small oats at 0.70 in 2021 is small oats at 0.70, by []
-      oats at 1.60 in 2025 stops at 2024-01-01: a merge can't be taken apart
+      oats at 1.60 in 2025 is oats at 1.60, by []
+      mixed nuts at 4.20 in 2025 stops at 2024-01-01: a merge can't be taken apart
 
     """
 }
