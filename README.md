@@ -42,7 +42,7 @@ fn main() {
 1990: 245 at bridge, by [0]
 2020: 265 at bridge, by [1]
 ```
-demo/main.stet is a longer example, with calendar dates, prices and a merge.
+demo/main.stet is a longer example, with calendar dates, prices and both kinds of merge.
 
 ## What you pass
 A key can be of any type that a Map accepts, and a date of any such type that's ordered, like an Int, a `time.Date` or a Moment. Values and changes are your own types. Keys, values and changes can't be borrowed, so use a Text and not a Str. None of the lists has to be sorted.
@@ -53,7 +53,7 @@ A key can be of any type that a Map accepts, and a date of any such type that's 
 | `apply(value, change)` | The changed value. An item's changes are composed first, so it's rounded only once. |
 | `reverse(change)` | The change that undoes it, or none. Leave it out if no change can be reversed. |
 
-If `compose` or `apply` fails, so does `as_of`. They're only given changes that some restated item receives, and changes are only composed together if such an item receives them one straight after another. But `reverse` is given every change after the target, even if no item needs it, so have it return none for one such as a factor of 0, and not panic.
+If `compose` or `apply` fails, so does `as_of`. They're only given changes that some restated item receives, and changes are only composed together if such an item receives them one straight after another. But `reverse` may be given any change after the target, even if no item needs it, so have it return none for one such as a factor of 0, and not panic.
 
 An ordinary adjustment has a `key`, and a `change`, a `move` or both.
 - **Its date is the first in the new terms.** An item or a target with that date already reflects it.
@@ -61,7 +61,47 @@ An ordinary adjustment has a `key`, and a `change`, a `move` or both.
 - **An adjustment with no move is for its key's old holder if that key is moved away on its date.** Otherwise it's for whatever is under the key after the moves. An item receives those for its old key, then its move, then those for its new key, each group as it's listed. Going backward, it's the exact reverse.
 - **`:renamed_to(key)`** is for a key that wasn't in use, and is followed both ways. Unless that key is moved away on the same date, any older item under it is stranded going forward. If earlier dates also left it in use, the rename might be a merge, so it isn't followed backward either. To reuse a key, move its old holder away on the same date or before.
 - **`:merged_into(key)`** is for a key that stands for other things too. Their items aren't affected going forward, and items are never added together. A rename and merges into one key may share a date. All of their items go forward, and none goes backward.
+- **`:absorbed_by(key)`** is a merge in which that key just carries on, so its items can go backward. See below.
 - **Two moves of one date clash** if they move the same key, or if both are renames to the same key. That includes a move that's listed twice. An item that would take either is stranded. For other items, they count as any moves do.
+
+### Absorptions
+When the small bag of oats is folded into the regular line, regular oats are still regular oats. To say so, mark the merge as an absorption, by writing `:absorbed_by` in place of `:merged_into`.
+
+**Mark a merge if the surviving key's values mean the same before and after it,** as a price or a pack's weight does. **Don't mark it if they now cover both lines,** as sales totals and stock counts do, or if the key now stands for a new blend. Going backward, the whole would be credited to one of its parts, and the package can't tell. If you restate both prices and totals, make two calls, and mark the merge only in the one for prices.
+
+```stet
+import local/restate { Adjustment, Item, Move }
+
+// Restates a figure for oats in 2015 in the terms of 2005.
+fn show(title: Str, value: Int, move: Move<Text>) {
+  items: List<Item<Text, Int, Int>> = [Item { key: "oats", date: 2015, value }]
+  adjustments: List<Adjustment<Text, Int, Int>> = [
+    Adjustment { key: "small oats", date: 2010, change: 2, move },
+  ]
+
+  answer = restate.as_of(2005, items, adjustments, (a, b) => a * b, (a, b) => a * b)
+  for done in answer.restated {
+    Console.print("{title}: {done.value} for {done.key}, by {done.adjustments}")
+  }
+
+  for stuck in answer.stranded { Console.print("{title}: {stuck.reason.description}") }
+}
+
+fn main() {
+  show("price", 160, :absorbed_by("oats"))
+  show("sales", 9000, :merged_into("oats"))
+}
+```
+```text
+price: 160 for oats, by []
+sales: a merge can't be taken apart
+```
+
+- **Going backward, an item under the surviving key passes the absorption.** It keeps its key, and goes on to that key's older adjustments. The absorption happened to the other line, so the item doesn't receive it or its change, and that change needs no reverse.
+- **One key may absorb several on a date.** An unmarked merge into it on that date still strands the item, and is the one that's named.
+- **The date's other moves still count.** If C is renamed to B as B absorbs A, a newer B follows that rename back, as it would without the absorption. If B is moved away and nothing but absorptions takes its place, the older B is another thing, so a newer B is stranded at B's move as `:key_reused`.
+- **Nothing is carried back into the absorbed key.** A newer item under that key is stranded as `:key_reused`, as it is after any merge. An item that's absorbed on its way forward doesn't return by the same way, since it then has the survivor's past.
+- **In all else it's a merge:** going forward, in which keys it leaves in use, and in what it clashes with. One that clashes acts just as if it weren't marked. So does one of a key to itself, which is no move at all.
 
 ### General adjustments
 A new currency, a new datum or a price index changes every record at once. Pass those as `general`.
@@ -135,7 +175,7 @@ A restated item has its new `key` and `value`, and the `adjustments` that it rec
 | Reason | The item would have to go |
 |-|-|
 | `:irreversible` | backward through a change that has no reverse |
-| `:merged` | backward through a merge into its key, or a rename that might be one |
+| `:merged` | backward through an unmarked merge into its key, or a rename that might be one |
 | `:key_reused` | to when its key means something else. If A was renamed to B, that's an older item under B going forward, or a newer one under A going backward |
 | `:clash` | through a move that clashes with another, in either direction. This wins over that move's other reasons |
 
@@ -144,29 +184,30 @@ If several moves of a date would stop an item, it names the first listed going f
 For n items and adjustments, a call takes O(n log n) time and O(n) memory, apart from your own functions and values. Each general adjustment and each spared key counts as one more. A million of each take a few seconds. Items share their lists of adjustments. Calling `list()` on one, printing it or comparing it takes time for its whole length, so `==` on two large answers can take far longer than the calls that made them.
 
 ## What's proved
-journey.stet defines the right answer for an item, by walking it across your adjustments in order, taking each date's moves together. It shares no code with the package. All of these rules cover both kinds of adjustment. In a call that succeeds:
+journey.stet defines the right answer for an item, by walking it across your adjustments in order, taking each date's moves together. It shares no code with the package. All of these rules cover both kinds of adjustment, and absorptions. In a call that succeeds:
 - Each item gets the key and the adjustments that the walk gives it. It's stranded just when the table above says, at the first such adjustment and with that reason. That includes reused keys, clashes, renames that might be merges, and which move is named when several would stop it.
 - Its value gets just those changes, reversed if it goes backward, and composed in order, in some grouping. That holds for a `compose` and an `apply` that can fail too.
 - No item is lost or repeated, and both lists keep your order.
 - `list()` gives the adjustments that these rules speak of.
 
-These are claimed apart from the walk, in case that's wrong too. They share with it the order of the adjustments, which moves clash, and which renames might be merges.
+These are claimed apart from the walk, in case that's wrong too. They share with it the order of the adjustments, which moves clash, which are absorptions, and which renames might be merges.
 - An item receives only adjustments between its date and the target, in order and once each.
 - Its key changes only as those adjustments say.
 - It moves at most once on a date, and never by a move that clashes.
-- It misses no adjustment to its key, and never stays under a key as something else is renamed to it.
+- It misses no adjustment to its key, and never stays under a key as something else is renamed to it. Going backward, the only move into its key that it passes is an absorption that doesn't clash.
 - It receives every general adjustment on its way that doesn't spare the key that it has then, and no other.
 - If you add general adjustments to the end of their list and both calls succeed, each item that's still carried keeps its key and its other adjustments. No stranded item is freed, and an item is only newly stranded at an added change that has no reverse.
-- Two items with one date and different keys never end up under one key, unless one of them went through a `:merged_into`.
+- Two items with one date and different keys never end up under one key, unless one of them went forward through a `:merged_into` or an `:absorbed_by`.
 - If you list the same adjustments in another order and both calls succeed, the same items are carried, to the same keys, and they receive the same adjustments. One date's general changes, and its changes to one key, are composed as they're listed, so the values may differ. So may the adjustment and the reason that are given for a stranded item.
 - An item is only stranded by an adjustment between its date and the target, and for a reason that's true of that adjustment. Only the walk says that it's one to the item's own key, or a general one that doesn't spare it.
-- An item comes back unchanged if no ordinary adjustment between its date and the target names its key, and every general one there spares it.
-- No item is carried backward through a merge, or a change that has no reverse.
+- An item comes back unchanged if no ordinary adjustment between its date and the target names its key, and every general one there spares it. Going backward, that's so even if its key absorbs others, by moves that don't clash.
+- Going backward, no item receives a merge, marked or not, or an adjustment whose change has no reverse. None is stranded at an absorption as `:merged` or `:irreversible`.
+- If you mark some merges and both calls succeed, each item that was carried keeps its key and its adjustments, and each that was stranded going forward keeps its adjustment and its reason. A carried item's value gets the same changes. It's the very same value unless there are general adjustments, with which the freed items may affect the grouping.
 
 A call only fails if `compose` or `apply` gives no answer for an item that could be carried, in some grouping of its changes. It ends if your functions do, and the package itself never panics, so a program that has `must not panic` can call it.
 
 ### Where the proofs stop
-- They're checked with Ints and with the demo's types, for functions that have no side effects. The rules about the order of listing and about adding general adjustments are checked with Ints alone. A program that has `must not panic` proves that part again for its own types and functions.
+- They're checked with Ints and with the demo's types, for functions that have no side effects. The rules about the order of listing, adding general adjustments and marking merges are checked with Ints alone. A program that has `must not panic` proves that part again for its own types and functions.
 - In a call with no general adjustments, three changes are composed as `compose(a, compose(b, c))`. Otherwise the proofs allow any grouping. Nothing checks that your `compose` is associative, that it agrees with `apply`, or that `reverse` really undoes a change.
 - They take the claims of Stet's own library as given, such as those of its sort and its Map. They don't cover running out of memory.
 
@@ -174,9 +215,9 @@ Two checks that positions are in range also run on every call, though they're pr
 
 ## What's only tested
 - How often `compose` and `apply` are called, and that the failure you get is the one that they gave.
-- That an item which is carried there and back retraces its steps, that a stop on the way makes no difference, and that going forward only the adjustments on its way matter (tests/model.tests, which also compares the package with a plain version).
+- That an item which is carried there and back retraces its steps unless it was absorbed, that marking a merge that clashes changes nothing, that a stop on the way makes no difference, and that going forward only the adjustments on its way matter (tests/model.tests, which also compares the package with a plain version).
 - That a call which succeeds only composed changes that some carried item receives one straight after another.
 - That this page's examples print what it shows, and that an ordinary adjustment with no key is refused (test/readme.sh).
 - How a list of adjustments is printed, and that a very long one can be dropped.
 - That a program with `must not panic` can pass functions that have side effects (test/strict_user.sh).
-- Size. test/large.stet restates a million items, and checks each one's key and value, or where and why it's stranded. One of its histories renumbers a million keys on one date, and another has 100,000 general adjustments over 100,000 keys. It checks every list of up to 20 adjustments, and a sample of the longer ones. It prints the times, but nothing checks the limits on time and memory above.
+- Size. test/large.stet restates a million items, and checks each one's key and value, or where and why it's stranded. One of its histories renumbers a million keys on one date, another has 100,000 general adjustments over 100,000 keys, and another goes back past 500,000 absorptions. It checks every list of up to 20 adjustments, and a sample of the longer ones. It prints the times, but nothing checks the limits on time and memory above.

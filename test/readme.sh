@@ -18,13 +18,13 @@ mkdir src
 cp "$package/package.stet" .
 block stet 1 > src/main.stet
 stet add "$package" local/restate
-for example in 1 2; do
+for example in 1 2 3; do
   block stet $example > src/main.stet
   stet run > printed.txt
   block text $example | diff - printed.txt
 done
 
 # Leaving out an ordinary adjustment's key mustn't make it a general one.
-block stet 2 | sed 's/Adjustment { key: "tea", /Adjustment { /' > src/main.stet
+block stet 3 | sed 's/Adjustment { key: "tea", /Adjustment { /' > src/main.stet
 if stet check > printed.txt 2>&1; then exit 1; fi
 grep 'error: missing-field' printed.txt
