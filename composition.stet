@@ -113,7 +113,6 @@ pub proof fn totals_join<C: Copy + Owned, E>(
     }
   }
 
-  prove identical((earlier + later)[..earlier.size], earlier)
   prove identical((earlier + later)[earlier.size..], later)
 }
 
@@ -128,6 +127,5 @@ pub proof fn defeat_spreads<C: Copy + Owned, E>(
     can_defeat(earlier + later, may_regroup, compose)
   }
 
-  prove identical((earlier + later)[..earlier.size], earlier)
   prove identical((earlier + later)[earlier.size..], later)
 }

@@ -56,14 +56,6 @@ pub proof fn stays_composed<C: Copy + Owned, E>(
   compose: fn(C, C) -> C fails E,
 ) {
   claim if after.extends(before) and before.is_composed(compose) { after.is_composed(compose) }
-
-  if after.extends(before) {
-    one_is_composite(after.changes[0], true, compose)
-    prove identical(after.between(before.spans.size + 1, before.spans.size), [after.changes[0]])
-    prove every at, span in before.spans {
-      identical(after.between(at + span.size, at), before.between(at + span.size, at))
-    }
-  }
 }
 
 // Returns all but the last `left` changes as one, or none if that leaves no changes.
@@ -84,7 +76,6 @@ pub fn Series.all_but_last<C: Copy + Owned, E>(
 
   var path = List<Size>(), next: Int = left
   while next < @spans.size {
-    invariant every at in path { left <= at < next and at < @spans.size }
     invariant if path.is_empty() { next == left } else { path[0] == left and next <= @spans.size }
     invariant every n, at in path {
       at + @spans[at].size == if n + 1 < path.size { Int(path[n + 1]) } else { next }
@@ -103,7 +94,6 @@ pub fn Series.all_but_last<C: Copy + Owned, E>(
   for n, at in reverse path {
     invariant @spans.size == before.size
       and every i in 0..n { @spans[path[i]].size == before[path[i]].size }
-    invariant every i, span in @spans { i + span.size <= @spans.size }
     invariant (total is none) == (n == path.size)
     invariant if is_ready { @is_composed(compose) }
     invariant if is_ready and n < path.size {
@@ -114,9 +104,7 @@ pub fn Series.all_but_last<C: Copy + Owned, E>(
       proof {
         (first, second) = (@between(@spans.size, path[n + 1]), @between(path[n + 1], at))
         prove identical(first + second, @between(@spans.size, at))
-        prove identical(@between(@spans.size, at) + @between(at, left), wanted)
         totals_join(earlier, first, @spans[at].change, second, true, compose)
-        defeat_spreads(@between(@spans.size, at), @between(at, left), true, compose)
       }
 
       @spans[at] = Span { change: compose(earlier, @spans[at].change), size: @spans.size - at }

@@ -490,13 +490,6 @@ fn note_spared<K: Key + Copy + Owned>(
       passing.has(other) == (spares[..done].has(other) and held.has(other))
     }
 
-    invariant every n: Int {
-      every other: K {
-        spared.has((n, other))
-          == ((old spared).has((n, other)) or (n == distance and passing.has(other)))
-      }
-    }
-
     if held.has(key) {
       passing.add(key)
       spared.add((distance, key))
@@ -530,7 +523,6 @@ fn extended<K: Copy + Owned, C: Copy + Owned, E>(
 
   :open(arrival) = onward else return onward
   spec changes: List<C> = if change is some(only) { [only] } else { [] }
-  proof if change is some(only) { one_is_composite(only, may_regroup, compose) }
   trail = arrival.trail.preceded_by(adjustment)
   arrival.preceded_by(change, proof_only(changes), trail, may_regroup, compose)
 }

@@ -76,26 +76,7 @@ pub fn of<K: Key + Copy, D: Ordered + Copy, C>(adjustments: Adjustments<K, D, C>
   }
 
   var order = by_date + List.filled_by(adjustments.general.size, n => Size(ordinary.size + n))
-  prove every at in 0..adjustments.size() { order.has(at) } by {
-    prove if at >= ordinary.size { order[order.size - adjustments.size() + at] == at }
-  }
-
-  prove every at in order { at < adjustments.size() }
-  prove every j in 0..order.size {
-    every i in 0..j {
-      order[i] < order[j] or adjustments.date_of(order[i]) != adjustments.date_of(order[j])
-    }
-  }
-
   order.sort_by(at => ranks[at])
-  prove every at in order { at < adjustments.size() }
-  prove every j in 0..order.size {
-    every i in 0..j {
-      order[i] < order[j]
-        or adjustments.date_of(order[i]) != adjustments.date_of(order[j])
-        or stage(ordinary, order[i]) != stage(ordinary, order[j])
-    }
-  }
 
   // This is proved too, but only a test lets `steps.around` rely on it for any caller's `reverse`.
   if not order.all(at => at < ordinary.size + adjustments.general.size) { never }
@@ -187,7 +168,6 @@ fn add_day<K: Key + Copy, D: Ordered + Copy, C>(
 
   moves = Moves.of(adjustments, day)
   for done, at in day {
-    invariant every n in 0..roles.size { day.has(n) or roles[n] == (old roles)[n] }
     invariant if is_ready {
       every n in 0..done { roles[day[n]].is_right(adjustments, day[n]) }
     }

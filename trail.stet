@@ -89,7 +89,6 @@ fn Chain.add_first(self, count: Size, edit positions: List<Size>) {
   var rest = self
   for done in 0..count {
     invariant done <= @positions().size and rest.positions() == @positions()[done..]
-    invariant positions == old positions + @positions()[..done]
 
     link = rest.head else return
     positions.push(link.adjustment)

@@ -126,17 +126,7 @@ proof fn adding_keeps_decision<K: Key + Copy, D: Ordered + Copy, C: Copy + Owned
   if turn.size > 1 {
     adding_keeps_decision(fewer, more, turn[1..], is_forward, key, reverse)
     adding_keeps_effect(fewer, more, turn[0], is_forward, key, reverse)
-    other = decisive(more, turn[1..], is_forward, key, reverse)
-    adding_keeps_effect(fewer, more, other, is_forward, key, reverse)
   }
-}
-
-proof fn start_is_kept(limit: Int, positions: [Int], end: Int) {
-  require 0 <= end <= positions.size, every n in 0..end { positions[n] < limit }
-  claim below(limit, positions) == positions[..end] + below(limit, positions[end..])
-
-  prove positions == positions[..end] + positions[end..]
-  prove below(limit, positions[..end]) == positions[..end]
 }
 
 // A general adjustment never comes between one date's moves.
@@ -157,10 +147,7 @@ proof fn adding_keeps_turn<K: Key + Copy, D: Ordered + Copy, C: Copy + Owned>(
     and kept[..end] == ahead[..end]
     and kept[end..] == below(fewer.size(), ahead[end..])
 
-  start_is_kept(fewer.size(), ahead, end)
   turn_ends(more, ahead, is_forward)
-  prove every n in 0..end { kept[n] == ahead[n] }
-  prove kept.size == end or ahead[end..].has(kept[end])
 }
 
 proof fn adding_keeps_walk<K: Key + Copy, D: Ordered + Copy, C: Copy + Owned>(
@@ -237,19 +224,5 @@ proof fn answer_only_adds<K: Key + Copy, D: Ordered + Copy, V, C: Copy + Owned>(
 
   prove every at in 0..items.size {
     first.restated.any(done => done.item == at) or first.stranded.any(stuck => stuck.item == at)
-  }
-
-  prove every done in second.restated {
-    any before in first.restated {
-      before.item == done.item and done.only_adds_to(before, fewer.size())
-    }
-  } by {
-    prove fate_only_adds(
-      items[done.item].fate(target, fewer, reverse),
-      items[done.item].fate(target, more, reverse),
-      fewer.size(),
-      more,
-      reverse,
-    )
   }
 }

@@ -2,19 +2,6 @@
 // an item that a merge stopped there.
 part of restate
 
-proof fn marking_keeps_moves<K: Key + Copy, D: Ordered, C>(
-  before: Adjustments<K, D, C>,
-  after: Adjustments<K, D, C>,
-  date: D,
-  key: K,
-) {
-  require only_marks(before, after)
-  claim history.is_moved_away(before.ordinary, date, key)
-    == history.is_moved_away(after.ordinary, date, key)
-  claim history.is_in_use(before.ordinary, date, key)
-    == history.is_in_use(after.ordinary, date, key)
-}
-
 proof fn marking_keeps_way<K: Key + Copy, D: Ordered + Copy, C>(
   before: Adjustments<K, D, C>,
   after: Adjustments<K, D, C>,
@@ -27,10 +14,6 @@ proof fn marking_keeps_way<K: Key + Copy, D: Ordered + Copy, C>(
   prove every at in 0..before.size() { identical(before.date_of(at), after.date_of(at)) }
   prove every at in 0..before.size() {
     history.stage(before.ordinary, at) == history.stage(after.ordinary, at)
-  } by {
-    if before.ordinary.get(at) is some(own) {
-      marking_keeps_moves(before, after, own.date, own.key)
-    }
   }
 
   prove is_in_order(before, start <= target, way(after, start, target))
@@ -69,25 +52,16 @@ proof fn marking_keeps_effect<K: Key + Copy, D: Ordered, C: Copy + Owned>(
     effect(after, at, is_forward, key, reverse),
   )
 
-  if before.ordinary.get(at) is some(own) {
-    marking_keeps_moves(before, after, own.date, key)
-    prove every n in 0..before.ordinary.size {
-      clashes(before.ordinary, n) == clashes(after.ordinary, n)
-    }
-
-    if not is_forward and own.is_move() {
-      prove every n, move in before.ordinary {
-        if move.date == own.date and move.is_move() and move.key_after() == key {
-          identical(move.move, after.ordinary[n].move)
-        }
-      } by {
-        prove if move.date == own.date and move.is_move() {
-          effect(before, n, is_forward, key, reverse) is not :bars(_)
-        }
+  // Any merge into the item's key would have barred it, so none of those has been marked.
+  if not is_forward and before.ordinary.get(at) is some(own) and own.is_move() {
+    prove every n, move in before.ordinary {
+      if move.date == own.date and move.is_move() and move.key_after() == key {
+        identical(move.move, after.ordinary[n].move)
       }
-
-      prove history.is_moved_into(before.ordinary, own.date, key)
-        == history.is_moved_into(after.ordinary, own.date, key)
+    } by {
+      prove if move.date == own.date and move.is_move() {
+        effect(before, n, is_forward, key, reverse) is not :bars(_)
+      }
     }
   }
 }
@@ -140,11 +114,6 @@ proof fn marking_keeps_walk<K: Key + Copy, D: Ordered, C: Copy + Owned>(
     turn_is_whole(before, ahead, is_forward)
     prove is_forward
       or every at in turn { effect(before, at, is_forward, key, reverse) is not :bars(_) }
-    prove every at in turn {
-      every other in 0..before.size() {
-        not are_simultaneous(before.ordinary, at, other) or turn.has(other)
-      }
-    }
 
     prove every at in turn {
       identical(

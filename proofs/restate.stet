@@ -18,16 +18,6 @@ proof fn sides_lead_away<K: Key + Copy, D: Ordered, C>(
   claim leads_away(sides.past, target) and leads_away(sides.future, target)
   claim every step in sides.past { step.date <= target }
   claim every step in sides.future { step.date > target }
-
-  prove every step in sides.past {
-    step.adjustment < adjustments.size()
-      and identical(step.date, adjustments.date_of(step.adjustment))
-  }
-
-  prove every step in sides.future {
-    step.adjustment < adjustments.size()
-      and identical(step.date, adjustments.date_of(step.adjustment))
-  }
 }
 
 spec fn steps_between<K: Copy, D: Ordered + Copy, C: Copy>(
@@ -174,9 +164,9 @@ proof fn steps_match_walk<K: Key + Copy, D: Ordered + Copy, C: Copy + Owned>(
     run_is_turn(outward, adjustments, ahead, is_forward)
     turn_ends(adjustments, ahead, is_forward)
     if effect(adjustments, ahead[0], is_forward, key, reverse) is :bars(_) {
+      // Both stop here, so there's no more to compare.
       prove chosen == ahead[0]
     } else if step.action is :general(_, _) {
-      prove end == 1 and chosen == ahead[0]
       steps_match_walk(
         outward[..outward.size - 1],
         adjustments,
@@ -202,6 +192,7 @@ proof fn steps_match_walk<K: Key + Copy, D: Ordered + Copy, C: Copy + Owned>(
         }
       }
 
+      // The item passes this step, and the walk is the same without it.
       first_is_passed(adjustments, ahead, is_forward, key, reverse)
       steps_match_walk(
         outward[..outward.size - 1],
@@ -262,9 +253,6 @@ proof fn step_is_on_its_side<K: Key + Copy, D: Ordered, C>(
   } else {
     sides.future.any(step => step.adjustment == at)
   }
-
-  prove every step in sides.past { step.adjustment != at or adjustments.date_of(at) <= target }
-  prove every step in sides.future { step.adjustment != at or adjustments.date_of(at) > target }
 }
 
 // Taking the steps between an item and the target is the same as walking across the adjustments.
@@ -286,7 +274,6 @@ proof fn steps_match_way<K: Key + Copy, D: Ordered + Copy, V, C: Copy + Owned>(
   }
 
   ahead = way(adjustments, item.date, target)
-  prove every at in ahead { (adjustments.date_of(at) <= target) == is_forward }
   prove every at in ahead { side.any(step => step.adjustment == at) } by {
     step_is_on_its_side(sides, adjustments, target, at)
   }

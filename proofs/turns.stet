@@ -150,8 +150,6 @@ proof fn turn_keeps_apart<K: Key + Copy, D: Ordered, C: Copy + Owned>(
 
   turn_is_whole(adjustments, ahead, is_forward)
   turn = ahead[..turn_size(adjustments, ahead)]
-  prove one_at == other_at or are_simultaneous(adjustments.ordinary, one_at, other_at)
-
   arrival_is_alone(adjustments, turn, one_at, other_at, is_forward, one, other, reverse)
   arrival_is_alone(adjustments, turn, other_at, one_at, is_forward, other, one, reverse)
 }
