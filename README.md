@@ -63,6 +63,7 @@ An ordinary adjustment has a `key`, and a `change`, a `move` or both.
 - **`:merged_into(key)`** is for a key that stands for other things too. Their items aren't affected going forward, and items are never added together. A rename and merges into one key may share a date. All of their items go forward, and none goes backward.
 - **`:absorbed_by(key)`** is a merge in which that key just carries on, so its items can go backward. See below.
 - **Two moves of one date clash** if they move the same key, or if both are renames to the same key. That includes a move that's listed twice. An item that would take either is stranded. For other items, they count as any moves do.
+- **A move of a key to itself counts as an adjustment with no move.** So if a table renames both A and B to B, nothing clashes, and A's items get both rows' changes.
 
 ### Absorptions
 When the small bag of oats is folded into the regular line, regular oats are still regular oats. To say so, mark the merge as an absorption, by writing `:absorbed_by` in place of `:merged_into`.
@@ -184,34 +185,41 @@ If several moves of a date would stop an item, it names the first listed going f
 For n items and adjustments, a call takes O(n log n) time and O(n) memory, apart from your own functions and values. Each general adjustment and each spared key counts as one more. A million of each take a few seconds. Items share their lists of adjustments. Calling `list()` on one, printing it or comparing it takes time for its whole length, so `==` on two large answers can take far longer than the calls that made them.
 
 ## What's proved
-journey.stet defines the right answer for an item, by walking it across your adjustments in order, taking each date's moves together. It shares no code with the package. All of these rules cover both kinds of adjustment, and absorptions. In a call that succeeds:
-- Each item gets the key and the adjustments that the walk gives it. It's stranded just when the table above says, at the first such adjustment and with that reason. That includes reused keys, clashes, renames that might be merges, and which move is named when several would stop it.
-- Its value gets just those changes, reversed if it goes backward, and composed in order, in some grouping. That holds for a `compose` and an `apply` that can fail too.
-- No item is lost or repeated, and both lists keep your order.
-- `list()` gives the adjustments that these rules speak of.
+These rules are proved for a call that succeeds, within the limits under "Where the proofs stop". They cover ordinary adjustments, general ones and absorptions.
 
-These are claimed apart from the walk, in case that's wrong too. They share with it the order of the adjustments, which moves clash, which are absorptions, and which renames might be merges.
+journey.stet defines the right answer for one item, by walking it across your adjustments in order and taking each date's moves together. This *walk* shares no code with `as_of`, which is proved to agree with it:
+- Each item gets the key and the adjustments that the walk gives it, and `list()` returns just those adjustments.
+- An item is stranded just when the table above says. It names the adjustment and the reason that are described there, even if several moves would stop it.
+- A carried item's value gets just its adjustments' changes, composed in order, and reversed if it goes backward.
+- No item is lost or repeated, and both lists keep your order.
+
+The walk could be wrong too, so the next rules are stated without it. They still share its definitions of the adjustments' order, a clash, an absorption, and a rename that might be a merge.
 - An item receives only adjustments between its date and the target, in order and once each.
 - Its key changes only as those adjustments say.
 - It moves at most once on a date, and never by a move that clashes.
-- It misses no adjustment to its key, and never stays under a key as something else is renamed to it. Going backward, the only move into its key that it passes is an absorption that doesn't clash.
+- It misses no adjustment to its key, and never stays under a key as something else is renamed to it.
 - It receives every general adjustment on its way that doesn't spare the key that it has then, and no other.
-- If you add general adjustments to the end of their list and both calls succeed, each item that's still carried keeps its key and its other adjustments. No stranded item is freed, and an item is only newly stranded at an added change that has no reverse.
+- Going backward, it never receives a merge, an absorption, or an adjustment whose change has no reverse.
+- Going backward, the only move into its key that it passes is an absorption that doesn't clash. No absorption strands it as `:merged` or `:irreversible`.
+- It comes back unchanged if no ordinary adjustment on its way names its key, and every general one there spares it. Going backward, its key may also absorb others, if those moves don't clash.
+- It's only stranded by an adjustment on its way, and only as `:irreversible`, `:merged` or `:clash` if that's true of the adjustment. Only the walk says that the adjustment concerns this item, or that a key was reused.
 - Two items with one date and different keys never end up under one key, unless one of them went forward through a `:merged_into` or an `:absorbed_by`.
-- If you list the same adjustments in another order and both calls succeed, the same items are carried, to the same keys, and they receive the same adjustments. One date's general changes, and its changes to one key, are composed as they're listed, so the values may differ. So may the adjustment and the reason that are given for a stranded item.
-- An item is only stranded by an adjustment between its date and the target, and for a reason that's true of that adjustment. Only the walk says that it's one to the item's own key, or a general one that doesn't spare it.
-- An item comes back unchanged if no ordinary adjustment between its date and the target names its key, and every general one there spares it. Going backward, that's so even if its key absorbs others, by moves that don't clash.
-- Going backward, no item receives a merge, marked or not, or an adjustment whose change has no reverse. None is stranded at an absorption as `:merged` or `:irreversible`.
-- If you mark some merges and both calls succeed, each item that was carried keeps its key and its adjustments, and each that was stranded going forward keeps its adjustment and its reason. A carried item's value gets the same changes. It's the very same value unless there are general adjustments, with which the freed items may affect the grouping.
 
-A call only fails if `compose` or `apply` gives no answer for an item that could be carried, in some grouping of its changes. It ends if your functions do, and the package itself never panics, so a program that has `must not panic` can call it.
+These compare two calls, and hold if both succeed:
+- **If you list the adjustments in another order,** the same items are carried, to the same keys, and they receive the same adjustments. Their values may differ, since one date's changes are composed as they're listed. A stranded item may name another adjustment and reason.
+- **If you add general adjustments to the end of their list,** each item that's still carried keeps its key and its other adjustments. No stranded item is freed. An item is only newly stranded at an added change that has no reverse.
+- **If you mark some merges as absorptions,** each item that was carried keeps its key, its adjustments and their changes. Without general adjustments, it keeps the very same value too. Each item that was stranded going forward keeps its adjustment and its reason.
+
+A call only fails if `compose` or `apply` gives no answer for an item that could be carried. That can be an item that marking a merge has just freed. A call ends if your functions do, and the package itself never panics, so a program that has `must not panic` can call it.
 
 ### Where the proofs stop
-- They're checked with Ints and with the demo's types, for functions that have no side effects. The rules about the order of listing, adding general adjustments and marking merges are checked with Ints alone. A program that has `must not panic` proves that part again for its own types and functions.
-- In a call with no general adjustments, three changes are composed as `compose(a, compose(b, c))`. Otherwise the proofs allow any grouping. Nothing checks that your `compose` is associative, that it agrees with `apply`, or that `reverse` really undoes a change.
-- They take the claims of Stet's own library as given, such as those of its sort and its Map. They don't cover running out of memory.
+- **A move of a key to itself isn't a rename, a merge or an absorption in these rules.** It's a plain change, which an item can receive or be stranded at going backward.
+- **With general adjustments, the rules allow any grouping of an item's changes.** So if your `compose` rounds or overflows, the other items, or marking a merge, can change an item's value or make the call fail. Without them, three changes are always composed as `compose(a, compose(b, c))`.
+- **Your functions aren't checked.** Nothing shows that `compose` is associative, that it agrees with `apply`, or that `reverse` really undoes a change. The rules allow for a `compose` or an `apply` that fails. They say nothing about a call in which one of your functions panics, as a plain `*` does when it overflows.
+- **The rules are proved for Int keys, dates, values and changes,** with any functions that have no side effects. Those about a single call are also proved for the demo's calls. Other types run the same code, but the rules aren't proved for them. A program that has `must not panic` proves for its own types and functions only that the call can't panic.
+- **They rely on Stet's own library,** such as its sort and its Map, and they don't cover running out of memory.
 
-Two checks that positions are in range also run on every call, though they're proved never to fail.
+Every call also checks twice that its positions are in range, though those checks are proved never to fail.
 
 ## What's only tested
 - How often `compose` and `apply` are called, and that the failure you get is the one that they gave.
