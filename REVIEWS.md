@@ -19,3 +19,20 @@ README.md or NOTES.md allows each of these, but they could hurt a user. The like
 7. **Marking a merge can change another item's value,** which the ticket and NOTES.md's rule 12 say it never does. It takes general adjustments and a `compose` that rounds. Use float factors, `1.0 / f` as the reverse, and an `apply` that rounds to whole cents. Give general factors of 1.1 in 2011, 1.6 in 2012 and 1.2 in 2013, and merge small oats into oats. Restate tea of 2015 at 132, and then oats of 2012, to 2005. Tea is 63 if the merge isn't marked, and 62 if it is. The exact answer is 62.5. Is it enough that README.md warns of this?
 8. **Marking a merge can fail a call that worked.** Merge A into B, and give B a change in 2008 that overflows `apply` going backward. Unmarked, B is stranded and the other items are restated. Marked, the call fails, no item is returned, and the package doesn't say which one was at fault.
 9. **A key that absorbs itself receives that change going backward,** though the ticket says that no item receives an absorption. With B absorbed by B and times 2, B becomes B 300. If the change has no reverse, B is stranded as `:irreversible`.
+
+## 2027-01-09, at 0a6ebdf: no bug found
+I looked where the review above didn't, again through callers that add the package:
+- **Other builds, and long histories.** JavaScript and WebAssembly builds, against a new model of the documented rules. The 4,000 histories had up to 40 keys, about 60 dates, 150 ordinary adjustments and 80 general ones. The changes were texts whose order shows, and the keys included `__proto__`, a NUL and both spellings of é. All 200,000 answers agreed in both builds, and all 12,160 items that I carried back and then forward retraced their steps. Both builds also took a trail of 400,000 adjustments.
+- **Ways of calling.** Calls in several tasks at once, answers of a million items that 32 tasks read, a call inside `apply`, a `compose` and an `apply` with different failures, adjustments through JSON, and Timestamps a nanosecond apart in different zones. A key with its own `==` is refused when the caller is built.
+- **Shapes aimed at the sweep's caches.** Eight of a million items, with the target before, among and after them. They included a huge renumbering among daily swaps, a one-way general change on every other date, and keys that differ only in their high bits. None took a second.
+- **The gaps that README.md names** about overflow, `reverse`, memory and `==`, which are below.
+
+### For the owner to decide
+These go on from the list above. README.md allows each of them.
+
+10. **A change for a key's new holder goes to its old one, without warning.** In 2010, rename A to B and B to C, and give B times 2. From 2005 to 2020, the line that ends as C is doubled, and the one that ends as B isn't. If B is renamed in 2009, it's the other way around. Should README.md say to put a new holder's change on its move?
+11. **Two items that each work alone can fail the call together.** Use the demo's functions, with general factors of 1000/1021 in 2011, and 1021/1000 in each year from 2012 to 2017. Restated to 2020, tea of 2010 at 2.00 is 2.22, and oats of 2011 at 2.00 are 2.27. In one call they fail with `TooLarge`, and neither is returned.
+12. **The demo isn't safe to copy for a price index.** Seven yearly rises of 1021/1000, ordinary or general, fail with `TooLarge`, though 2.00 would only become 2.31. And its `adjustments[stuck.adjustment]` panics once a general adjustment strands an item. The demo's own data meets neither.
+13. **A large change takes its memory again for each key.** Give one general adjustment whose change is a calibration table of 1,024 Ints, and carry 500,000 items with different keys and Int values across it. There's nothing to compose, but the program peaks at 4.6 GB. Is that what "O(n) memory, apart from your own functions and values" should allow?
+14. **A change that no item crosses can end the program.** Use percentages, with `10_000 / c` as the reverse, and give B a change of 0 in 2030. Restating only A, forward from 2005 to 2020, panics in `reverse`.
+15. **`==` on two answers can take a minute.** With the ticket's case 8 cut to 150,000 dates, a call took 0.12 s, and comparing two of its answers took 65 s. That was 6.6 s at 50,000 dates, so the whole case would take over ten minutes.
