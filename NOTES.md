@@ -1,9 +1,7 @@
 # Notes
 
 ## Open questions about the spec
-- If B absorbs A on a date when B is itself moved away, should a newer B go back? The ticket says that it keeps its key, but the older B is then another thing, and rule 2 outranks that. For now it's stranded as `:key_reused`, at the move that takes B away.
-- If B absorbs A on a date when C is renamed to B, should a newer B keep its key? For the same reason it doesn't. For now it follows the rename back to C, as it would without the absorption.
-- If an unmarked merge and an absorption that clashes both stop an item, which is named? For now it's the last listed, as it is for two merges.
+None.
 
 ## Rules that must always hold
 These hold for both ordinary and general adjustments.
@@ -18,12 +16,15 @@ These hold for both ordinary and general adjustments.
 9. Adding general adjustments never changes which key a carried item ends under, or which ordinary adjustments it receives. It never frees a stranded item, and only strands one at a general change that has no reverse.
 10. Changes are never reordered, and are only composed together if some carried item receives them one straight after another.
 11. Going backward, my item never receives an absorption or its change.
-12. Marking a merge as an absorption never changes the answer for an item that's going forward, or for one that was already carried.
+12. Marking a merge as an absorption never changes the answer for an item that's going forward, or for one that was already carried. Such an item's value only has to stay the same if composing is exactly associative, or there are no general adjustments.
 
 ## Other rules
 - An adjustment's date is the first in the new terms.
 - A merge is never reversed. Going backward, an item under the surviving key is stranded at an unmarked merge, but passes an absorption and goes on to that key's older adjustments.
 - Nothing is carried back into an absorbed key. In all else an absorption is a merge, and one that clashes is treated just as if it weren't marked.
+- If B absorbs A on a date when B is itself moved away, the older B is another thing. So a newer B is stranded as `:key_reused`, at the move that takes B away.
+- If B absorbs A on a date when C is renamed to B, a newer B follows the rename back to C, as it would without the absorption.
+- If an unmarked merge and an absorption that clashes both stop an item, the last listed is named, as it is for two merges.
 - A rename onto a key that's in use strands the old holder's items, and isn't followed backward.
 - Only ordinary adjustments show that a key is in use. If A is renamed to B and only items show that B was in use, a newer B is carried back to A.
 - A date leaves in use each key that it moves something to, and each that it changes and doesn't move away. Any other key that it moves away is free. Moves that clash count too.
