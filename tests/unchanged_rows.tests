@@ -1,0 +1,76 @@
+// Worked cases of a renumbering table's rows for keys that stay the same.
+import restate { Move }
+import ./cases { backward, fates, forward, moved, own, plus, times }
+
+// Each way of marking a move to this key.
+fn any_move_to(key: Str) -> Move<Text> {
+  each(:renamed_to(key), :merged_into(key), :absorbed_by(key))
+}
+
+test "a line that's merged into a key doesn't get that key's own row" {
+  u = ("u", moved("B", any_move_to("B"), change: times(3)))
+  m = ("m", moved("A", :merged_into("B"), change: times(2)))
+  entries = each([u, m], [m, u])
+  expect forward("A", 600, entries) == "B 1200 by [m]"
+  expect forward("B", 600, entries) == "B 1800 by [u]"
+  expect backward("B", 600, entries) == "merged at m"
+}
+
+test "an unchanged row clashes with another rename to its key" {
+  u = ("u", moved("B", any_move_to("B")))
+  m = ("m", moved("A", :renamed_to("B"), change: times(2)))
+  v = ("v", moved("D", :renamed_to("D")))
+  (entries, last) = each(([u, m, v], "m"), ([m, u, v], "u"))
+  expect ["A", "B", "D"].map(key => forward(key, 600, entries))
+    == ["clash at m", "clash at u", "D 600 by [v]"]
+  expect ["A", "B", "D"].map(key => backward(key, 600, entries))
+    == ["key_reused at m", "clash at {last}", "D 600 by [v]"]
+}
+
+test "a change with no move is for all that's under the key after an unchanged row" {
+  entries = [
+    ("p", own("B", plus(1))),
+    ("u", moved("B", any_move_to("B"), change: times(3))),
+    ("m", moved("A", :absorbed_by("B"), change: times(2))),
+  ]
+  expect forward("A", 600, entries) == "B 1201 by [m, p]"
+  expect forward("B", 600, entries) == "B 1801 by [u, p]"
+  expect backward("B", 1801, entries) == "B 600 by [p, u]"
+}
+
+test "an unchanged row clashes with another move of its key" {
+  entries = [
+    ("u", moved("B", any_move_to("B"))),
+    ("m", moved("B", :renamed_to("C"))),
+    ("v", moved("D", :renamed_to("D"))),
+    ("w", moved("D", any_move_to("D"))),
+  ]
+  expect ["B", "C", "D"].map(key => forward(key, 600, entries))
+    == ["clash at u", "key_reused at m", "clash at v"]
+  expect ["B", "C", "D"].map(key => backward(key, 600, entries))
+    == ["clash at u", "clash at m", "clash at w"]
+}
+
+test "an unchanged row is never a merge, even if its key was in use" {
+  move = any_move_to("B")
+  p = ("p", own("B", plus(10), 2008))
+  entries = [p, ("u", moved("B", move, change: times(2)))]
+  expect forward("B", 600, entries) == "B 1220 by [p, u]"
+  expect backward("B", 1220, entries) == "B 600 by [u, p]"
+  expect backward("B", 1220, [p, ("u", moved("B", move, change: :one_way))]) == "irreversible at u"
+}
+
+test "an unchanged row leaves its key in use, even if it clashes" {
+  u = ("u", moved("B", any_move_to("B")))
+  n = ("n", moved("A", :renamed_to("B"), 2012))
+  m = ("m", moved("B", :renamed_to("C")))
+  expect fates(2011, [("B", 600, 2015)], each([u, n].list(), [u, m, n].list())) == ["merged at n"]
+  expect fates(2011, [("B", 600, 2015)], [m, n]) == ["A 600 by [n]"]
+}
+
+test "of an unchanged row and a merge that both stop an item, the last listed is named" {
+  u = ("u", moved("B", any_move_to("B"), change: :one_way))
+  m = ("m", moved("A", :merged_into("B")))
+  expect backward("B", 600, [u, m]) == "merged at m"
+  expect backward("B", 600, [m, u]) == "irreversible at u"
+}
