@@ -104,9 +104,17 @@ pub fn as_of<K: Key + Copy + Owned, D: Ordered + Key + Copy, V: Copy + Owned, C:
     }
   }
 
-  // It moves at most once on a date, and never by a move that clashes.
+  // It takes at most one of a date's moves, even counting one of a key to itself, and never one
+  // that clashes.
   claim if succeeds {
     every done in result.restated { moves_once_a_date(all, done.adjustments.positions()) }
+  }
+
+  // If a date moves its key to itself, it isn't carried across that date to another key.
+  claim if succeeds {
+    every done in result.restated {
+      keeps_unchanged_keys(all, items[done.item].date <= target, done.adjustments.positions())
+    }
   }
 
   // It misses no adjustment to its key, and never keeps a key that something else is renamed to.

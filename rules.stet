@@ -207,14 +207,39 @@ spec fn key_at<K: Key + Copy, D: Ordered, C>(
   )
 }
 
-// Whether no two of these are moves of one date, and none clashes.
+// Whether no two of these are moves of one date, and none clashes. Whatever the caller wrote as a
+// move counts as one.
 spec fn moves_once_a_date<K: Key + Copy, D: Ordered, C>(
   adjustments: Adjustments<K, D, C>,
   received: [Int],
 ) -> Bool {
   every j, at in received {
-    not clashes(adjustments.ordinary, at)
-      and every i in 0..j { not are_simultaneous(adjustments.ordinary, received[i], at) }
+    not clashes(adjustments.ordinary, at) and every i in 0..j {
+      if adjustments.ordinary.get(received[i]) is some(one)
+          and adjustments.ordinary.get(at) is some(other)
+          and one.date == other.date {
+        one.move is :stays or other.move is :stays
+      }
+    }
+  }
+}
+
+// Whether none of these takes an item to another key, from one that its date moves to itself.
+spec fn keeps_unchanged_keys<K: Key + Copy, D: Ordered, C>(
+  adjustments: Adjustments<K, D, C>,
+  is_forward: Bool,
+  received: [Int],
+) -> Bool {
+  every at in received {
+    every row in adjustments.ordinary {
+      if row.move is not :stays
+          and row.key_after() == row.key
+          and adjustments.ordinary.get(at) is some(taken)
+          and taken.date == row.date
+          and row.key == (if is_forward { taken.key } else { taken.key_after() }) {
+        taken.key_after() == taken.key
+      }
+    }
   }
 }
 
