@@ -17,6 +17,8 @@ These hold for both ordinary and general adjustments.
 10. Changes are never reordered, and are only composed together if some carried item receives them one straight after another.
 11. Going backward, my item never receives an absorption or its change.
 12. Marking a merge as an absorption never changes the answer for an item that's going forward, or for one that was already carried. Such an item's value only has to stay the same if composing is exactly associative, or there are no general adjustments.
+13. My item takes at most one of a date's moves, counting a move of a key to itself.
+14. If a date moves a key to itself, no item under that key is carried across that date to another key, in either direction.
 
 ## Other rules
 - An adjustment's date is the first in the new terms.
@@ -30,7 +32,8 @@ These hold for both ordinary and general adjustments.
 - A date leaves in use each key that it moves something to, and each that it changes and doesn't move away. Any other key that it moves away is free. Moves that clash count too.
 - A failure of `compose` or `apply` ends the whole call, and `reverse` may be asked about any change after the target.
 - A move only gives `:key_reused` to an item that has no move of its own to take on that date. So if A is merged into B as B is renamed to C, a newer B stops at the merge, however they're listed. An absorption that the item passes isn't a move of its own.
-- A rename or a merge of a key to itself is no move at all, so it can't clash. Marking such a merge doesn't make it an absorption, so its change is still received both ways.
+- A move of a key to itself is a move of the item's own. So if A and B are both renamed to B, an older B stops at its own row as `:clash`, however they're listed.
+- If a date moves a key both to itself and to another key, the second still moves it away, so that date's adjustments with no move are for its old holder. The first still leaves it in use.
 - An unmarked merge whose change also has no reverse strands an item as `:merged`, unless it clashes.
 - `reverse` can't fail.
 - A date's general adjustments come before its ordinary ones, as they're listed. So a spared key means what it did just before that date.

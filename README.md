@@ -63,7 +63,13 @@ An ordinary adjustment has a `key`, and a `change`, a `move` or both.
 - **`:merged_into(key)`** is for a key that stands for other things too. Their items aren't affected going forward, and items are never added together. A rename and merges into one key may share a date. All of their items go forward, and none goes backward.
 - **`:absorbed_by(key)`** is a merge in which that key just carries on, so its items can go backward. See below.
 - **Two moves of one date clash** if they move the same key, or if both are renames to the same key. That includes a move that's listed twice. An item that would take either is stranded. For other items, they count as any moves do.
-- **A move of a key to itself counts as an adjustment with no move.** So if a table renames both A and B to B, nothing clashes, and A's items get both rows' changes.
+
+### Rows for keys that stay the same
+A renumbering table often has a row that moves a key to itself.
+- **Such a row counts as a rename, however it's marked.** Only that key's own items receive it, forward and backward. So if B is merged into B and A into B, an older A gets only A's row, and an older B only B's.
+- **It clashes as any rename does:** with another move of its key, or another rename to it. So if a table renames both A and B to B, both are stranded going forward, and B going backward.
+- **It never counts as a merge or an absorption,** even if its key was in use. It leaves the key in use.
+- **It doesn't move the key away.** So that date's adjustments with no move are still for whatever is under the key after the moves.
 
 ### Absorptions
 When the small bag of oats is folded into the regular line, regular oats are still regular oats. To say so, mark the merge as an absorption, by writing `:absorbed_by` in place of `:merged_into`.
@@ -102,7 +108,7 @@ sales: a merge can't be taken apart
 - **One key may absorb several on a date.** An unmarked merge into it on that date still strands the item, and is the one that's named.
 - **The date's other moves still count.** If C is renamed to B as B absorbs A, a newer B follows that rename back, as it would without the absorption. If B is moved away and nothing but absorptions takes its place, the older B is another thing, so a newer B is stranded at B's move as `:key_reused`.
 - **Nothing is carried back into the absorbed key.** A newer item under that key is stranded as `:key_reused`, as it is after any merge. An item that's absorbed on its way forward doesn't return by the same way, since it then has the survivor's past.
-- **In all else it's a merge:** going forward, in which keys it leaves in use, and in what it clashes with. One that clashes acts just as if it weren't marked. So does one of a key to itself, which is no move at all.
+- **In all else it's a merge:** going forward, in which keys it leaves in use, and in what it clashes with. One that clashes acts just as if it weren't marked.
 
 ### General adjustments
 A new currency, a new datum or a price index changes every record at once. Pass those as `general`.
@@ -196,7 +202,8 @@ journey.stet defines the right answer for one item, by walking it across your ad
 The walk could be wrong too, so the next rules are stated without it. They still share its definitions of the adjustments' order, a clash, an absorption, and a rename that might be a merge.
 - An item receives only adjustments between its date and the target, in order and once each.
 - Its key changes only as those adjustments say.
-- It moves at most once on a date, and never by a move that clashes.
+- It takes at most one of a date's moves, counting a move of a key to itself, and never one that clashes.
+- If a date moves its key to itself, it isn't carried across that date to another key, in either direction.
 - It misses no adjustment to its key, and never stays under a key as something else is renamed to it.
 - It receives every general adjustment on its way that doesn't spare the key that it has then, and no other.
 - Going backward, it never receives a merge, an absorption, or an adjustment whose change has no reverse.
@@ -213,7 +220,6 @@ These compare two calls, and hold if both succeed:
 A call only fails if `compose` or `apply` gives no answer for an item that could be carried. That can be an item that marking a merge has just freed. A call ends if your functions do, and the package itself never panics, so a program that has `must not panic` can call it.
 
 ### Where the proofs stop
-- **A move of a key to itself isn't a rename, a merge or an absorption in these rules.** It's a plain change, which an item can receive or be stranded at going backward.
 - **With general adjustments, the rules allow any grouping of an item's changes.** So if your `compose` rounds or overflows, the other items, or marking a merge, can change an item's value or make the call fail. Without them, three changes are always composed as `compose(a, compose(b, c))`.
 - **Your functions aren't checked.** Nothing shows that `compose` is associative, that it agrees with `apply`, or that `reverse` really undoes a change. The rules allow for a `compose` or an `apply` that fails. They say nothing about a call in which one of your functions panics, as a plain `*` does when it overflows.
 - **The rules are proved for Int keys, dates, values and changes,** with any functions that have no side effects. Those about a single call are also proved for the demo's calls. Other types run the same code, but the rules aren't proved for them. A program that has `must not panic` proves for its own types and functions only that the call can't panic.
@@ -223,7 +229,7 @@ Every call also checks twice that its positions are in range, though those check
 
 ## What's only tested
 - How often `compose` and `apply` are called, and that the failure you get is the one that they gave.
-- That an item which is carried there and back retraces its steps unless it was absorbed, that marking a merge that clashes changes nothing, that a stop on the way makes no difference, and that going forward only the adjustments on its way matter (tests/model.tests, which also compares the package with a plain version).
+- That an item which is carried there and back retraces its steps unless it was absorbed, that marking a merge that clashes changes nothing, that a move of a key to itself acts as a plain change if nothing else on its date names that key, that a stop on the way makes no difference, and that going forward only the adjustments on its way matter (tests/model.tests, which also compares the package with a plain version).
 - That a call which succeeds only composed changes that some carried item receives one straight after another.
 - That this page's examples print what it shows, and that an ordinary adjustment with no key is refused (test/readme.sh).
 - How a list of adjustments is printed, and that a very long one can be dropped.

@@ -12,7 +12,8 @@ pub data Adjustment<K, D, C> {
 
 // What becomes of an adjustment's key. A rename is to a key that wasn't in use, so it can be
 // followed backward. A merge is into a key that stands for other things too, so it can't. An
-// absorption is a merge in which the surviving key just carries on.
+// absorption is a merge in which the surviving key just carries on. A move of a key to itself is a
+// rename, however it's marked.
 pub type Move<K> = stays | renamed_to(K) | merged_into(K) | absorbed_by(K)
 
 // Something that happened to every key at once, such as a new currency.
@@ -67,8 +68,23 @@ pub fn Adjustment.new_key<K: Copy, D, C>(self) -> K {
   }
 }
 
-// A rename or a merge of a key to itself is no move at all.
-pub spec fn Adjustment.is_move<K: Key + Copy, D, C>(self) -> Bool { @key_after() != @key }
+// What an adjustment's move counts as. Claims use the four functions after `kind`, and never that.
+internal type Kind = no_move | rename | merge | absorption
+
+internal fn Adjustment.kind<K: Key, D, C>(self) -> Kind {
+  match @move {
+    :stays => :no_move
+    :merged_into(key) if key != @key => :merge
+    :absorbed_by(key) if key != @key => :absorption
+    else => :rename
+  }
+}
+
+pub spec fn Adjustment.is_move(self) -> Bool { @move is not :stays }
+
+pub spec fn Adjustment.is_rename<K: Key, D, C>(self) -> Bool {
+  @is_move() and not @is_declared_merge()
+}
 
 // Whether the caller says that it merges its key into another, as an absorption or not.
 pub spec fn Adjustment.is_declared_merge<K: Key, D, C>(self) -> Bool {
@@ -96,7 +112,19 @@ pub spec fn Adjustments.can_undo<K: Key, D, C: Owned>(self, at: Int, reverse: fn
   false
 }
 
+// Whether this date moves the key to another.
 pub spec fn is_moved_away<K: Key + Copy, D: Ordered, C>(
+  adjustments: [Adjustment<K, D, C>],
+  date: D,
+  key: K,
+) -> Bool {
+  any move in adjustments {
+    move.date == date and move.key == key and move.key_after() != key
+  }
+}
+
+// Whether an item that goes forward under this key meets a move of its own on this date.
+pub spec fn is_moved_from<K: Key + Copy, D: Ordered, C>(
   adjustments: [Adjustment<K, D, C>],
   date: D,
   key: K,
@@ -139,7 +167,7 @@ pub spec fn clashes<K: Key + Copy, D: Ordered, C>(
     n != at
       and are_simultaneous(adjustments, at, n)
       and (one.key == other.key
-        or (one.move is :renamed_to(name) and other.move is :renamed_to(same) and name == same))
+        or (one.is_rename() and other.is_rename() and one.key_after() == other.key_after()))
   }
 }
 
@@ -199,7 +227,7 @@ pub spec fn is_in_use<K: Key + Copy, D: Ordered, C>(
       and use.key_after() == key
       and (use.is_move() or not is_moved_away(adjustments, use.date, key))
       and every later in adjustments {
-        if use.date < later.date < date { later.key != key or not later.is_move() }
+        if use.date < later.date < date { later.key != key or later.key_after() == key }
       }
   }
 }

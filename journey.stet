@@ -3,7 +3,7 @@
 // use this, and it calls none of the code that they judge.
 import ./composition { can_defeat }
 import ./history {
-  Adjustments, are_simultaneous, clashes, is_moved_away, is_moved_into, joins, precedes,
+  Adjustments, are_simultaneous, clashes, is_moved_from, is_moved_into, joins, precedes,
 }
 import ./steps { Reason }
 
@@ -186,7 +186,7 @@ pub spec fn effect<K: Key + Copy, D: Ordered, C: Copy + Owned>(
 
     if key == adjustment.key_after()
         and not adjustment.is_declared_merge()
-        and not is_moved_away(adjustments.ordinary, adjustment.date, key) {
+        and not is_moved_from(adjustments.ordinary, adjustment.date, key) {
       return :bars(:key_reused)
     }
   } else if key == adjustment.key_after() {

@@ -242,7 +242,7 @@ test "an item receives its old key's changes, then its move, then its new key's"
   expect fate(1, item("B", 9), edits) == "A >PQR [0, 1, 2]"
 }
 
-test "a move to the same key is no move" {
+test "a move to the same key is received both ways" {
   edits = [change("A", 2, "a"), each(rename("A", 5, "A"), merge("A", 5, "A"))]
   expect fate(9, item("A", 1), edits) == "A >a [0, 1]"
   expect fate(1, item("A", 9), edits) == "A >A [1, 0]"

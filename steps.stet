@@ -1,7 +1,7 @@
 // Turns the adjustments on each side of the target into steps toward it. After that, the past and
 // the future are treated alike.
 import ./history {
-  Adjustment, Adjustments, clashes, is_moved_away, is_moved_into, is_oldest_first, joins, precedes,
+  Adjustment, Adjustments, clashes, is_moved_from, is_moved_into, is_oldest_first, joins, precedes,
 }
 import ./journey { Fate }
 import ./timeline { Role, is_merged_into }
@@ -24,6 +24,8 @@ pub type Action<K, C> = ordinary(Passage<K, C>) | general(C?, List<K>)
 pub data Passage<K, C> {
   from: K,
   to: K,
+  // A move may be of a key to itself, so `from` and `to` don't show this.
+  is_move: Bool,
   change: C?,
   // Why an item whose key is `from` can't take this step.
   refusal: Reason?,
@@ -39,9 +41,7 @@ pub fn Step.is_tied_to<K: Key, D: Ordered, C>(self, other: Step<K, D, C>) -> Boo
   @date == other.date and @is_move() and other.is_move()
 }
 
-fn Step.is_move<K: Key, D, C>(self) -> Bool {
-  @action is :ordinary(passage) and passage.from != passage.to
-}
+fn Step.is_move<K: Key, D, C>(self) -> Bool { @action is :ordinary(passage) and passage.is_move }
 
 // Whether the step at this distance is tied to the next one nearer to the target.
 pub spec fn has_tie<K: Key, D: Ordered, C>(outward: [Step<K, D, C>], distance: Int) -> Bool {
@@ -134,6 +134,7 @@ pub spec fn Step.does<K: Key + Copy, D: Ordered, C>(
   identical(@date, source.date)
     and passage.from == source.key
     and passage.to == source.key_after()
+    and passage.is_move == source.is_move()
     and identical(passage.change, source.change)
     and (if clashes(adjustments.ordinary, @adjustment) {
       passage.refusal == :clash
@@ -144,7 +145,7 @@ pub spec fn Step.does<K: Key + Copy, D: Ordered, C>(
     and (passage.from == passage.to
       or passage.takes_over
         == not (source.is_declared_merge()
-          or is_moved_away(adjustments.ordinary, @date, passage.to)))
+          or is_moved_from(adjustments.ordinary, @date, passage.to)))
 }
 
 pub spec fn Step.undoes<K: Key + Copy, D: Ordered, C>(
@@ -162,8 +163,9 @@ pub spec fn Step.undoes<K: Key + Copy, D: Ordered, C>(
   identical(@date, source.date)
     and passage.from == source.key_after()
     and passage.to == source.key
+    and passage.is_move == source.is_move()
     and passage.is_passed
-      == (passage.from != passage.to
+      == (passage.is_move
         and passage.refusal is none
         and (source.is_absorption() or is_merged_into(adjustments.ordinary, @date, passage.from)))
     and (passage.from == passage.to
@@ -335,14 +337,16 @@ fn step_back<K: Key + Copy, D: Copy, C: Copy + Owned>(
 
 fn doing<K: Key + Copy, D, C: Copy>(adjustment: Adjustment<K, D, C>, role: Role) -> Passage<K, C> {
   // Only the caller's word makes a merge here. A rename onto a key that's in use may be reusing it.
-  is_merge = adjustment.move is :merged_into(key) | :absorbed_by(key) and key != adjustment.key
+  kind = adjustment.kind()
+  is_merge = kind is :merge | :absorption
   Passage {
     from: adjustment.key,
     to: adjustment.new_key(),
+    is_move: kind != :no_move,
     change: adjustment.change,
     refusal: if role.clashes { :clash } else { none },
     is_passed: false,
-    takes_over: not is_merge and not role.is_new_key_moved_away,
+    takes_over: not is_merge and not role.is_new_key_moved_from,
   }
 }
 
@@ -352,7 +356,8 @@ fn undoing<K: Key + Copy, D, C: Copy + Owned>(
   reverse: fn(C) -> C?,
 ) -> Passage<K, C> {
   // An absorption happened to the other line, so its change is never undone.
-  is_absorption = adjustment.move is :absorbed_by(key) and key != adjustment.key
+  kind = adjustment.kind()
+  is_absorption = kind == :absorption
   inverse = if not is_absorption and adjustment.change is some(change) {
     reverse(change)
   } else {
@@ -373,6 +378,7 @@ fn undoing<K: Key + Copy, D, C: Copy + Owned>(
   Passage {
     from: adjustment.new_key(),
     to: adjustment.key,
+    is_move: kind != :no_move,
     change: inverse,
     refusal,
     is_passed: refusal is none and (is_absorption or role.is_new_key_merged_into),

@@ -2,8 +2,8 @@
 part proofs/timeline
 
 import ./history {
-  Adjustment, Adjustments, clashes, is_in_use, is_moved_away, is_moved_into, is_oldest_first,
-  is_passable, joins, stage,
+  Adjustment, Adjustments, clashes, is_in_use, is_moved_away, is_moved_from, is_moved_into,
+  is_oldest_first, is_passable, joins, stage,
 }
 
 // The parts of a date, in the order that they happen.
@@ -18,7 +18,7 @@ pub data Role {
   // These are about the moves on its own date. An absorption only counts as a move into a key if
   // it clashes.
   is_old_key_moved_into: Bool = false,
-  is_new_key_moved_away: Bool = false,
+  is_new_key_moved_from: Bool = false,
   is_new_key_merged_into: Bool = false,
 }
 
@@ -32,8 +32,8 @@ pub spec fn Role.is_right<K: Key + Copy, D: Ordered, C>(
     and @clashes == clashes(adjustments, at)
     and @joins == joins(adjustments, at)
     and @is_old_key_moved_into == (own.is_move() and is_moved_into(adjustments, own.date, own.key))
-    and @is_new_key_moved_away
-      == (own.is_move() and is_moved_away(adjustments, own.date, own.key_after()))
+    and @is_new_key_moved_from
+      == (own.is_move() and is_moved_from(adjustments, own.date, own.key_after()))
     and @is_new_key_merged_into
       == (own.is_move() and is_merged_into(adjustments, own.date, own.key_after()))
 }
@@ -200,16 +200,24 @@ fn add_day<K: Key + Copy, D: Ordered + Copy, C>(
 
 fn lone_role<K: Key + Copy, D, C>(adjustment: Adjustment<K, D, C>, in_use: Set<K>) -> Role {
   new_key = adjustment.new_key()
-  if new_key == adjustment.key { return Role {} }
-  if adjustment.move is :absorbed_by(_) { return Role { stage: :moves } }
-  is_merge = adjustment.move is :merged_into(_)
-  Role { stage: :moves, joins: is_merge or in_use.has(new_key), is_new_key_merged_into: is_merge }
+  match adjustment.kind() {
+    :no_move => Role {}
+    :rename if new_key == adjustment.key => Role {
+      stage: :moves,
+      is_old_key_moved_into: true,
+      is_new_key_moved_from: true,
+    }
+    :rename => Role { stage: :moves, joins: in_use.has(new_key) }
+    :merge => Role { stage: :moves, joins: true, is_new_key_merged_into: true }
+    :absorption => Role { stage: :moves }
+  }
 }
 
 // The keys that one date's moves name.
 type Moves<K: Key> {
   away: Set<K> = Set(),
-  away_twice: Set<K> = Set(),
+  to_itself: Set<K> = Set(),
+  moved_twice: Set<K> = Set(),
   renamed_to: Set<K> = Set(),
   renamed_to_twice: Set<K> = Set(),
   // This leaves out the absorptions that don't clash.
@@ -225,12 +233,20 @@ fn Moves.of<K: Key + Copy, D, C>(adjustments: [Adjustment<K, D, C>], day: [Size]
     invariant moves.are_of(adjustments, day, done, 0)
 
     adjustment = adjustments[at]
+    kind = adjustment.kind()
+    if kind == :no_move { continue }
+    key = adjustment.key
     new_key = adjustment.new_key()
-    if new_key == adjustment.key { continue }
-    if not moves.away.add(adjustment.key) { moves.away_twice.add(adjustment.key) }
-    if adjustment.move is :merged_into(_) {
+    is_first_move = if new_key == key {
+      moves.to_itself.add(key) and not moves.away.has(key)
+    } else {
+      moves.away.add(key) and not moves.to_itself.has(key)
+    }
+
+    if not is_first_move { moves.moved_twice.add(key) }
+    if kind == :merge {
       moves.merged_into.add(new_key)
-    } else if adjustment.move is :renamed_to(_) and not moves.renamed_to.add(new_key) {
+    } else if kind == :rename and not moves.renamed_to.add(new_key) {
       moves.renamed_to_twice.add(new_key)
     }
   }
@@ -240,9 +256,8 @@ fn Moves.of<K: Key + Copy, D, C>(adjustments: [Adjustment<K, D, C>], day: [Size]
     invariant moves.are_of(adjustments, day, day.size, done)
 
     adjustment = adjustments[at]
-    :absorbed_by(survivor) = adjustment.move else continue
-    if survivor != adjustment.key and moves.away_twice.has(adjustment.key) {
-      moves.merged_into.add(survivor)
+    if adjustment.kind() == :absorption and moves.moved_twice.has(adjustment.key) {
+      moves.merged_into.add(adjustment.new_key())
     }
   }
 
@@ -256,20 +271,20 @@ fn Moves.role_of<K: Key + Copy, D, C>(
   in_use: Set<K>,
 ) -> Role {
   key = adjustment.key
-  new_key = adjustment.new_key()
-  if new_key == key {
+  kind = adjustment.kind()
+  if kind == :no_move {
     return Role { stage: if @away.has(key) { :before_moves } else { :after_moves } }
   }
 
-  is_rename = adjustment.move is :renamed_to(_)
+  new_key = adjustment.new_key()
   is_new_key_moved_away = @away.has(new_key)
   Role {
     stage: :moves,
-    clashes: @away_twice.has(key) or (is_rename and @renamed_to_twice.has(new_key)),
-    joins: adjustment.move is :merged_into(_)
-      or (is_rename and not is_new_key_moved_away and in_use.has(new_key)),
+    clashes: @moved_twice.has(key) or (kind == :rename and @renamed_to_twice.has(new_key)),
+    joins: kind == :merge
+      or (kind == :rename and new_key != key and not is_new_key_moved_away and in_use.has(new_key)),
     is_old_key_moved_into: @renamed_to.has(key) or @merged_into.has(key),
-    is_new_key_moved_away,
+    is_new_key_moved_from: is_new_key_moved_away or @to_itself.has(new_key),
     is_new_key_merged_into: @merged_into.has(new_key),
   }
 }

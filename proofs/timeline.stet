@@ -70,7 +70,7 @@ proof fn uses_carry_over<K: Key + Copy, D: Ordered, C>(
   claim are_in_use(keys, adjustments, next_date)
 }
 
-spec fn moves_away<K: Key + Copy, D, C>(
+spec fn moves_from<K: Key + Copy, D, C>(
   adjustments: [Adjustment<K, D, C>],
   at: Int,
   key: K,
@@ -83,10 +83,7 @@ spec fn renames_to<K: Key + Copy, D, C>(
   at: Int,
   key: K,
 ) -> Bool {
-  adjustments.get(at) is some(move)
-    and move.is_move()
-    and not move.is_declared_merge()
-    and move.key_after() == key
+  adjustments.get(at) is some(move) and move.is_rename() and move.key_after() == key
 }
 
 spec fn merges_into<K: Key + Copy, D, C>(
@@ -105,12 +102,12 @@ spec fn clashes_into<K: Key + Copy, D, C>(
   adjustments: [Adjustment<K, D, C>],
   at: Int,
   key: K,
-  away_twice: Set<K>,
+  moved_twice: Set<K>,
 ) -> Bool {
   adjustments.get(at) is some(move)
     and move.is_absorption()
     and move.key_after() == key
-    and away_twice.has(move.key)
+    and moved_twice.has(move.key)
 }
 
 // Whether the sets have the keys that the first few of a day's adjustments name. Absorptions that
@@ -124,7 +121,14 @@ spec fn Moves.are_of<K: Key + Copy, D, C>(
 ) -> Bool {
   0 <= clashes_end <= end <= day.size
     and (every key: K {
-      @away.has(key) == any n in 0..end { moves_away(adjustments, day[n], key) }
+      @away.has(key) == any n in 0..end {
+        moves_from(adjustments, day[n], key) and not renames_to(adjustments, day[n], key)
+      }
+    })
+    and (every key: K {
+      @to_itself.has(key) == any n in 0..end {
+        moves_from(adjustments, day[n], key) and renames_to(adjustments, day[n], key)
+      }
     })
     and (every key: K {
       @renamed_to.has(key) == any n in 0..end { renames_to(adjustments, day[n], key) }
@@ -132,12 +136,12 @@ spec fn Moves.are_of<K: Key + Copy, D, C>(
     and (every key: K {
       @merged_into.has(key)
         == ((any n in 0..end { merges_into(adjustments, day[n], key) })
-          or any n in 0..clashes_end { clashes_into(adjustments, day[n], key, @away_twice) })
+          or any n in 0..clashes_end { clashes_into(adjustments, day[n], key, @moved_twice) })
     })
     and (every key: K {
-      @away_twice.has(key) == any j in 0..end {
-        moves_away(adjustments, day[j], key)
-          and any i in 0..j { moves_away(adjustments, day[i], key) }
+      @moved_twice.has(key) == any j in 0..end {
+        moves_from(adjustments, day[j], key)
+          and any i in 0..j { moves_from(adjustments, day[i], key) }
       }
     })
     and every key: K {
@@ -170,7 +174,7 @@ proof fn role_is_right<K: Key + Copy, D: Ordered, C>(
 
   prove every n in day {
     if adjustments[n].is_absorption() {
-      moves.away_twice.has(adjustments[n].key) == clashes(adjustments, n)
+      moves.moved_twice.has(adjustments[n].key) == clashes(adjustments, n)
     }
   }
 
@@ -184,8 +188,8 @@ proof fn role_is_right<K: Key + Copy, D: Ordered, C>(
   }
 
   prove if own.is_move() {
-    moves.away_twice.has(own.key)
-      == any n in day { n != at and moves_away(adjustments, n, own.key) }
+    moves.moved_twice.has(own.key)
+      == any n in day { n != at and moves_from(adjustments, n, own.key) }
   }
 
   prove if renames_to(adjustments, at, own.key_after()) {

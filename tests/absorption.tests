@@ -34,7 +34,7 @@ test "an absorption leaves the surviving key in use, and frees the other" {
   expect backward("B", 100, entries) == "merged at k"
 }
 
-test "a key that absorbs itself makes no move, so its change is received both ways" {
+test "a key that absorbs itself is only renamed, so its change is received both ways" {
   entries = [("m", moved("A", each(:absorbed_by("A"), :merged_into("A")), change: times(2)))]
   expect forward("A", 100, entries) == "A 200 by [m]"
   expect backward("A", 200, entries) == "A 100 by [m]"

@@ -23,9 +23,10 @@ fn new_key(event: Event) -> Code {
   }
 }
 
-fn is_move(event: Event) -> Bool { new_key(event) != event.key }
-fn is_rename(event: Event) -> Bool { is_move(event) and event.move is :renamed_to(_) }
-fn is_absorption(event: Event) -> Bool { is_move(event) and event.move is :absorbed_by(_) }
+fn is_move(event: Event) -> Bool { event.move is not :stays }
+fn is_unchanged_row(event: Event) -> Bool { is_move(event) and new_key(event) == event.key }
+fn is_rename(event: Event) -> Bool { event.move is :renamed_to(_) or is_unchanged_row(event) }
+fn is_absorption(event: Event) -> Bool { event.move is :absorbed_by(_) and not is_rename(event) }
 
 // The positions of a date's events that pass a test, as they're listed.
 fn on(date: Int, events: [Event], test: fn(Event) -> Bool) -> List<Size> {
@@ -42,13 +43,22 @@ fn moves_to(key: Code, date: Int, events: [Event]) -> List<Size> {
   on(date, events, event => is_move(event) and new_key(event) == key)
 }
 
+fn is_moved_away(key: Code, date: Int, events: [Event]) -> Bool {
+  moves_from(key, date, events).any(at => not is_unchanged_row(events[at]))
+}
+
 fn changes_to(key: Code, date: Int, events: [Event]) -> List<Size> {
   on(date, events, event => not is_move(event) and event.key == key)
 }
 
-// The changes to whatever is under a key after a date's moves.
+// The changes to a key's old holder, before a date's moves.
+fn changes_before(key: Code, date: Int, events: [Event]) -> List<Size> {
+  if is_moved_away(key, date, events) { changes_to(key, date, events) } else { [] }
+}
+
+// The changes to whatever is under a key after them.
 fn changes_after(key: Code, date: Int, events: [Event]) -> List<Size> {
-  if moves_from(key, date, events).is_empty() { changes_to(key, date, events) } else { [] }
+  if is_moved_away(key, date, events) { [] } else { changes_to(key, date, events) }
 }
 
 fn clashes(move: Event, events: [Event]) -> Bool {
@@ -59,10 +69,10 @@ fn clashes(move: Event, events: [Event]) -> Bool {
 fn is_merge(move: Event, events: [Event]) -> Bool {
   if not is_rename(move) { return true }
   key = new_key(move)
-  if not moves_from(key, move.date, events).is_empty() { return false }
+  if is_unchanged_row(move) or is_moved_away(key, move.date, events) { return false }
   for date in reverse 0..move.date {
     if moves_to(key, date, events).size + changes_after(key, date, events).size > 0 { return true }
-    if not moves_from(key, date, events).is_empty() { return false }
+    if is_moved_away(key, date, events) { return false }
   }
 
   false
@@ -74,7 +84,9 @@ data Stop { at: Size, reason: restate.Reason }
 fn do_date(key: Code, date: Int, events: [Event]) -> List<Size> {
   if moves_from(key, date, events).first() is some(at) {
     if clashes(events[at], events) { fail Stop { at, reason: :clash } }
-    return changes_to(key, date, events) + [at] + changes_after(new_key(events[at]), date, events)
+    return changes_before(key, date, events)
+      + [at]
+      + changes_after(new_key(events[at]), date, events)
   }
 
   if moves_to(key, date, events).first_where(at => is_rename(events[at])) is some(at) {
@@ -93,7 +105,7 @@ fn undo_date(key: Code, date: Int, events: [Event]) -> List<Size> {
     fail Stop { at, reason: :key_reused }
   }
 
-  earlier = moves.flat_map(at => changes_to(events[at].key, date, events))
+  earlier = moves.flat_map(at => changes_before(events[at].key, date, events))
   received = (earlier + moves + changes_after(key, date, events)).reversed()
   for at in received {
     event = events[at]
@@ -427,4 +439,27 @@ test "marking a merge that clashes changes nothing" {
       expect swept(target, every_record(), events) == swept(target, every_record(), fewer_marks)
     }
   }
+}
+
+test "an unchanged row acts as a plain change, if nothing else on its date names its key" {
+  var rng = random.new(9), lone_rows = 0
+  for round in 0..300 {
+    events = List.filled_by(round % 30, _ => random_event(edit rng))
+    general = List.filled_by(round % 4, _ => random_general(edit rng))
+    var plain = copy events
+    for edit row in plain {
+      naming = on(row.date, events, event => event.key == row.key or new_key(event) == row.key)
+      if is_unchanged_row(row) and naming.size == 1 {
+        row.move = :stays
+        lone_rows += 1
+      }
+    }
+
+    for target in 0..=6 {
+      expect swept(target, every_record(), events, general)
+        == swept(target, every_record(), plain, general)
+    }
+  }
+
+  expect lone_rows > 0
 }
