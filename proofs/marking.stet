@@ -55,7 +55,7 @@ proof fn marking_keeps_effect<K: Key + Copy, D: Ordered, C: Copy + Owned>(
   // Any merge into the item's key would have barred it, so none of those has been marked.
   if not is_forward and before.ordinary.get(at) is some(own) and own.is_move() {
     prove every n, move in before.ordinary {
-      if move.date == own.date and move.is_move() and move.key_after() == key {
+      if move.date == own.date and move.is_declared_merge() and move.key_after() == key {
         identical(move.move, after.ordinary[n].move)
       }
     } by {
