@@ -1,6 +1,7 @@
 // Checks that a large change doesn't take its memory again for each key. Each history is restated
 // with a small calibration table and then a large one, which mustn't double the peak memory.
-import restate { Adjustment, GeneralAdjustment, Item }
+import random
+import restate { Adjustment, GeneralAdjustment, Item, Move }
 import unix
 
 const small_size = 2
@@ -10,8 +11,10 @@ type Reading = Item<Int, Int, Int>
 
 // What each value becomes.
 type Table = List<Int>
+type Row = Adjustment<Int, Int, Table>
+type General = GeneralAdjustment<Int, Int, Table>
 
-fn compose(first: Table, second: Table) -> Table { first.map(value => second[value]) }
+fn compose(_first: Table, _second: Table) -> Table { panic("no history has two changes") }
 fn apply(value: Int, table: Table) -> Int { table[value] }
 
 fn flipping(size: Size) -> Table { List.filled_by(size, value => size - 1 - value) }
@@ -31,18 +34,66 @@ fn check(title: Str, run: fn(Size)) {
   if with_large > 2 * with_small { panic("the large table takes too much memory") }
 }
 
+const drawn_keys = 20_000
+const last_date = 4
+
+// Returns a date's moves of every key, which change no value.
+fn random_moves(edit rng: random.Rng, date: Int) -> List<Row> {
+  shape = rng.below(5)
+  List.filled_by(drawn_keys, key => {
+    move: Move<Int> = match shape {
+      0 => :stays
+      1 => :renamed_to(key)
+      2 => :renamed_to((key + 1) % drawn_keys)
+      3 => :merged_into(0)
+      else => :absorbed_by(0)
+    }
+
+    Row { key, date, move }
+  })
+}
+
+// Each history has just one change, which is general or else is on one of the key 0's rows.
+fn random_histories(size: Size, is_general: Bool) {
+  var rng = random.new(1), most_changed = 0
+  for _ in 0..40 {
+    var rows = List<Row>(), general = List<General>()
+    changed_on = 1 + rng.below(last_date)
+    for date in 1..=last_date {
+      var moves = random_moves(edit rng, date)
+      if date == changed_on and is_general {
+        spares = List.filled_by(rng.below(100), _ => Int(rng.below(drawn_keys)))
+        general.push(General { date, change: flipping(size), spares })
+      } else if date == changed_on {
+        moves[0].change = flipping(size)
+      }
+
+      rows.append(moves)
+    }
+
+    items = List.filled_by(2 * drawn_keys, at => Reading {
+      key: at % drawn_keys,
+      date: if at < drawn_keys { 0 } else { rng.below(last_date + 1) },
+      value: 0,
+    })
+
+    // A flipping table is its own reverse.
+    target = rng.below(last_date + 1)
+    answer = restate.as_of(target, items, rows, compose, apply, table => table, general)
+    most_changed = max(most_changed, answer.restated.count(done => done.value == size - 1))
+  }
+
+  if most_changed < drawn_keys { panic("some history should change every key's reading") }
+}
+
 // Each of 500,000 keys has one reading, and crosses one general adjustment.
 fn calibration(size: Size, is_renamed: Bool) {
   count = 500_000
   shift = if is_renamed { count } else { 0 }
   items = List.filled_by(count, key => Reading { key, date: 2005, value: key % size })
-  renames = List.filled_by(shift, key => Adjustment<Int, Int, Table> {
-    key,
-    date: 2008,
-    move: :renamed_to(key + shift),
-  })
+  renames = List.filled_by(shift, key => Row { key, date: 2008, move: :renamed_to(key + shift) })
 
-  general = [GeneralAdjustment<Int, Int, Table> { date: 2010, change: flipping(size) }]
+  general = [General { date: 2010, change: flipping(size) }]
   answer = restate.as_of(2020, items, renames, compose, apply, general: general)
   if answer.restated.size != count { panic("every item should be restated") }
   for at, done in answer.restated {
@@ -56,6 +107,8 @@ fn calibration(size: Size, is_renamed: Bool) {
 }
 
 fn main() {
+  check("an ordinary change", size => random_histories(size, is_general: false))
+  check("a general change", size => random_histories(size, is_general: true))
   check("a calibration", size => calibration(size, is_renamed: false))
   check("a calibration of renamed keys", size => calibration(size, is_renamed: true))
 }
