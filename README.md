@@ -188,7 +188,7 @@ A restated item has its new `key` and `value`, and the `adjustments` that it rec
 
 If several moves of a date would stop an item, it names the first listed going forward, and the last listed going backward.
 
-For n items and adjustments, a call takes O(n log n) time and O(n) memory, apart from your own functions and values. Each general adjustment and each spared key counts as one more. A million of each take a few seconds. Items share their lists of adjustments. Calling `list()` on one, printing it or comparing it takes time for its whole length, so `==` on two large answers can take far longer than the calls that made them.
+For n items and adjustments, a call takes O(n log n) time and O(n) memory, apart from your own functions and values. Each general adjustment and each spared key counts as one more. A million of each take a few seconds. A change is shared by all the keys that receive it, even if they're moved on the way, so only composing it with another takes more memory. Items share their lists of adjustments. Calling `list()` on one, printing it or comparing it takes time for its whole length, so `==` on two large answers can take far longer than the calls that made them.
 
 ## What's proved
 These rules are proved for a call that succeeds, within the limits under "Where the proofs stop". They cover ordinary adjustments, general ones and absorptions.
@@ -235,3 +235,4 @@ Every call also checks twice that its positions are in range, though those check
 - How a list of adjustments is printed, and that a very long one can be dropped.
 - That a program with `must not panic` can pass functions that have side effects (test/strict_user.sh).
 - Size. test/large.stet restates a million items, and checks each one's key and value, or where and why it's stranded. One of its histories renumbers a million keys on one date, another has 100,000 general adjustments over 100,000 keys, and another goes back past 500,000 absorptions. It checks every list of up to 20 adjustments, and a sample of the longer ones. It prints the times, but nothing checks the limits on time and memory above.
+- That a large change which isn't composed doesn't take its memory again for each key (test/memory.stet). A table of 1,024 numbers may at most double the peak that one of two gives, over 500,000 keys and in random histories.

@@ -26,13 +26,13 @@ pub spec fn is_composite<C: Copy + Owned, E>(
 
 // The same, where none stands for no changes.
 pub spec fn is_total<C: Copy + Owned, E>(
-  total: C?,
+  total: Frozen<C>?,
   changes: [C],
   may_regroup: Bool,
   compose: fn(C, C) -> C fails E,
 ) -> Bool {
   whole = total else return changes.is_empty()
-  not changes.is_empty() and is_composite(whole, changes, may_regroup, compose)
+  not changes.is_empty() and is_composite(whole.value, changes, may_regroup, compose)
 }
 
 // Whether `compose` gives no answer at some point, in some such grouping of these changes.
@@ -96,9 +96,9 @@ pub proof fn composite_is_unique<C: Copy + Owned, E>(changes: [C], compose: fn(C
 
 // What comes of composing the totals of two runs of changes.
 pub proof fn totals_join<C: Copy + Owned, E>(
-  first: C,
+  first: Frozen<C>,
   earlier: [C],
-  second: C,
+  second: Frozen<C>,
   later: [C],
   may_regroup: Bool,
   compose: fn(C, C) -> C fails E,
@@ -106,7 +106,7 @@ pub proof fn totals_join<C: Copy + Owned, E>(
   claim if (earlier.size == 1 or may_regroup)
       and is_total(first, earlier, may_regroup, compose)
       and is_total(second, later, may_regroup, compose) {
-    if composed(first, second, compose) is some(both) {
+    if composed(first.value, second.value, compose) is some(both) {
       is_composite(both, earlier + later, may_regroup, compose)
     } else {
       can_defeat(earlier + later, may_regroup, compose)

@@ -260,7 +260,12 @@ pub fn as_of<K: Key + Copy + Owned, D: Ordered + Key + Copy, V: Copy + Owned, C:
     prove route.is_composed(may_regroup, compose)
     match route {
       :open(arrival) => {
-        value = if arrival.change is some(change) { apply(item.value, change) } else { item.value }
+        value = if arrival.change is some(change) {
+          apply(item.value, change.value)
+        } else {
+          item.value
+        }
+
         answer.restated.push(Restated {
           item: at,
           key: arrival.key,

@@ -14,8 +14,8 @@ pub type Series<C: Owned> {
   claim @changes.size == @spans.size
   claim every at, span in @spans { at + span.size <= @spans.size }
 
-// Some changes in a row, composed into one.
-type Span<C: Owned> { change: C, size: Size } where size > 0
+// Some changes in a row, composed into one. That may be large, so whoever asks for it shares it.
+type Span<C: Owned> { change: Frozen<C>, size: Size } where size > 0
 
 pub fn Series.new() -> Series<C> { Series {} }
 
@@ -32,14 +32,14 @@ spec fn Series.between<C: Copy + Owned>(self, from: Int, to: Int) -> [C] {
 
 pub spec fn Series.is_composed<C: Copy + Owned, E>(self, compose: fn(C, C) -> C fails E) -> Bool {
   every at, span in @spans {
-    is_composite(span.change, @between(at + span.size, at), true, compose)
+    is_composite(span.change.value, @between(at + span.size, at), true, compose)
   }
 }
 
 pub fn Series.push_front<C: Copy + Owned>(edit self, change: C) {
   claim identical(@changes, [change] + old @changes) and @extends(old self)
 
-  @spans.push(Span { change, size: 1 })
+  @spans.push(Span { change: Frozen.of(change), size: 1 })
   @changes = proof_only([change] + @changes)
 }
 
@@ -47,7 +47,7 @@ pub fn Series.push_front<C: Copy + Owned>(edit self, change: C) {
 pub spec fn Series.extends<C: Copy + Owned>(self, other: Series<C>) -> Bool {
   change = @changes.first() else return false
   identical(@changes, [change] + other.changes)
-    and identical(@spans, other.spans + [Span { change, size: 1 }])
+    and identical(@spans, other.spans + [Span { change: Frozen.of(change), size: 1 }])
 }
 
 pub proof fn stays_composed<C: Copy + Owned, E>(
@@ -63,7 +63,7 @@ pub fn Series.all_but_last<C: Copy + Owned, E>(
   edit self,
   left: Size,
   compose: fn(C, C) -> C fails E,
-) -> C? fails E {
+) -> Frozen<C>? fails E {
   spec wanted = (old @changes)[..max(old @changes.size - left, 0)]
   spec is_ready = (old self).is_composed(compose)
 
@@ -90,7 +90,7 @@ pub fn Series.all_but_last<C: Copy + Owned, E>(
   }
 
   spec before = @spans
-  var total: C? = none
+  var total: Frozen<C>? = none
   for n, at in reverse path {
     invariant @spans.size == before.size
       and every i in 0..n { @spans[path[i]].size == before[path[i]].size }
@@ -107,7 +107,8 @@ pub fn Series.all_but_last<C: Copy + Owned, E>(
         totals_join(earlier, first, @spans[at].change, second, true, compose)
       }
 
-      @spans[at] = Span { change: compose(earlier, @spans[at].change), size: @spans.size - at }
+      both = compose(earlier.value, @spans[at].change.value)
+      @spans[at] = Span { change: Frozen.of(both), size: @spans.size - at }
     }
 
     total = @spans[at].change

@@ -17,7 +17,7 @@ test "it composes what it's asked for, and nothing else" (requests: List<Request
           first + second
         })
 
-        expect (total else []) == changes[..changes.size - left]
+        expect (total?.value else []) == changes[..changes.size - left]
       }
     }
   }
@@ -33,7 +33,7 @@ test "many questions take few compositions" {
       first + second
     })
 
-    expect total == size - left
+    expect total?.value == size - left
   }
 
   expect composed <= 14 << 14

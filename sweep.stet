@@ -13,17 +13,18 @@ import ./trail { Chain, Trail }
 // Where an item sets out: under this key, with this many steps between it and the target.
 pub data Start<K> { key: K, distance: Size }
 
-// How an item reaches the target. The change is all of the trail's in one, if it has any.
-pub data Arrival<K, C> {
+// How an item reaches the target. The change is all of the trail's in one, if it has any. It may
+// be large, so the arrivals that add nothing to it share it.
+pub data Arrival<K, C: Owned> {
   key: K,
-  change: C? = none,
+  change: Frozen<C>? = none,
   trail: Trail = Trail.empty(),
   changes: ProofOnly<List<C>> = proof_only([]),
 }
 
 pub data Obstacle { adjustment: Size, reason: Reason }
 
-// An arrival is shared by all the items that make it, since a combined change may be large.
+// An arrival is shared by all the items that make it.
 pub type Route<K: Owned, C: Owned> = open(Frozen<Arrival<K, C>>) | blocked(Obstacle)
 
 // The fate of an item that takes this route.
@@ -524,13 +525,19 @@ fn extended<K: Copy + Owned, C: Copy + Owned, E>(
   :open(arrival) = onward else return onward
   spec changes: List<C> = if change is some(only) { [only] } else { [] }
   trail = arrival.trail.preceded_by(adjustment)
-  arrival.preceded_by(change, proof_only(changes), trail, may_regroup, compose)
+  arrival.preceded_by(
+    change.map(only => Frozen.of(only)),
+    proof_only(changes),
+    trail,
+    may_regroup,
+    compose,
+  )
 }
 
 // Returns the route with this trail, which has these changes and then self's.
 fn Arrival.preceded_by<K: Copy + Owned, C: Copy + Owned, E>(
   self,
-  total: C?,
+  total: Frozen<C>?,
   changes: ProofOnly<List<C>>,
   take trail: Trail,
   may_regroup: ProofOnly<Bool>,
@@ -554,7 +561,7 @@ fn Arrival.preceded_by<K: Copy + Owned, C: Copy + Owned, E>(
   }
 
   change = match (total, @change) {
-    (some(first), some(second)) => some(compose(first, second))
+    (some(first), some(second)) => some(Frozen.of(compose(first.value, second.value)))
     (only, none) | (none, only) => only
   }
 
