@@ -10,14 +10,21 @@ const large_size = 1024
 type Reading = Item<Int, Int, Int>
 
 // What each value becomes.
-type Table = List<Int>
+data Table { values: List<Int> }
+
 type Row = Adjustment<Int, Int, Table>
 type General = GeneralAdjustment<Int, Int, Table>
 
-fn compose(_first: Table, _second: Table) -> Table { panic("no history has two changes") }
-fn apply(value: Int, table: Table) -> Int { table[value] }
+type Mistake = composed | not_in_table
 
-fn flipping(size: Size) -> Table { List.filled_by(size, value => size - 1 - value) }
+// No history has two changes.
+fn compose(_first: Table, _second: Table) -> Table { fail Mistake.composed }
+
+fn apply(value: Int, table: Table) -> Int { table.values.get(value) else fail Mistake.not_in_table }
+
+fn flipping(size: Size) -> Table {
+  Table { values: List.filled_by(size, value => size - 1 - value) }
+}
 
 fn peak_memory() -> Int {
   :ok(_, _, bytes) = Process.resource_usage() else panic("the peak memory can't be read")
@@ -25,7 +32,7 @@ fn peak_memory() -> Int {
 }
 
 // The peak never falls, so the histories that need the least memory have to be checked first.
-fn check(title: Str, run: fn(Size)) {
+fn check(title: Str, run: fn(Size) fails Mistake) {
   run(small_size)
   with_small = peak_memory()
   run(large_size)
