@@ -134,7 +134,7 @@ pub fn routes<K: Key + Copy + Owned, D: Ordered + Copy, C: Copy + Owned, E>(
     }
   }
 
-  List.filled_by(starts.size, at => found[at] else untouched(starts[at].key))
+  List.filled_by(starts.size, at => found[at].take() else untouched(starts[at].key))
 }
 
 // A route as it was when the sweep had crossed this many general changes.
