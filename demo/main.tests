@@ -1,3 +1,4 @@
+import restate { GeneralAdjustment }
 import system { FakeLog, FakeStdout }
 
 test "the shop's prices are restated both ways" {
@@ -45,4 +46,44 @@ test "only a pack's first and last sizes matter" (first: Grams, between: List<Gr
   sizes = ([first].list() + between + [last]).map(Int)
   expect resized(Price.units(first), sizes, true) == Price.units(last)
   expect resized(Price.units(last), sizes, false) == Price.units(first)
+}
+
+// Restates these prices, which each have a key and a year, in the terms of 2020.
+fn in_2020(
+  shelf: [(Str, time.Year, Price)],
+  own: [Adjustment<Text, Date, Factor>] = [],
+  general: [GeneralAdjustment<Text, Date, Factor>] = [],
+) -> List<Price> {
+  items =
+    shelf.map(((key, year, value)) => Item<Text, Date, Price> { key, date: new_year(year), value })
+  answer = restate.as_of(new_year(2020), items, own, compose, apply, invert, general)
+  answer.restated.map(done => done.value)
+}
+
+fn rise(date: Date, times: Int, over: Int) -> GeneralAdjustment<Text, Date, Factor> {
+  GeneralAdjustment { date, change: Factor { times, over } }
+}
+
+fn for_tea(general: GeneralAdjustment<Text, Date, Factor>) -> Adjustment<Text, Date, Factor> {
+  Adjustment { key: "tea", date: general.date, change: general.change }
+}
+
+test "a price can rise for seven years" {
+  rises = List.filled_by(7, n => rise(new_year(2011 + n), 1021, 1000))
+  expect in_2020([("tea", 2010, 2.00)], general: rises) == [2.31]
+  expect in_2020([("tea", 2010, 2.00)], own: rises.map(for_tea)) == [2.31]
+}
+
+test "two prices that each work alone work together" {
+  rises = List.filled_by(6, n => rise(new_year(2012 + n), 1021, 1000))
+  general = [rise(new_year(2011), 1000, 1021)].list() + rises
+  expect in_2020([("tea", 2010, 2.00), ("oats", 2011, 2.00)], general: general) == [2.22, 2.27]
+}
+
+test "a price can rise every month for ten years" {
+  rises = List.filled_by(
+    120,
+    n => rise(Date { year: 2010 + n / 12, month: 1 + n % 12, day: 1 }, 1003, 1000),
+  )
+  expect in_2020([("tea", 2009, 2.00)], general: rises) == [2.87]
 }
