@@ -1,3 +1,4 @@
+import big
 import restate { GeneralAdjustment }
 import system { FakeLog, FakeStdout }
 
@@ -86,4 +87,43 @@ test "a price can rise every month for ten years" {
     n => rise(Date { year: 2010 + n / 12, month: 1 + n % 12, day: 1 }, 1003, 1000),
   )
   expect in_2020([("tea", 2009, 2.00)], general: rises) == [2.87]
+}
+
+// A price's exact value in cents after some factors, which is `top / bottom`.
+data Unrounded { top: big.Integer, bottom: big.Integer }
+
+// Whether it rounds to this price, with a tie going to the even cent.
+fn Unrounded.rounds_to(self, price: Price) -> Bool {
+  twice_error = @top.sub(@bottom.mul_int(price.units)).abs().mul_int(2)
+  order = twice_error.compare(@bottom)
+  order < 0 or (order == 0 and price.units % 2 == 0)
+}
+
+// Whether it's half a cent or more past the largest price, or more than that past the smallest.
+fn Unrounded.is_too_large(self) -> Bool {
+  @top.mul_int(2).compare(@bottom.mul_int(Int.max_value()).mul_int(2).add(@bottom)) >= 0
+    or @top.mul_int(2).compare(@bottom.mul_int(Int.min_value()).mul_int(2).sub(@bottom)) < 0
+}
+
+type Term = Int where it > 0
+
+test "a price is exact until it's rounded, and only fails if it's then too large" (
+  cents: Int,
+  factors: List<(Term, Term)>,
+  general_count: u8,
+) {
+  var exact = Unrounded { top: big.Integer.from_int(cents), bottom: big.Integer.from_int(1) }
+  for (times, over) in factors {
+    exact = Unrounded { top: exact.top.mul_int(times), bottom: exact.bottom.mul_int(over) }
+  }
+
+  rises = factors.map(((times, over)) => rise(new_year(2015), times, over))
+  cut = Int(general_count) % (rises.size + 1)
+  (general, own) = (rises[..cut], rises[cut..].map(for_tea))
+  restated = in_2020([("tea", 2010, Price.units(cents))], own, general) catch TooLarge(_) {
+    expect exact.is_too_large()
+    return
+  }
+
+  expect exact.rounds_to(restated[0])
 }
