@@ -18,7 +18,8 @@ pub spec fn is_composite<C: Copy + Owned, E>(
       any second: C {
         is_composite(first, changes[..cut], may_regroup, compose)
           and is_composite(second, changes[cut..], may_regroup, compose)
-          and identical(composed(first, second, compose), some(whole))
+          and compose(first, second) returns both
+          and identical(both, whole)
       }
     }
   }
@@ -35,7 +36,8 @@ pub spec fn is_total<C: Copy + Owned, E>(
   not changes.is_empty() and is_composite(whole.value, changes, may_regroup, compose)
 }
 
-// Whether `compose` gives no answer at some point, in some such grouping of these changes.
+// Whether `compose` fails, panics or doesn't end at some point, in some such grouping of these
+// changes.
 pub spec fn can_defeat<C: Copy + Owned, E>(
   changes: [C],
   may_regroup: Bool,
@@ -53,20 +55,10 @@ pub spec fn can_defeat<C: Copy + Owned, E>(
           any second: C {
             is_composite(first, changes[..cut], may_regroup, compose)
               and is_composite(second, changes[cut..], may_regroup, compose)
-              and composed(first, second, compose) is none
+              and not (compose(first, second) returns _)
           }
         })
   }
-}
-
-// This is none if `compose` fails, panics or doesn't end.
-pub spec fn composed<C: Copy + Owned, E>(
-  first: C,
-  second: C,
-  compose: fn(C, C) -> C fails E,
-) -> C? {
-  if compose(first, second) returns both { return both }
-  none
 }
 
 pub proof fn one_is_composite<C: Copy + Owned, E>(
@@ -106,7 +98,7 @@ pub proof fn totals_join<C: Copy + Owned, E>(
   claim if (earlier.size == 1 or may_regroup)
       and is_total(first, earlier, may_regroup, compose)
       and is_total(second, later, may_regroup, compose) {
-    if composed(first.value, second.value, compose) is some(both) {
+    if compose(first.value, second.value) returns both {
       is_composite(both, earlier + later, may_regroup, compose)
     } else {
       can_defeat(earlier + later, may_regroup, compose)

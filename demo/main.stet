@@ -1,4 +1,5 @@
 // A shop compares its past prices, although its packs have been resized and renumbered.
+import big { Integer }
 import restate { Adjustment, Item }
 import time { Date }
 
@@ -6,22 +7,23 @@ type Price = Decimal(2)
 
 type Positive = Int where it > 0
 
-// A fraction keeps a combined change exact, so that a price is rounded only once.
-data Factor { times: Positive, over: Positive }
+// A fraction keeps a combined change exact, so that a price is rounded only once. Its parts can be
+// of any size, since an Int would overflow after a few years of a price index.
+data Factor { times: Integer, over: Integer }
+
+fn Factor.new(times: Positive, over: Positive) -> Factor {
+  Factor { times: Integer.from_int(times), over: Integer.from_int(over) }
+}
 
 data TooLarge {}
 
 fn compose(first: Factor, second: Factor) -> Factor {
-  times = first.times.checked_mul(second.times) else fail TooLarge {}
-  over = first.over.checked_mul(second.over) else fail TooLarge {}
-
-  // Without reducing it, the fraction would overflow after a few changes.
-  common = times.gcd(over)
-  Factor { times: times / common, over: over / common }
+  Factor { times: first.times.mul(second.times), over: first.over.mul(second.over) }
 }
 
 fn apply(price: Price, factor: Factor) -> Price {
-  Price.units(price.units.mul_div(factor.times, factor.over, :half_even) else fail TooLarge {})
+  cents = factor.times.mul_int(price.units).div_rounded(factor.over, :half_even)
+  Price.units(cents?.to_int() else fail TooLarge {})
 }
 
 fn invert(factor: Factor) -> Factor? { Factor { times: factor.over, over: factor.times } }
@@ -39,14 +41,14 @@ const prices: List<Item<Text, Date, Price>> = [
 
 const adjustments: List<Adjustment<Text, Date, Factor>> = [
   // A box of tea goes from 100 bags to 80, gets a number, and then grows to 160 bags.
-  Adjustment { key: "tea", date: new_year(2021), change: Factor { times: 80, over: 100 } },
+  Adjustment { key: "tea", date: new_year(2021), change: Factor(80, 100) },
   Adjustment { key: "tea", date: new_year(2023), move: :renamed_to("T-100") },
-  Adjustment { key: "T-100", date: new_year(2024), change: Factor { times: 160, over: 80 } },
+  Adjustment { key: "T-100", date: new_year(2024), change: Factor(160, 80) },
   // The small bag of oats is folded into the line that's twice its size, which carries on.
   Adjustment {
     key: "small oats",
     date: new_year(2024),
-    change: Factor { times: 2, over: 1 },
+    change: Factor(2, 1),
     move: :absorbed_by("oats"),
   },
   // Cashews go into the mix, which is no longer what it was.

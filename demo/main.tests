@@ -1,4 +1,3 @@
-import big
 import restate { GeneralAdjustment }
 import system { FakeLog, FakeStdout }
 
@@ -29,7 +28,7 @@ fn resized(price: Price, sizes: [Int], is_forward: Bool) -> Price {
   changes = List.filled_by(sizes.size - 1, at => Adjustment<Text, Date, Factor> {
     key: "oats",
     date: new_year(2020),
-    change: Factor { times: sizes[at + 1], over: sizes[at] },
+    change: Factor(sizes[at + 1], sizes[at]),
   })
 
   (date, target) = if is_forward { (2019, 2021) } else { (2021, 2019) }
@@ -62,7 +61,7 @@ fn in_2020(
 }
 
 fn rise(date: Date, times: Int, over: Int) -> GeneralAdjustment<Text, Date, Factor> {
-  GeneralAdjustment { date, change: Factor { times, over } }
+  GeneralAdjustment { date, change: Factor(times, over) }
 }
 
 fn for_tea(general: GeneralAdjustment<Text, Date, Factor>) -> Adjustment<Text, Date, Factor> {
@@ -90,7 +89,7 @@ test "a price can rise every month for ten years" {
 }
 
 // A price's exact value in cents after some factors, which is `top / bottom`.
-data Unrounded { top: big.Integer, bottom: big.Integer }
+data Unrounded { top: Integer, bottom: Integer }
 
 // Whether it rounds to this price, with a tie going to the even cent.
 fn Unrounded.rounds_to(self, price: Price) -> Bool {
@@ -105,14 +104,12 @@ fn Unrounded.is_too_large(self) -> Bool {
     or @top.mul_int(2).compare(@bottom.mul_int(Int.min_value()).mul_int(2).sub(@bottom)) < 0
 }
 
-type Term = Int where it > 0
-
 test "a price is exact until it's rounded, and only fails if it's then too large" (
   cents: Int,
-  factors: List<(Term, Term)>,
+  factors: List<(Positive, Positive)>,
   general_count: u8,
 ) {
-  var exact = Unrounded { top: big.Integer.from_int(cents), bottom: big.Integer.from_int(1) }
+  var exact = Unrounded { top: Integer.from_int(cents), bottom: Integer.from_int(1) }
   for (times, over) in factors {
     exact = Unrounded { top: exact.top.mul_int(times), bottom: exact.bottom.mul_int(over) }
   }
@@ -126,4 +123,24 @@ test "a price is exact until it's rounded, and only fails if it's then too large
   }
 
   expect exact.rounds_to(restated[0])
+}
+
+test "half a cent goes to the even one" {
+  halving = [rise(new_year(2015), 1, 2)]
+  expect in_2020(
+    [("tea", 2010, 0.05), ("tea", 2010, 0.07), ("refund", 2010, -0.05)],
+    general: halving,
+  ) == [0.02, 0.04, -0.02]
+}
+
+test "the largest price can be doubled and halved, but not just doubled" {
+  largest = Price.units(Int.max_value())
+  (doubling, halving) = (rise(new_year(2015), 2, 1), rise(new_year(2016), 1, 2))
+  expect in_2020([("tea", 2010, largest)], general: [doubling, halving]) == [largest]
+  expect in_2020([("tea", 2010, largest)], general: [doubling]) fails TooLarge {}
+}
+
+test "a price of nothing stays nothing, however small its factor" {
+  falls = [rise(new_year(2015), 1, 2), rise(new_year(2016), 1, 1 << 62)]
+  expect in_2020([("tea", 2010, 0.00)], own: falls.map(for_tea)) == [0.00]
 }
