@@ -42,7 +42,7 @@ fn main() {
 1990: 245 at bridge, by [0]
 2020: 265 at bridge, by [1]
 ```
-demo/main.stet is a longer example, with calendar dates, prices and both kinds of merge.
+demo/main.stet is a longer example, with calendar dates, both kinds of merge, and a price index in exact fractions.
 
 ## What you pass
 A key can be of any type that a Map accepts, and a date of any such type that's ordered, like an Int, a `time.Date` or a Moment. Values and changes are your own types. Keys, values and changes can't be borrowed, so use a Text and not a Str. None of the lists has to be sorted.

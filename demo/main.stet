@@ -1,6 +1,7 @@
-// A shop compares its past prices, although its packs have been resized and renumbered.
+// A shop compares its past prices, although its packs have been resized and renumbered, and money
+// has lost value.
 import big { Integer }
-import restate { Adjustment, Item }
+import restate { Adjustment, GeneralAdjustment, Item, Restatement }
 import time { Date }
 
 type Price = Decimal(2)
@@ -55,13 +56,15 @@ const adjustments: List<Adjustment<Text, Date, Factor>> = [
   Adjustment { key: "cashews", date: new_year(2024), move: :merged_into("mixed nuts") },
 ]
 
+// All prices rise by 2.1% in each year from 2021 to 2027.
+const price_index: List<GeneralAdjustment<Text, Date, Factor>> =
+  List.filled_by(7, n => GeneralAdjustment { date: new_year(2021 + n), change: Factor(1021, 1000) })
+
 fn describe(price: Item<Text, Date, Price>) -> Text {
   "{price.key} at {price.value} in {price.date.year}"
 }
 
-fn report(target: Date) {
-  answer = restate.as_of(target, prices, adjustments, compose, apply, reverse: invert)
-  Console.print("In the terms of {target}:")
+fn report(answer: Restatement<Text, Price>) {
   for done in answer.restated {
     Console.print(
       "  {describe(prices[done.item])} is {done.key} at {done.value}, by {done.adjustments}"
@@ -74,7 +77,15 @@ fn report(target: Date) {
   }
 }
 
+fn compare(target: Date, general: [GeneralAdjustment<Text, Date, Factor>] = []) {
+  answer = restate.as_of(target, prices, adjustments, compose, apply, invert, general)
+  basis = if general.is_empty() { "" } else { ", with general adjustments" }
+  Console.print("In the terms of {target}{basis}:")
+  report(answer)
+}
+
 fn main() {
-  report(new_year(2026))
-  report(new_year(2020))
+  compare(new_year(2026))
+  compare(new_year(2020))
+  compare(new_year(2027), general: price_index)
 }

@@ -1,7 +1,6 @@
-import restate { GeneralAdjustment }
 import system { FakeLog, FakeStdout }
 
-test "the shop's prices are restated both ways" {
+test "the shop's prices are restated both ways, and by an index" {
   var stdout = FakeStdout.new()
   with Console = edit stdout, Log = FakeLog.new() { expect main() == 0 }
   expect stdout.out.utf8_lossy() == """
@@ -19,6 +18,13 @@ test "the shop's prices are restated both ways" {
       small oats at 0.70 in 2021 is small oats at 0.70, by []
       oats at 1.60 in 2025 is oats at 1.60, by []
       mixed nuts at 4.20 in 2025 stops at 2024-01-01: a merge can't be taken apart
+    In the terms of 2027-01-01, with general adjustments:
+      tea at 2.00 in 2020 is T-100 at 3.70, by [5, 0, 6, 7, 1, 8, 2, 9, 10, 11]
+      tea at 1.80 in 2022 is T-100 at 3.99, by [7, 1, 8, 2, 9, 10, 11]
+      T-100 at 3.90 in 2025 is T-100 at 4.07, by [10, 11]
+      small oats at 0.70 in 2021 is oats at 1.59, by [6, 7, 8, 3, 9, 10, 11]
+      oats at 1.60 in 2025 is oats at 1.67, by [10, 11]
+      mixed nuts at 4.20 in 2025 is mixed nuts at 4.38, by [10, 11]
 
     """
 }
