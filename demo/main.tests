@@ -150,3 +150,18 @@ test "a price of nothing stays nothing, however small its factor" {
   falls = [rise(new_year(2015), 1, 2), rise(new_year(2016), 1, 1 << 62)]
   expect in_2020([("tea", 2010, 0.00)], own: falls.map(for_tea)) == [0.00]
 }
+
+test "the report names a general adjustment that strands a price, and goes on" {
+  general = [GeneralAdjustment { ..rise(new_year(2025), 2, 1), spares: ["oats"] }]
+  answer = restate.as_of(new_year(2024), prices, adjustments, compose, apply, general: general)
+  var stdout = FakeStdout.new()
+  with Console = edit stdout { report(answer) }
+  expect stdout.out.utf8_lossy().lines() == [
+    "  tea at 2.00 in 2020 is T-100 at 3.20, by [0, 1, 2]",
+    "  tea at 1.80 in 2022 is T-100 at 3.60, by [1, 2]",
+    "  small oats at 0.70 in 2021 is oats at 1.40, by [3]",
+    "  oats at 1.60 in 2025 is oats at 1.60, by []",
+    "  T-100 at 3.90 in 2025 stops at 2025-01-01: the change can't be reversed",
+    "  mixed nuts at 4.20 in 2025 stops at 2025-01-01: the change can't be reversed",
+  ]
+}
