@@ -1,5 +1,9 @@
 // A shop compares its past prices, although its packs have been resized and renumbered, and money
 // has lost value.
+
+// So that each position in an answer is proved to be looked up in the right list.
+must only panic explicitly
+
 import big { Integer }
 import restate { Adjustment, GeneralAdjustment, Item, Restatement }
 import time { Date }
@@ -64,7 +68,12 @@ fn describe(price: Item<Text, Date, Price>) -> Text {
   "{price.key} at {price.value} in {price.date.year}"
 }
 
-fn report(answer: Restatement<Text, Price>) {
+fn report(answer: Restatement<Text, Price>, general: [GeneralAdjustment<Text, Date, Factor>]) {
+  proved require every done in answer.restated { done.item < prices.size }
+  proved require every stuck in answer.stranded {
+    stuck.item < prices.size and stuck.adjustment < adjustments.size + general.size
+  }
+
   for done in answer.restated {
     Console.print(
       "  {describe(prices[done.item])} is {done.key} at {done.value}, by {done.adjustments}"
@@ -81,7 +90,7 @@ fn compare(target: Date, general: [GeneralAdjustment<Text, Date, Factor>] = []) 
   answer = restate.as_of(target, prices, adjustments, compose, apply, invert, general)
   basis = if general.is_empty() { "" } else { ", with general adjustments" }
   Console.print("In the terms of {target}{basis}:")
-  report(answer)
+  report(answer, general)
 }
 
 fn main() {

@@ -155,7 +155,7 @@ test "the report names a general adjustment that strands a price, and goes on" {
   general = [GeneralAdjustment { ..rise(new_year(2025), 2, 1), spares: ["oats"] }]
   answer = restate.as_of(new_year(2024), prices, adjustments, compose, apply, general: general)
   var stdout = FakeStdout.new()
-  with Console = edit stdout { report(answer) }
+  with Console = edit stdout { report(answer, general) }
   expect stdout.out.utf8_lossy().lines() == [
     "  tea at 2.00 in 2020 is T-100 at 3.20, by [0, 1, 2]",
     "  tea at 1.80 in 2022 is T-100 at 3.60, by [1, 2]",
