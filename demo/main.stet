@@ -81,7 +81,14 @@ fn report(answer: Restatement<Text, Price>, general: [GeneralAdjustment<Text, Da
   }
 
   for stuck in answer.stranded {
-    date = adjustments[stuck.adjustment].date
+    // The general adjustments are numbered after the ordinary ones.
+    at = stuck.adjustment
+    date = if at < adjustments.size {
+      adjustments[at].date
+    } else {
+      general[at - adjustments.size].date
+    }
+
     Console.print("  {describe(prices[stuck.item])} stops at {date}: {stuck.reason.description}")
   }
 }
