@@ -234,5 +234,5 @@ Every call also checks twice that its positions are in range, though those check
 - That this page's examples print what it shows, and that an ordinary adjustment with no key is refused (test/readme.sh).
 - How a list of adjustments is printed, and that a very long one can be dropped.
 - That a program with `must not panic` can pass functions that have side effects (test/strict_user.sh).
-- Size. test/large.stet restates a million items, and checks each one's key and value, or where and why it's stranded. One of its histories renumbers a million keys on one date, another has 100,000 general adjustments over 100,000 keys, and another goes back past 500,000 absorptions. It checks every list of up to 20 adjustments, and a sample of the longer ones. It prints the times, but nothing checks the limits on time and memory above.
+- Size. test/large.stet restates a million items, and checks each one's key and value, or where and why it's stranded. One of its histories renumbers a million keys on one date, another has 500,000 rows for keys that stay the same, another has 100,000 general adjustments over 100,000 keys, and another goes back past 500,000 absorptions. It checks every list of up to 20 adjustments, and a sample of the longer ones. It prints the times, but nothing checks the limits on time and memory above.
 - That a large change which isn't composed doesn't take its memory again for each key (test/memory.stet). A table of 1,024 numbers may at most double the peak that one of two gives, over 500,000 keys and in random histories.

@@ -203,6 +203,31 @@ fn renumbering_table() {
   }
 }
 
+// On one date, each even number keeps a row of its own, and the odd one after it is merged into it.
+fn unchanged_rows() {
+  items = List.filled_by(count, at => Reading { key: at, date: 2005, value: 0 })
+  table = List.filled_by(count, at => Shift {
+    key: at,
+    date: 2010,
+    change: at,
+    move: :merged_into(at - at % 2),
+  })
+
+  began = Clock.monotonic()
+  answer = restate.as_of(2020, items, table, add, add, negate)
+  Console.print("a table with unchanged rows: {(Clock.monotonic() - began).ms()} ms")
+
+  if answer.restated.size != count { panic("every item should be restated") }
+  for at, done in answer.restated {
+    if done.item != at
+        or done.key != at - at % 2
+        or done.value != at
+        or done.adjustments.list() != [at] {
+      panic("item {at} should take just its own row")
+    }
+  }
+}
+
 // Every tenth date also adds 1,000 to all the keys but one, which is a tenth of the date.
 fn price_index() {
   var rng = random.new(1)
@@ -284,6 +309,7 @@ fn main() {
   chain_of_renames()
   one_way_shifts()
   renumbering_table()
+  unchanged_rows()
   price_index()
   absorbed_lines()
 }
