@@ -134,6 +134,20 @@ pub fn routes<K: Key + Copy + Owned, D: Ordered + Copy, C: Copy + Owned, E>(
     }
   }
 
+  or_untouched(found, starts)
+}
+
+// Gives each start that has no route the one that takes no steps.
+fn or_untouched<K: Copy + Owned, C: Copy + Owned>(
+  take found: List<Route<K, C>?>,
+  starts: [Start<K>],
+) -> List<Route<K, C>> {
+  require found.size == starts.size
+  claim result.size == starts.size
+  claim every at, route in result {
+    identical(route, (old found)[at] else untouched<K, C>(starts[at].key))
+  }
+
   List.filled_by(starts.size, at => found[at].take() else untouched(starts[at].key))
 }
 
