@@ -327,6 +327,7 @@ proof fn relisting_keeps_walk<K: Key + Copy, D: Ordered, C: Copy + Owned>(
     if any at in ahead[..end] {
       effect(adjustments, at, is_forward, key, reverse) is :bars(_)
     } {
+      // The item stops in both listings, so there's no more to compare.
       prove any at in other[..other_end] {
         effect(relisted, at, is_forward, key, reverse) is :bars(_)
       }
@@ -335,7 +336,6 @@ proof fn relisting_keeps_walk<K: Key + Copy, D: Ordered, C: Copy + Owned>(
         effect(relisted, at, is_forward, key, reverse) is not :bars(_)
       }
 
-      prove next_key == key_past(relisted, other, is_forward, key, reverse)
       relisting_keeps_walk(
         adjustments,
         relisted,

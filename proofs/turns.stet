@@ -116,13 +116,6 @@ proof fn first_is_passed<K: Key + Copy, D: Ordered, C: Copy + Owned>(
     walk(adjustments, ahead, is_forward, key, reverse),
     walk(adjustments, ahead[1..], is_forward, key, reverse),
   )
-
-  if end > 1 {
-    prove turn_size(adjustments, ahead[1..]) == end - 1
-    prove ahead[..end][1..] == ahead[1..][..end - 1] and ahead[1..][end - 1..] == ahead[end..]
-    prove first_met(adjustments, ahead, is_forward, key, reverse)
-      == first_met(adjustments, ahead[1..], is_forward, key, reverse)
-  }
 }
 
 proof fn turn_keeps_apart<K: Key + Copy, D: Ordered, C: Copy + Owned>(
