@@ -105,9 +105,10 @@ sales: a merge can't be taken apart
 ```
 
 - **Going backward, an item under the surviving key passes the absorption.** It keeps its key, and goes on to that key's older adjustments. The absorption happened to the other line, so the item doesn't receive it or its change, and that change needs no reverse.
-- **One key may absorb several on a date.** An unmarked merge into it on that date still strands the item, and is the one that's named.
+- **One key may absorb several on a date.** An unmarked merge into it on that date still strands the item, and is the one that's named, unless an absorption that clashes is listed after it.
 - **The date's other moves still count.** If C is renamed to B as B absorbs A, a newer B follows that rename back, as it would without the absorption. If B is moved away and nothing but absorptions takes its place, the older B is another thing, so a newer B is stranded at B's move as `:key_reused`.
 - **Nothing is carried back into the absorbed key.** A newer item under that key is stranded as `:key_reused`, as it is after any merge. An item that's absorbed on its way forward doesn't return by the same way, since it then has the survivor's past.
+- **Marking a merge leaves the answer alone for an item that was already carried.** Its value is only sure to be the same if `compose` is exactly associative, or there are no general adjustments.
 - **In all else it's a merge:** going forward, in which keys it leaves in use, and in what it clashes with. One that clashes acts just as if it weren't marked.
 
 ### General adjustments
@@ -222,7 +223,7 @@ A call only fails if `compose` or `apply` gives no answer for an item that could
 ### Where the proofs stop
 - **With general adjustments, the rules allow any grouping of an item's changes.** So if your `compose` rounds or overflows, the other items, or marking a merge, can change an item's value or make the call fail. Without them, three changes are always composed as `compose(a, compose(b, c))`.
 - **Your functions aren't checked.** Nothing shows that `compose` is associative, that it agrees with `apply`, or that `reverse` really undoes a change. The rules allow for a `compose` or an `apply` that fails. They say nothing about a call in which one of your functions panics, as a plain `*` does when it overflows.
-- **The rules are proved for Int keys, dates, values and changes,** with any functions that have no side effects. Those about a single call are also proved for the demo's calls. Other types run the same code, but the rules aren't proved for them. A program that has `must not panic` proves for its own types and functions only that the call can't panic.
+- **The rules are proved for Int keys, dates, values and changes,** with any functions that have no side effects. Those about a single call are also proved for the demo's calls. Other types run the same code, but the rules aren't proved for them. A program that has `must not panic` proves for its own types and functions only that the call can't panic. That proof isn't found if a change is a bare List or Text, so put such a change in a record.
 - **They rely on Stet's own library,** such as its sort and its Map, and they don't cover running out of memory.
 
 Every call also checks twice that its positions are in range, though those checks are proved never to fail.
@@ -232,6 +233,7 @@ Every call also checks twice that its positions are in range, though those check
 - That an item which is carried there and back retraces its steps unless it was absorbed, that marking a merge that clashes changes nothing, that a move of a key to itself acts as a plain change if nothing else on its date names that key, that a stop on the way makes no difference, and that going forward only the adjustments on its way matter (tests/model.tests, which also compares the package with a plain version).
 - That a call which succeeds only composed changes that some carried item receives one straight after another.
 - That this page's examples print what it shows, and that an ordinary adjustment with no key is refused (test/readme.sh).
+- That the demo's arithmetic is exact, rounds once and only fails if a restated price is too large, and what its report says (demo/main.tests).
 - How a list of adjustments is printed, and that a very long one can be dropped.
 - That a program with `must not panic` can pass functions that have side effects (test/strict_user.sh).
 - Size. test/large.stet restates a million items, and checks each one's key and value, or where and why it's stranded. One of its histories renumbers a million keys on one date, another has 500,000 rows for keys that stay the same, another has 100,000 general adjustments over 100,000 keys, and another goes back past 500,000 absorptions. It checks every list of up to 20 adjustments, and a sample of the longer ones. It prints the times, but nothing checks the limits on time and memory above.
