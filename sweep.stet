@@ -107,6 +107,13 @@ pub fn routes<K: Key + Copy + Owned, D: Ordered + Copy, C: Copy + Owned, E>(
       :general(change, spares) => {
         spared = spares.filter(key => needs.spared.has((distance, key)))
         prove every key: K { spared.has(key) == is_spared(starts, outward, distance, key) }
+
+        // So if composing fails here, it's for an item that's spared.
+        prove every key in spared {
+          is_held(starts, outward, distance + 1, key)
+            and identical(known.fate(key), fate(outward[..distance + 1], key))
+        }
+
         known.add_general(step.adjustment, change, spared, compose)
         proof general_keeps_right(before, known, starts, outward, distance, change, spared)
       }
