@@ -113,7 +113,7 @@ pub fn as_of<K: Key + Copy + Owned, D: Ordered + Key + Copy, V: Copy + Owned, C:
   // If a date moves its key to itself, it isn't carried across that date to another key.
   claim if succeeds {
     every done in result.restated {
-      keeps_unchanged_keys(all, items[done.item].date <= target, done.adjustments.positions())
+      stays_if_moved_to_itself(all, items[done.item].date <= target, done.adjustments.positions())
     }
   }
 

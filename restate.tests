@@ -242,12 +242,6 @@ test "an item receives its old key's changes, then its move, then its new key's"
   expect fate(1, item("B", 9), edits) == "A >PQR [0, 1, 2]"
 }
 
-test "a move to the same key is received both ways" {
-  edits = [change("A", 2, "a"), each(rename("A", 5, "A"), merge("A", 5, "A"))]
-  expect fate(9, item("A", 1), edits) == "A >a [0, 1]"
-  expect fate(1, item("A", 9), edits) == "A >A [1, 0]"
-}
-
 data Overflow {}
 
 fn times(a: Int, b: Int) -> Int { a.checked_mul(b) else fail Overflow {} }

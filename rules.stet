@@ -225,18 +225,18 @@ spec fn moves_once_a_date<K: Key + Copy, D: Ordered, C>(
 }
 
 // Whether none of these takes an item to another key, from one that its date moves to itself.
-spec fn keeps_unchanged_keys<K: Key + Copy, D: Ordered, C>(
+spec fn stays_if_moved_to_itself<K: Key + Copy, D: Ordered, C>(
   adjustments: Adjustments<K, D, C>,
   is_forward: Bool,
   received: [Int],
 ) -> Bool {
   every at in received {
-    every row in adjustments.ordinary {
-      if row.move is not :stays
-          and row.key_after() == row.key
+    every move in adjustments.ordinary {
+      if move.move is not :stays
+          and move.key_after() == move.key
           and adjustments.ordinary.get(at) is some(taken)
-          and taken.date == row.date
-          and row.key == (if is_forward { taken.key } else { taken.key_after() }) {
+          and taken.date == move.date
+          and move.key == (if is_forward { taken.key } else { taken.key_after() }) {
         taken.key_after() == taken.key
       }
     }

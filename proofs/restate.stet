@@ -336,7 +336,7 @@ proof fn walk_moves_once<K: Key + Copy, D: Ordered, C: Copy + Owned>(
   }
 }
 
-proof fn walk_keeps_unchanged_keys<K: Key + Copy, D: Ordered, C: Copy + Owned>(
+proof fn walk_stays_if_moved_to_itself<K: Key + Copy, D: Ordered, C: Copy + Owned>(
   adjustments: Adjustments<K, D, C>,
   ahead: [Int],
   is_forward: Bool,
@@ -345,13 +345,13 @@ proof fn walk_keeps_unchanged_keys<K: Key + Copy, D: Ordered, C: Copy + Owned>(
 ) {
   require is_in_order(adjustments, is_forward, ahead), has_whole_turns(adjustments, ahead)
   claim if walk(adjustments, ahead, is_forward, key, reverse) is :arrives(_, received, _) {
-    keeps_unchanged_keys(adjustments, is_forward, received)
+    stays_if_moved_to_itself(adjustments, is_forward, received)
   }
 
   if not ahead.is_empty() {
     next_key = key_past(adjustments, ahead, is_forward, key, reverse)
     turn_is_whole(adjustments, ahead, is_forward)
-    walk_keeps_unchanged_keys(
+    walk_stays_if_moved_to_itself(
       adjustments,
       past_turn(adjustments, ahead),
       is_forward,
@@ -534,7 +534,7 @@ proof fn fate_keeps_rules<K: Key + Copy, D: Ordered + Copy, V, C: Copy + Owned>(
   claim if fate is :arrives(key, received, _) { item.is_led_to(key, target, adjustments, received) }
   claim if fate is :arrives(_, received, _) { moves_once_a_date(adjustments, received) }
   claim if fate is :arrives(_, received, _) {
-    keeps_unchanged_keys(adjustments, item.date <= target, received)
+    stays_if_moved_to_itself(adjustments, item.date <= target, received)
   }
 
   claim if fate is :arrives(_, received, _) { item.misses_nothing(target, adjustments, received) }
@@ -554,7 +554,7 @@ proof fn fate_keeps_rules<K: Key + Copy, D: Ordered + Copy, V, C: Copy + Owned>(
 
   received_keep_order(adjustments, ahead, is_forward, item.key, reverse)
   walk_moves_once(adjustments, ahead, is_forward, item.key, reverse)
-  walk_keeps_unchanged_keys(adjustments, ahead, is_forward, item.key, reverse)
+  walk_stays_if_moved_to_itself(adjustments, ahead, is_forward, item.key, reverse)
   walk_back_is_allowed(adjustments, ahead, item.key, reverse)
   walk_follows_moves(adjustments, ahead, is_forward, item.key, reverse)
   walk_misses_nothing(adjustments, ahead, is_forward, item.key, reverse)

@@ -203,8 +203,8 @@ fn renumbering_table() {
   }
 }
 
-// On one date, each even number keeps a row of its own, and the odd one after it is merged into it.
-fn unchanged_rows() {
+// On one date, each even number is moved to itself, and the odd one after it is merged into it.
+fn moves_to_itself() {
   items = List.filled_by(count, at => Reading { key: at, date: 2005, value: 0 })
   table = List.filled_by(count, at => Shift {
     key: at,
@@ -215,7 +215,7 @@ fn unchanged_rows() {
 
   began = Clock.monotonic()
   answer = restate.as_of(2020, items, table, add, add, negate)
-  Console.print("a table with unchanged rows: {(Clock.monotonic() - began).ms()} ms")
+  Console.print("a table that moves keys to themselves: {(Clock.monotonic() - began).ms()} ms")
 
   if answer.restated.size != count { panic("every item should be restated") }
   for at, done in answer.restated {
@@ -223,7 +223,7 @@ fn unchanged_rows() {
         or done.key != at - at % 2
         or done.value != at
         or done.adjustments.list() != [at] {
-      panic("item {at} should take just its own row")
+      panic("item {at} should take just its own move")
     }
   }
 }
@@ -309,7 +309,7 @@ fn main() {
   chain_of_renames()
   one_way_shifts()
   renumbering_table()
-  unchanged_rows()
+  moves_to_itself()
   price_index()
   absorbed_lines()
 }

@@ -1,5 +1,5 @@
 // Worked cases of absorptions.
-import ./cases { backward, fates, for_all, forward, moved, own, plus, times }
+import ./case_helpers { backward, fates, for_all, forward, moved, own, plus, times }
 
 test "going forward, an absorption is a merge" {
   entries = [("m", moved("A", each(:absorbed_by("B"), :merged_into("B")), change: times(2)))]
@@ -32,12 +32,6 @@ test "an absorption leaves the surviving key in use, and frees the other" {
   ]
   expect backward("A", 100, entries) == "C 100 by [n]"
   expect backward("B", 100, entries) == "merged at k"
-}
-
-test "a key that absorbs itself is only renamed, so its change is received both ways" {
-  entries = [("m", moved("A", each(:absorbed_by("A"), :merged_into("A")), change: times(2)))]
-  expect forward("A", 100, entries) == "A 200 by [m]"
-  expect backward("A", 200, entries) == "A 100 by [m]"
 }
 
 test "going backward, the surviving key passes an absorption but not an unmarked merge" {

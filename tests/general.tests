@@ -1,5 +1,5 @@
 // Worked cases of general adjustments.
-import ./cases { Fault, backward, fates, for_all, forward, moved, own, plus, times }
+import ./case_helpers { Fault, backward, fates, for_all, forward, moved, own, plus, times }
 
 test "every item that crosses its date receives it" {
   entries = [

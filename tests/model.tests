@@ -24,8 +24,8 @@ fn new_key(event: Event) -> Code {
 }
 
 fn is_move(event: Event) -> Bool { event.move is not :stays }
-fn is_unchanged_row(event: Event) -> Bool { is_move(event) and new_key(event) == event.key }
-fn is_rename(event: Event) -> Bool { event.move is :renamed_to(_) or is_unchanged_row(event) }
+fn is_move_to_itself(event: Event) -> Bool { is_move(event) and new_key(event) == event.key }
+fn is_rename(event: Event) -> Bool { event.move is :renamed_to(_) or is_move_to_itself(event) }
 fn is_absorption(event: Event) -> Bool { event.move is :absorbed_by(_) and not is_rename(event) }
 
 // The positions of a date's events that pass a test, as they're listed.
@@ -44,7 +44,7 @@ fn moves_to(key: Code, date: Int, events: [Event]) -> List<Size> {
 }
 
 fn is_moved_away(key: Code, date: Int, events: [Event]) -> Bool {
-  moves_from(key, date, events).any(at => not is_unchanged_row(events[at]))
+  moves_from(key, date, events).any(at => not is_move_to_itself(events[at]))
 }
 
 fn changes_to(key: Code, date: Int, events: [Event]) -> List<Size> {
@@ -69,7 +69,7 @@ fn clashes(move: Event, events: [Event]) -> Bool {
 fn is_merge(move: Event, events: [Event]) -> Bool {
   if not is_rename(move) { return true }
   key = new_key(move)
-  if is_unchanged_row(move) or is_moved_away(key, move.date, events) { return false }
+  if is_move_to_itself(move) or is_moved_away(key, move.date, events) { return false }
   for date in reverse 0..move.date {
     if moves_to(key, date, events).size + changes_after(key, date, events).size > 0 { return true }
     if is_moved_away(key, date, events) { return false }
@@ -441,17 +441,17 @@ test "marking a merge that clashes changes nothing" {
   }
 }
 
-test "an unchanged row acts as a plain change, if nothing else on its date names its key" {
-  var rng = random.new(9), lone_rows = 0
+test "a move of a key to itself acts as a plain change, if nothing else on its date names the key" {
+  var rng = random.new(9), lone_moves = 0
   for round in 0..300 {
     events = List.filled_by(round % 30, _ => random_event(edit rng))
     general = List.filled_by(round % 4, _ => random_general(edit rng))
     var plain = copy events
-    for edit row in plain {
-      naming = on(row.date, events, event => event.key == row.key or new_key(event) == row.key)
-      if is_unchanged_row(row) and naming.size == 1 {
-        row.move = :stays
-        lone_rows += 1
+    for edit move in plain {
+      naming = on(move.date, events, event => event.key == move.key or new_key(event) == move.key)
+      if is_move_to_itself(move) and naming.size == 1 {
+        move.move = :stays
+        lone_moves += 1
       }
     }
 
@@ -461,5 +461,5 @@ test "an unchanged row acts as a plain change, if nothing else on its date names
     }
   }
 
-  expect lone_rows > 0
+  expect lone_moves > 0
 }

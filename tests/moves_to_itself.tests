@@ -1,13 +1,25 @@
-// Worked cases of a renumbering table's rows for keys that stay the same.
+// Worked cases of a move of a key to itself.
 import restate { Move }
-import ./cases { backward, fates, forward, moved, own, plus, times }
+import ./case_helpers { backward, fates, forward, moved, own, plus, times }
 
 // Each way of marking a move to this key.
 fn any_move_to(key: Str) -> Move<Text> {
   each(:renamed_to(key), :merged_into(key), :absorbed_by(key))
 }
 
-test "a line that's merged into a key doesn't get that key's own row" {
+test "it's received both ways, however it's marked" {
+  u = ("u", moved("A", any_move_to("A"), change: times(2)))
+  expect forward("A", 100, [u]) == "A 200 by [u]"
+  expect backward("A", 200, [u]) == "A 100 by [u]"
+}
+
+test "one with no change is received too" {
+  entries = [("p", own("A", plus(1), 2007)), ("u", moved("A", any_move_to("A")))]
+  expect forward("A", 100, entries) == "A 101 by [p, u]"
+  expect backward("A", 101, entries) == "A 100 by [u, p]"
+}
+
+test "a line that's merged into its key doesn't receive it" {
   u = ("u", moved("B", any_move_to("B"), change: times(3)))
   m = ("m", moved("A", :merged_into("B"), change: times(2)))
   entries = each([u, m], [m, u])
@@ -16,7 +28,7 @@ test "a line that's merged into a key doesn't get that key's own row" {
   expect backward("B", 600, entries) == "merged at m"
 }
 
-test "an unchanged row clashes with another rename to its key" {
+test "it clashes with another rename to its key" {
   u = ("u", moved("B", any_move_to("B")))
   m = ("m", moved("A", :renamed_to("B"), change: times(2)))
   v = ("v", moved("D", :renamed_to("D")))
@@ -27,7 +39,7 @@ test "an unchanged row clashes with another rename to its key" {
     == ["key_reused at m", "clash at {last}", "D 600 by [v]"]
 }
 
-test "a change with no move is for all that's under the key after an unchanged row" {
+test "a change with no move is for all that's under the key after it" {
   entries = [
     ("p", own("B", plus(1))),
     ("u", moved("B", any_move_to("B"), change: times(3))),
@@ -38,7 +50,7 @@ test "a change with no move is for all that's under the key after an unchanged r
   expect backward("B", 1801, entries) == "B 600 by [p, u]"
 }
 
-test "an unchanged row clashes with another move of its key" {
+test "it clashes with another move of its key" {
   entries = [
     ("u", moved("B", any_move_to("B"))),
     ("m", moved("B", :renamed_to("C"))),
@@ -51,7 +63,7 @@ test "an unchanged row clashes with another move of its key" {
     == ["clash at u", "clash at m", "clash at w"]
 }
 
-test "an unchanged row is never a merge, even if its key was in use" {
+test "it's never a merge, even if its key was in use" {
   move = any_move_to("B")
   p = ("p", own("B", plus(10), 2008))
   entries = [p, ("u", moved("B", move, change: times(2)))]
@@ -60,7 +72,7 @@ test "an unchanged row is never a merge, even if its key was in use" {
   expect backward("B", 1220, [p, ("u", moved("B", move, change: :one_way))]) == "irreversible at u"
 }
 
-test "an unchanged row leaves its key in use, even if it clashes" {
+test "it leaves its key in use, even if it clashes" {
   u = ("u", moved("B", any_move_to("B")))
   n = ("n", moved("A", :renamed_to("B"), 2012))
   m = ("m", moved("B", :renamed_to("C")))
@@ -68,7 +80,7 @@ test "an unchanged row leaves its key in use, even if it clashes" {
   expect fates(2011, [("B", 600, 2015)], [m, n]) == ["A 600 by [n]"]
 }
 
-test "of an unchanged row and a merge that both stop an item, the last listed is named" {
+test "if it and a merge both stop an item, the last listed is named" {
   u = ("u", moved("B", any_move_to("B"), change: :one_way))
   m = ("m", moved("A", :merged_into("B")))
   expect backward("B", 600, [u, m]) == "merged at m"
