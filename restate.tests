@@ -34,46 +34,6 @@ fn fate(target: Int, note: Note, edits: [Edit]) -> Text {
 }
 
 expect spell(0, [], []) == Restatement { restated: [], stranded: [] }
-expect fate(9, item("A", 1), []) == "A > []"
-
-test "an item receives its own key's adjustments, oldest first" {
-  edits = [change("A", 5, "c"), change("B", 4, "x"), change("A", 2, "a"), change("A", 3, "b")]
-  expect fate(9, item("A", 1), edits) == "A >abc [2, 3, 0]"
-  expect fate(4, item("A", 2), edits) == "A >b [3]"
-}
-
-test "going backward, they're undone newest first" {
-  edits = [change("A", 5, "c"), change("A", 2, "a"), change("A", 3, "b")]
-  expect fate(1, item("A", 9), edits) == "A >CBA [0, 2, 1]"
-}
-
-test "an adjustment's date is the first in the new terms" {
-  edits = [change("A", 5, "a")]
-  expect fate(5, item("A", 4), edits) == "A >a [0]"
-  expect fate(4, item("A", 5), edits) == "A >A [0]"
-  expect fate(each(5, 6), item("A", each(5, 6)), edits) == "A > []"
-  expect fate(each(3, 4), item("A", each(3, 4)), edits) == "A > []"
-}
-
-test "one key's changes on one date happen as they're listed" {
-  edits = [change("A", 5, "b"), change("A", 5, "a"), change("A", 5, "a")]
-  expect fate(5, item("A", 4), edits) == "A >baa [0, 1, 2]"
-  expect fate(4, item("A", 5), edits) == "A >AAB [2, 1, 0]"
-}
-
-test "dates can be as far apart as their type allows" {
-  (first, last) = (Int.min_value(), Int.max_value())
-  edits = [change("A", last, "z"), change("A", first, "a")]
-  expect fate(last, item("A", first), edits) == "A >z [0]"
-  expect fate(first, item("A", last), edits) == "A >Z [0]"
-}
-
-test "an item going backward stops at the first change that can't be reversed" {
-  edits = [change("A", 2, "!"), change("A", 4, "!"), change("A", 6, "a")]
-  expect fate(1, item("A", 9), edits) == "irreversible at 1"
-  expect fate(4, item("A", 9), edits) == "A >A [2]"
-  expect fate(9, item("A", 1), edits) == "A >!!a [0, 1, 2]"
-}
 
 test "without a reverse function, no change is reversed" {
   items = [item("A", 9), item("B", 9)]
@@ -89,56 +49,9 @@ test "items on both sides of the target keep their order" {
   expect answer.stranded.map(stuck => stuck.item) == [0, 3]
 }
 
-test "an item follows its key through renames, both ways" {
-  edits = [change("A", 2, "a"), rename("A", 3, "B"), change("B", 4, "b"), rename("B", 5, "C")]
-  expect fate(9, item("A", 1), edits) == "C >ab [0, 1, 2, 3]"
-  expect fate(1, item("C", 9), edits) == "A >BA [3, 2, 1, 0]"
-}
-
 test "a rename that changes no value needs no reverse function" {
   answer = as_of(1, [item("B", 9)], [rename("A", 5, "B")], (a, b) => a + b, (a, b) => a + b)
   expect answer.restated.map(done => done.key) == ["A"]
-}
-
-test "merged keys keep their own pasts and share a future" {
-  edits = [
-    change("A", 2, "a"),
-    change("B", 2, "b"),
-    Edit { ..merge("A", 4, "B"), change: "m" },
-    change("B", 6, "c"),
-  ]
-  expect fate(9, item("A", 1), edits) == "B >amc [0, 2, 3]"
-  expect fate(9, item("B", 1), edits) == "B >bc [1, 3]"
-  expect fate(4, item("B", 9), edits) == "B >C [3]"
-  expect fate(3, item("B", 9), edits) == "merged at 2"
-  expect fate(3, item("A", 9), edits) == "key_reused at 2"
-}
-
-test "a rename onto a key that's in use strands its old holder, and isn't followed backward" {
-  edits = [rename("B", 5, "C"), rename("A", 3, "C")]
-  expect fate(9, item("A", 1), edits) == "key_reused at 0"
-  expect fate(9, item("B", 1), edits) == "C > [0]"
-  expect fate(1, item("C", 9), edits) == "merged at 0"
-  expect fate(1, item("C", 4), edits) == "A > [1]"
-}
-
-test "a key that was given up can be used again" {
-  edits = [change("A", 2, "a"), rename("A", 3, "B"), rename("C", 4, "A"), change("A", 5, "c")]
-  expect fate(9, item("A", 1), edits) == "B >a [0, 1]"
-  expect fate(9, item("C", 1), edits) == "A >c [2, 3]"
-  expect fate(1, item("A", 9), edits) == "C >C [3, 2]"
-}
-
-test "an item isn't carried to a date when its key meant something else" {
-  edits = [rename("A", 5, "B")]
-  expect fate(1, item("A", 9), edits) == "key_reused at 0"
-  expect fate(9, item("B", 1), edits) == "key_reused at 0"
-}
-
-test "a dropped product doesn't get the changes of the one that takes its number" {
-  reuse = [rename("200", 5, "100"), change("100", 6, "b")]
-  expect fate(9, item("100", 3), reuse) == "key_reused at 0"
-  expect fate(9, item("100", 3), reuse + [change("100", 2, "a")]) == "key_reused at 0"
 }
 
 test "renames of keys that are in use don't fold two things into one" {

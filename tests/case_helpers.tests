@@ -1,7 +1,9 @@
-// Helpers for worked cases, in which each adjustment is named by a letter.
+// Helpers for worked cases. Each adjustment is named by a letter, and is dated 2010 unless another
+// year is given.
 import restate { Adjustment, GeneralAdjustment, Item, Move }
 
-// `linear(times, plus, over)` takes x to (x * times + plus) / over.
+// `linear(times, plus, over)` takes x to (x * times + plus) / over. `one_way` multiplies by 10, but
+// has no reverse. `faulty` has none either, and fails the call if it's composed or applied.
 pub type Change = linear(Int, Int, Int) | one_way | faulty
 
 pub data Fault {}
@@ -9,13 +11,28 @@ pub data Fault {}
 pub fn plus(n: Int) -> Change { :linear(1, n, 1) }
 pub fn times(n: Int) -> Change { :linear(n, 0, 1) }
 
+// Writes a digit after a value's others, so that a result spells out what was applied.
+pub fn digit(n: Int) -> Change { :linear(10, n, 1) }
+
+fn terms_of(change: Change) -> (Int, Int, Int) {
+  match change {
+    :linear(a, b, c) => (a, b, c)
+    :one_way => (10, 0, 1)
+    :faulty => fail Fault {}
+  }
+}
+
 fn compose(first: Change, second: Change) -> Change {
-  (:linear(a, b, c), :linear(d, e, f)) = (first, second) else fail Fault {}
+  (a, b, c) = terms_of(first)
+  (d, e, f) = terms_of(second)
   :linear(a * d, b * d + e * c, c * f)
 }
 
 fn apply(value: Int, change: Change) -> Int {
-  :linear(a, b, c) = change else fail Fault {}
+  (a, b, c) = terms_of(change)
+
+  // Rounding could hide changes that were undone in the wrong order.
+  expect (value * a + b) % c == 0
   (value * a + b) / c
 }
 
@@ -61,10 +78,22 @@ pub fn fates(target: Int, items: [(Str, Int, Int)], entries: [(Str, Entry)]) -> 
   lines
 }
 
-pub fn forward(key: Str, value: Int, entries: [(Str, Entry)]) -> Text {
-  fates(2020, [(key, value, 2005)], entries)[0]
+pub fn forward(
+  key: Str,
+  value: Int,
+  entries: [(Str, Entry)],
+  dated: Int = 2005,
+  target: Int = 2020,
+) -> Text {
+  fates(target, [(key, value, dated)], entries)[0]
 }
 
-pub fn backward(key: Str, value: Int, entries: [(Str, Entry)]) -> Text {
-  fates(2005, [(key, value, 2015)], entries)[0]
+pub fn backward(
+  key: Str,
+  value: Int,
+  entries: [(Str, Entry)],
+  dated: Int = 2015,
+  target: Int = 2005,
+) -> Text {
+  fates(target, [(key, value, dated)], entries)[0]
 }
