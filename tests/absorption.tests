@@ -114,3 +114,14 @@ test "the change of an absorption that's passed can't fail the call" {
   entries = [("p", own("B", plus(1), 2008)), ("m", moved("A", :absorbed_by("B"), change: :faulty))]
   expect backward("B", 101, entries) == "B 100 by [p]"
 }
+
+test "an absorbed line doesn't follow the surviving key's move on the same date" {
+  entries = [
+    ("m", moved("A", :absorbed_by("B"), change: times(2))),
+    ("n", moved("B", :renamed_to("C"))),
+    ("p", own("C", times(5), 2012)),
+  ]
+  expect forward("A", 600, entries) == "B 1200 by [m]"
+  expect forward("B", 600, entries) == "C 3000 by [n, p]"
+  expect backward("C", 3000, entries) == "B 600 by [p, n]"
+}

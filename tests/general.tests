@@ -87,3 +87,9 @@ test "a general change can only fail the call if a carried item receives it" {
     == ["A 103 by [g, h]", "key_reused at m", "Z 102 by [h]"]
   expect forward("Z", 100, entries) fails Fault {}
 }
+
+test "an item stops at the first general change with no reverse that doesn't spare it" {
+  entries = [("g", for_all(:one_way, 2008, ["A"])), ("h", for_all(:one_way, 2012, ["A", "B"]))]
+  expect fates(2005, [("A", 600, 2015), ("B", 600, 2015), ("C", 600, 2015)], entries)
+    == ["A 600 by []", "irreversible at g", "irreversible at h"]
+}

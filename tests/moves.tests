@@ -1,5 +1,5 @@
 // Worked cases of renames and unmarked merges, each on a date of its own.
-import ./case_helpers { backward, digit, forward, moved, own }
+import ./case_helpers { backward, digit, fates, forward, moved, own, times }
 
 test "an item follows its key through renames, both ways" {
   entries = [
@@ -57,4 +57,16 @@ test "a dropped product doesn't get the changes of the one that takes its number
   older = ("p", own("100", digit(1), 2007))
   expect forward("100", 9, reuse, dated: 2008) == "key_reused at m"
   expect forward("100", 9, reuse + [older], dated: 2008) == "key_reused at m"
+}
+
+test "an item that still has the old key after a rename isn't taken for the renamed thing" {
+  entries = [("m", moved("A", :renamed_to("B"))), ("p", own("B", times(2), 2012))]
+  expect forward("A", 600, entries, dated: 2011) == "A 600 by []"
+  expect forward("B", 600, entries, dated: 2011) == "B 1200 by [p]"
+}
+
+test "an older item doesn't show that its key was in use" {
+  entries = [("m", moved("A", :renamed_to("B"), change: times(2)))]
+  expect fates(2005, [("B", 600, 2005), ("B", 600, 2015)], entries)
+    == ["B 600 by []", "A 300 by [m]"]
 }

@@ -1,6 +1,6 @@
 // Worked cases of a move of a key to itself.
 import restate { Move }
-import ./case_helpers { backward, fates, forward, moved, own, plus, times }
+import ./case_helpers { backward, fates, for_all, forward, moved, own, plus, times }
 
 // Each way of marking a move to this key.
 fn any_move_to(key: Str) -> Move<Text> {
@@ -85,4 +85,26 @@ test "if it and a merge both stop an item, the last listed is named" {
   m = ("m", moved("A", :merged_into("B")))
   expect backward("B", 600, [u, m]) == "merged at m"
   expect backward("B", 600, [m, u]) == "irreversible at u"
+}
+
+test "a general adjustment that spares its key doesn't spare a line that the key absorbs" {
+  entries = [
+    ("u", moved("B", :renamed_to("B"), change: times(3))),
+    ("m", moved("A", :absorbed_by("B"), change: plus(1))),
+    ("g", for_all(times(2), spares: ["B"])),
+  ]
+  expect forward("A", 600, entries) == "B 1201 by [g, m]"
+  expect forward("B", 600, entries) == "B 1800 by [u]"
+  expect backward("B", 1800, entries) == "B 600 by [u]"
+}
+
+test "if its key is also moved away, a change with no move is for the old holder" {
+  u = ("u", moved("B", :renamed_to("B")))
+  m = ("m", moved("B", :renamed_to("C")))
+  n = ("n", moved("A", :merged_into("B"), change: times(2)))
+  p = ("p", own("B", plus(1)))
+  expect forward("A", 600, [u, m, n, p]) == "B 1200 by [n]"
+  expect forward("B", 600, [u, m, n, p]) == "clash at u"
+  expect forward("A", 600, [u, n, p]) == "B 1201 by [n, p]"
+  expect forward("B", 600, [u, n, p]) == "B 601 by [u, p]"
 }

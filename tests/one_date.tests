@@ -1,5 +1,5 @@
 // Worked cases of several adjustments that share a date with a move.
-import ./case_helpers { backward, digit, fates, forward, moved, own }
+import ./case_helpers { backward, digit, fates, forward, moved, own, plus, times }
 
 test "renames of keys that are in use don't fold two things into one" {
   third = each("1", "3")
@@ -138,4 +138,23 @@ test "a move that's listed twice clashes with itself" {
   move = moved("A", each(:renamed_to("B"), :merged_into("B")))
   expect forward("A", 9, [("m", move), ("n", move)]) == "clash at m"
   expect backward("B", 9, [("m", move), ("n", move)]) == "clash at n"
+}
+
+test "three keys can be renamed in a circle, and a change to one is for its old holder" {
+  entries = [
+    ("m", moved("A", :renamed_to("B"), change: times(2))),
+    ("n", moved("B", :renamed_to("C"), change: times(3))),
+    ("k", moved("C", :renamed_to("A"), change: times(5))),
+    ("p", own("A", plus(1))),
+  ]
+  expect ["A", "B", "C"].map(key => forward(key, 600, entries))
+    == ["B 1202 by [p, m]", "C 1800 by [n]", "A 3000 by [k]"]
+  expect backward("B", 1202, entries) == "A 600 by [m, p]"
+  expect backward("A", 3000, entries) == "C 600 by [k]"
+}
+
+test "a merge with no reverse is named as a merge, unless a change to its new key is met first" {
+  m = ("m", moved("A", :merged_into("B"), change: :one_way))
+  expect backward("B", 600, [m, ("p", own("B", :one_way))]) == "irreversible at p"
+  expect backward("B", 600, [m]) == "merged at m"
 }
