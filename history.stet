@@ -1,4 +1,4 @@
-// The caller's adjustments, and the order that they happened in.
+// The caller's adjustments, the order that they happened in, and why one can stop an item.
 
 // Something that happened to a key.
 pub data Adjustment<K, D, C> {
@@ -23,6 +23,14 @@ pub data GeneralAdjustment<K, D, C> {
   change: C,
   // The keys that don't receive it. Each means what it did just before the date.
   spares: List<K> = [],
+}
+
+// Why an item can't be carried across an adjustment.
+pub table Reason | description: Str {
+  irreversible   | "the change can't be reversed"
+  merged         | "a merge can't be taken apart"
+  key_reused     | "the key means something else on the other side"
+  clash          | "the move clashes with another on the same date"
 }
 
 // Both of the caller's lists. The general adjustments' positions follow the ordinary ones'.

@@ -3,9 +3,8 @@
 // use this, and it calls none of the code that they judge.
 import ./composition { can_defeat }
 import ./history {
-  Adjustments, are_simultaneous, clashes, is_moved_from, is_moved_into, joins, precedes,
+  Adjustments, Reason, are_simultaneous, clashes, is_moved_from, is_moved_into, joins, precedes,
 }
-import ./steps { Reason }
 
 // An item arrives under a key, having received some adjustments and their changes, or else it stops
 // at an adjustment.

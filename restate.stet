@@ -22,7 +22,7 @@ import ./trail
 pub type Adjustment<K, D, C> = history.Adjustment<K, D, C>
 pub type GeneralAdjustment<K, D, C> = history.GeneralAdjustment<K, D, C>
 pub type Move<K> = history.Move<K>
-pub type Reason = steps.Reason
+pub type Reason = history.Reason
 pub type Trail = trail.Trail
 
 // A record whose key and value are in the terms of its own date.

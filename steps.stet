@@ -1,18 +1,11 @@
 // Turns the adjustments on each side of the target into steps toward it. After that, the past and
 // the future are treated alike.
 import ./history {
-  Adjustment, Adjustments, clashes, is_moved_from, is_moved_into, is_oldest_first, joins, precedes,
+  Adjustment, Adjustments, Reason, clashes, is_moved_from, is_moved_into, is_oldest_first, joins,
+  precedes,
 }
 import ./journey { Fate }
 import ./timeline { Role, is_merged_into }
-
-// Why an item can't be carried across an adjustment.
-pub table Reason | description: Str {
-  irreversible   | "the change can't be reversed"
-  merged         | "a merge can't be taken apart"
-  key_reused     | "the key means something else on the other side"
-  clash          | "the move clashes with another on the same date"
-}
 
 // An adjustment, as it's met by an item on its way to the target.
 pub data Step<K, D, C> { adjustment: Size, date: D, action: Action<K, C> }

@@ -5,9 +5,10 @@
 part proofs/sweep
 
 import ./composition { defeat_spreads, is_total, one_is_composite, totals_join }
+import ./history { Reason }
 import ./journey { Fate }
 import ./series { Series }
-import ./steps { Passage, Reason, Step, fate, has_tie, is_tied, run_start }
+import ./steps { Passage, Step, fate, has_tie, is_tied, run_start }
 import ./trail { Chain, Trail }
 
 // Where an item sets out: under this key, with this many steps between it and the target.
