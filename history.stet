@@ -243,7 +243,7 @@ pub spec fn is_in_use<K: Key + Copy, D: Ordered, C>(
 // Whether an adjustment counts as a merge for items that go backward. A rename does if its new key
 // is in use and isn't moved away, since following that back could credit the whole to one of its
 // parts. An absorption doesn't.
-pub spec fn joins<K: Key + Copy, D: Ordered, C>(
+pub spec fn counts_as_merge_backward<K: Key + Copy, D: Ordered, C>(
   adjustments: [Adjustment<K, D, C>],
   at: Int,
 ) -> Bool {

@@ -3,7 +3,8 @@
 // use this, and it calls none of the code that they judge.
 import ./composition { can_defeat }
 import ./history {
-  Adjustments, Reason, are_simultaneous, clashes, is_moved_from, is_moved_into, joins, precedes,
+  Adjustments, Reason, are_simultaneous, clashes, is_moved_from, is_moved_into,
+  counts_as_merge_backward, precedes,
 }
 
 // An item arrives under a key, having received some adjustments and their changes, or else it stops
@@ -191,7 +192,7 @@ pub spec fn effect<K: Key + Copy, D: Ordered, C: Copy + Owned>(
   } else if key == adjustment.key_after() {
     if clashes(adjustments.ordinary, at) { return :bars(:clash) }
     if adjustment.is_absorption() { return :nothing }
-    if joins(adjustments.ordinary, at) { return :bars(:merged) }
+    if counts_as_merge_backward(adjustments.ordinary, at) { return :bars(:merged) }
     change = adjustment.change else return :carries(adjustment.key, none)
     if reverse(change) returns some(undone) { return :carries(adjustment.key, undone) }
     return :bars(:irreversible)

@@ -11,7 +11,7 @@ must not panic
 part rules, proofs/general, proofs/listing, proofs/marking, proofs/restate, proofs/turns
 
 import ./composition { is_composite }
-import ./history { Adjustments, are_simultaneous, clashes, is_passable, joins }
+import ./history { Adjustments, are_simultaneous, clashes, is_passable, counts_as_merge_backward }
 import ./journey {
   Fate, decisive, effect, is_between, is_in_order, is_met_first, turn_size, walk, way,
 }
@@ -177,7 +177,7 @@ pub fn as_of<K: Key + Copy + Owned, D: Ordered + Key + Copy, V: Copy + Owned, C:
     every done in result.restated {
       if target < items[done.item].date {
         every at in done.adjustments.positions() {
-          all.can_undo(at, reverse) and not joins(adjustments, at)
+          all.can_undo(at, reverse) and not counts_as_merge_backward(adjustments, at)
         }
       }
     }

@@ -274,10 +274,11 @@ spec fn can_strand<K: Key + Copy, D: Ordered, C: Owned>(
   is_behind = target < adjustments.date_of(at) <= start
   if is_absorption(adjustments, at) and reason is :merged | :irreversible { return false }
   match reason {
-    :irreversible =>
-      is_behind and not adjustments.can_undo(at, reverse) and not joins(adjustments.ordinary, at)
+    :irreversible => is_behind
+      and not adjustments.can_undo(at, reverse)
+      and not counts_as_merge_backward(adjustments.ordinary, at)
     :clash => (is_ahead or is_behind) and clashes(adjustments.ordinary, at)
-    :merged => is_behind and joins(adjustments.ordinary, at)
+    :merged => is_behind and counts_as_merge_backward(adjustments.ordinary, at)
     :key_reused => adjustments.ordinary.get(at) is some(adjustment)
       and adjustment.key_after() != adjustment.key
       and (is_behind or (is_ahead and not adjustment.is_declared_merge()))

@@ -1,11 +1,11 @@
 // Turns the adjustments on each side of the target into steps toward it. After that, the past and
 // the future are treated alike.
 import ./history {
-  Adjustment, Adjustments, Reason, clashes, is_moved_from, is_moved_into, is_oldest_first, joins,
-  precedes,
+  Adjustment, Adjustments, Reason, clashes, is_moved_from, is_moved_into, is_oldest_first,
+  counts_as_merge_backward, precedes,
 }
 import ./journey { Fate }
-import ./timeline { Role, is_merged_into }
+import ./timeline { Role, is_barred_by_merge }
 
 // An adjustment, as it's met by an item on its way to the target.
 pub data Step<K, D, C> { adjustment: Size, date: D, action: Action<K, C> }
@@ -160,7 +160,8 @@ pub spec fn Step.undoes<K: Key + Copy, D: Ordered, C>(
     and passage.is_passed
       == (passage.is_move
         and passage.refusal is none
-        and (source.is_absorption() or is_merged_into(adjustments.ordinary, @date, passage.from)))
+        and (source.is_absorption()
+          or is_barred_by_merge(adjustments.ordinary, @date, passage.from)))
     and (passage.from == passage.to
       or passage.takes_over == not is_moved_into(adjustments.ordinary, @date, passage.to))
 }
@@ -182,7 +183,10 @@ pub spec fn Step.reverses<K: Key + Copy, D: Ordered, C: Copy + Owned>(
   :ordinary(passage) = @action else return false
   if clashes(adjustments.ordinary, @adjustment) { return passage.refusal == :clash }
   if source.is_absorption() { return passage.refusal is none }
-  if joins(adjustments.ordinary, @adjustment) { return passage.refusal == :merged }
+  if counts_as_merge_backward(adjustments.ordinary, @adjustment) {
+    return passage.refusal == :merged
+  }
+
   change = source.change else return passage.refusal is none and passage.change is none
   if reverse(change) returns some(undone) {
     return passage.refusal is none and identical(passage.change, some(undone))
@@ -360,7 +364,7 @@ fn undoing<K: Key + Copy, D, C: Copy + Owned>(
   is_irreversible = not is_absorption and adjustment.change is not none and inverse is none
   refusal: Reason? = if role.clashes {
     :clash
-  } else if role.joins {
+  } else if role.counts_as_merge_backward {
     :merged
   } else if is_irreversible {
     :irreversible
@@ -374,7 +378,7 @@ fn undoing<K: Key + Copy, D, C: Copy + Owned>(
     is_move: kind != :no_move,
     change: inverse,
     refusal,
-    is_passed: refusal is none and (is_absorption or role.is_new_key_merged_into),
+    is_passed: refusal is none and (is_absorption or role.is_new_key_barred_by_merge),
     takes_over: not role.is_old_key_moved_into,
   }
 }

@@ -3,7 +3,7 @@ part proofs/timeline
 
 import ./history {
   Adjustment, Adjustments, clashes, is_in_use, is_moved_away, is_moved_from, is_moved_into,
-  is_oldest_first, is_passable, joins, stage,
+  is_oldest_first, is_passable, counts_as_merge_backward, stage,
 }
 
 // The parts of a date, in the order that they happen.
@@ -13,13 +13,12 @@ pub type Stage = before_moves | moves | after_moves
 pub data Role {
   stage: Stage = :after_moves,
   clashes: Bool = false,
-  // Whether it counts as a merge for items that go backward.
-  joins: Bool = false,
+  counts_as_merge_backward: Bool = false,
   // These are about the moves on its own date. An absorption only counts as a move into a key if
   // it clashes.
   is_old_key_moved_into: Bool = false,
   is_new_key_moved_from: Bool = false,
-  is_new_key_merged_into: Bool = false,
+  is_new_key_barred_by_merge: Bool = false,
 }
 
 pub spec fn Role.is_right<K: Key + Copy, D: Ordered, C>(
@@ -30,15 +29,17 @@ pub spec fn Role.is_right<K: Key + Copy, D: Ordered, C>(
   own = adjustments.get(at) else return false
   Int(@stage) == stage(adjustments, at)
     and @clashes == clashes(adjustments, at)
-    and @joins == joins(adjustments, at)
+    and @counts_as_merge_backward == counts_as_merge_backward(adjustments, at)
     and @is_old_key_moved_into == (own.is_move() and is_moved_into(adjustments, own.date, own.key))
     and @is_new_key_moved_from
       == (own.is_move() and is_moved_from(adjustments, own.date, own.key_after()))
-    and @is_new_key_merged_into
-      == (own.is_move() and is_merged_into(adjustments, own.date, own.key_after()))
+    and @is_new_key_barred_by_merge
+      == (own.is_move() and is_barred_by_merge(adjustments, own.date, own.key_after()))
 }
 
-pub spec fn is_merged_into<K: Key + Copy, D: Ordered, C>(
+// Whether a merge of this date stops an item that goes backward under this key. An unmarked one
+// does, and so does an absorption that clashes.
+pub spec fn is_barred_by_merge<K: Key + Copy, D: Ordered, C>(
   adjustments: [Adjustment<K, D, C>],
   date: D,
   key: K,
@@ -207,8 +208,12 @@ fn lone_role<K: Key + Copy, D, C>(adjustment: Adjustment<K, D, C>, in_use: Set<K
       is_old_key_moved_into: true,
       is_new_key_moved_from: true,
     }
-    :rename => Role { stage: :moves, joins: in_use.has(new_key) }
-    :merge => Role { stage: :moves, joins: true, is_new_key_merged_into: true }
+    :rename => Role { stage: :moves, counts_as_merge_backward: in_use.has(new_key) }
+    :merge => Role {
+      stage: :moves,
+      counts_as_merge_backward: true,
+      is_new_key_barred_by_merge: true,
+    }
     :absorption => Role { stage: :moves }
   }
 }
@@ -220,8 +225,8 @@ type Moves<K: Key> {
   moved_twice: Set<K> = Set(),
   renamed_to: Set<K> = Set(),
   renamed_to_twice: Set<K> = Set(),
-  // This leaves out the absorptions that don't clash.
-  merged_into: Set<K> = Set(),
+  // The keys that an unmarked merge, or an absorption that clashes, is into.
+  barred_by_merge: Set<K> = Set(),
 }
 
 fn Moves.of<K: Key + Copy, D, C>(adjustments: [Adjustment<K, D, C>], day: [Size]) -> Moves<K> {
@@ -245,7 +250,7 @@ fn Moves.of<K: Key + Copy, D, C>(adjustments: [Adjustment<K, D, C>], day: [Size]
 
     if not is_first_move { moves.moved_twice.add(key) }
     if kind == :merge {
-      moves.merged_into.add(new_key)
+      moves.barred_by_merge.add(new_key)
     } else if kind == :rename and not moves.renamed_to.add(new_key) {
       moves.renamed_to_twice.add(new_key)
     }
@@ -257,7 +262,7 @@ fn Moves.of<K: Key + Copy, D, C>(adjustments: [Adjustment<K, D, C>], day: [Size]
 
     adjustment = adjustments[at]
     if adjustment.kind() == :absorption and moves.moved_twice.has(adjustment.key) {
-      moves.merged_into.add(adjustment.new_key())
+      moves.barred_by_merge.add(adjustment.new_key())
     }
   }
 
@@ -281,10 +286,10 @@ fn Moves.role_of<K: Key + Copy, D, C>(
   Role {
     stage: :moves,
     clashes: @moved_twice.has(key) or (kind == :rename and @renamed_to_twice.has(new_key)),
-    joins: kind == :merge
+    counts_as_merge_backward: kind == :merge
       or (kind == :rename and new_key != key and not is_new_key_moved_away and in_use.has(new_key)),
-    is_old_key_moved_into: @renamed_to.has(key) or @merged_into.has(key),
+    is_old_key_moved_into: @renamed_to.has(key) or @barred_by_merge.has(key),
     is_new_key_moved_from: is_new_key_moved_away or @to_itself.has(new_key),
-    is_new_key_merged_into: @merged_into.has(new_key),
+    is_new_key_barred_by_merge: @barred_by_merge.has(new_key),
   }
 }

@@ -369,7 +369,7 @@ proof fn walk_back_is_allowed<K: Key + Copy, D: Ordered, C: Copy + Owned>(
 ) {
   claim if walk(adjustments, ahead, false, key, reverse) is :arrives(_, received, _) {
     every at in received {
-      adjustments.can_undo(at, reverse) and not joins(adjustments.ordinary, at)
+      adjustments.can_undo(at, reverse) and not counts_as_merge_backward(adjustments.ordinary, at)
     }
   }
 }
@@ -527,7 +527,7 @@ proof fn fate_keeps_rules<K: Key + Copy, D: Ordered + Copy, V, C: Copy + Owned>(
 
   claim if target < item.date and fate is :arrives(_, received, _) {
     every at in received {
-      adjustments.can_undo(at, reverse) and not joins(adjustments.ordinary, at)
+      adjustments.can_undo(at, reverse) and not counts_as_merge_backward(adjustments.ordinary, at)
     }
   }
 

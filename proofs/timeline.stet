@@ -134,7 +134,7 @@ spec fn Moves.are_of<K: Key + Copy, D, C>(
       @renamed_to.has(key) == any n in 0..end { renames_to(adjustments, day[n], key) }
     })
     and (every key: K {
-      @merged_into.has(key)
+      @barred_by_merge.has(key)
         == ((any n in 0..end { merges_into(adjustments, day[n], key) })
           or any n in 0..clashes_end { clashes_into(adjustments, day[n], key, @moved_twice) })
     })
@@ -179,11 +179,11 @@ proof fn role_is_right<K: Key + Copy, D: Ordered, C>(
   }
 
   prove every key: K {
-    moves.merged_into.has(key) == is_merged_into(adjustments, own.date, key)
+    moves.barred_by_merge.has(key) == is_barred_by_merge(adjustments, own.date, key)
   }
 
   prove every key: K {
-    (moves.merged_into.has(key) or moves.renamed_to.has(key))
+    (moves.barred_by_merge.has(key) or moves.renamed_to.has(key))
       == is_moved_into(adjustments, own.date, key)
   }
 
