@@ -25,7 +25,7 @@ pub data Passage<K, C> {
   // Whether that item passes the step instead. It does if the step absorbed another key into its
   // own, or if another of its date's moves will stop it.
   is_passed: Bool,
-  // Whether the step takes `to` over, which strands any other item that has that key.
+  // Whether the step takes over `to`, which is another key, and so strands any item that has it.
   takes_over: Bool,
 }
 
@@ -83,7 +83,7 @@ pub spec fn fate<K: Key + Copy, D: Ordered, C: Copy>(
       .preceded_by(step.adjustment, passage.change)
   }
 
-  if key == passage.to and key != passage.from and passage.takes_over {
+  if key == passage.to and passage.takes_over {
     :stops(step.adjustment, :key_reused)
   } else {
     fate(outward[..outward.size - 1], key)
@@ -135,10 +135,10 @@ pub spec fn Step.does<K: Key + Copy, D: Ordered, C>(
       passage.refusal is none
     })
     and not passage.is_passed
-    and (passage.from == passage.to
-      or passage.takes_over
-        == not (source.is_declared_merge()
-          or is_moved_from(adjustments.ordinary, @date, passage.to)))
+    and passage.takes_over
+      == (passage.to != passage.from
+        and not source.is_declared_merge()
+        and not is_moved_from(adjustments.ordinary, @date, passage.to))
 }
 
 pub spec fn Step.undoes<K: Key + Copy, D: Ordered, C>(
@@ -162,8 +162,8 @@ pub spec fn Step.undoes<K: Key + Copy, D: Ordered, C>(
         and passage.refusal is none
         and (source.is_absorption()
           or is_barred_by_merge(adjustments.ordinary, @date, passage.from)))
-    and (passage.from == passage.to
-      or passage.takes_over == not is_moved_into(adjustments.ordinary, @date, passage.to))
+    and passage.takes_over
+      == (passage.to != passage.from and not is_moved_into(adjustments.ordinary, @date, passage.to))
 }
 
 // Whether it has its adjustment's change reversed, and refuses an item only for cause. This is kept
@@ -333,17 +333,14 @@ fn step_back<K: Key + Copy, D: Copy, C: Copy + Owned>(
 }
 
 fn doing<K: Key + Copy, D, C: Copy>(adjustment: Adjustment<K, D, C>, role: Role) -> Passage<K, C> {
-  // Only the caller's word makes a merge here. A rename onto a key that's in use may be reusing it.
-  kind = adjustment.kind()
-  is_merge = kind is :merge | :absorption
   Passage {
     from: adjustment.key,
     to: adjustment.new_key(),
-    is_move: kind != :no_move,
+    is_move: adjustment.kind() != :no_move,
     change: adjustment.change,
     refusal: if role.clashes { :clash } else { none },
     is_passed: false,
-    takes_over: not is_merge and not role.is_new_key_moved_from,
+    takes_over: role.takes_over_forward,
   }
 }
 
@@ -378,7 +375,7 @@ fn undoing<K: Key + Copy, D, C: Copy + Owned>(
     is_move: kind != :no_move,
     change: inverse,
     refusal,
-    is_passed: refusal is none and (is_absorption or role.is_new_key_barred_by_merge),
-    takes_over: not role.is_old_key_moved_into,
+    is_passed: refusal is none and (is_absorption or role.yields_to_merge),
+    takes_over: role.takes_over_backward,
   }
 }

@@ -197,30 +197,44 @@ fn Known.add_ordinary<K: Key + Copy + Owned, C: Copy + Owned, E>(
     is_reached and (old self).fate_through(adjustment, passage).defeats(@may_regroup, compose)
   }
 
-  if is_reached {
-    route: Route<K, C> = if passage.refusal is some(reason) {
-      :blocked(Obstacle { adjustment, reason })
-    } else {
-      prove identical(@fate_of(@after_moving(passage.to)), @moved_fate(passage.to))
-      proof defeat_goes_outward(
-        @moved_fate(passage.to),
-        adjustment,
-        passage.change,
-        @may_regroup,
-        compose,
-      )
-      onward = @caught_up(@after_moving(passage.to), compose)
-      extended(onward, adjustment, passage.change, @may_regroup, compose)
-    }
-
-    @set(passage.from, route, has_more_moves)
-  }
-
-  if passage.takes_over and passage.to != passage.from {
+  // This follows the route from `to`, so it has to be found before that's replaced.
+  route = if is_reached { some(@route_through(adjustment, passage, compose)) } else { none }
+  if passage.takes_over {
     @set(passage.to, :blocked(Obstacle { adjustment, reason: :key_reused }), has_more_moves)
   }
 
+  if take route is some(found) { @set(passage.from, found, has_more_moves) }
   if not has_more_moves { @replaced.clear() }
+}
+
+// Returns the route of an item that comes to an ordinary step under its key `from`.
+fn Known.route_through<K: Key + Copy + Owned, C: Copy + Owned, E>(
+  edit self,
+  adjustment: Size,
+  passage: Passage<K, C>,
+  compose: fn(C, C) -> C fails E,
+) -> Route<K, C> fails E {
+  spec was_composed = (old self).is_composed(compose)
+  spec whole = (old self).fate_through(adjustment, passage)
+
+  claim if succeeds { @agrees_with(old self) and identical(result.fate(), whole) }
+  claim if was_composed and succeeds {
+    @is_composed(compose) and result.is_composed(@may_regroup, compose)
+  }
+
+  claim if was_composed and fails { whole.defeats(old @may_regroup, compose) }
+
+  if passage.refusal is some(reason) { return :blocked(Obstacle { adjustment, reason }) }
+  prove identical(@fate_of(@after_moving(passage.to)), @moved_fate(passage.to))
+  proof defeat_goes_outward(
+    @moved_fate(passage.to),
+    adjustment,
+    passage.change,
+    @may_regroup,
+    compose,
+  )
+  onward = @caught_up(@after_moving(passage.to), compose)
+  extended(onward, adjustment, passage.change, @may_regroup, compose)
 }
 
 // Adds a general step. `spared` has just those of its spared keys that some item has there.
@@ -475,7 +489,7 @@ fn needs_of<K: Key + Copy + Owned, D: Ordered, C>(
     match step.action {
       :ordinary(passage) => {
         is_needed[distance] = not passage.is_passed and held.swap_remove(passage.from)
-        if passage.takes_over and passage.to != passage.from { held.swap_remove(passage.to) }
+        if passage.takes_over { held.swap_remove(passage.to) }
         if is_needed[distance] and passage.refusal is none { moved.push(passage.to) }
       }
       :general(change, spares) => {

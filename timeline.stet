@@ -14,11 +14,12 @@ pub data Role {
   stage: Stage = :after_moves,
   clashes: Bool = false,
   counts_as_merge_backward: Bool = false,
-  // These are about the moves on its own date. An absorption only counts as a move into a key if
-  // it clashes.
-  is_old_key_moved_into: Bool = false,
-  is_new_key_moved_from: Bool = false,
-  is_new_key_barred_by_merge: Bool = false,
+  // Whether it carries items to another key, and strands those that were there. It does unless
+  // they have a move of their own on its date or, going forward, it's a declared merge.
+  takes_over_forward: Bool = false,
+  takes_over_backward: Bool = false,
+  // Whether it's a rename to a key that a merge of its date bars, so that no item follows it back.
+  yields_to_merge: Bool = false,
 }
 
 pub spec fn Role.is_right<K: Key + Copy, D: Ordered, C>(
@@ -27,14 +28,17 @@ pub spec fn Role.is_right<K: Key + Copy, D: Ordered, C>(
   at: Int,
 ) -> Bool {
   own = adjustments.get(at) else return false
+  changes_key = own.key_after() != own.key
   Int(@stage) == stage(adjustments, at)
     and @clashes == clashes(adjustments, at)
     and @counts_as_merge_backward == counts_as_merge_backward(adjustments, at)
-    and @is_old_key_moved_into == (own.is_move() and is_moved_into(adjustments, own.date, own.key))
-    and @is_new_key_moved_from
-      == (own.is_move() and is_moved_from(adjustments, own.date, own.key_after()))
-    and @is_new_key_barred_by_merge
-      == (own.is_move() and is_barred_by_merge(adjustments, own.date, own.key_after()))
+    and @takes_over_forward
+      == (changes_key
+        and own.is_rename()
+        and not is_moved_from(adjustments, own.date, own.key_after()))
+    and @takes_over_backward == (changes_key and not is_moved_into(adjustments, own.date, own.key))
+    and @yields_to_merge
+      == (own.is_rename() and is_barred_by_merge(adjustments, own.date, own.key_after()))
 }
 
 // Whether a merge of this date stops an item that goes backward under this key. An unmarked one
@@ -159,9 +163,10 @@ fn add_day<K: Key + Copy, D: Ordered + Copy, C>(
     every key: K { in_use.has(key) == is_left_in_use(adjustments, date, key) }
   }
 
-  // It's much quicker not to build sets for a date that has just one adjustment.
+  // A role only depends on the date's other moves. It's much quicker not to fill the sets for a
+  // date that has just one adjustment.
   if day is [at] {
-    roles[at] = lone_role(adjustments[at], in_use)
+    roles[at] = Moves<K> {}.role_of(adjustments[at], in_use)
     if roles[at].stage == :moves { in_use.swap_remove(adjustments[at].key) }
     in_use.add(adjustments[at].new_key())
     return
@@ -196,25 +201,6 @@ fn add_day<K: Key + Copy, D: Ordered + Copy, C>(
     }
 
     if roles[at].stage != :before_moves { in_use.add(adjustments[at].new_key()) }
-  }
-}
-
-fn lone_role<K: Key + Copy, D, C>(adjustment: Adjustment<K, D, C>, in_use: Set<K>) -> Role {
-  new_key = adjustment.new_key()
-  match adjustment.kind() {
-    :no_move => Role {}
-    :rename if new_key == adjustment.key => Role {
-      stage: :moves,
-      is_old_key_moved_into: true,
-      is_new_key_moved_from: true,
-    }
-    :rename => Role { stage: :moves, counts_as_merge_backward: in_use.has(new_key) }
-    :merge => Role {
-      stage: :moves,
-      counts_as_merge_backward: true,
-      is_new_key_barred_by_merge: true,
-    }
-    :absorption => Role { stage: :moves }
   }
 }
 
@@ -282,14 +268,17 @@ fn Moves.role_of<K: Key + Copy, D, C>(
   }
 
   new_key = adjustment.new_key()
-  is_new_key_moved_away = @away.has(new_key)
+  changes_key = new_key != key
+
+  // Whatever the new key stood for is still there, unless it's moved away.
+  is_onto_kept_key = kind == :rename and changes_key and not @away.has(new_key)
   Role {
     stage: :moves,
     clashes: @moved_twice.has(key) or (kind == :rename and @renamed_to_twice.has(new_key)),
-    counts_as_merge_backward: kind == :merge
-      or (kind == :rename and new_key != key and not is_new_key_moved_away and in_use.has(new_key)),
-    is_old_key_moved_into: @renamed_to.has(key) or @barred_by_merge.has(key),
-    is_new_key_moved_from: is_new_key_moved_away or @to_itself.has(new_key),
-    is_new_key_barred_by_merge: @barred_by_merge.has(new_key),
+    counts_as_merge_backward: kind == :merge or (is_onto_kept_key and in_use.has(new_key)),
+    // Only the caller's word makes a merge here. A rename onto a key in use may be reusing it.
+    takes_over_forward: is_onto_kept_key and not @to_itself.has(new_key),
+    takes_over_backward: changes_key and not @renamed_to.has(key) and not @barred_by_merge.has(key),
+    yields_to_merge: kind == :rename and @barred_by_merge.has(new_key),
   }
 }

@@ -34,8 +34,8 @@ spec fn is_carried_in<K: Key, D: Ordered, C>(
 
   step = outward.get(distance) else return false
   keeps_key = match step.action {
-    :ordinary(passage) if key == passage.from => passage.is_passed
-    :ordinary(passage) => key != passage.to or not passage.takes_over
+    :ordinary(passage) =>
+      (key != passage.from or passage.is_passed) and (key != passage.to or not passage.takes_over)
     :general(change, spares) => change is not none or spares.has(key)
   }
 
@@ -140,7 +140,7 @@ spec fn Known.follows_ordinary<K: Key + Copy + Owned, C: Copy + Owned>(
   (every key: K {
     if is_taken and key == passage.from {
       identical(@fate(key), before.fate_through(adjustment, passage))
-    } else if key == passage.to and key != passage.from and passage.takes_over {
+    } else if key == passage.to and passage.takes_over {
       identical(@fate(key), :stops(adjustment, :key_reused))
     } else {
       identical(@fate(key), before.fate(key))
