@@ -20,14 +20,22 @@ pub data Passage<K, C> {
   // A move may be of a key to itself, so `from` and `to` don't show this.
   is_move: Bool,
   change: C?,
-  // Why an item whose key is `from` can't take this step.
-  refusal: Reason?,
-  // Whether that item passes the step instead. It does if the step absorbed another key into its
-  // own, or if another of its date's moves will stop it.
-  is_passed: Bool,
+  outcome: Outcome,
   // Whether the step takes over `to`, which is another key, and so strands any item that has it.
   takes_over: Bool,
 }
+
+// What an ordinary step does to an item whose key is `from`.
+pub type Outcome =
+  | carries
+  | refuses(Reason)
+  // It absorbed another key into the item's, so it happened to the other line.
+  | absorbs_another
+  // It's a rename, and a merge of the same date will stop the item.
+  | yields_to_merge
+
+// Whether the step either carries that item or refuses it. Otherwise the item goes on as it was.
+pub fn Passage.acts(self) -> Bool { @outcome is :carries | :refuses(_) }
 
 // Whether both are moves of one date. An item takes at most one step in a run of those.
 pub fn Step.is_tied_to<K: Key, D: Ordered, C>(self, other: Step<K, D, C>) -> Bool {
@@ -77,8 +85,8 @@ pub spec fn fate<K: Key + Copy, D: Ordered, C: Copy>(
     }
   }
 
-  if key == passage.from and not passage.is_passed {
-    if passage.refusal is some(reason) { return :stops(step.adjustment, reason) }
+  if key == passage.from and passage.acts() {
+    if passage.outcome is :refuses(reason) { return :stops(step.adjustment, reason) }
     return fate(outward[..run_start(outward)], passage.to)
       .preceded_by(step.adjustment, passage.change)
   }
@@ -129,12 +137,8 @@ pub spec fn Step.does<K: Key + Copy, D: Ordered, C>(
     and passage.to == source.key_after()
     and passage.is_move == source.is_move()
     and identical(passage.change, source.change)
-    and (if clashes(adjustments.ordinary, @adjustment) {
-      passage.refusal == :clash
-    } else {
-      passage.refusal is none
-    })
-    and not passage.is_passed
+    and passage.outcome
+      == (if clashes(adjustments.ordinary, @adjustment) { :refuses(:clash) } else { :carries })
     and passage.takes_over
       == (passage.to != passage.from
         and not source.is_declared_merge()
@@ -153,15 +157,19 @@ pub spec fn Step.undoes<K: Key + Copy, D: Ordered, C>(
 
   source = adjustments.ordinary.get(@adjustment) else return false
   :ordinary(passage) = @action else return false
+  unless_refused: Outcome = if source.is_absorption() {
+    :absorbs_another
+  } else if source.is_rename() and is_barred_by_merge(adjustments.ordinary, @date, passage.from) {
+    :yields_to_merge
+  } else {
+    :carries
+  }
+
   identical(@date, source.date)
     and passage.from == source.key_after()
     and passage.to == source.key
     and passage.is_move == source.is_move()
-    and passage.is_passed
-      == (passage.is_move
-        and passage.refusal is none
-        and (source.is_absorption()
-          or is_barred_by_merge(adjustments.ordinary, @date, passage.from)))
+    and (passage.outcome is :refuses(_) or passage.outcome == unless_refused)
     and passage.takes_over
       == (passage.to != passage.from and not is_moved_into(adjustments.ordinary, @date, passage.to))
 }
@@ -181,18 +189,18 @@ pub spec fn Step.reverses<K: Key + Copy, D: Ordered, C: Copy + Owned>(
 
   source = adjustments.ordinary.get(@adjustment) else return false
   :ordinary(passage) = @action else return false
-  if clashes(adjustments.ordinary, @adjustment) { return passage.refusal == :clash }
-  if source.is_absorption() { return passage.refusal is none }
+  if clashes(adjustments.ordinary, @adjustment) { return passage.outcome == :refuses(:clash) }
+  if source.is_absorption() { return passage.outcome is not :refuses(_) }
   if counts_as_merge_backward(adjustments.ordinary, @adjustment) {
-    return passage.refusal == :merged
+    return passage.outcome == :refuses(:merged)
   }
 
-  change = source.change else return passage.refusal is none and passage.change is none
+  change = source.change else return passage.outcome is not :refuses(_) and passage.change is none
   if reverse(change) returns some(undone) {
-    return passage.refusal is none and identical(passage.change, some(undone))
+    return passage.outcome is not :refuses(_) and identical(passage.change, some(undone))
   }
 
-  passage.refusal == :irreversible
+  passage.outcome == :refuses(:irreversible)
 }
 
 // Returns the steps on both sides of the target.
@@ -338,8 +346,7 @@ fn doing<K: Key + Copy, D, C: Copy>(adjustment: Adjustment<K, D, C>, role: Role)
     to: adjustment.new_key(),
     is_move: adjustment.kind() != :no_move,
     change: adjustment.change,
-    refusal: if role.clashes { :clash } else { none },
-    is_passed: false,
+    outcome: if role.clashes { :refuses(:clash) } else { :carries },
     takes_over: role.takes_over_forward,
   }
 }
@@ -358,15 +365,18 @@ fn undoing<K: Key + Copy, D, C: Copy + Owned>(
     none
   }
 
-  is_irreversible = not is_absorption and adjustment.change is not none and inverse is none
-  refusal: Reason? = if role.clashes {
-    :clash
+  outcome: Outcome = if role.clashes {
+    :refuses(:clash)
+  } else if is_absorption {
+    :absorbs_another
   } else if role.counts_as_merge_backward {
-    :merged
-  } else if is_irreversible {
-    :irreversible
+    :refuses(:merged)
+  } else if adjustment.change is not none and inverse is none {
+    :refuses(:irreversible)
+  } else if role.yields_to_merge {
+    :yields_to_merge
   } else {
-    none
+    :carries
   }
 
   Passage {
@@ -374,8 +384,7 @@ fn undoing<K: Key + Copy, D, C: Copy + Owned>(
     to: adjustment.key,
     is_move: kind != :no_move,
     change: inverse,
-    refusal,
-    is_passed: refusal is none and (is_absorption or role.yields_to_merge),
+    outcome,
     takes_over: role.takes_over_backward,
   }
 }

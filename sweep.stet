@@ -224,7 +224,7 @@ fn Known.route_through<K: Key + Copy + Owned, C: Copy + Owned, E>(
 
   claim if was_composed and fails { whole.defeats(old @may_regroup, compose) }
 
-  if passage.refusal is some(reason) { return :blocked(Obstacle { adjustment, reason }) }
+  if passage.outcome is :refuses(reason) { return :blocked(Obstacle { adjustment, reason }) }
   prove identical(@fate_of(@after_moving(passage.to)), @moved_fate(passage.to))
   proof defeat_goes_outward(
     @moved_fate(passage.to),
@@ -488,9 +488,9 @@ fn needs_of<K: Key + Copy + Owned, D: Ordered, C>(
 
     match step.action {
       :ordinary(passage) => {
-        is_needed[distance] = not passage.is_passed and held.swap_remove(passage.from)
+        is_needed[distance] = passage.acts() and held.swap_remove(passage.from)
         if passage.takes_over { held.swap_remove(passage.to) }
-        if is_needed[distance] and passage.refusal is none { moved.push(passage.to) }
+        if is_needed[distance] and passage.outcome is :carries { moved.push(passage.to) }
       }
       :general(change, spares) => {
         passing = note_spared(edit spared, distance, spares, held)

@@ -109,10 +109,10 @@ proof fn step_has_effect<K: Key + Copy, D: Ordered, C: Copy + Owned>(
 
   claim if step.action is :ordinary(passage) {
     if key == passage.from {
-      if passage.refusal is some(reason) {
-        identical(outcome, :bars(reason)) and not passage.is_passed
+      if passage.outcome is :refuses(reason) {
+        identical(outcome, :bars(reason))
       } else if not is_forward and is_passable(adjustments.ordinary, step.adjustment) {
-        outcome is :nothing and passage.is_passed
+        outcome is :nothing and passage.outcome is :absorbs_another
       } else {
         identical(outcome, :carries(passage.to, passage.change))
       }
@@ -124,7 +124,7 @@ proof fn step_has_effect<K: Key + Copy, D: Ordered, C: Copy + Owned>(
   }
 
   claim if step.action is :ordinary(passage) and key == passage.from and outcome is :carries(_, _) {
-    passage.is_passed == any other in 0..adjustments.size() {
+    passage.acts() != any other in 0..adjustments.size() {
       are_simultaneous(adjustments.ordinary, step.adjustment, other)
         and effect(adjustments, other, is_forward, key, reverse) is :bars(_)
     }
@@ -175,7 +175,7 @@ proof fn steps_match_walk<K: Key + Copy, D: Ordered + Copy, C: Copy + Owned>(
         key,
         reverse,
       )
-    } else if step.action is :ordinary(passage) and key == passage.from and not passage.is_passed {
+    } else if step.action is :ordinary(passage) and key == passage.from and passage.acts() {
       prove chosen == ahead[0]
       steps_match_walk(
         outward[..outward.size - end],

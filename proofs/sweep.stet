@@ -35,7 +35,7 @@ spec fn is_carried_in<K: Key, D: Ordered, C>(
   step = outward.get(distance) else return false
   keeps_key = match step.action {
     :ordinary(passage) =>
-      (key != passage.from or passage.is_passed) and (key != passage.to or not passage.takes_over)
+      (key != passage.from or not passage.acts()) and (key != passage.to or not passage.takes_over)
     :general(change, spares) => change is not none or spares.has(key)
   }
 
@@ -55,7 +55,7 @@ spec fn is_moved_to<K: Key, D: Ordered, C>(
   step = outward.get(distance) else return false
   (step.action is :ordinary(passage)
       and key == passage.to
-      and passage.refusal is none
+      and passage.outcome is :carries
       and is_reached(starts, outward, distance))
     or (has_tie(outward, distance + 1) and is_moved_to(starts, outward, distance + 1, key))
 }
@@ -70,7 +70,7 @@ spec fn is_reached<K: Key, D: Ordered, C>(
 
   step = outward.get(distance) else return false
   step.action is :ordinary(passage)
-    and not passage.is_passed
+    and passage.acts()
     and is_held(starts, outward, distance + 1, passage.from)
 }
 
@@ -113,7 +113,7 @@ spec fn Known.fate_through<K: Key + Copy + Owned, C: Copy + Owned>(
   adjustment: Int,
   passage: Passage<K, C>,
 ) -> Fate<K, C> {
-  if passage.refusal is some(reason) { return :stops(adjustment, reason) }
+  if passage.outcome is :refuses(reason) { return :stops(adjustment, reason) }
   @moved_fate(passage.to).preceded_by(adjustment, passage.change)
 }
 
