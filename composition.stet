@@ -61,14 +61,6 @@ pub spec fn can_defeat<C: Copy + Owned, E>(
   }
 }
 
-pub proof fn one_is_composite<C: Copy + Owned, E>(
-  change: C,
-  may_regroup: Bool,
-  compose: fn(C, C) -> C fails E,
-) {
-  claim is_composite(change, [change], may_regroup, compose)
-}
-
 // Unless they may be regrouped, some changes have only one composite.
 pub proof fn composite_is_unique<C: Copy + Owned, E>(changes: [C], compose: fn(C, C) -> C fails E) {
   claim every one: C {

@@ -15,8 +15,9 @@ import ./history { Adjustments, are_simultaneous, clashes, is_passable, counts_a
 import ./journey {
   Fate, decisive, effect, is_between, is_in_order, is_met_first, turn_size, walk, way,
 }
+import ./route { Obstacle }
 import ./steps { Sides, Step, run_start }
-import ./sweep { Obstacle, Start }
+import ./sweep { Start }
 import ./trail
 
 pub type Adjustment<K, D, C> = history.Adjustment<K, D, C>

@@ -2,9 +2,7 @@
 //
 // It only composes changes that it's asked for together. It keeps those results, as a union-find
 // compresses its paths, so n questions about n changes take O(n log n) calls of `compose`.
-import ./composition {
-  can_defeat, defeat_spreads, is_composite, is_total, one_is_composite, totals_join,
-}
+import ./composition { can_defeat, is_composite, is_total, totals_join }
 
 pub type Series<C: Owned> {
   // There's a span that ends at each change. They're kept last first, so that they never move.

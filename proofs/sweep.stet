@@ -286,22 +286,6 @@ proof fn general_keeps_right<K: Key + Copy + Owned, C: Copy + Owned, D: Ordered 
   }
 }
 
-proof fn defeat_goes_outward<K: Copy, C: Copy + Owned, E>(
-  onward: Fate<K, C>,
-  adjustment: Int,
-  change: C?,
-  may_regroup: Bool,
-  compose: fn(C, C) -> C fails E,
-) {
-  claim if onward.defeats(may_regroup, compose) {
-    onward.preceded_by(adjustment, change).defeats(may_regroup, compose)
-  }
-
-  if change is some(first) and onward is :arrives(_, _, changes) {
-    defeat_spreads([first], changes, may_regroup, compose)
-  }
-}
-
 // If the changes from a key that's held can't be composed, nor can those of the item that holds it.
 proof fn defeat_reaches_a_start<K: Key + Copy, D: Ordered + Copy, C: Copy + Owned, E>(
   starts: [Start<K>],
