@@ -15,9 +15,10 @@ import ./history { Adjustments, are_simultaneous, clashes, is_passable, counts_a
 import ./journey {
   Fate, decisive, effect, is_between, is_in_order, is_met_first, turn_size, walk, way,
 }
+import ./needs { Start }
 import ./route { Obstacle }
 import ./steps { Sides, Step, run_start }
-import ./sweep { Start }
+import ./sweep
 import ./trail
 
 pub type Adjustment<K, D, C> = history.Adjustment<K, D, C>
