@@ -1,117 +1,24 @@
-// The terms that the sweep's helpers and invariants are described in.
+// The sweep's invariants, why each step keeps them, and why it only fails for an item's own
+// changes.
 part of sweep
 
-// The fate of an item that takes the general steps that a route has missed, and then follows it.
-spec fn Known.fate_of<K: Key + Copy + Owned, C: Copy + Owned>(
-  self,
-  saved: Saved<K, C>,
-) -> Fate<K, C> {
-  count = @general.changes.size - saved.crossed
-  if count <= 0 { return saved.route.fate() }
-  :arrives(key, received, changes) = saved.route.fate() else return saved.route.fate()
-  :arrives(key, @chain.positions()[..count] + received, @general.changes[..count] + changes)
-}
-
-spec fn Known.fate<K: Key + Copy + Owned, C: Copy + Owned>(self, key: K) -> Fate<K, C> {
-  opaque
-
-  @fate_of(@saved(key))
-}
-
-spec fn Known.moved_fate<K: Key + Copy + Owned, C: Copy + Owned>(self, key: K) -> Fate<K, C> {
-  if @replaced.get(key) is some(saved) { @fate_of(saved) } else { @fate(key) }
-}
-
-spec fn Known.fate_through<K: Key + Copy + Owned, C: Copy + Owned>(
-  self,
-  adjustment: Int,
-  passage: Passage<K, C>,
-) -> Fate<K, C> {
-  if passage.outcome is :refuses(reason) { return :stops(adjustment, reason) }
-  @moved_fate(passage.to).preceded_by(adjustment, passage.change)
-}
-
-// Whether they differ only in how far their routes have caught up.
-spec fn Known.agrees_with<K: Key + Copy + Owned, C: Copy + Owned>(
-  self,
-  other: Known<K, C>,
-) -> Bool {
-  @may_regroup == other.may_regroup
-    and identical(@replaced, other.replaced)
-    and identical(@general.changes, other.general.changes)
-    and identical(@chain, other.chain)
-    and every key: K { identical(@fate(key), other.fate(key)) }
-}
-
-spec fn Known.follows_ordinary<K: Key + Copy + Owned, C: Copy + Owned>(
-  self,
-  before: Known<K, C>,
-  adjustment: Int,
-  passage: Passage<K, C>,
-  is_taken: Bool,
-  has_more_moves: Bool,
-) -> Bool {
-  (every key: K {
-    if is_taken and key == passage.from {
-      identical(@fate(key), before.fate_through(adjustment, passage))
-    } else if key == passage.to and passage.takes_over {
-      identical(@fate(key), :stops(adjustment, :key_reused))
-    } else {
-      identical(@fate(key), before.fate(key))
-    }
-  })
-    and if has_more_moves {
-      every key: K { identical(@moved_fate(key), before.moved_fate(key)) }
-    } else {
-      @replaced.is_empty()
-    }
-}
-
-spec fn Known.follows_general<K: Key + Copy + Owned, C: Copy + Owned>(
-  self,
-  before: Known<K, C>,
-  adjustment: Int,
-  change: C?,
-  spared: [K],
-) -> Bool {
-  identical(@replaced, before.replaced) and every key: K {
-    if spared.has(key) {
-      identical(@fate(key), before.fate(key))
-    } else if change is none {
-      identical(@fate(key), :stops(adjustment, :irreversible))
-    } else {
-      identical(@fate(key), before.fate(key).preceded_by(adjustment, change))
-    }
-  }
-}
-
-spec fn Known.is_composed<K: Key + Copy + Owned, C: Copy + Owned, E>(
-  self,
-  compose: fn(C, C) -> C fails E,
-) -> Bool {
-  @general.is_composed(compose)
-    and (@may_regroup or @general.size() == 0)
-    and (every _, saved in @by_key { saved.route.is_composed(@may_regroup, compose) })
-    and every _, saved in @replaced { saved.route.is_composed(@may_regroup, compose) }
-}
-
-// Whether it has the right fate for every item that comes to this distance.
-spec fn Known.is_right<K: Key + Copy + Owned, C: Copy + Owned, D: Ordered + Copy>(
-  self,
+// Whether `known` has the right fate for every item that comes to this distance.
+spec fn known_is_right<K: Key + Copy + Owned, C: Copy + Owned, D: Ordered + Copy>(
+  known: Known<K, C>,
   starts: [Start<K>],
   outward: [Step<K, D, C>],
   distance: Int,
 ) -> Bool {
   0 <= distance <= outward.size
-    and (has_tie(outward, distance) or @replaced.is_empty())
+    and (has_tie(outward, distance) or known.is_between_turns())
     and (every key: K {
       if is_held(starts, outward, distance, key) {
-        identical(@fate(key), fate(outward[..distance], key))
+        identical(known.fate(key), fate(outward[..distance], key))
       }
     })
     and every key: K {
       if has_tie(outward, distance) and is_moved_to(starts, outward, distance, key) {
-        identical(@moved_fate(key), fate(outward[..run_start(outward[..distance])], key))
+        identical(known.moved_fate(key), fate(outward[..run_start(outward[..distance])], key))
       }
     }
 }
@@ -149,7 +56,7 @@ proof fn taken_step_is_right<K: Key + Copy + Owned, C: Copy + Owned, D: Ordered 
   distance: Int,
 ) {
   require 0 <= distance < outward.size
-  claim if known.is_right(starts, outward, distance)
+  claim if known_is_right(known, starts, outward, distance)
       and is_reached(starts, outward, distance)
       and outward[distance].action is :ordinary(passage) {
     identical(
@@ -168,7 +75,7 @@ proof fn ordinary_keeps_right<K: Key + Copy + Owned, C: Copy + Owned, D: Ordered
   passage: Passage<K, C>,
 ) {
   require 0 <= distance < outward.size, identical(outward[distance].action, :ordinary(passage))
-  claim if before.is_right(starts, outward, distance)
+  claim if known_is_right(before, starts, outward, distance)
       and after.follows_ordinary(
         before,
         outward[distance].adjustment,
@@ -176,7 +83,7 @@ proof fn ordinary_keeps_right<K: Key + Copy + Owned, C: Copy + Owned, D: Ordered
         is_reached(starts, outward, distance),
         has_tie(outward, distance + 1),
       ) {
-    after.is_right(starts, outward, distance + 1)
+    known_is_right(after, starts, outward, distance + 1)
   }
 
   taken_step_is_right(before, starts, outward, distance)
@@ -194,9 +101,9 @@ proof fn general_keeps_right<K: Key + Copy + Owned, C: Copy + Owned, D: Ordered 
   require 0 <= distance < outward.size
   require outward[distance].action is :general(own, _) and identical(own, change)
   require every key: K { spared.has(key) == is_spared(starts, outward, distance, key) }
-  claim if before.is_right(starts, outward, distance)
+  claim if known_is_right(before, starts, outward, distance)
       and after.follows_general(before, outward[distance].adjustment, change, spared) {
-    after.is_right(starts, outward, distance + 1)
+    known_is_right(after, starts, outward, distance + 1)
   }
 }
 
