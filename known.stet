@@ -58,10 +58,10 @@ pub fn Known.add_ordinary<K: Key + Copy + Owned, C: Copy + Owned, E>(
   // This follows the route from `to`, so it has to be found before that's replaced.
   route = if is_reached { some(@route_through(adjustment, passage, compose)) } else { none }
   if passage.takes_over {
-    @set(passage.to, :blocked(Obstacle { adjustment, reason: :key_reused }), has_more_moves)
+    @replace(passage.to, :blocked(Obstacle { adjustment, reason: :key_reused }), has_more_moves)
   }
 
-  if take route is some(found) { @set(passage.from, found, has_more_moves) }
+  if take route is some(found) { @replace(passage.from, found, has_more_moves) }
   if not has_more_moves { @replaced.clear() }
 }
 
@@ -137,7 +137,7 @@ pub fn Known.add_general<K: Key + Copy + Owned, C: Copy + Owned, E>(
 
     invariant if was_composed and @may_regroup { @is_composed(compose) }
 
-    @set(key, kept[done], has_more_moves: false)
+    @set(key, kept[done])
   }
 }
 
@@ -181,7 +181,7 @@ pub fn Known.route<K: Key + Copy + Owned, C: Copy + Owned, E>(
   saved = @saved(key)
   if saved.crossed == @general.size() { return saved.route }
   route = @caught_up(saved, compose)
-  @set(key, route, has_more_moves: false)
+  @set(key, route)
   route
 }
 
@@ -226,22 +226,25 @@ fn Known.after_moving<K: Key + Copy + Owned, C: Copy + Owned>(self, key: K) -> S
   @replaced.get(key) else @saved(key)
 }
 
-fn Known.set<K: Key + Copy + Owned, C: Copy + Owned>(
+// Gives a key the route that it has beyond an ordinary step. If more of that date's moves are to
+// come, it keeps the old one for the items that those take there.
+fn Known.replace<K: Key + Copy + Owned, C: Copy + Owned>(
   edit self,
   key: K,
   take route: Route<K, C>,
   has_more_moves: Bool,
 ) {
-  claim every other: K {
-    identical(@fate(other), if other == key { (old route).fate() } else { (old self).fate(other) })
-  }
-
+  claim @only_sets(old self, key, old route)
   claim if has_more_moves {
     every other: K { identical(@moved_fate(other), (old self).moved_fate(other)) }
-  } else {
-    identical(@replaced, old @replaced)
   }
 
   if has_more_moves { @replaced[key] = @after_moving(key) }
+  @set(key, route)
+}
+
+fn Known.set<K: Key + Copy + Owned, C: Copy + Owned>(edit self, key: K, take route: Route<K, C>) {
+  claim @only_sets(old self, key, old route) and identical(@replaced, old @replaced)
+
   @by_key[key] = Saved { route, crossed: @general.size() }
 }

@@ -49,6 +49,18 @@ pub spec fn Known.agrees_with<K: Key + Copy + Owned, C: Copy + Owned>(
     and every key: K { identical(@fate(key), other.fate(key)) }
 }
 
+// Whether this key now has that route's fate, and every other has the one that it had before.
+spec fn Known.only_sets<K: Key + Copy + Owned, C: Copy + Owned>(
+  self,
+  before: Known<K, C>,
+  key: K,
+  route: Route<K, C>,
+) -> Bool {
+  every other: K {
+    identical(@fate(other), if other == key { route.fate() } else { before.fate(other) })
+  }
+}
+
 pub spec fn Known.follows_ordinary<K: Key + Copy + Owned, C: Copy + Owned>(
   self,
   before: Known<K, C>,
