@@ -8,7 +8,7 @@ pub module
 // So that a program with this line can call the package. It doesn't cover a caller's functions.
 must not panic
 
-part rules, proofs/general, proofs/listing, proofs/marking, proofs/restate, proofs/turns
+part rules, proofs/general, proofs/listing, proofs/marking, proofs/rules, proofs/steps, proofs/turns
 
 import ./composition { is_composite }
 import ./history { Adjustments, are_simultaneous, clashes, is_passable, counts_as_merge_backward }

@@ -62,6 +62,24 @@ spec fn Restatement.keeps_order(self) -> Bool {
     and every n in 1..@stranded.size { @stranded[n - 1].item < @stranded[n].item }
 }
 
+// Whether each item is listed once, with the fate that the walk gives it.
+spec fn Restatement.follows_walk<K: Key + Copy, V, D: Ordered + Copy, C: Copy + Owned>(
+  self,
+  target: D,
+  items: [Item<K, D, V>],
+  adjustments: Adjustments<K, D, C>,
+  reverse: fn(C) -> C?,
+) -> Bool {
+  (every done in @restated {
+    done.item < items.size and done.is_right(items[done.item].fate(target, adjustments, reverse))
+  })
+    and (every stuck in @stranded {
+      stuck.item < items.size
+        and stuck.is_right(items[stuck.item].fate(target, adjustments, reverse))
+    })
+    and every at in 0..items.size { @times_listed(at) == 1 }
+}
+
 // The rest don't speak of the walk, so they'd expose a mistake that the sweep and journey.stet
 // shared.
 
@@ -247,13 +265,12 @@ spec fn Item.is_apart_from<K: Key, D: Ordered, V>(self, other: Item<K, D, V>) ->
   identical(@date, other.date) and @key != other.key
 }
 
-spec fn has_merge<K: Key + Copy, D: Ordered, C>(
-  adjustments: Adjustments<K, D, C>,
-  received: [Int],
-) -> Bool {
-  any at in received {
-    adjustments.ordinary.get(at) is some(adjustment) and adjustment.is_declared_merge()
-  }
+spec fn is_merge<K: Key, D, C>(adjustments: Adjustments<K, D, C>, at: Int) -> Bool {
+  adjustments.ordinary.get(at) is some(adjustment) and adjustment.is_declared_merge()
+}
+
+spec fn has_merge<K: Key, D, C>(adjustments: Adjustments<K, D, C>, received: [Int]) -> Bool {
+  any at in received { is_merge(adjustments, at) }
 }
 
 spec fn is_absorption<K: Key, D, C>(adjustments: Adjustments<K, D, C>, at: Int) -> Bool {

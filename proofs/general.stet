@@ -1,49 +1,5 @@
-// Which general adjustments an item receives, and why they leave the rest of its walk alone.
+// Why adding general adjustments leaves the rest of an item's walk alone.
 part of restate
-
-proof fn walk_gets_each_general<K: Key + Copy, D: Ordered + Copy, C: Copy + Owned>(
-  adjustments: Adjustments<K, D, C>,
-  ahead: [Int],
-  is_forward: Bool,
-  key: K,
-  reverse: fn(C) -> C?,
-) {
-  require is_in_order(adjustments, is_forward, ahead)
-  claim if walk(adjustments, ahead, is_forward, key, reverse) is :arrives(_, received, _) {
-    every at in ahead {
-      if adjustments.general_at(at) is some(general) {
-        received.has(at) != general.spares.has(key_at(adjustments, at, is_forward, key, received))
-      }
-    }
-  }
-
-  if not ahead.is_empty() {
-    rest = past_turn(adjustments, ahead)
-    next_key = key_past(adjustments, ahead, is_forward, key, reverse)
-    chosen = first_met(adjustments, ahead, is_forward, key, reverse)
-    received_keep_order(adjustments, rest, is_forward, next_key, reverse)
-    walk_gets_each_general(adjustments, rest, is_forward, next_key, reverse)
-    if walk(adjustments, ahead, is_forward, key, reverse) is :arrives(_, received, _) {
-      later = received_in(walk(adjustments, rest, is_forward, next_key, reverse))
-      prove ([chosen] + later)[1..] == later
-      prove every at in rest { is_met_first(adjustments, is_forward, chosen, at) }
-      prove every at in rest {
-        received.has(at) == later.has(at)
-          and identical(
-            key_at(adjustments, at, is_forward, key, received),
-            key_at(adjustments, at, is_forward, next_key, later),
-          )
-      }
-
-      prove every at in ahead {
-        at < adjustments.ordinary.size or at == chosen or rest.has(at)
-      }
-
-      prove not later.has(chosen)
-      prove identical(key_at(adjustments, chosen, is_forward, key, received), key)
-    }
-  }
-}
 
 spec fn fate_only_adds<K: Key + Copy, D: Ordered + Copy, C: Copy + Owned>(
   earlier: Fate<K, C>,

@@ -377,24 +377,6 @@ proof fn relisting_keeps_fate<K: Key + Copy, D: Ordered + Copy, V, C: Copy + Own
   )
 }
 
-// Whether each item is listed once, with the fate that the walk gives it.
-spec fn Restatement.follows_walk<K: Key + Copy, V, D: Ordered + Copy, C: Copy + Owned>(
-  self,
-  target: D,
-  items: [Item<K, D, V>],
-  adjustments: Adjustments<K, D, C>,
-  reverse: fn(C) -> C?,
-) -> Bool {
-  (every done in @restated {
-    done.item < items.size and done.is_right(items[done.item].fate(target, adjustments, reverse))
-  })
-    and (every stuck in @stranded {
-      stuck.item < items.size
-        and stuck.is_right(items[stuck.item].fate(target, adjustments, reverse))
-    })
-    and every at in 0..items.size { @times_listed(at) == 1 }
-}
-
 proof fn answers_agree<K: Key + Copy, D: Ordered + Copy, V, C: Copy + Owned>(
   first: Restatement<K, V>,
   second: Restatement<K, V>,

@@ -1,5 +1,21 @@
-// Facts about one turn of the walk.
+// Facts about the order of the walk and about one turn of it, which the other proofs share.
 part of restate
+
+// Some adjustments have only one order.
+proof fn order_is_unique<K: Key + Copy, D: Ordered, C>(
+  adjustments: Adjustments<K, D, C>,
+  is_forward: Bool,
+  left: [Int],
+  right: [Int],
+) {
+  require is_in_order(adjustments, is_forward, left), is_in_order(adjustments, is_forward, right)
+  require every at in left { right.has(at) }, every at in right { left.has(at) }
+  claim left == right
+
+  if left.size > 0 and right.size > 0 {
+    order_is_unique(adjustments, is_forward, left[1..], right[1..])
+  }
+}
 
 // Whether a date's moves are all here, if any of them is.
 spec fn has_whole_turns<K: Key + Copy, D: Ordered, C>(
@@ -55,10 +71,6 @@ spec fn key_past<K: Key + Copy, D: Ordered, C: Copy + Owned>(
 
 spec fn received_in<K, C>(fate: Fate<K, C>) -> [Int] {
   if fate is :arrives(_, received, _) { received } else { [] }
-}
-
-spec fn is_merge<K: Key, D, C>(adjustments: Adjustments<K, D, C>, at: Int) -> Bool {
-  adjustments.ordinary.get(at) is some(adjustment) and adjustment.is_declared_merge()
 }
 
 // Nothing comes between one date's moves.
