@@ -8,7 +8,8 @@ pub module
 // So that a program with this line can call the package. It doesn't cover a caller's functions.
 must not panic
 
-part rules, proofs/general, proofs/listing, proofs/marking, proofs/rules, proofs/steps, proofs/turns
+part comparisons, rules
+part proofs/general, proofs/listing, proofs/marking, proofs/rules, proofs/steps, proofs/turns
 
 import ./composition { is_composite }
 import ./history { Adjustments, are_simultaneous, clashes, is_passable, counts_as_merge_backward }
@@ -281,128 +282,6 @@ pub fn as_of<K: Key + Copy + Owned, D: Ordered + Key + Copy, V: Copy + Owned, C:
   }
 
   answer
-}
-
-// The order in which the adjustments are listed never changes whether an item is carried, which key
-// it ends under, or which adjustments it receives. `places` says where each is in the second call.
-pub proof fn listing_order_is_ignored<K: Key + Copy + Owned, D: Ordered + Key + Copy, V: Copy + Owned, C: Copy + Owned, E>(
-  target: D,
-  items: [Item<K, D, V>],
-  adjustments: [Adjustment<K, D, C>],
-  general: [GeneralAdjustment<K, D, C>],
-  relisted: [Adjustment<K, D, C>],
-  relisted_general: [GeneralAdjustment<K, D, C>],
-  places: [Int],
-  compose: fn(C, C) -> C fails E,
-  apply: fn(V, C) -> V fails E,
-  reverse: fn(C) -> C?,
-) {
-  spec one = Adjustments { ordinary: adjustments, general }
-  spec other = Adjustments { ordinary: relisted, general: relisted_general }
-
-  require is_relisting(one, other, places)
-
-  claim if as_of(target, items, adjustments, compose, apply, reverse, general) returns first
-      and as_of(target, items, relisted, compose, apply, reverse, relisted_general) returns second {
-    first.agrees_with(second, places)
-  }
-
-  if as_of(target, items, adjustments, compose, apply, reverse, general) returns first
-      and as_of(target, items, relisted, compose, apply, reverse, relisted_general) returns second {
-    answers_agree(first, second, target, items, one, other, places, reverse)
-  }
-}
-
-// Adding general adjustments never changes which key a carried item ends under, or which of the
-// other adjustments it receives. It never frees a stranded item, and only strands one at an added
-// change that has no reverse.
-pub proof fn general_adjustments_only_add<K: Key + Copy + Owned, D: Ordered + Key + Copy, V: Copy + Owned, C: Copy + Owned, E>(
-  target: D,
-  items: [Item<K, D, V>],
-  adjustments: [Adjustment<K, D, C>],
-  general: [GeneralAdjustment<K, D, C>],
-  more_general: [GeneralAdjustment<K, D, C>],
-  compose: fn(C, C) -> C fails E,
-  apply: fn(V, C) -> V fails E,
-  reverse: fn(C) -> C?,
-) {
-  spec fewer = Adjustments { ordinary: adjustments, general }
-  spec more = Adjustments { ordinary: adjustments, general: more_general }
-
-  require only_adds_general(fewer, more)
-
-  claim if as_of(target, items, adjustments, compose, apply, reverse, general) returns first
-      and as_of(target, items, adjustments, compose, apply, reverse, more_general) returns second {
-    second.only_adds_to(first, fewer.size(), more, reverse)
-  }
-
-  if as_of(target, items, adjustments, compose, apply, reverse, general) returns first
-      and as_of(target, items, adjustments, compose, apply, reverse, more_general) returns second {
-    answer_only_adds(first, second, target, items, fewer, more, reverse)
-  }
-}
-
-// Marking merges as absorptions never changes the answer for an item that's going forward, or for
-// one that was already carried.
-pub proof fn marking_only_frees<K: Key + Copy + Owned, D: Ordered + Key + Copy, V: Copy + Owned, C: Copy + Owned, E>(
-  target: D,
-  items: [Item<K, D, V>],
-  adjustments: [Adjustment<K, D, C>],
-  marked: [Adjustment<K, D, C>],
-  general: [GeneralAdjustment<K, D, C>],
-  compose: fn(C, C) -> C fails E,
-  apply: fn(V, C) -> V fails E,
-  reverse: fn(C) -> C?,
-) {
-  spec before = Adjustments { ordinary: adjustments, general }
-  spec after = Adjustments { ordinary: marked, general }
-
-  require only_marks(before, after)
-
-  claim if as_of(target, items, adjustments, compose, apply, reverse, general) returns first
-      and as_of(target, items, marked, compose, apply, reverse, general) returns second {
-    second.only_frees(first, items, target)
-  }
-
-  // Such an item's value gets the same changes. They're only regrouped if there are general
-  // adjustments, so otherwise it's the same value, even if `compose` rounds.
-  claim if as_of(target, items, adjustments, compose, apply, reverse, general) returns first
-      and as_of(target, items, marked, compose, apply, reverse, general) returns second {
-    every done in first.restated {
-      every again in second.restated {
-        if again.item == done.item {
-          item = items[done.item]
-          again.has_right_value(
-            item.value,
-            item.fate(target, before, reverse),
-            not general.is_empty(),
-            compose,
-            apply,
-          ) and (not general.is_empty() or identical(again.value, done.value))
-        }
-      }
-    }
-  }
-
-  if as_of(target, items, adjustments, compose, apply, reverse, general) returns first
-      and as_of(target, items, marked, compose, apply, reverse, general) returns second {
-    answer_only_frees(first, second, target, items, before, after, reverse)
-    prove every done in first.restated {
-      item = items[done.item]
-      identical(item.fate(target, before, reverse), item.fate(target, after, reverse))
-    } by {
-      marking_keeps_fate(items[done.item], target, before, after, reverse)
-    }
-
-    prove every done in first.restated {
-      every again in second.restated {
-        if again.item == done.item and general.is_empty() { identical(again.value, done.value) }
-      }
-    } by {
-      item = items[done.item]
-      value_is_unique(done, again, item.value, item.fate(target, before, reverse), compose, apply)
-    }
-  }
 }
 
 // The default for `reverse`.

@@ -80,6 +80,30 @@ spec fn Restatement.follows_walk<K: Key + Copy, V, D: Ordered + Copy, C: Copy + 
     and every at in 0..items.size { @times_listed(at) == 1 }
 }
 
+// Whether each carried item's value has had the changes on its walk, composed in order. They're
+// only regrouped if there are general adjustments.
+spec fn Restatement.has_right_values<K: Key + Copy, V: Copy + Owned, D: Ordered + Copy, C: Copy + Owned, E>(
+  self,
+  target: D,
+  items: [Item<K, D, V>],
+  adjustments: Adjustments<K, D, C>,
+  compose: fn(C, C) -> C fails E,
+  apply: fn(V, C) -> V fails E,
+  reverse: fn(C) -> C?,
+) -> Bool {
+  may_regroup = not adjustments.general.is_empty()
+  every done in @restated {
+    items.get(done.item) is some(item)
+      and done.has_right_value(
+        item.value,
+        item.fate(target, adjustments, reverse),
+        may_regroup,
+        compose,
+        apply,
+      )
+  }
+}
+
 // The rest don't speak of the walk, so they'd expose a mistake that the sweep and journey.stet
 // shared.
 
@@ -318,112 +342,5 @@ spec fn Item.is_current<K: Key + Copy, D: Ordered, V, C>(
           and (adjustment.key_after() != @key
             or (target < @date and is_passable(adjustments.ordinary, at)))
       }
-    }
-}
-
-// Whether the second lists have just the first ones' adjustments, each at its own place.
-spec fn is_relisting<K, D, C>(
-  adjustments: Adjustments<K, D, C>,
-  relisted: Adjustments<K, D, C>,
-  places: [Int],
-) -> Bool {
-  adjustments.size() == places.size
-    and relisted.size() == places.size
-    and (every at, place in places {
-      0 <= place < relisted.size()
-        and identical(relisted.ordinary.get(place), adjustments.ordinary.get(at))
-        and identical(relisted.general_at(place), adjustments.general_at(at))
-        and every other in 0..at { places[other] != place }
-    })
-    and every place in 0..relisted.size() { places.has(place) }
-}
-
-// Whether the other answer strands the same items, and gives the rest the same keys and
-// adjustments.
-spec fn Restatement.agrees_with<K: Key, V>(self, other: Restatement<K, V>, places: [Int]) -> Bool {
-  (every stuck in @stranded { other.stranded.any(again => again.item == stuck.item) })
-    and every done in @restated {
-      any again in other.restated { again.item == done.item and done.agrees_with(again, places) }
-    }
-}
-
-spec fn Restated.agrees_with<K: Key, V>(self, other: Restated<K, V>, places: [Int]) -> Bool {
-  @key == other.key and every at, place in places {
-    @adjustments.positions().has(at) == other.adjustments.positions().has(place)
-  }
-}
-
-// Whether the second has the first one's adjustments, and perhaps more general ones after them.
-spec fn only_adds_general<K, D, C>(
-  fewer: Adjustments<K, D, C>,
-  more: Adjustments<K, D, C>,
-) -> Bool {
-  identical(fewer.ordinary, more.ordinary)
-    and fewer.general.size <= more.general.size
-    and every n, general in fewer.general { identical(general, more.general[n]) }
-}
-
-// Whether each item that this answer carries is carried by the earlier one too, to the same key and
-// by all but the added adjustments. Any other item that that carries stops at an added one.
-spec fn Restatement.only_adds_to<K: Key + Copy, V, D, C: Owned>(
-  self,
-  earlier: Restatement<K, V>,
-  first_added: Int,
-  adjustments: Adjustments<K, D, C>,
-  reverse: fn(C) -> C?,
-) -> Bool {
-  (every done in @restated {
-    any before in earlier.restated {
-      before.item == done.item and done.only_adds_to(before, first_added)
-    }
-  })
-    and every stuck in @stranded {
-      earlier.stranded.any(before => before.item == stuck.item)
-        or (first_added <= stuck.adjustment < adjustments.size()
-          and stuck.reason == :irreversible
-          and not adjustments.can_undo(stuck.adjustment, reverse))
-    }
-}
-
-spec fn Restated.only_adds_to<K: Key, V>(self, earlier: Restated<K, V>, first_added: Int) -> Bool {
-  @key == earlier.key
-    and below(first_added, @adjustments.positions()) == earlier.adjustments.positions()
-}
-
-spec fn below(limit: Int, positions: [Int]) -> [Int] { positions.filter(at => at < limit) }
-
-// Whether the second has the first one's adjustments, perhaps with more of its merges marked.
-spec fn only_marks<K, D, C>(before: Adjustments<K, D, C>, after: Adjustments<K, D, C>) -> Bool {
-  identical(before.general, after.general)
-    and before.ordinary.size == after.ordinary.size
-    and every at, one in before.ordinary {
-      other = after.ordinary[at]
-      identical(one.key, other.key)
-        and identical(one.date, other.date)
-        and identical(one.change, other.change)
-        and (identical(one.move, other.move)
-          or (one.move is :merged_into(key)
-            and other.move is :absorbed_by(same)
-            and identical(key, same)))
-    }
-}
-
-// Whether this answer has each item that the earlier one carries, with the same key and
-// adjustments, and each that it strands going forward, with the same adjustment and reason.
-spec fn Restatement.only_frees<K: Key, V, D: Ordered>(
-  self,
-  earlier: Restatement<K, V>,
-  items: [Item<K, D, V>],
-  target: D,
-) -> Bool {
-  (every done in earlier.restated {
-    any again in @restated {
-      again.item == done.item
-        and again.key == done.key
-        and again.adjustments.positions() == done.adjustments.positions()
-    }
-  })
-    and every stuck in earlier.stranded {
-      items.get(stuck.item) is some(item) and (target < item.date or @stranded.has(stuck))
     }
 }

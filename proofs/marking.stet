@@ -198,3 +198,38 @@ proof fn value_is_unique<K, V: Copy + Owned, C: Copy + Owned, E>(
 
   if fate is :arrives(_, _, changes) { composition.composite_is_unique(changes, compose) }
 }
+
+proof fn answer_keeps_values<K: Key + Copy, D: Ordered + Copy, V: Copy + Owned, C: Copy + Owned, E>(
+  first: Restatement<K, V>,
+  second: Restatement<K, V>,
+  target: D,
+  items: [Item<K, D, V>],
+  before: Adjustments<K, D, C>,
+  after: Adjustments<K, D, C>,
+  compose: fn(C, C) -> C fails E,
+  apply: fn(V, C) -> V fails E,
+  reverse: fn(C) -> C?,
+) {
+  require only_marks(before, after)
+  require first.has_right_values(target, items, before, compose, apply, reverse)
+  require second.has_right_values(target, items, after, compose, apply, reverse)
+  claim second.keeps_values(first, target, items, before, compose, apply, reverse)
+
+  prove every done in first.restated {
+    item = items[done.item]
+    identical(item.fate(target, before, reverse), item.fate(target, after, reverse))
+  } by {
+    marking_keeps_fate(items[done.item], target, before, after, reverse)
+  }
+
+  prove every done in first.restated {
+    every again in second.restated {
+      if again.item == done.item and before.general.is_empty() {
+        identical(again.value, done.value)
+      }
+    }
+  } by {
+    item = items[done.item]
+    value_is_unique(done, again, item.value, item.fate(target, before, reverse), compose, apply)
+  }
+}
