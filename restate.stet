@@ -9,7 +9,8 @@ pub module
 must not panic
 
 part comparisons, rules
-part proofs/general, proofs/listing, proofs/marking, proofs/rules, proofs/steps, proofs/turns
+part proofs/answer, proofs/rules, proofs/steps, proofs/turns
+part proofs/general, proofs/listing, proofs/marking
 
 import ./composition { is_composite }
 import ./history { Adjustments, are_simultaneous, clashes, is_passable, counts_as_merge_backward }
@@ -17,7 +18,7 @@ import ./journey {
   Fate, decisive, effect, is_between, is_in_order, is_met_first, turn_size, walk, way,
 }
 import ./needs { Start }
-import ./route { Obstacle }
+import ./route { Obstacle, Route }
 import ./steps { Sides, Step, run_start }
 import ./sweep
 import ./trail
@@ -206,61 +207,83 @@ pub fn as_of<K: Key + Copy + Owned, D: Ordered + Key + Copy, V: Copy + Owned, C:
   claim terminates
 
   sides = steps.around(target, Adjustments { ordinary: adjustments, general }, reverse)
-  prove every item in items {
-    identical(steps.fate(item.steps_in(sides, target), item.key), item.fate(target, all, reverse))
-  } by {
-    steps_match_way(sides, all, item, target, reverse)
+
+  // Without the first of these, the prover takes far longer to see which steps each item has to
+  // take.
+  proof sides_lead_away(sides, all, target)
+  proof sides_match_walk(sides, all, items, target, reverse)
+
+  from_past = routes_across(sides.past, target, items, proof_only(may_regroup), compose)
+  from_future = routes_across(sides.future, target, items, proof_only(may_regroup), compose)
+  follow_routes(target, items, from_past, from_future, apply)
+}
+
+// The default for `reverse`.
+pub fn no_reverse<C>(_change: C) -> C? {
+  claim result is none
+
+  none
+}
+
+// Returns each item's route across those of one side's steps that are between it and the target.
+fn routes_across<K: Key + Copy + Owned, D: Ordered + Copy, V, C: Copy + Owned, E>(
+  outward: [Step<K, D, C>],
+  target: D,
+  items: [Item<K, D, V>],
+  may_regroup: ProofOnly<Bool>,
+  compose: fn(C, C) -> C fails E,
+) -> List<Route<K, C>> fails E {
+  claim if succeeds { result.size == items.size }
+
+  sweep.routes(items.map(item => item.start(outward, target)), outward, may_regroup, compose)
+}
+
+// Places an item among one side's steps. An item on the other side has none of them to take.
+fn Item.start<K: Copy, D: Ordered + Copy, V, C: Copy>(
+  self,
+  outward: [Step<K, D, C>],
+  target: D,
+) -> Start<K> {
+  claim identical(result.key, @key) and result.distance <= outward.size
+  claim if leads_away(outward, target) {
+    identical(outward[..result.distance], steps_between(outward, @date, target))
   }
 
-  // Without this, the prover takes far longer to see which steps each item has to take.
-  proof sides_lead_away(sides, all, target)
+  distance =
+    outward.partition_point(step => @date < step.date <= target or target < step.date <= @date)
+  Start { key: @key, distance }
+}
 
-  from_past = sweep.routes(
-    items.map(item => item.start(sides.past, target)),
-    sides.past,
-    proof_only(may_regroup),
-    compose,
-  )
-  from_future = sweep.routes(
-    items.map(item => item.start(sides.future, target)),
-    sides.future,
-    proof_only(may_regroup),
-    compose,
-  )
+// Takes each item along its route from its own side of the target, and applies that route's change.
+fn follow_routes<K: Key + Copy + Owned, D: Ordered, V: Copy + Owned, C: Copy + Owned, E>(
+  target: D,
+  items: [Item<K, D, V>],
+  from_past: [Route<K, C>],
+  from_future: [Route<K, C>],
+  apply: fn(V, C) -> V fails E,
+) -> Restatement<K, V> fails E {
+  require from_past.size == items.size, from_future.size == items.size
+
+  spec routes = range_list(0, items.size)
+    .map(at => if items[at].date <= target { from_past[at] } else { from_future[at] })
+
+  claim if succeeds { result.lists_first(items.size, items.size) }
+  claim if succeeds {
+    result.has_fates_of(routes) and result.keeps_untouched(items, routes)
+  }
+
+  claim if succeeds { result.has_values_of(items, routes, apply) }
+  claim if fails {
+    any at, item in items { defeats_apply(routes[at], item.value, apply) }
+  }
 
   var answer = Restatement<K, V> { restated: [], stranded: [] }
   for at, item in items {
-    invariant every done in answer.restated {
-      done.item < at and done.is_right(items[done.item].fate(target, all, reverse))
-    }
-
-    invariant every done in answer.restated {
-      earlier = items[done.item]
-      done.has_right_value(
-        earlier.value,
-        earlier.fate(target, all, reverse),
-        may_regroup,
-        compose,
-        apply,
-      )
-    }
-
-    invariant every done in answer.restated {
-      if done.adjustments.positions().is_empty() { identical(done.value, items[done.item].value) }
-    }
-
-    invariant every stuck in answer.stranded {
-      stuck.item < at and stuck.is_right(items[stuck.item].fate(target, all, reverse))
-    }
-
-    invariant answer.keeps_order()
-    invariant every n in 0..items.size {
-      answer.times_listed(n) == if n < at { 1 } else { 0 }
-    }
+    invariant answer.lists_first(at, items.size)
+    invariant answer.has_fates_of(routes) and answer.keeps_untouched(items, routes)
+    invariant answer.has_values_of(items, routes, apply)
 
     route = if item.date <= target { from_past[at] } else { from_future[at] }
-    prove identical(route.fate(), item.fate(target, all, reverse))
-    prove route.is_composed(may_regroup, compose)
     match route {
       :open(arrival) => {
         value = if arrival.change is some(change) {
@@ -282,27 +305,4 @@ pub fn as_of<K: Key + Copy + Owned, D: Ordered + Key + Copy, V: Copy + Owned, C:
   }
 
   answer
-}
-
-// The default for `reverse`.
-pub fn no_reverse<C>(_change: C) -> C? {
-  claim result is none
-
-  none
-}
-
-// Places an item among one side's steps. An item on the other side has none of them to take.
-fn Item.start<K: Copy, D: Ordered + Copy, V, C: Copy>(
-  self,
-  outward: [Step<K, D, C>],
-  target: D,
-) -> Start<K> {
-  claim identical(result.key, @key) and result.distance <= outward.size
-  claim if leads_away(outward, target) {
-    identical(outward[..result.distance], steps_between(outward, @date, target))
-  }
-
-  distance =
-    outward.partition_point(step => @date < step.date <= target or target < step.date <= @date)
-  Start { key: @key, distance }
 }

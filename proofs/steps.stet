@@ -269,3 +269,23 @@ proof fn steps_match_way<K: Key + Copy, D: Ordered + Copy, V, C: Copy + Owned>(
     steps_match_walk(met, adjustments, ahead, is_forward, item.key, reverse)
   }
 }
+
+// The same, for every item.
+proof fn sides_match_walk<K: Key + Copy, D: Ordered + Copy, V, C: Copy + Owned>(
+  sides: Sides<K, D, C>,
+  adjustments: Adjustments<K, D, C>,
+  items: [Item<K, D, V>],
+  target: D,
+  reverse: fn(C) -> C?,
+) {
+  require sides.are_for(target, adjustments)
+  require every step in sides.future { step.reverses(adjustments, reverse) }
+  claim every item in items {
+    identical(
+      steps.fate(item.steps_in(sides, target), item.key),
+      item.fate(target, adjustments, reverse),
+    )
+  } by {
+    steps_match_way(sides, adjustments, item, target, reverse)
+  }
+}
