@@ -65,157 +65,48 @@ pub fn as_of<K: Key + Copy + Owned, D: Ordered + Key + Copy, V: Copy + Owned, C:
   spec all = Adjustments { ordinary: adjustments, general }
   spec may_regroup = not general.is_empty()
 
-  // Each item ends up as it would by walking to the target, one turn at a time.
+  // No item is lost or repeated, and both lists keep the items' order.
+  claim if succeeds { result.lists_each_once(items.size) and result.keeps_order() }
+
+  // Each item ends up as it would by walking to the target, and its value gets the changes on that
+  // walk. The call only fails if some item could be carried, but its value can't be worked out.
+  claim if succeeds { result.follows_walk(target, items, all, reverse) }
   claim if succeeds {
-    every done in result.restated {
-      done.item < items.size and done.is_right(items[done.item].fate(target, all, reverse))
-    }
+    result.has_right_values(target, items, all, compose, apply, reverse)
   }
 
-  claim if succeeds {
-    every stuck in result.stranded {
-      stuck.item < items.size and stuck.is_right(items[stuck.item].fate(target, all, reverse))
-    }
-  }
-
-  // Its value gets the changes on that walk, composed in order. They're only regrouped if there
-  // are general adjustments.
-  claim if succeeds {
-    every done in result.restated {
-      item = items[done.item]
-      done.has_right_value(item.value, item.fate(target, all, reverse), may_regroup, compose, apply)
-    }
-  }
-
-  // The call only fails if some item could be carried, but its value can't be worked out.
   claim if fails {
-    any item in items {
-      item.has_no_value(item.fate(target, all, reverse), may_regroup, compose, apply)
-    }
+    any item in items { item.has_no_value(target, all, compose, apply, reverse) }
   }
 
-  // An item receives only adjustments between its date and the target, in order and once each.
-  claim if succeeds {
-    every done in result.restated {
-      is_in_order_between(done.adjustments.positions(), all, items[done.item].date, target)
-    }
-  }
+  // An item receives exactly the adjustments between its date and the target, in order and once
+  // each. None is carried backward through one that can't be reversed.
+  claim if succeeds { result.receives_exactly(target, items, all) }
+  claim if succeeds { result.only_undoes_what_it_can(target, items, all, reverse) }
 
-  // Its key changes only as the adjustments that it received say.
-  claim if succeeds {
-    every done in result.restated {
-      items[done.item].is_led_to(done.key, target, all, done.adjustments.positions())
-    }
-  }
-
-  // It takes at most one of a date's moves, even counting one of a key to itself, and never one
-  // that clashes.
-  claim if succeeds {
-    every done in result.restated { moves_once_a_date(all, done.adjustments.positions()) }
-  }
-
-  // If a date moves its key to itself, it isn't carried across that date to another key.
-  claim if succeeds {
-    every done in result.restated {
-      stays_if_moved_to_itself(all, items[done.item].date <= target, done.adjustments.positions())
-    }
-  }
-
-  // It misses no adjustment to its key, and never keeps a key that something else is renamed to.
-  claim if succeeds {
-    every done in result.restated {
-      items[done.item].misses_nothing(target, all, done.adjustments.positions())
-    }
-  }
-
-  // It receives every general adjustment on its way that doesn't spare it, and no other.
-  claim if succeeds {
-    every done in result.restated {
-      items[done.item].gets_each_general(target, all, done.adjustments.positions())
-    }
-  }
-
-  // Two things with different keys on one date never share a key, unless the caller merged one.
-  claim if succeeds {
-    every one in result.restated {
-      every other in result.restated {
-        if one.key == other.key and items[one.item].is_apart_from(items[other.item]) {
-          has_merge(all, one.adjustments.positions())
-            or has_merge(all, other.adjustments.positions())
-        }
-      }
-    }
-  } by {
-    items_stay_apart(items[one.item], items[other.item], target, all, reverse)
-  }
+  // An item follows its key, and two things never share one unless the caller merged them.
+  claim if succeeds { result.follows_keys(target, items, all) }
+  claim if succeeds { result.keeps_apart(items, all) }
 
   // An item is only stranded by an adjustment on its way, and for a reason that's true of that.
-  claim if succeeds {
-    every stuck in result.stranded {
-      can_strand(all, stuck.adjustment, stuck.reason, items[stuck.item].date, target, reverse)
-    }
-  }
+  claim if succeeds { result.strands_for_cause(target, items, all, reverse) }
 
   // An item that's already in the target's terms isn't stranded or changed.
-  claim if succeeds {
-    every stuck in result.stranded { not items[stuck.item].is_current(target, all) }
-  }
-
-  claim if succeeds {
-    every done in result.restated {
-      item = items[done.item]
-      if item.is_current(target, all) {
-        done.key == item.key and done.adjustments.positions().is_empty()
-      }
-    }
-  }
-
-  claim if succeeds {
-    every done in result.restated {
-      if done.adjustments.positions().is_empty() { identical(done.value, items[done.item].value) }
-    }
-  }
-
-  // No item is carried backward through an adjustment that can't be reversed.
-  claim if succeeds {
-    every done in result.restated {
-      if target < items[done.item].date {
-        every at in done.adjustments.positions() {
-          all.can_undo(at, reverse) and not counts_as_merge_backward(adjustments, at)
-        }
-      }
-    }
-  }
-
-  // Going backward, no item receives an absorption.
-  claim if succeeds {
-    every done in result.restated {
-      if target < items[done.item].date {
-        every at in done.adjustments.positions() { not is_absorption(all, at) }
-      }
-    }
-  }
-
-  // No item is lost or repeated.
-  claim if succeeds {
-    every at in 0..items.size { result.times_listed(at) == 1 }
-  }
-
-  // Both lists keep the items' order.
-  claim if succeeds { result.keeps_order() }
+  claim if succeeds { result.leaves_current_alone(target, items, all) }
+  claim if succeeds { result.keeps_untouched_values(items) }
 
   claim terminates
 
   sides = steps.around(target, Adjustments { ordinary: adjustments, general }, reverse)
-
-  // Without the first of these, the prover takes far longer to see which steps each item has to
-  // take.
   proof sides_lead_away(sides, all, target)
   proof sides_match_walk(sides, all, items, target, reverse)
 
   from_past = routes_across(sides.past, target, items, proof_only(may_regroup), compose)
   from_future = routes_across(sides.future, target, items, proof_only(may_regroup), compose)
-  follow_routes(target, items, from_past, from_future, apply)
+  answer = follow_routes(target, items, from_past, from_future, apply)
+
+  proof answer_keeps_rules(answer, target, items, all, reverse)
+  answer
 }
 
 // The default for `reverse`.
@@ -233,7 +124,25 @@ fn routes_across<K: Key + Copy + Owned, D: Ordered + Copy, V, C: Copy + Owned, E
   may_regroup: ProofOnly<Bool>,
   compose: fn(C, C) -> C fails E,
 ) -> List<Route<K, C>> fails E {
+  spec is_sorted = leads_away(outward, target)
+  spec is_allowed = may_regroup or every step in outward { step.action is :ordinary(_) }
+
   claim if succeeds { result.size == items.size }
+  claim if succeeds and is_sorted {
+    every at, item in items {
+      identical(result[at].fate(), item.fate_across(outward, target))
+    }
+  }
+
+  claim if succeeds and is_allowed {
+    every route in result { route.is_composed(may_regroup, compose) }
+  }
+
+  claim if fails and is_sorted and is_allowed {
+    any item in items {
+      item.fate_across(outward, target).defeats(may_regroup, compose)
+    }
+  }
 
   sweep.routes(items.map(item => item.start(outward, target)), outward, may_regroup, compose)
 }
@@ -269,7 +178,7 @@ fn follow_routes<K: Key + Copy + Owned, D: Ordered, V: Copy + Owned, C: Copy + O
 
   claim if succeeds { result.lists_first(items.size, items.size) }
   claim if succeeds {
-    result.has_fates_of(routes) and result.keeps_untouched(items, routes)
+    result.has_fates_of(routes) and result.keeps_values_without_change(items, routes)
   }
 
   claim if succeeds { result.has_values_of(items, routes, apply) }
@@ -280,7 +189,7 @@ fn follow_routes<K: Key + Copy + Owned, D: Ordered, V: Copy + Owned, C: Copy + O
   var answer = Restatement<K, V> { restated: [], stranded: [] }
   for at, item in items {
     invariant answer.lists_first(at, items.size)
-    invariant answer.has_fates_of(routes) and answer.keeps_untouched(items, routes)
+    invariant answer.has_fates_of(routes) and answer.keeps_values_without_change(items, routes)
     invariant answer.has_values_of(items, routes, apply)
 
     route = if item.date <= target { from_past[at] } else { from_future[at] }

@@ -1,56 +1,9 @@
-// The terms that the claims of `as_of` are written in.
+// The rules for one call of `as_of`, in the order of its claims. Each is followed by the terms that
+// it's written in.
 part of restate
 
-spec fn Item.fate<K: Key + Copy, D: Ordered + Copy, V, C: Copy + Owned>(
-  self,
-  target: D,
-  adjustments: Adjustments<K, D, C>,
-  reverse: fn(C) -> C?,
-) -> Fate<K, C> {
-  journey.fate(adjustments, @key, @date, target, reverse)
-}
-
-spec fn Restated.is_right<K: Key + Copy, V, C>(self, fate: Fate<K, C>) -> Bool {
-  fate is :arrives(key, received, _) and @key == key and @adjustments.positions() == received
-}
-
-spec fn Restated.has_right_value<K, V: Copy + Owned, C: Copy + Owned, E>(
-  self,
-  original: V,
-  fate: Fate<K, C>,
-  may_regroup: Bool,
-  compose: fn(C, C) -> C fails E,
-  apply: fn(V, C) -> V fails E,
-) -> Bool {
-  :arrives(_, _, changes) = fate else return false
-  if changes.is_empty() { return identical(@value, original) }
-  any change: C {
-    is_composite(change, changes, may_regroup, compose)
-      and identical(applied(original, change, apply), some(@value))
-  }
-}
-
-spec fn Item.has_no_value<K, D, V: Copy + Owned, C: Copy + Owned, E>(
-  self,
-  fate: Fate<K, C>,
-  may_regroup: Bool,
-  compose: fn(C, C) -> C fails E,
-  apply: fn(V, C) -> V fails E,
-) -> Bool {
-  :arrives(_, _, changes) = fate else return false
-  fate.defeats(may_regroup, compose) or any change: C {
-    is_composite(change, changes, may_regroup, compose) and applied(@value, change, apply) is none
-  }
-}
-
-// This is none if `apply` fails, panics or doesn't end.
-spec fn applied<V: Copy + Owned, C, E>(value: V, change: C, apply: fn(V, C) -> V fails E) -> V? {
-  if apply(value, change) returns changed { return changed }
-  none
-}
-
-spec fn Stranded.is_right<K, C>(self, fate: Fate<K, C>) -> Bool {
-  fate is :stops(at, reason) and @adjustment == at and @reason == reason
+spec fn Restatement.lists_each_once(self, count: Int) -> Bool {
+  every at in 0..count { @times_listed(at) == 1 }
 }
 
 spec fn Restatement.times_listed(self, item: Int) -> Int {
@@ -77,7 +30,24 @@ spec fn Restatement.follows_walk<K: Key + Copy, V, D: Ordered + Copy, C: Copy + 
       stuck.item < items.size
         and stuck.is_right(items[stuck.item].fate(target, adjustments, reverse))
     })
-    and every at in 0..items.size { @times_listed(at) == 1 }
+    and @lists_each_once(items.size)
+}
+
+spec fn Item.fate<K: Key + Copy, D: Ordered + Copy, V, C: Copy + Owned>(
+  self,
+  target: D,
+  adjustments: Adjustments<K, D, C>,
+  reverse: fn(C) -> C?,
+) -> Fate<K, C> {
+  journey.fate(adjustments, @key, @date, target, reverse)
+}
+
+spec fn Restated.is_right<K: Key + Copy, V, C>(self, fate: Fate<K, C>) -> Bool {
+  fate is :arrives(key, received, _) and @key == key and @adjustments.positions() == received
+}
+
+spec fn Stranded.is_right<K, C>(self, fate: Fate<K, C>) -> Bool {
+  fate is :stops(at, reason) and @adjustment == at and @reason == reason
 }
 
 // Whether each carried item's value has had the changes on its walk, composed in order. They're
@@ -104,8 +74,64 @@ spec fn Restatement.has_right_values<K: Key + Copy, V: Copy + Owned, D: Ordered 
   }
 }
 
+spec fn Restated.has_right_value<K, V: Copy + Owned, C: Copy + Owned, E>(
+  self,
+  original: V,
+  fate: Fate<K, C>,
+  may_regroup: Bool,
+  compose: fn(C, C) -> C fails E,
+  apply: fn(V, C) -> V fails E,
+) -> Bool {
+  :arrives(_, _, changes) = fate else return false
+  if changes.is_empty() { return identical(@value, original) }
+  any change: C {
+    is_composite(change, changes, may_regroup, compose)
+      and identical(applied(original, change, apply), some(@value))
+  }
+}
+
+// Whether the item's walk arrives, but `compose` or `apply` may give no answer for its changes.
+spec fn Item.has_no_value<K: Key + Copy, D: Ordered + Copy, V: Copy + Owned, C: Copy + Owned, E>(
+  self,
+  target: D,
+  adjustments: Adjustments<K, D, C>,
+  compose: fn(C, C) -> C fails E,
+  apply: fn(V, C) -> V fails E,
+  reverse: fn(C) -> C?,
+) -> Bool {
+  fate = @fate(target, adjustments, reverse)
+  may_regroup = not adjustments.general.is_empty()
+  :arrives(_, _, changes) = fate else return false
+  fate.defeats(may_regroup, compose) or any change: C {
+    is_composite(change, changes, may_regroup, compose) and applied(@value, change, apply) is none
+  }
+}
+
+// This is none if `apply` fails, panics or doesn't end.
+spec fn applied<V: Copy + Owned, C, E>(value: V, change: C, apply: fn(V, C) -> V fails E) -> V? {
+  if apply(value, change) returns changed { return changed }
+  none
+}
+
 // The rest don't speak of the walk, so they'd expose a mistake that the sweep and journey.stet
 // shared.
+
+// Whether each carried item received only adjustments on its way, in order and once each, and
+// missed none that's to its key, or is general and doesn't spare it.
+spec fn Restatement.receives_exactly<K: Key + Copy, V, D: Ordered, C>(
+  self,
+  target: D,
+  items: [Item<K, D, V>],
+  adjustments: Adjustments<K, D, C>,
+) -> Bool {
+  every done in @restated {
+    received = done.adjustments.positions()
+    items.get(done.item) is some(item)
+      and is_in_order_between(received, adjustments, item.date, target)
+      and item.misses_nothing(target, adjustments, received)
+      and item.gets_each_general(target, adjustments, received)
+  }
+}
 
 spec fn is_in_order_between<K: Key + Copy, D: Ordered, C>(
   received: [Int],
@@ -117,42 +143,6 @@ spec fn is_in_order_between<K: Key + Copy, D: Ordered, C>(
     0 <= at < adjustments.size()
       and (start < adjustments.date_of(at) <= target or target < adjustments.date_of(at) <= start)
   }) and is_in_order(adjustments, start <= target, received)
-}
-
-// Whether each ordinary one of these adjustments is to the key that the last left the item with,
-// and they end at this key.
-spec fn Item.is_led_to<K: Key + Copy, D: Ordered, V, C>(
-  self,
-  last_key: K,
-  target: D,
-  adjustments: Adjustments<K, D, C>,
-  received: [Int],
-) -> Bool {
-  chain = ordinary_among(adjustments, received)
-  if @date <= target {
-    leads(adjustments, chain, @key, last_key)
-  } else {
-    leads(adjustments, chain.reversed(), last_key, @key)
-  }
-}
-
-spec fn ordinary_among<K, D, C>(adjustments: Adjustments<K, D, C>, positions: [Int]) -> [Int] {
-  positions.filter(at => at < adjustments.ordinary.size)
-}
-
-spec fn leads<K: Key + Copy, D, C>(
-  adjustments: Adjustments<K, D, C>,
-  chain: [Int],
-  old_key: K,
-  new_key: K,
-) -> Bool {
-  if chain.is_empty() { return old_key == new_key }
-  (every at in chain { 0 <= at < adjustments.ordinary.size })
-    and adjustments.ordinary[chain[0]].key == old_key
-    and (every n in 1..chain.size {
-      adjustments.ordinary[chain[n]].key == adjustments.ordinary[chain[n - 1]].key_after()
-    })
-    and adjustments.ordinary[chain[chain.size - 1]].key_after() == new_key
 }
 
 // Whether each ordinary adjustment on the item's way was either received, or had no bearing on the
@@ -249,6 +239,83 @@ spec fn key_at<K: Key + Copy, D: Ordered, C>(
   )
 }
 
+// Whether no item went backward through a change that has no reverse, a merge or an absorption.
+spec fn Restatement.only_undoes_what_it_can<K: Key + Copy, V, D: Ordered, C: Owned>(
+  self,
+  target: D,
+  items: [Item<K, D, V>],
+  adjustments: Adjustments<K, D, C>,
+  reverse: fn(C) -> C?,
+) -> Bool {
+  every done in @restated {
+    items.get(done.item) is some(item)
+      and if target < item.date {
+        every at in done.adjustments.positions() {
+          adjustments.can_undo(at, reverse)
+            and not counts_as_merge_backward(adjustments.ordinary, at)
+            and not is_absorption(adjustments, at)
+        }
+      }
+  }
+}
+
+spec fn is_absorption<K: Key, D, C>(adjustments: Adjustments<K, D, C>, at: Int) -> Bool {
+  adjustments.ordinary.get(at) is some(adjustment) and adjustment.is_absorption()
+}
+
+// Whether each carried item's key changed only as its adjustments say, by one move a date at most,
+// and never on a date that moves that key to itself.
+spec fn Restatement.follows_keys<K: Key + Copy, V, D: Ordered, C>(
+  self,
+  target: D,
+  items: [Item<K, D, V>],
+  adjustments: Adjustments<K, D, C>,
+) -> Bool {
+  every done in @restated {
+    received = done.adjustments.positions()
+    items.get(done.item) is some(item)
+      and item.is_led_to(done.key, target, adjustments, received)
+      and moves_once_a_date(adjustments, received)
+      and stays_if_moved_to_itself(adjustments, item.date <= target, received)
+  }
+}
+
+// Whether each ordinary one of these adjustments is to the key that the last left the item with,
+// and they end at this key.
+spec fn Item.is_led_to<K: Key + Copy, D: Ordered, V, C>(
+  self,
+  last_key: K,
+  target: D,
+  adjustments: Adjustments<K, D, C>,
+  received: [Int],
+) -> Bool {
+  chain = ordinary_among(adjustments, received)
+  if @date <= target {
+    leads(adjustments, chain, @key, last_key)
+  } else {
+    leads(adjustments, chain.reversed(), last_key, @key)
+  }
+}
+
+spec fn ordinary_among<K, D, C>(adjustments: Adjustments<K, D, C>, positions: [Int]) -> [Int] {
+  positions.filter(at => at < adjustments.ordinary.size)
+}
+
+spec fn leads<K: Key + Copy, D, C>(
+  adjustments: Adjustments<K, D, C>,
+  chain: [Int],
+  old_key: K,
+  new_key: K,
+) -> Bool {
+  if chain.is_empty() { return old_key == new_key }
+  (every at in chain { 0 <= at < adjustments.ordinary.size })
+    and adjustments.ordinary[chain[0]].key == old_key
+    and (every n in 1..chain.size {
+      adjustments.ordinary[chain[n]].key == adjustments.ordinary[chain[n - 1]].key_after()
+    })
+    and adjustments.ordinary[chain[chain.size - 1]].key_after() == new_key
+}
+
 // Whether no two of these are moves of one date, and none clashes. Whatever the caller wrote as a
 // move counts as one.
 spec fn moves_once_a_date<K: Key + Copy, D: Ordered, C>(
@@ -285,20 +352,48 @@ spec fn stays_if_moved_to_itself<K: Key + Copy, D: Ordered, C>(
   }
 }
 
-spec fn Item.is_apart_from<K: Key, D: Ordered, V>(self, other: Item<K, D, V>) -> Bool {
-  identical(@date, other.date) and @key != other.key
+// Whether two items with one date and different keys only share a key if one was merged.
+spec fn Restatement.keeps_apart<K: Key + Copy, V, D: Ordered, C>(
+  self,
+  items: [Item<K, D, V>],
+  adjustments: Adjustments<K, D, C>,
+) -> Bool {
+  every one in @restated {
+    every other in @restated {
+      if one.key == other.key
+          and items.get(one.item) is some(first)
+          and items.get(other.item) is some(second)
+          and first.is_apart_from(second) {
+        has_merge(adjustments, one.adjustments.positions())
+          or has_merge(adjustments, other.adjustments.positions())
+      }
+    }
+  }
 }
 
-spec fn is_merge<K: Key, D, C>(adjustments: Adjustments<K, D, C>, at: Int) -> Bool {
-  adjustments.ordinary.get(at) is some(adjustment) and adjustment.is_declared_merge()
+spec fn Item.is_apart_from<K: Key, D: Ordered, V>(self, other: Item<K, D, V>) -> Bool {
+  identical(@date, other.date) and @key != other.key
 }
 
 spec fn has_merge<K: Key, D, C>(adjustments: Adjustments<K, D, C>, received: [Int]) -> Bool {
   any at in received { is_merge(adjustments, at) }
 }
 
-spec fn is_absorption<K: Key, D, C>(adjustments: Adjustments<K, D, C>, at: Int) -> Bool {
-  adjustments.ordinary.get(at) is some(adjustment) and adjustment.is_absorption()
+spec fn is_merge<K: Key, D, C>(adjustments: Adjustments<K, D, C>, at: Int) -> Bool {
+  adjustments.ordinary.get(at) is some(adjustment) and adjustment.is_declared_merge()
+}
+
+spec fn Restatement.strands_for_cause<K: Key + Copy, V, D: Ordered, C: Owned>(
+  self,
+  target: D,
+  items: [Item<K, D, V>],
+  adjustments: Adjustments<K, D, C>,
+  reverse: fn(C) -> C?,
+) -> Bool {
+  every stuck in @stranded {
+    items.get(stuck.item) is some(item)
+      and can_strand(adjustments, stuck.adjustment, stuck.reason, item.date, target, reverse)
+  }
 }
 
 // Whether this adjustment could stop an item with this date, for this reason.
@@ -326,6 +421,24 @@ spec fn can_strand<K: Key + Copy, D: Ordered, C: Owned>(
   }
 }
 
+// Whether each item that's already in the target's terms keeps its key, and receives nothing.
+spec fn Restatement.leaves_current_alone<K: Key + Copy, V, D: Ordered, C>(
+  self,
+  target: D,
+  items: [Item<K, D, V>],
+  adjustments: Adjustments<K, D, C>,
+) -> Bool {
+  (every stuck in @stranded {
+    items.get(stuck.item) is some(item) and not item.is_current(target, adjustments)
+  })
+    and every done in @restated {
+      items.get(done.item) is some(item)
+        and if item.is_current(target, adjustments) {
+          done.key == item.key and done.adjustments.positions().is_empty()
+        }
+    }
+}
+
 // Whether no adjustment between the item's date and the target names its key, or is general and
 // doesn't spare it. Going backward, its key may absorb others by moves that don't clash.
 spec fn Item.is_current<K: Key + Copy, D: Ordered, V, C>(
@@ -343,4 +456,13 @@ spec fn Item.is_current<K: Key + Copy, D: Ordered, V, C>(
             or (target < @date and is_passable(adjustments.ordinary, at)))
       }
     }
+}
+
+// Whether each item that receives nothing keeps its value.
+spec fn Restatement.keeps_untouched_values<K, V, D>(self, items: [Item<K, D, V>]) -> Bool {
+  every done in @restated {
+    if done.adjustments.positions().is_empty() {
+      items.get(done.item) is some(item) and identical(done.value, item.value)
+    }
+  }
 }

@@ -25,7 +25,7 @@ spec fn Restatement.has_fates_of<K: Key + Copy + Owned, V, C: Copy + Owned>(
 
 // Whether each item whose route has no change keeps its value. This is kept apart from
 // `has_values_of`, since a claim that names `apply` says nothing when that has side effects.
-spec fn Restatement.keeps_untouched<K: Owned, V, D, C: Owned>(
+spec fn Restatement.keeps_values_without_change<K: Owned, V, D, C: Owned>(
   self,
   items: [Item<K, D, V>],
   routes: [Route<K, C>],

@@ -1,5 +1,4 @@
-// Why the walk keeps the rules in rules.stet. Each has a lemma, and `fate_keeps_rules` gathers
-// them.
+// Why the walk keeps the rules in rules.stet. Each has a lemma, and the last two gather them.
 part of restate
 
 proof fn untouched_key_stays<K: Key + Copy, D: Ordered, C: Copy + Owned>(
@@ -322,4 +321,32 @@ proof fn fate_keeps_rules<K: Key + Copy, D: Ordered + Copy, V, C: Copy + Owned>(
   walk_misses_nothing(adjustments, ahead, is_forward, item.key, reverse)
   walk_gets_each_general(adjustments, ahead, is_forward, item.key, reverse)
   walk_stops_for_cause(adjustments, ahead, item.date, target, item.key, reverse)
+}
+
+// The same, for a whole answer.
+proof fn answer_keeps_rules<K: Key + Copy, D: Ordered + Copy, V, C: Copy + Owned>(
+  answer: Restatement<K, V>,
+  target: D,
+  items: [Item<K, D, V>],
+  adjustments: Adjustments<K, D, C>,
+  reverse: fn(C) -> C?,
+) {
+  require answer.follows_walk(target, items, adjustments, reverse)
+  claim answer.receives_exactly(target, items, adjustments)
+  claim answer.only_undoes_what_it_can(target, items, adjustments, reverse)
+  claim answer.follows_keys(target, items, adjustments)
+  claim answer.keeps_apart(items, adjustments)
+  claim answer.strands_for_cause(target, items, adjustments, reverse)
+  claim answer.leaves_current_alone(target, items, adjustments)
+
+  prove every one in answer.restated {
+    every other in answer.restated {
+      if one.key == other.key and items[one.item].is_apart_from(items[other.item]) {
+        has_merge(adjustments, one.adjustments.positions())
+          or has_merge(adjustments, other.adjustments.positions())
+      }
+    }
+  } by {
+    items_stay_apart(items[one.item], items[other.item], target, adjustments, reverse)
+  }
 }

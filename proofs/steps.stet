@@ -30,6 +30,15 @@ spec fn steps_between<K: Copy, D: Ordered + Copy, C: Copy>(
   outward.filter(step => is_between(step.date, start, target))
 }
 
+// The fate of an item that takes those of one side's steps that are between it and the target.
+spec fn Item.fate_across<K: Key + Copy, D: Ordered + Copy, V, C: Copy>(
+  self,
+  outward: [Step<K, D, C>],
+  target: D,
+) -> Fate<K, C> {
+  steps.fate(steps_between(outward, @date, target), @key)
+}
+
 spec fn Item.steps_in<K: Copy, D: Ordered + Copy, V, C: Copy>(
   self,
   sides: Sides<K, D, C>,
@@ -282,7 +291,7 @@ proof fn sides_match_walk<K: Key + Copy, D: Ordered + Copy, V, C: Copy + Owned>(
   require every step in sides.future { step.reverses(adjustments, reverse) }
   claim every item in items {
     identical(
-      steps.fate(item.steps_in(sides, target), item.key),
+      item.fate_across(if item.date <= target { sides.past } else { sides.future }, target),
       item.fate(target, adjustments, reverse),
     )
   } by {
