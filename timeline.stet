@@ -163,10 +163,9 @@ fn add_day<K: Key + Copy, D: Ordered + Copy, C>(
     every key: K { in_use.has(key) == is_left_in_use(adjustments, date, key) }
   }
 
-  // A role only depends on the date's other moves. It's much quicker not to fill the sets for a
-  // date that has just one adjustment.
+  // It's much quicker not to build sets for a date that has just one adjustment.
   if day is [at] {
-    roles[at] = Moves<K> {}.role_of(adjustments[at], in_use)
+    roles[at] = role_of(adjustments[at], OtherMoves {}, in_use)
     if roles[at].stage == :moves { in_use.swap_remove(adjustments[at].key) }
     in_use.add(adjustments[at].new_key())
     return
@@ -178,7 +177,7 @@ fn add_day<K: Key + Copy, D: Ordered + Copy, C>(
       every n in 0..done { roles[day[n]].is_right(adjustments, day[n]) }
     }
 
-    roles[at] = moves.role_of(adjustments[at], in_use)
+    roles[at] = role_of(adjustments[at], moves.around(adjustments[at]), in_use)
     proof if is_ready { role_is_right(moves, in_use, adjustments, day, at) }
   }
 
@@ -201,6 +200,44 @@ fn add_day<K: Key + Copy, D: Ordered + Copy, C>(
     }
 
     if roles[at].stage != :before_moves { in_use.add(adjustments[at].new_key()) }
+  }
+}
+
+// What the other moves of an adjustment's date do, so far as that bears on its role.
+data OtherMoves {
+  clash: Bool = false,
+  // Whether an item that goes backward under its old key meets one of them.
+  refill_old_key: Bool = false,
+  // Whether they move its new key to another, move that key to itself, or bar it by a merge.
+  vacate_new_key: Bool = false,
+  keep_new_key: Bool = false,
+  bar_new_key: Bool = false,
+}
+
+// `in_use` has the keys that earlier dates left in use.
+fn role_of<K: Key + Copy, D, C>(
+  adjustment: Adjustment<K, D, C>,
+  others: OtherMoves,
+  in_use: Set<K>,
+) -> Role {
+  kind = adjustment.kind()
+  if kind == :no_move {
+    return Role { stage: if others.vacate_new_key { :before_moves } else { :after_moves } }
+  }
+
+  new_key = adjustment.new_key()
+  changes_key = new_key != adjustment.key
+
+  // Only the caller's word makes a merge going forward. A rename onto a key that isn't vacated may
+  // be reusing it.
+  may_displace = kind == :rename and changes_key and not others.vacate_new_key
+  Role {
+    stage: :moves,
+    clashes: others.clash,
+    counts_as_merge_backward: kind == :merge or (may_displace and in_use.has(new_key)),
+    takes_over_forward: may_displace and not others.keep_new_key,
+    takes_over_backward: changes_key and not others.refill_old_key,
+    yields_to_merge: kind == :rename and others.bar_new_key,
   }
 }
 
@@ -255,30 +292,20 @@ fn Moves.of<K: Key + Copy, D, C>(adjustments: [Adjustment<K, D, C>], day: [Size]
   moves
 }
 
-// The adjustment has these moves' date, and `in_use` has the keys that earlier dates left in use.
-fn Moves.role_of<K: Key + Copy, D, C>(
-  self,
-  adjustment: Adjustment<K, D, C>,
-  in_use: Set<K>,
-) -> Role {
+// The adjustment has these moves' date.
+fn Moves.around<K: Key + Copy, D, C>(self, adjustment: Adjustment<K, D, C>) -> OtherMoves {
   key = adjustment.key
   kind = adjustment.kind()
-  if kind == :no_move {
-    return Role { stage: if @away.has(key) { :before_moves } else { :after_moves } }
-  }
-
+  if kind == :no_move { return OtherMoves { vacate_new_key: @away.has(key) } }
+  clash = @moved_twice.has(key)
+  refill_old_key = @renamed_to.has(key) or @barred_by_merge.has(key)
+  if kind != :rename { return OtherMoves { clash, refill_old_key } }
   new_key = adjustment.new_key()
-  changes_key = new_key != key
-
-  // Whatever the new key stood for is still there, unless it's moved away.
-  is_onto_kept_key = kind == :rename and changes_key and not @away.has(new_key)
-  Role {
-    stage: :moves,
-    clashes: @moved_twice.has(key) or (kind == :rename and @renamed_to_twice.has(new_key)),
-    counts_as_merge_backward: kind == :merge or (is_onto_kept_key and in_use.has(new_key)),
-    // Only the caller's word makes a merge here. A rename onto a key in use may be reusing it.
-    takes_over_forward: is_onto_kept_key and not @to_itself.has(new_key),
-    takes_over_backward: changes_key and not @renamed_to.has(key) and not @barred_by_merge.has(key),
-    yields_to_merge: kind == :rename and @barred_by_merge.has(new_key),
+  OtherMoves {
+    clash: clash or @renamed_to_twice.has(new_key),
+    refill_old_key,
+    vacate_new_key: @away.has(new_key),
+    keep_new_key: @to_itself.has(new_key),
+    bar_new_key: @barred_by_merge.has(new_key),
   }
 }

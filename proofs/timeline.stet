@@ -166,7 +166,7 @@ proof fn role_is_right<K: Key + Copy, D: Ordered, C>(
   require is_day(adjustments, day, own.date), moves.are_of(adjustments, day, day.size, day.size)
   require are_in_use(in_use, adjustments, own.date)
 
-  claim moves.role_of(own, in_use).is_right(adjustments, at)
+  claim role_of(own, moves.around(own), in_use).is_right(adjustments, at)
 
   prove every key: K {
     moves.away.has(key) == is_moved_away(adjustments, own.date, key)
@@ -197,5 +197,5 @@ proof fn role_is_right<K: Key + Copy, D: Ordered, C>(
       == any n in day { n != at and renames_to(adjustments, n, own.key_after()) }
   }
 
-  prove moves.role_of(own, in_use).clashes == clashes(adjustments, at)
+  prove role_of(own, moves.around(own), in_use).clashes == clashes(adjustments, at)
 }
