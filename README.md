@@ -189,7 +189,7 @@ The next three compare two calls, and hold if both succeed.
 A call only fails if `compose` or `apply` gives no answer for an item that could be carried, which can be one that marking a merge has just freed. A call ends if your functions do, and the package itself never panics, so a program that has `must not panic` can call it.
 
 ### Where the proofs stop
-- **The rules allow any grouping of changes** that "Your types and functions" describes below.
+- **With general adjustments, the rules allow any grouping of an item's changes.** See "Your types and functions" below.
 - **Your functions aren't checked.** Nothing shows that `compose` is associative, that it agrees with `apply`, or that `reverse` really undoes a change. The rules allow for a `compose` or an `apply` that fails. They say nothing about a call in which one of your functions panics, as a plain `*` does when it overflows.
 - **The rules are proved for Int keys, dates, values and changes,** with any functions that have no side effects. Those about a single call are also proved for the demo's calls. Other types run the same code, but the rules aren't proved for them. A program that has `must not panic` proves for its own types and functions only that the call can't panic. That proof isn't found if a change is a bare List or Text, so put such a change in a record.
 - **They rely on Stet's own library,** such as its sort and its Map, and they don't cover running out of memory.
@@ -208,7 +208,7 @@ Every call also checks twice that its positions are in range, though those check
 - demo/main.tests checks the demo's report, and that its arithmetic is exact, rounds once and only fails if a restated price is too large.
 - test/readme.sh checks that this page's examples print what it shows, and that an ordinary adjustment with no key is refused.
 - test/strict_user.sh checks that a program with `must not panic` can pass functions that have side effects.
-- test/large.stet restates a million items in nine histories, and checks each one's key and value, or where and why it's stranded. One renumbers a million keys on one date, one moves 500,000 keys to themselves, one has 100,000 general adjustments over 100,000 keys, and one goes back past 500,000 absorptions. It checks every list of up to 21 adjustments, and a sample of the longer ones. It prints the times, but nothing checks the limits under "Time and memory".
+- test/large.stet restates a million items in nine histories, and checks each one's key and value, or where and why it's stranded. They include a million renames on one date, 500,000 moves of a key to itself, 100,000 general adjustments and 500,000 absorptions. It checks every list of up to 21 adjustments, and a sample of the longer ones. It prints the times, but nothing checks the limits under "Time and memory".
 - test/memory.stet checks that a large change which isn't composed doesn't take its memory again for each key. A table of 1,024 numbers may at most double the peak that one of two gives, over 500,000 keys and in random histories.
 
 ## Fine points
@@ -228,10 +228,10 @@ A renumbering table often moves a key to itself.
 - **Such a move counts as a rename, however it's marked.** Only that key's own items receive it, forward and backward. So if B is merged into B and A into B, an older A gets only A's move, and an older B only B's.
 - **It clashes as any rename does.** So if a table renames both A and B to B, both are stranded going forward, and B going backward.
 - **It never counts as a merge or an absorption,** even if its key was in use.
-- **It doesn't move the key away,** and it leaves the key in use.
+- **It leaves the key in use, and doesn't move it away.** So that date's adjustments with no move are still for whatever is under the key after the moves.
 
 ### Absorptions
-- **Going backward, an item under the surviving key passes the absorption.** It keeps its key, and goes on to that key's older adjustments. The absorption happened to the other line, so its change needs no reverse.
+- **Going backward, an item under the surviving key passes the absorption.** It keeps its key, and goes on to that key's older adjustments. The absorption happened to the other line, so the item doesn't receive its change, which needs no reverse.
 - **One key may absorb several on a date.** An unmarked merge into it on that date still strands the item, and is the one that's named, unless an absorption that clashes is listed after it.
 - **The date's other moves still count.** If C is renamed to B as B absorbs A, a newer B follows that rename back, as it would without the absorption. If B is moved away and nothing but absorptions takes its place, the older B is another thing, so a newer B is stranded at B's move as `:key_reused`.
 - **Nothing is carried back into the absorbed key.** A newer item under that key is stranded as `:key_reused`, as it is after any merge. An item that's absorbed on its way forward doesn't return by the same way, since it then has the survivor's past.

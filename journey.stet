@@ -3,8 +3,8 @@
 // use this, and it calls none of the code that they judge.
 import ./composition { can_defeat }
 import ./history {
-  Adjustments, Reason, are_simultaneous, clashes, is_moved_from, is_moved_into,
-  counts_as_merge_backward, precedes,
+  Adjustments, Reason, are_simultaneous, clashes, counts_as_merge_backward, is_moved_from,
+  is_moved_into, precedes,
 }
 
 // An item arrives under a key, having received some adjustments and their changes, or else it stops

@@ -13,7 +13,7 @@ part proofs/answer, proofs/rules, proofs/steps, proofs/turns
 part proofs/general, proofs/listing, proofs/marking
 
 import ./composition { is_composite }
-import ./history { Adjustments, are_simultaneous, clashes, is_passable, counts_as_merge_backward }
+import ./history { Adjustments, are_simultaneous, clashes, counts_as_merge_backward, is_passable }
 import ./journey {
   Fate, decisive, effect, is_between, is_in_order, is_met_first, turn_size, walk, way,
 }

@@ -1,8 +1,8 @@
 // Turns the adjustments on each side of the target into steps toward it. After that, the past and
 // the future are treated alike.
 import ./history {
-  Adjustment, Adjustments, Reason, clashes, is_moved_from, is_moved_into, is_oldest_first,
-  counts_as_merge_backward, precedes,
+  Adjustment, Adjustments, Reason, clashes, counts_as_merge_backward, is_moved_from, is_moved_into,
+  is_oldest_first, precedes,
 }
 import ./journey { Fate }
 import ./timeline { Role, is_barred_by_merge }

@@ -2,8 +2,8 @@
 part proofs/timeline
 
 import ./history {
-  Adjustment, Adjustments, clashes, is_in_use, is_moved_away, is_moved_from, is_moved_into,
-  is_oldest_first, is_passable, counts_as_merge_backward, stage,
+  Adjustment, Adjustments, clashes, counts_as_merge_backward, is_in_use, is_moved_away,
+  is_moved_from, is_moved_into, is_oldest_first, is_passable, stage,
 }
 
 // The parts of a date, in the order that they happen.

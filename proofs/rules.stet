@@ -1,4 +1,5 @@
-// Why the walk keeps the rules in rules.stet. Each has a lemma, and the last two gather them.
+// Why the walk keeps the rules in rules.stet. `fate_keeps_rules` gathers the lemmas for one item,
+// and `answer_keeps_rules` does so for a whole answer.
 part of restate
 
 proof fn untouched_key_stays<K: Key + Copy, D: Ordered, C: Copy + Owned>(
@@ -323,7 +324,6 @@ proof fn fate_keeps_rules<K: Key + Copy, D: Ordered + Copy, V, C: Copy + Owned>(
   walk_stops_for_cause(adjustments, ahead, item.date, target, item.key, reverse)
 }
 
-// The same, for a whole answer.
 proof fn answer_keeps_rules<K: Key + Copy, D: Ordered + Copy, V, C: Copy + Owned>(
   answer: Restatement<K, V>,
   target: D,
