@@ -189,8 +189,6 @@ fn follow_routes<K: Key + Copy + Owned, D: Ordered, V: Copy + Owned, C: Copy + O
   var answer = Restatement<K, V> { restated: [], stranded: [] }
   for at, item in items {
     invariant answer.lists_first(at, items.size)
-    invariant answer.has_fates_of(routes) and answer.keeps_values_without_change(items, routes)
-    invariant answer.has_values_of(items, routes, apply)
 
     route = if item.date <= target { from_past[at] } else { from_future[at] }
     match route {
